@@ -1,0 +1,23 @@
+// What stations, pallets and routes are called.
+
+// A file's name may hold two stations' names, and Linux allows it 255 bytes.
+const max_station_name_bytes = 100
+
+pub type StationName = distinct Text
+  where is_station_name(it), "must be 1 to 100 letters, digits, - or _, and not start with -"
+
+fn is_station_name(text: Str) -> Bool {
+  1 <= text.size <= max_station_name_bytes
+    and text[0] != '-'
+    and text.bytes.all(byte => byte is 'a'..='z' | 'A'..='Z' | '0'..='9' | '-' | '_')
+}
+
+// The label on a pallet.
+pub type Pallet = distinct Text where is_label(it), "must be one word of printable characters"
+
+fn is_label(text: Str) -> Bool {
+  not text.is_empty() and text.chars.all(c => not c.is_space() and not c.is_unsafe_to_print())
+}
+
+// A route is one-way.
+pub data Route { from: StationName, to: StationName }

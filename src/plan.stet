@@ -1,0 +1,121 @@
+// The floor plan: the stations, the routes between them, and where each pallet starts.
+//
+//     station dock P1 P2
+//     station freezer
+//     route dock freezer
+//     route freezer dock
+import graph
+import ./names { Pallet, Route, StationName }
+
+pub type Plan {
+  pub readonly stations: Set<StationName> = Set(),
+  pub readonly routes: Set<Route> = Set(),
+  pub readonly starts_at: Map<Pallet, StationName> = Map(),
+}
+
+pub type BadPlan =
+  | bad_line(Int, Mistake)
+  | no_stations
+  | unreachable(Route)  // No chain of routes leads this way, so a marker could never get there.
+
+pub type Mistake =
+  | unknown_form
+  | bad_station_name(Text)
+  | bad_label(Text)
+  | repeated_pallet(Pallet)
+  | unknown_station(StationName)
+  | route_to_itself
+
+BadPlan is Shown {
+  fn text(self) -> LogLine {
+    match self {
+      :bad_line(number, mistake) => "line {number} of the plan: {mistake}"
+      :no_stations => "the plan has no stations"
+      :unreachable(way) => "no routes lead from {way.from} to {way.to}, so a count couldn't finish"
+    }
+  }
+}
+
+Mistake is Shown {
+  fn text(self) -> LogLine {
+    match self {
+      :unknown_form => "expected `station NAME PALLET...` or `route FROM TO`"
+      :bad_station_name(word) => "{word} can't be a station's name"
+      :bad_label(word) => "{word} can't be a pallet's label"
+      :repeated_pallet(pallet) => "pallet {pallet} is listed twice"
+      :unknown_station(name) => "no station {name} is listed above"
+      :route_to_itself => "a route has to join two different stations"
+    }
+  }
+}
+
+pub fn Plan.parse(text: Str) -> Plan {
+  var plan = Plan {}
+  for index, line in text.lines() {
+    plan.add_line(line) catch mistake { fail BadPlan.bad_line(index + 1, mistake) }
+  }
+
+  plan.check_connected()
+  plan
+}
+
+fn Plan.add_line(edit self, line: Str) {
+  words = line.words().list()
+  match words {
+    [] => {}
+    [first, ..] if first.starts_with("#") => {}
+    ["station", name, ..] => @add_station(station_name(name), words[2..])
+    ["route", from, to] => @add_route(Route { from: station_name(from), to: station_name(to) })
+    else => fail Mistake.unknown_form
+  }
+}
+
+fn station_name(word: Str) -> StationName {
+  StationName.of(word) else fail Mistake.bad_station_name(word)
+}
+
+// A station may have several lines, to keep them short.
+fn Plan.add_station(edit self, name: StationName, labels: [Str]) {
+  @stations.add(name)
+  for label in labels {
+    pallet = Pallet.of(label) else fail Mistake.bad_label(label)
+    if @starts_at.has(pallet) { fail Mistake.repeated_pallet(pallet) }
+    @starts_at[pallet] = name
+  }
+}
+
+fn Plan.add_route(edit self, route: Route) {
+  for name in [route.from, route.to] {
+    if not @stations.has(name) { fail Mistake.unknown_station(name) }
+  }
+
+  if route.from == route.to { fail Mistake.route_to_itself }
+  @routes.add(route)
+}
+
+// Any station can start a count, so each has to reach all the others. That's so if they can all be
+// reached from the first one, and can all reach it.
+fn Plan.check_connected(self) {
+  if @stations.is_empty() { fail BadPlan.no_stations }
+  first = copy @stations.key_at(0)
+  downstream = graph.reachable([first], name => @destinations(name))
+  upstream = graph.reachable([first], name => @sources(name))
+  for name in @stations {
+    if not downstream.has(name) { fail BadPlan.unreachable(Route { from: first, to: name }) }
+    if not upstream.has(name) { fail BadPlan.unreachable(Route { from: name, to: first }) }
+  }
+}
+
+// The stations that `name` sends to.
+pub fn Plan.destinations(self, name: StationName) -> List<StationName> {
+  @routes.filter_map(route => if route.from == name { route.to } else { none })
+}
+
+// The stations that send to `name`.
+pub fn Plan.sources(self, name: StationName) -> List<StationName> {
+  @routes.filter_map(route => if route.to == name { route.from } else { none })
+}
+
+pub fn Plan.first_stock(self, name: StationName) -> List<Pallet> {
+  @starts_at.filter_map((pallet, station) => if station == name { pallet } else { none })
+}
