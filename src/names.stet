@@ -1,4 +1,4 @@
-// What stations, pallets and routes are called.
+// What stations, pallets, routes and counts are called.
 
 // A file's name may hold two stations' names, and Linux allows it 255 bytes.
 const max_station_name_bytes = 100
@@ -21,3 +21,18 @@ fn is_label(text: Str) -> Bool {
 
 // A route is one-way.
 pub data Route { from: StationName, to: StationName }
+
+// Each station numbers the counts that it starts, so dock-2 is the dock's second.
+pub data CountId { starter: StationName, number: Size }
+
+pub CountId is Shown, FromText {
+  misfit = "must be a count's name, such as dock-2"
+
+  fn text(self) -> Text { "{@starter}-{@number}" }
+
+  fn read(text: Str) -> CountId? {
+    (starter, digits) = text.cut_last('-')
+    number = try (try digits).parse_digits(10)
+    CountId { starter: try StationName.of(starter), number: try Size.of(number) }
+  }
+}

@@ -1,10 +1,25 @@
 // What a station writes for others to read. Each paper is one file.
-import ./names { Pallet, Route }
+import ./names { CountId, Pallet, Route, StationName }
 
 // The letters on a route are numbered from 1, and are taken in that order. That turns a folder
 // into the first-in, first-out channel that Chandy and Lamport's algorithm needs.
 pub data Letter { route: Route, number: Size, body: Body }
 
-pub type Body = transfer(Set<Pallet>)
+pub type Body = transfer(Set<Pallet>) | marker(CountId)
 
-pub type Paper = letter(Letter)
+// A station's record for one count. `sent` and `received` have the last letter's number on each
+// route at that instant, which is what "before the record" and "after it" mean.
+pub data StockSheet {
+  count: CountId,
+  station: StationName,
+  pallets: Set<Pallet>,
+  sent: Map<StationName, Size>,
+  received: Map<StationName, Size>,
+}
+
+// The transfers that came along a route between its receiver's record and its sender's marker.
+pub data RouteSheet { count: CountId, route: Route, transfers: List<Transfer> = [] }
+
+pub data Transfer { number: Size, pallets: Set<Pallet> }
+
+pub type Paper = letter(Letter) | stock_sheet(StockSheet) | route_sheet(RouteSheet)

@@ -1,7 +1,7 @@
 // One station's rules. Nothing here touches a file: what the station has to tell others goes in
 // its outbox, which is saved together with the change that caused it.
-import ./names { Pallet, Route, StationName }
-import ./papers { Letter, Paper }
+import ./names { CountId, Pallet, Route, StationName }
+import ./papers { Letter, Paper, RouteSheet, StockSheet, Transfer }
 import ./plan { Plan }
 
 pub type Station {
@@ -10,11 +10,21 @@ pub type Station {
   // The number of the last letter that was sent to each destination, and taken from each source.
   pub readonly sent: Map<StationName, Size>,
   pub readonly received: Map<StationName, Size>,
+  // A sheet for each marker that's still to come, of the counts that have been recorded here.
+  pub readonly open_sheets: List<RouteSheet> = [],
   pub readonly outbox: List<Paper> = [],
+  // How many of each station's counts have been recorded here. Markers can't overtake each other,
+  // so one station's counts get everywhere in the order that it started them.
+  recorded: Map<StationName, Size> = Map(),
 }
 
 // Why a station won't send some pallets, or won't take a letter.
-pub type Refusal = no_route(Route) | not_held(Pallet) | already_held(Pallet) | out_of_turn
+pub type Refusal =
+  | no_route(Route)
+  | not_held(Pallet)
+  | already_held(Pallet)
+  | out_of_turn
+  | stray_marker(CountId)
 
 Refusal is Shown {
   fn text(self) -> LogLine {
@@ -23,6 +33,7 @@ Refusal is Shown {
       :not_held(pallet) => "pallet {pallet} isn't at this station"
       :already_held(pallet) => "pallet {pallet} is already at this station"
       :out_of_turn => "it isn't the next on any route to this station"
+      :stray_marker(count) => "no marker for count {count} is due on this route"
     }
   }
 }
@@ -86,24 +97,104 @@ pub fn Station.receive(edit self, letter: Letter) {
     }
   }
 
-  from = letter.route.from
-  if letter.route.to != @name or @received.get(from) != letter.number - 1 {
-    fail Refusal.out_of_turn
+  // No count holds up a transfer, and each that's waiting on its route notes it.
+  claim if letter.body is :transfer(pallets) {
+    succeeds
+      == ((old self).is_next(letter) and every pallet in pallets { not (old @stock).has(pallet) })
   }
+
+  claim if succeeds and letter.body is :transfer(pallets) {
+    transfer = Transfer { number: letter.number, pallets }
+    @open_sheets.size == (old @open_sheets).size and every at, sheet in old @open_sheets {
+      noted = if sheet.route == letter.route {
+        sheet.transfers + [transfer]
+      } else {
+        sheet.transfers
+      }
+
+      identical(@open_sheets[at].transfers, noted)
+    }
+  }
+
+  if not @is_next(letter) { fail Refusal.out_of_turn }
 
   match letter.body {
-    :transfer(pallets) => @unload(pallets)
+    :transfer(pallets) => @unload(letter.route, Transfer { number: letter.number, pallets })
+    :marker(count) => @take_marker(letter.route, count)
   }
 
-  @received[from] = letter.number
+  @received[letter.route.from] = letter.number
 }
 
-fn Station.unload(edit self, pallets: Set<Pallet>) {
-  for pallet in pallets {
+fn Station.is_next(self, letter: Letter) -> Bool {
+  letter.route.to == @name and @received.get(letter.route.from) == letter.number - 1
+}
+
+fn Station.unload(edit self, route: Route, transfer: Transfer) {
+  for pallet in transfer.pallets {
     if @stock.has(pallet) { fail Refusal.already_held(pallet) }
   }
 
-  @stock.add_all(pallets)
+  @stock.add_all(transfer.pallets)
+  for edit sheet in @open_sheets {
+    if sheet.route == route { sheet.transfers.push(transfer) }
+  }
+}
+
+pub fn Station.start_count(edit self) -> CountId {
+  count = @next_count(@name)
+  @record(count)
+  count
+}
+
+fn Station.next_count(self, starter: StationName) -> CountId {
+  CountId { starter, number: (@recorded.get(starter) else 0) + 1 }
+}
+
+// A count's first marker makes the station record, and each marker closes its own route's sheet.
+fn Station.take_marker(edit self, route: Route, count: CountId) {
+  if count == @next_count(count.starter) { @record(count) }
+
+  at = @open_sheets.find_where(sheet => sheet.count == count and sheet.route == route)
+    else fail Refusal.stray_marker(count)
+  @outbox.push(:route_sheet(@open_sheets.remove(at)))
+}
+
+fn Station.record(edit self, count: CountId) {
+  // The sheet shows the station as it was, and no pallet moves.
+  claim identical(@stock, old @stock)
+  claim @outbox.get((old @outbox).size) is some(:stock_sheet(sheet))
+    and identical(sheet, (old self).stock_sheet(count))
+
+  // The very next letter on every route out is a marker, and every route in gets a blank sheet.
+  claim every to, last in old @sent {
+    @sent.get(to) == last + 1 and any paper in @outbox {
+      paper is :letter(letter)
+        and letter.route == Route { from: @name, to }
+        and letter.number == last + 1
+        and letter.body == :marker(count)
+    }
+  }
+
+  claim every from, _ in @received {
+    @open_sheets.has(RouteSheet { count, route: Route { from, to: @name } })
+  }
+
+  @recorded[count.starter] = count.number
+  @outbox.push(:stock_sheet(@stock_sheet(count)))
+  for to, edit last in @sent {
+    last += 1
+    marker = Letter { route: Route { from: @name, to }, number: last, body: :marker(count) }
+    @outbox.push(:letter(marker))
+  }
+
+  for from, _ in @received {
+    @open_sheets.push(RouteSheet { count, route: Route { from, to: @name } })
+  }
+}
+
+fn Station.stock_sheet(self, count: CountId) -> StockSheet {
+  StockSheet { count, station: @name, pallets: @stock, sent: @sent, received: @received }
 }
 
 pub fn Station.empty_outbox(edit self) -> List<Paper> { replace(edit @outbox, []) }

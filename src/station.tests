@@ -43,3 +43,39 @@ test "a second pallet with the same label isn't merged with the first" {
 
   expect b.receive(letter) fails :already_held("P3")
 }
+
+fn Station.closed_sheets(self) -> List<RouteSheet> {
+  @outbox.filter_map(paper => if paper is :route_sheet(sheet) { sheet } else { none })
+}
+
+test "a transfer that crosses a marker goes on the route's sheet, and a later one doesn't" {
+  var a = new_station("a"), b = new_station("b")
+  count = a.start_count()
+  _ = a.send("b", Set.of(["P1"]))
+  _ = b.send("a", Set.of(["P3"]))
+
+  for letter in a.post() { b.receive(letter) }
+  expect b.outbox[1] is :stock_sheet(record) and record.pallets.is_empty()
+  expect b.closed_sheets() == [RouteSheet { count, route: Route { from: "a", to: "b" } }]
+  _ = b.send("a", Set.of(["P1"]))
+
+  for letter in b.post() { a.receive(letter) }
+  expect a.closed_sheets() is [sheet]
+    and sheet.transfers == [Transfer { number: 1, pallets: Set.of(["P3"]) }]
+  expect a.open_sheets.is_empty() and b.open_sheets.is_empty() and a.stock.size == 3
+}
+
+test "a marker for a count that's over, or that skips one, is refused" {
+  var a = new_station("a"), b = new_station("b")
+  _ = a.start_count()
+  marker = a.post()[0]
+  b.receive(marker)
+  stray = CountId { starter: "a", number: each(0, 1, 3) }
+  expect b.receive(Letter { ..marker, number: 2, body: :marker(stray) }) fails :stray_marker(_)
+}
+
+test "a count's name reads back, even if its station's has a dash" {
+  count = CountId { starter: "bay-7", number: 12 }
+  expect "{count}" == "bay-7-12" and CountId.read("bay-7-12") == count
+  expect CountId.read(each("dock", "dock-", "-1", "../x-1")) is none
+}
