@@ -1,0 +1,147 @@
+// A whole floor of stations in memory, watched by an observer who has what no station does: one
+// clock. The observer works out what each report has to say from SPEC.md's words, and knows nothing
+// of markers.
+import random
+import ./names { CountId, Pallet, Route, StationName }
+import ./papers { Letter }
+import ./plan { Plan }
+import ./report { Report, Sheets }
+import ./station { Station }
+
+// One pallet's ride along one route.
+data Trip { pallet: Pallet, route: Route, number: Int, sent_at: Int, received_at: Int? = none }
+
+type Floor {
+  plan: Plan,
+  stations: Map<StationName, Station>,
+  queues: Map<Route, List<Letter>>,
+  sheets: Map<CountId, Sheets> = Map(),
+  // What the observer has seen.
+  now: Int = 0,
+  trips: List<Trip> = [],
+  recorded_at: Map<(CountId, StationName), Int> = Map(),
+}
+
+// A one-way ring of two to five stations, with some shortcuts.
+fn Floor.new(edit rng: random.Rng) -> Floor {
+  size = 2 + rng.below(4)
+  var text = ""
+  for at in 0..size { text.add("station s{at} A{at} B{at}\n") }
+  for from in 0..size {
+    for to in 0..size {
+      if to == (from + 1) % size or (to != from and rng.below(3) == 0) {
+        text.add("route s{from} s{to}\n")
+      }
+    }
+  }
+
+  floor_plan = Plan.parse(text)
+  Floor {
+    stations: Map.of(floor_plan.stations.keys(), name => (name, Station.new(floor_plan, name))),
+    queues: Map.of(floor_plan.routes.keys(), route => (route, List<Letter>())),
+    plan: floor_plan,
+  }
+}
+
+fn Floor.send(edit self, route: Route, edit rng: random.Rng) {
+  pallets = @stations[route.from].stock.filter(_ => rng.below(2) == 0)
+  number = @stations[route.from].send(route.to, pallets)
+  for pallet in pallets { @trips.push(Trip { pallet, route, number, sent_at: @now }) }
+  @end_step(route.from)
+}
+
+fn Floor.deliver(edit self, route: Route) {
+  if @queues[route].is_empty() { return }
+  letter = @queues[route].remove(0)
+  @stations[route.to].receive(letter)
+  for edit trip in @trips {
+    if trip.route == route and trip.number == letter.number { trip.received_at = @now }
+  }
+
+  @end_step(route.to)
+}
+
+fn Floor.start_count(edit self, name: StationName) {
+  count = @stations[name].start_count()
+  expect not @sheets.has(count)
+  @sheets[count] = Sheets {}
+  @end_step(name)
+}
+
+fn Floor.end_step(edit self, name: StationName) {
+  for paper in @stations[name].empty_outbox() {
+    match paper {
+      :letter(letter) => @queues[letter.route].push(letter)
+      :stock_sheet(sheet) => {
+        expect @sheets[sheet.count].stock.put(name, sheet) is none
+        @recorded_at[(sheet.count, name)] = @now
+      }
+      :route_sheet(sheet) => {
+        expect @sheets[sheet.count].routes.put(sheet.route, sheet) is none
+      }
+    }
+  }
+
+  @now += 1
+}
+
+fn Floor.was_in_transit(self, count: CountId, trip: Trip) -> Bool {
+  senders_record = @recorded_at.get((count, trip.route.from)) else return false
+  receivers_record = @recorded_at.get((count, trip.route.to)) else return false
+  trip.sent_at < senders_record and (trip.received_at else @now) > receivers_record
+}
+
+// Returns whether the count is complete.
+fn Floor.check(self, count: CountId) -> Bool {
+  found = Report.of(@plan, count, @sheets[count])
+  silent = @plan.stations.keys().filter(name => not @recorded_at.has((count, name)))
+  expect found.never_answered == silent
+
+  var places = List<Pallet>()
+  for _, sheet in found.at_rest { places.extend(sheet.pallets.keys()) }
+  at_rest = places.size
+
+  between = @trips.filter(trip => @was_in_transit(count, trip))
+  for listed in found.in_transit {
+    for pallet in listed.transfer.pallets {
+      expect between.any(trip => {
+        trip.pallet == pallet
+          and trip.route == listed.route
+          and trip.number == listed.transfer.number
+      })
+
+      places.push(pallet)
+    }
+  }
+
+  if found.verdict == :incomplete { return false }
+  expect found.verdict == :complete and silent.is_empty()
+  expect places.size - at_rest == between.size
+  expect places.sorted() == @plan.starts_at.keys().sorted()
+  true
+}
+
+test "overlapping counts agree with the observer, in any order of events" (seed: u64) {
+  var rng = random.new(seed)
+  var floor = Floor.new(edit rng)
+  routes = floor.plan.routes.keys()
+  for step in 0..100 {
+    route = routes[rng.below(routes.size)]
+    match rng.below(16) {
+      0 => floor.start_count(route.from)
+      1..=6 => floor.send(route, edit rng)
+      else => floor.deliver(route)
+    }
+
+    if step % 10 == 0 {
+      for count, _ in floor.sheets { _ = floor.check(count) }
+    }
+  }
+
+  while floor.queues.any((_, letters) => not letters.is_empty()) {
+    for route in routes { floor.deliver(route) }
+  }
+
+  for count, _ in floor.sheets { expect floor.check(count) }
+  expect floor.stations.all((_, each_station) => each_station.open_sheets.is_empty())
+}
