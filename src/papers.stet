@@ -1,4 +1,5 @@
 // What a station writes for others to read. Each paper is one file.
+import json { Json }
 import ./names { CountId, Pallet, Route, StationName }
 
 // The letters on a route are numbered from 1, and are taken in that order. That turns a folder
@@ -23,3 +24,7 @@ pub data RouteSheet { count: CountId, route: Route, transfers: List<Transfer> = 
 pub data Transfer { number: Size, pallets: Set<Pallet> }
 
 pub type Paper = letter(Letter) | stock_sheet(StockSheet) | route_sheet(RouteSheet)
+
+pub Letter is Json { is_saved = true }
+pub StockSheet is Json { is_saved = true }
+pub RouteSheet is Json { is_saved = true }

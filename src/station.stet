@@ -1,5 +1,6 @@
 // One station's rules. Nothing here touches a file: what the station has to tell others goes in
 // its outbox, which is saved together with the change that caused it.
+import json { Json }
 import ./names { CountId, Pallet, Route, StationName }
 import ./papers { Letter, Paper, RouteSheet, StockSheet, Transfer }
 import ./plan { Plan }
@@ -17,6 +18,8 @@ pub type Station {
   // so one station's counts get everywhere in the order that it started them.
   recorded: Map<StationName, Size> = Map(),
 }
+
+pub Station is Json { is_saved = true }
 
 // Why a station won't send some pallets, or won't take a letter.
 pub type Refusal =
