@@ -1,6 +1,7 @@
 // These tests run the real main on a simulated machine.
 import server/scenarios {
-  CommandResult, check_all_or_nothing, check_concurrent, run_command, write_file,
+  CommandResult, HostProcess, becomes_true, check_all_or_nothing, check_concurrent, read_file,
+  remove_file, run_command, start_command, wait, write_file,
 }
 
 const ring = """
@@ -30,7 +31,8 @@ fn failure(message: Str) -> CommandResult {
 
 test "a new store has the plan's pallets" with scenarios {
   with_store(() => {
-    expect run_command("status s").stdout == "dock: P1 P2\nchill: P3\nfreezer: P4\n"
+    expect run_command("status s").stdout
+      == "dock (stopped): P1 P2\nchill (stopped): P3\nfreezer (stopped): P4\n"
   })
 }
 
@@ -46,4 +48,73 @@ test "init doesn't replace a store, or make one from a bad plan" with scenarios 
 
 test "init makes a whole store or none" with scenarios {
   with_plan(() => check_all_or_nothing("init s plan", reads: ["status s"]))
+}
+
+fn start_station(arguments: Str) -> HostProcess {
+  process = start_command("station s {arguments}")
+  expect becomes_true(5s, () => process.stderr().contains(": running"))
+  process
+}
+
+fn stock_at(name: Str) -> Text {
+  lines = run_command("status s").stdout
+  line = lines.lines().first_where(line => line.starts_with("{name} ")) else panic("no {name}")
+  (line.cut(':').1 else panic("no colon")).trim()
+}
+
+fn transfer_file(number: Int) -> Text { "s/stations/chill/inbox/dock.00000{number}.transfer" }
+
+test "transfers wait in the inbox of a station that's stopped" with scenarios {
+  with_store(() => {
+    dock = start_station("dock --forklift 1s")
+    wait(3s)
+    expect run_command("status s").stdout
+      == "dock (running):\nchill (stopped): P3\nfreezer (stopped): P4\n"
+    expect read_file(transfer_file(2)) is not none
+
+    _ = start_station("chill")
+    wait(500ms)
+    expect stock_at("chill") == "P1 P2 P3" and read_file(transfer_file(2)) is none
+
+    dock.signal(:term)
+    expect dock.wait_for_exit(1s) == 0
+  })
+}
+
+test "a station can't be run twice at once, or be one that isn't in the plan" with scenarios {
+  with_store(() => {
+    _ = start_station("dock")
+    expect run_command("station s dock") == failure("station dock is already running")
+    expect run_command("station s roof") == failure("the plan has no station roof")
+  })
+}
+
+test "a missing or damaged transfer holds up its route until it's put back" with scenarios {
+  with_store(() => {
+    _ = start_station("dock --forklift 1s")
+    wait(3s)
+    first = read_file(transfer_file(1)) else panic("it wasn't sent")
+    if each(true, false) {
+      remove_file(transfer_file(1))
+    } else {
+      write_file(transfer_file(1), first[..20])
+    }
+
+    chill = start_station("chill")
+    wait(5s)
+    expect stock_at("chill") == "P3"
+    expect chill.stderr().count("waiting for letter 1 from dock") == 1
+
+    write_file(transfer_file(1), first)
+    wait(2s)
+    expect stock_at("chill") == "P1 P2 P3"
+  })
+}
+
+test "a station whose state is damaged doesn't start over from the plan" with scenarios {
+  with_store(() => {
+    write_file("s/stations/dock/state.json", "")
+    refused = run_command("station s dock")
+    expect refused.exit_code == 1 and refused.stderr.contains("is damaged")
+  })
 }

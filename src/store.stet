@@ -2,13 +2,17 @@
 //
 //     plan.txt
 //     stations/dock/state.json
-//     stations/dock/inbox/
+//     stations/dock/inbox/chill.000007.transfer   the seventh letter from chill to dock
+//     stations/dock/inbox/chill.000008.marker
+//     counts/chill-1/dock.stock                   the dock's record for chill's first count
+//     counts/chill-1/chill.dock.route             what was in transit from chill to dock
 import error
 import file_trees
 import io
 import json { Json }
 import system
-import ./names { StationName }
+import ./names { CountId, Route, StationName }
+import ./papers { Letter, Paper }
 import ./plan { Plan }
 import ./station { Station }
 
@@ -54,6 +58,65 @@ pub fn Store.inbox(self, name: StationName) -> Path { "{@station_folder(name)}/i
 
 pub fn Store.load_station(self, name: StationName) -> Station {
   read<Station>("{@station_folder(name)}/state.json")
+}
+
+pub fn Store.save_station(self, state: Station) {
+  io.save("{@station_folder(state.name)}/state.json", encode(state))
+}
+
+// The kernel releases the lock however the process ends, so it's never left stale.
+pub fn Store.lock_station(self, name: StationName) -> io.Lock {
+  // The wait is for `is_running`, which holds the lock for a moment.
+  io.lock("{@station_folder(name)}/", 2s) catch io.Error { reason: :busy, .. } {
+    fail error.other("station {name} is already running")
+  }
+}
+
+pub fn Store.is_running(self, name: StationName) -> Bool {
+  _lock = io.lock(
+    "{@station_folder(name)}/",
+    0s,
+    shared: true,
+  ) catch io.Error { reason: :busy, .. } {
+    return true
+  }
+
+  false
+}
+
+// What a letter's file name says.
+pub data Envelope { file: Text, from: StationName, number: Int }
+
+pub fn Envelope.of(file: Str) -> Envelope? {
+  [from, digits, "transfer" | "marker"] = file.split('.').list() else return none
+  Envelope { file, from: try StationName.of(from), number: try digits.to_int() }
+}
+
+fn letter_file(letter: Letter) -> Text {
+  kind = match letter.body {
+    :transfer(_) => "transfer"
+    :marker(_) => "marker"
+  }
+
+  "{letter.route.from}.{letter.number.zero_pad(6)}.{kind}"
+}
+
+pub fn Store.count_folder(self, count: CountId) -> Path { "{@top}/counts/{count.text()}" }
+fn stock_file(name: StationName) -> Text { "{name}.stock" }
+fn route_file(route: Route) -> Text { "{route.from}.{route.to}.route" }
+
+// The file appears whole, by a rename, and is durable when this returns.
+pub fn Store.post(self, paper: Paper) {
+  match paper {
+    :letter(letter) => io.save("{@inbox(letter.route.to)}/{letter_file(letter)}", encode(letter))
+    :stock_sheet(sheet) => @hand_in(sheet.count, stock_file(sheet.station), encode(sheet))
+    :route_sheet(sheet) => @hand_in(sheet.count, route_file(sheet.route), encode(sheet))
+  }
+}
+
+fn Store.hand_in(self, count: CountId, file: Str, sheet: Str) {
+  io.make_folders(@count_folder(count))
+  io.save("{@count_folder(count)}/{file}", sheet)
 }
 
 pub fn encode<T: Json>(value: T) -> Text { "{json.encode(value)}\n" }

@@ -1,0 +1,30 @@
+// Sleeps until something happens in a folder.
+import file_watch { TreeWatch }
+import io
+import tasks
+
+// inotify doesn't report everything, such as a read that would work now, so look this often anyway.
+const watching_interval = 1s
+const polling_interval = 100ms
+
+pub type FolderWatch { events: TreeWatch? }
+
+// Start this before the first look at the folder, so that nothing can arrive unseen between the
+// two.
+pub fn FolderWatch.start(folder: Path) -> FolderWatch {
+  // Linux usually allows a user only 128 inotify instances. Beyond those, this polls.
+  events = file_watch.watch_tree(folder, []) catch io.Error { reason: :too_many, .. } {
+    return FolderWatch { events: none }
+  }
+
+  FolderWatch { events }
+}
+
+// Returns after `limit` at the latest, and may return though nothing has changed.
+pub fn FolderWatch.wait(edit self, limit: Duration) {
+  if edit @events is some(events) {
+    _ = tasks.limit_waits(min(limit, watching_interval), () => events.next())
+  } else {
+    _ = tasks.sleep(min(limit, polling_interval))
+  }
+}

@@ -1,0 +1,102 @@
+// A station's process. Each round takes what's in the inbox, and then does three things in an order
+// that survives a crash between any two file operations:
+//
+// 1. It saves the station, with its outbox. Until then, nobody else has seen anything of the round.
+// 2. It posts the outbox. After a crash it posts it again, and receivers know repeats by number.
+// 3. It removes the letters that it took. After a crash those are repeats too.
+import io
+import system
+import tasks
+import ./folder_watch { FolderWatch }
+import ./names { StationName }
+import ./papers { Letter }
+import ./station { Station }
+import ./store { Envelope, Store, read }
+
+type Worker {
+  store: Store,
+  station: Station,
+  forklift: Forklift?,
+  has_changed: Bool = false,
+  // What has been logged already, since a stuck file is met again in every round.
+  warnings: Set<Text> = Set(),
+}
+
+// Sends a pallet somewhere at random, once in each interval.
+data Forklift { interval: Duration, due: MonotonicTime }
+
+// Runs the station until its task is canceled. If it can't write a file it fails, and the next run
+// carries on from what was saved.
+pub fn run(store: Store, name: StationName, forklift_interval: Duration?) {
+  _lock = store.lock_station(name)
+  var inbox = FolderWatch.start(store.inbox(name))
+  forklift =
+    forklift_interval.map(interval => Forklift { interval, due: Clock.monotonic() + interval })
+  var worker = Worker { store, station: store.load_station(name), forklift }
+
+  // The last run may have been killed before its save was durable, or its outbox was posted.
+  worker.commit()
+  Log.line("{name}: running")
+
+  while not tasks.is_canceled() {
+    tasks.uncanceled(forever, () => worker.run_round())
+    inbox.wait(worker.forklift.map(lift => lift.due - Clock.monotonic()) else forever)
+  }
+}
+
+fn Worker.run_round(edit self) {
+  inbox = @store.inbox(@station.name)
+  files = io.list_names(inbox)
+  envelopes = files.filter_map(file => Envelope.of(file)).sorted_by(envelope => envelope.number)
+  for envelope in envelopes { @take_letter(envelope) }
+  @drive_forklift()
+
+  if @has_changed { @commit() }
+  for envelope in envelopes {
+    if @has_taken(envelope) { io.remove("{inbox}/{envelope.file}", durable: false) }
+  }
+}
+
+fn Worker.commit(edit self) {
+  claim before Store.post(_, _) { Store.save_station returned _ }
+
+  @store.save_station(@station)
+  @has_changed = false
+  for paper in @station.empty_outbox() { @store.post(paper) }
+}
+
+fn Worker.has_taken(self, envelope: Envelope) -> Bool {
+  @station.received.get(envelope.from) is some(last) and envelope.number <= last
+}
+
+// A letter that's missing or can't be taken holds up its route, and only that. Skipping it would
+// lose its pallets.
+fn Worker.take_letter(edit self, envelope: Envelope) {
+  if @has_taken(envelope) { return }
+  if @station.received.get(envelope.from) is some(last) and envelope.number > last + 1 {
+    return @warn("waiting for letter {last + 1} from {envelope.from}, with later ones behind it")
+  }
+
+  @station.receive(read<Letter>("{@store.inbox(@station.name)}/{envelope.file}")) catch e {
+    return @warn("can't take {envelope.file}: {e}")
+  }
+
+  @has_changed = true
+}
+
+fn Worker.warn(edit self, warning: LogLine) {
+  if @warnings.add("{warning}") { Log.line("{@station.name}: {warning}") }
+}
+
+fn Worker.drive_forklift(edit self) {
+  edit forklift = @forklift else return
+  now = Clock.monotonic()
+  if now < forklift.due { return }
+  forklift.due = now + forklift.interval
+  if @station.stock.is_empty() or @station.sent.is_empty() { return }
+
+  pallet = copy @station.stock.key_at(Random.below(@station.stock.size))
+  to = copy @station.sent.key_at(Random.below(@station.sent.size))
+  _ = @station.send(to, Set.of([pallet])) catch _ { panic("the pallet and the route are its own") }
+  @has_changed = true
+}
