@@ -1,4 +1,5 @@
 // These tests run the real main on a simulated machine.
+import sim
 import server/scenarios {
   CommandResult, HostProcess, becomes_true, check_all_or_nothing, check_concurrent, read_file,
   remove_file, run_command, start_command, wait, write_file,
@@ -116,5 +117,82 @@ test "a station whose state is damaged doesn't start over from the plan" with sc
     write_file("s/stations/dock/state.json", "")
     refused = run_command("station s dock")
     expect refused.exit_code == 1 and refused.stderr.contains("is damaged")
+  })
+}
+
+fn start_all() -> List<HostProcess> {
+  ["dock", "chill", "freezer"].map(name => start_station(name))
+}
+
+test "a move takes effect without waiting for the next look at the inbox" with scenarios {
+  with_store(() => {
+    _ = start_all()
+    expect run_command("move s dock chill P1 P2 --wait 300ms")
+      == CommandResult { stdout: "Sent from dock to chill as transfer 1.\n" }
+    expect run_command("move s chill freezer P1 --wait 300ms").exit_code == 0
+    wait(300ms)
+    expect stock_at("chill") == "P2 P3" and stock_at("freezer") == "P1 P4"
+  })
+}
+
+test "a move that can't be made moves nothing" with scenarios {
+  with_store(() => {
+    _ = start_all()
+    expect run_command("move s dock chill P1 P3")
+      == failure("station dock refused: pallet P3 isn't at this station")
+    expect run_command("move s dock freezer P1")
+      == failure("station dock refused: there's no route from dock to freezer")
+    expect run_command("move s roof dock P1") == failure("the plan has no station roof")
+    expect run_command("move s dock chill").exit_code == 2
+    expect stock_at("dock") == "P1 P2"
+  })
+}
+
+test "an order that's given up on isn't carried out later" with scenarios {
+  with_store(() => {
+    expect run_command("move s dock chill P1")
+      == failure("station dock didn't take the order, so nothing was done")
+
+    interrupted = start_command("move s dock chill P2")
+    wait(1s)
+    interrupted.signal(:int)
+    expect interrupted.wait_for_exit(1s) == 130
+
+    _ = start_all()
+    wait(2s)
+    expect stock_at("dock") == "P1 P2"
+  })
+}
+
+test "of three drivers who move the same pallet at once, one succeeds" with scenarios {
+  with_store(() => {
+    _ = start_station("dock")
+    codes = simulate(
+      only: [],
+      () => tasks.map_index(3, _ => run_command("move s dock chill P1 --wait 1h").exit_code),
+    )
+    expect codes.sorted() == [0, 1, 1] and stock_at("dock") == "P2"
+  })
+}
+
+test "a command that gives up just as the station takes its order says which of them won"
+    with scenarios {
+  with_store(() => {
+    _ = start_station("dock")
+    sim.set_max_delay(50ms)  // So that a reply always comes within the command's last wait.
+    moved = simulate(only: [], () => run_command("move s dock chill P1 --wait 0s"))
+    wait(2s)
+    expect (moved.exit_code, stock_at("dock")) is (0, "P2") | (1, "P1 P2")
+  })
+}
+
+test "a stray file or a damaged order doesn't stop a station" with scenarios {
+  with_store(() => {
+    for file in ["notes.txt", "1.order", "roof.1.marker"] {
+      write_file("s/stations/dock/inbox/{file}", "?")
+    }
+
+    _ = start_station("dock")
+    expect run_command("move s dock chill P1").exit_code == 0
   })
 }

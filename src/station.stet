@@ -29,6 +29,8 @@ pub type Refusal =
   | out_of_turn
   | stray_marker(CountId)
 
+pub Refusal is Json
+
 Refusal is Shown {
   fn text(self) -> LogLine {
     match self {

@@ -4,6 +4,7 @@
 //     stations/dock/state.json
 //     stations/dock/inbox/chill.000007.transfer   the seventh letter from chill to dock
 //     stations/dock/inbox/chill.000008.marker
+//     stations/dock/replies/                      see orders.stet
 //     counts/chill-1/dock.stock                   the dock's record for chill's first count
 //     counts/chill-1/chill.dock.route             what was in transit from chill to dock
 import error
@@ -39,6 +40,7 @@ pub fn Store.create(top: Path, plan_text: Str) -> Store {
       state = encode(Station.new(floor_plan, name))
       tree.add_file("stations/{name}/state.json", add => add(state))
       tree.add_folder("stations/{name}/inbox")
+      tree.add_folder("stations/{name}/replies")
     }
   })
 
@@ -55,6 +57,7 @@ pub fn Store.check_station(self, name: StationName) {
 
 fn Store.station_folder(self, name: StationName) -> Path { "{@top}/stations/{name}" }
 pub fn Store.inbox(self, name: StationName) -> Path { "{@station_folder(name)}/inbox" }
+pub fn Store.replies(self, name: StationName) -> Path { "{@station_folder(name)}/replies" }
 
 pub fn Store.load_station(self, name: StationName) -> Station {
   read<Station>("{@station_folder(name)}/state.json")

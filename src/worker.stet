@@ -9,9 +9,10 @@ import system
 import tasks
 import ./folder_watch { FolderWatch }
 import ./names { StationName }
+import ./orders { Order, Reply, Ticket }
 import ./papers { Letter }
 import ./station { Station }
-import ./store { Envelope, Store, read }
+import ./store { Damaged, Envelope, Store, read }
 
 type Worker {
   store: Store,
@@ -49,9 +50,11 @@ fn Worker.run_round(edit self) {
   files = io.list_names(inbox)
   envelopes = files.filter_map(file => Envelope.of(file)).sorted_by(envelope => envelope.number)
   for envelope in envelopes { @take_letter(envelope) }
+  replies = files.filter_map(file => @take_order(try Ticket.of(@store, @station.name, file)))
   @drive_forklift()
 
   if @has_changed { @commit() }
+  for (ticket, reply) in replies { ticket.answer(reply) }
   for envelope in envelopes {
     if @has_taken(envelope) { io.remove("{inbox}/{envelope.file}", durable: false) }
   }
@@ -82,6 +85,26 @@ fn Worker.take_letter(edit self, envelope: Envelope) {
   }
 
   @has_changed = true
+}
+
+fn Worker.take_order(edit self, take ticket: Ticket) -> (Ticket, Reply)? {
+  order = ticket.take_order() catch Damaged(e) {
+    @warn("dropped an order: {e}")
+    return none
+  }
+
+  reply = @carry_out(try order) catch refusal { :refused(refusal) }
+  (ticket, reply)
+}
+
+fn Worker.carry_out(edit self, order: Order) -> Reply {
+  reply: Reply = match order {
+    :move(to, pallets) => :sent(@station.send(to, pallets))
+    :start_count => :started(@station.start_count())
+  }
+
+  @has_changed = true
+  reply
 }
 
 fn Worker.warn(edit self, warning: LogLine) {

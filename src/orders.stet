@@ -1,0 +1,92 @@
+// How a command asks a station's process to do something. It puts an order in the inbox, and waits
+// for the reply. The station takes an order by renaming it, and a command that's tired of waiting
+// takes it back in the same way, so exactly one of them gets it.
+import codec
+import error
+import io
+import json { Json }
+import tasks
+import ./folder_watch
+import ./names { CountId, Pallet, StationName }
+import ./station { Refusal }
+import ./store { Store, encode, read }
+
+pub type Order = move(to: StationName, pallets: Set<Pallet>) | start_count
+pub type Reply = sent(number: Size) | started(CountId) | refused(Refusal)
+
+pub Order is Json { is_saved = true }
+pub Reply is Json { is_saved = true }
+
+// How much longer to wait for the reply to an order that it's too late to take back.
+const last_chance = 2s
+
+pub type NoReply = withdrawn(StationName) | unconfirmed(StationName, cause: LogLine)
+
+NoReply is Shown {
+  fn text(self) -> LogLine {
+    match self {
+      :withdrawn(name) => "station {name} didn't take the order, so nothing was done"
+      :unconfirmed(name, cause) => "station {name} may have carried out the order, or not: {cause}"
+    }
+  }
+}
+
+// One order to one station.
+pub type Ticket { order_file: Path, taken_file: Path, reply_file: Path }
+
+fn Ticket.new(store: Store, name: StationName, id: Str) -> Ticket {
+  Ticket {
+    order_file: "{store.inbox(name)}/{id}.order",
+    taken_file: "{store.inbox(name)}/{id}.taken",
+    reply_file: "{store.replies(name)}/{id}.reply",
+  }
+}
+
+// Returns none if that file in the station's inbox isn't an order.
+pub fn Ticket.of(store: Store, name: StationName, file: Str) -> Ticket? {
+  Ticket.new(store, name, try file.strip_suffix(".order"))
+}
+
+// Returns none if the other side was first. The rename is durable, so a power cut can't bring back
+// an order that was carried out or withdrawn.
+pub fn Ticket.take_order(self) -> Order? {
+  io.rename(@order_file, @taken_file) catch io.Error { reason: :missing, .. } { return none }
+  order = read<Order>(@taken_file)
+  io.remove(@taken_file, durable: false)
+  order
+}
+
+// A reply needn't outlast a power cut, since the command that waits for it won't.
+pub fn Ticket.answer(self, reply: Reply) { io.save(@reply_file, encode(reply), durable: false) }
+
+pub fn ask(store: Store, name: StationName, order: Order, patience: Duration) -> Reply {
+  // With the time first, a listing has the oldest order first.
+  ticket = Ticket.new(store, name, "{Clock.now().ms()}-{codec.hex(Random.bytes(8))}")
+
+  io.save(ticket.order_file, encode(order)) catch e {
+    // After this kind of failure, the file may be there all the same.
+    if e.reason is :other { fail NoReply.unconfirmed(name, "{e}") }
+    fail e
+  }
+
+  reply = ticket.await_reply(store.replies(name), patience) catch e {
+    fail NoReply.unconfirmed(name, "{e}")
+  }
+
+  reply else fail NoReply.withdrawn(name)
+}
+
+// Returns none if the time ran out or the task was canceled, and the order was taken back.
+fn Ticket.await_reply(self, replies: Path, patience: Duration) -> Reply? {
+  if not folder_watch.wait_until(replies, patience, () => io.exists(@reply_file)) {
+    if as_cleanup(() => @take_order()) is not none { return none }
+
+    if not folder_watch.wait_until(replies, last_chance, () => io.exists(@reply_file)) {
+      fail error.other("no reply came")
+    }
+  }
+
+  reply = read<Reply>(@reply_file)
+  io.remove(@reply_file, durable: false)
+  reply
+}
