@@ -33,7 +33,7 @@ pub fn FolderWatch.wait(edit self, limit: Duration) {
 pub fn wait_until(folder: Path, patience: Duration, is_done: fn() -> Bool fails io.Error) -> Bool {
   deadline = Clock.monotonic() + patience
   var watch = FolderWatch.start(folder)
-  while not is_done() {
+  while not tasks.uncanceled(forever, is_done) {
     time_left = deadline - Clock.monotonic()
     if time_left <= 0s or tasks.is_canceled() { return false }
     watch.wait(time_left)

@@ -4,8 +4,11 @@ import error
 import io
 import sockets
 import tasks
-import ./names { Pallet, StationName }
+import ./folder_watch
+import ./names { CountId, Pallet, Route, StationName }
 import ./orders { NoReply, Order, Reply }
+import ./report { Report }
+import ./report_text
 import ./store { Store }
 import ./worker
 
@@ -16,6 +19,9 @@ type Command =
   | station(store: cli.File, name: StationName, StationOptions)
   // have a station send pallets
   | move(store: cli.File, from: StationName, to: StationName, pallets: Pallets, Patience)
+  // have a station start a count, and print the report
+  | count(store: cli.File, station: StationName, Patience)
+  | report(store: cli.File, count: CountId)  // print a count's report as it now stands
   | status(store: cli.File)  // show what each station holds now, which isn't a count
 
 data StationOptions {
@@ -32,65 +38,105 @@ type Interval = Duration where it > 0s, "must be more than 0s"
 Command is cli.Cli
 
 // 2 is for a wrong command line.
-table Exit    | code: u8 {
-  done        | 0
-  failed      | 1
-  unconfirmed | 5
+table Exit     | code: u8 {
+  done         | 0
+  failed       | 1
+  incomplete   | 3
+  inconsistent | 4
+  unconfirmed  | 5
 }
 
 // How long a station has to finish its round after a signal, or a command to take back its order.
 const stop_grace = 10s
 
-fn init(top: Path, plan_file: Path) {
+fn init(top: Path, plan_file: Path) -> Exit {
   created = Store.create(top, io.read_text(plan_file))
   stations = created.plan.stations.size.with_noun("station", "stations")
   routes = created.plan.routes.size.with_noun("route", "routes")
   pallets = created.plan.starts_at.size.with_noun("pallet", "pallets")
   Console.print("Set up {stations}, {routes} and {pallets}.")
+  :done
 }
 
-fn run_station(store: Store, name: StationName, options: StationOptions) {
+fn run_station(store: Store, name: StationName, options: StationOptions) -> Exit {
   store.check_station(name)
   _ = sockets.until_signal([:int, :term, :hup], stop_grace, () => {
     worker.run(store, name, options.forklift)
   })
+
+  :done
 }
 
 fn ask(store: Store, name: StationName, order: Order, patience: Duration) -> Reply {
   store.check_station(name)
-  (reply, received) = sockets.until_signal([:int, :term, :hup], stop_grace, () => {
-    orders.ask(store, name, order, patience)
-  })
-
-  if received is some(signal) { Signals.exit_with_signal(signal) }
+  reply = orders.ask(store, name, order, patience)
   if reply is :refused(refusal) { fail error.other("station {name} refused: {refusal}") }
   reply
 }
 
-fn move(store: Store, from: StationName, to: StationName, pallets: [Pallet], patience: Duration) {
-  :sent(number) = ask(store, from, :move(to, Set.of(pallets)), patience)
+fn move(store: Store, route: Route, pallets: [Pallet], patience: Duration) -> Exit {
+  :sent(number) = ask(store, route.from, :move(route.to, Set.of(pallets)), patience)
     else panic("a move is answered with its transfer")
-  Console.print("Sent from {from} to {to} as transfer {number}.")
+  Console.print("Sent from {route.from} to {route.to} as transfer {number}.")
+  :done
 }
 
-fn status(store: Store) {
-  for name in store.plan.stations {
-    held = store.load_station(name).stock.keys().sorted()
-    state = if store.is_running(name) { "running" } else { "stopped" }
-    Console.print("{name} ({state}):{held.map(pallet => " {pallet}").join("")}")
+fn take_count(store: Store, starter: StationName, patience: Duration) -> Exit {
+  :started(count) =
+    ask(store, starter, :start_count, patience) else panic("a count is answered with its name")
+  Log.line("Started count {count}.")
+  _ = folder_watch.wait_until(
+    store.count_folder(count),
+    patience,
+    () => store.has_all_sheets(count),
+  )
+
+  // After Ctrl-C, this shows how far the count has got.
+  tasks.uncanceled(forever, () => print_report(store, count))
+}
+
+fn print_report(store: Store, count: CountId) -> Exit {
+  claim if succeeds and result == :done {
+    last Report.of returned report and report.verdict == :complete
   }
+
+  report = Report.of(store.plan, count, store.read_sheets(count))
+  Console.print(report_text.render(report))
+  match report.verdict {
+    :complete => :done
+    :incomplete => :incomplete
+    :inconsistent => :inconsistent
+  }
+}
+
+fn status(store: Store) -> Exit {
+  for name in store.plan.stations {
+    state = if store.is_running(name) { "running" } else { "stopped" }
+    Console.print(report_text.pallet_line("{name}, {state}", store.load_station(name).stock.keys()))
+  }
+
+  :done
+}
+
+// A signal cancels the command's waits, and ends the program once the command has tidied up.
+fn interruptible<E>(command: fn() -> Exit fails E) -> Exit {
+  (exit, received) = sockets.until_signal([:int, :term, :hup], stop_grace, command)
+  if received is some(signal) { Signals.exit_with_signal(signal) }
+  exit
 }
 
 fn run(command: Command) -> Exit {
   match command {
     :init(top, plan_file) => init(top.path(), plan_file.path())
     :station(top, name, options) => run_station(Store.open(top.path()), name, options)
-    :move(top, from, to, pallets, patience) =>
-      move(Store.open(top.path()), from, to, pallets, patience.wait)
+    :move(top, from, to, pallets, patience) => interruptible(() => {
+      move(Store.open(top.path()), Route { from, to }, pallets, patience.wait)
+    })
+    :count(top, starter, patience) =>
+      interruptible(() => { take_count(Store.open(top.path()), starter, patience.wait) })
+    :report(top, count) => print_report(Store.open(top.path()), count)
     :status(top) => status(Store.open(top.path()))
   }
-
-  :done
 }
 
 pub fn main() -> u8 {

@@ -33,7 +33,7 @@ fn failure(message: Str) -> CommandResult {
 test "a new store has the plan's pallets" with scenarios {
   with_store(() => {
     expect run_command("status s").stdout
-      == "dock (stopped): P1 P2\nchill (stopped): P3\nfreezer (stopped): P4\n"
+      == "dock, stopped (2): P1 P2\nchill, stopped (1): P3\nfreezer, stopped (1): P4\n"
   })
 }
 
@@ -59,8 +59,9 @@ fn start_station(arguments: Str) -> HostProcess {
 
 fn stock_at(name: Str) -> Text {
   lines = run_command("status s").stdout
-  line = lines.lines().first_where(line => line.starts_with("{name} ")) else panic("no {name}")
-  (line.cut(':').1 else panic("no colon")).trim()
+  line =
+    lines.lines().first_where(line => line.starts_with("{name},")) else panic("no such station")
+  (line.cut(':').1 else "").trim()
 }
 
 fn transfer_file(number: Int) -> Text { "s/stations/chill/inbox/dock.00000{number}.transfer" }
@@ -70,7 +71,7 @@ test "transfers wait in the inbox of a station that's stopped" with scenarios {
     dock = start_station("dock --forklift 1s")
     wait(3s)
     expect run_command("status s").stdout
-      == "dock (running):\nchill (stopped): P3\nfreezer (stopped): P4\n"
+      == "dock, running (0)\nchill, stopped (1): P3\nfreezer, stopped (1): P4\n"
     expect read_file(transfer_file(2)) is not none
 
     _ = start_station("chill")
@@ -194,5 +195,106 @@ test "a stray file or a damaged order doesn't stop a station" with scenarios {
 
     _ = start_station("dock")
     expect run_command("move s dock chill P1").exit_code == 0
+  })
+}
+
+test "a count waits for a stopped station, and catches what it sends before it answers"
+    with scenarios {
+  with_store(() => {
+    _ = start_station("dock")
+    _ = start_station("freezer")
+    expect run_command("count s dock") == CommandResult {
+      exit_code: 3,
+      stderr: "Started count dock-1.\n",
+      stdout: """
+        Count dock-1: INCOMPLETE
+        Pallets: 2 at rest, 0 in transit, 2 not found
+
+        At rest:
+          dock (2): P1 P2
+
+        In transit: none
+
+        Never answered:
+          chill
+          freezer (no marker has been sent to it)
+
+        Routes not yet counted:
+          dock -> chill
+          chill -> freezer
+          freezer -> dock
+
+        Not found:
+          P3 P4
+
+        """,
+    }
+
+    // P1 leaves after the dock's record, and P4 before the freezer's.
+    expect run_command("move s dock chill P1").exit_code == 0
+    expect run_command("move s freezer dock P4").exit_code == 0
+    _ = start_station("chill")
+    wait(1s)
+    expect run_command("report s dock-1") == CommandResult {
+      stdout: """
+        Count dock-1: COMPLETE
+        Pallets: 3 at rest, 1 in transit, 0 not found
+
+        At rest:
+          dock (2): P1 P2
+          chill (1): P3
+          freezer (0)
+
+        In transit:
+          freezer -> dock, transfer 1 (1): P4
+
+        Never answered: none
+
+        """,
+    }
+  })
+}
+
+test "a store of one empty station can be counted" with scenarios {
+  with_plan(() => {
+    write_file("plan", "station dock")
+    expect run_command("init s plan").exit_code == 0
+    _ = start_station("dock")
+    expect run_command("count s dock").stdout.starts_with("Count dock-1: COMPLETE")
+    expect run_command("report s dock-2") == failure("there's no count dock-2")
+  })
+}
+
+test "Ctrl-C prints how far a count has got" with scenarios {
+  with_store(() => {
+    _ = start_station("dock")
+    counting = start_command("count s dock --wait 1h")
+    wait(1s)
+    counting.signal(:int)
+    expect counting.wait_for_exit(1s) == 130
+    expect counting.stdout().starts_with("Count dock-1: INCOMPLETE")
+  })
+}
+
+test "a count with a sheet that's edited, cut short or removed isn't complete" with scenarios {
+  with_store(() => {
+    _ = start_all()
+    expect run_command("count s dock").exit_code == 0
+    file = "s/counts/dock-1/chill.stock"
+    sheet = read_file(file) else panic("it wasn't handed in")
+
+    write_file(file, sheet.replace("P3", "P4"))
+    edited = run_command("report s dock-1")
+    expect edited.exit_code == 4 and edited.stdout.starts_with("Count dock-1: INCONSISTENT")
+    expect edited.stdout.ends_with(
+      "Not found:\n  P3\n\nDiscrepancies:\n  listed more than once: P4\n"
+    )
+
+    write_file(file, sheet[..20])
+    cut = run_command("report s dock-1")
+    expect cut.exit_code == 1 and cut.stdout == "" and cut.stderr.contains("is damaged")
+
+    remove_file(file)
+    expect run_command("report s dock-1").exit_code == 3
   })
 }

@@ -13,8 +13,9 @@ import io
 import json { Json }
 import system
 import ./names { CountId, Route, StationName }
-import ./papers { Letter, Paper }
+import ./papers { Letter, Paper, RouteSheet, StockSheet }
 import ./plan { Plan }
+import ./report { Sheets }
 import ./station { Station }
 
 pub type Store { top: Path, pub readonly plan: Plan }
@@ -120,6 +121,33 @@ pub fn Store.post(self, paper: Paper) {
 fn Store.hand_in(self, count: CountId, file: Str, sheet: Str) {
   io.make_folders(@count_folder(count))
   io.save("{@count_folder(count)}/{file}", sheet)
+}
+
+pub fn Store.has_all_sheets(self, count: CountId) -> Bool {
+  files = Set.of(io.list_names(@count_folder(count)))
+  @plan.stations.all(name => files.has(stock_file(name)))
+    and @plan.routes.all(route => files.has(route_file(route)))
+}
+
+// A sheet never changes once it's handed in, so this needs no lock.
+pub fn Store.read_sheets(self, count: CountId) -> Sheets {
+  folder = @count_folder(count)
+  files = Set.of(io.list_names(folder)) catch io.Error { reason: :missing, .. } {
+    fail error.other("there's no count {count}")
+  }
+
+  var sheets = Sheets {}
+  for name in @plan.stations {
+    file = stock_file(name)
+    if files.has(file) { sheets.stock[name] = read<StockSheet>("{folder}/{file}") }
+  }
+
+  for route in @plan.routes {
+    file = route_file(route)
+    if files.has(file) { sheets.routes[route] = read<RouteSheet>("{folder}/{file}") }
+  }
+
+  sheets
 }
 
 pub fn encode<T: Json>(value: T) -> Text { "{json.encode(value)}\n" }
