@@ -1,8 +1,8 @@
 // These tests run the real main on a simulated machine.
 import sim
 import server/scenarios {
-  CommandResult, HostProcess, becomes_true, check_all_or_nothing, check_concurrent, read_file,
-  remove_file, run_command, start_command, wait, write_file,
+  CommandResult, HostProcess, becomes_true, check_all_or_nothing, check_concurrent, kill,
+  power_loss, read_file, remove_file, run_command, start_command, wait, write_file,
 }
 
 const ring = """
@@ -296,5 +296,85 @@ test "a count with a sheet that's edited, cut short or removed isn't complete" w
 
     remove_file(file)
     expect run_command("report s dock-1").exit_code == 3
+  })
+}
+
+// Stops whatever is left running, and starts every station afresh.
+fn restart_all() {
+  kill()
+  _ = start_all()
+  wait(3s)
+}
+
+// The labels in a printed report or status, sorted.
+fn labels_in(output: Str) -> Text {
+  output.words().filter(word => word is "P1" | "P2" | "P3" | "P4").sorted().join(" ")
+}
+
+fn expect_complete(counted: CommandResult) {
+  expect counted.exit_code == 0 and labels_in(counted.stdout) == "P1 P2 P3 P4"
+}
+
+test "whatever fails during a move, the pallet ends up in one place, as the command said"
+    with scenarios {
+  set_time_limit(300s)
+  with_store(() => {
+    _ = start_all()
+    moved = simulate(() => {
+      outcome = run_command("move s dock chill P1")
+      wait(500ms)
+      outcome
+    })
+
+    power_loss()
+    restart_all()
+    expect labels_in(run_command("status s").stdout) == "P1 P2 P3 P4"
+    if moved.exit_code == 0 { expect stock_at("chill") == "P1 P3" }
+    if moved.exit_code == 1 { expect stock_at("dock") == "P1 P2" }
+  })
+}
+
+test "whatever fails during overlapping counts and moves, each count finishes afterward"
+    with scenarios {
+  set_time_limit(300s)
+  with_store(() => {
+    _ = start_all()
+    commands = [
+      "count s dock",
+      "count s freezer",
+      "move s chill freezer P3",
+      "move s dock chill P1",
+    ]
+    outcomes = simulate(() => tasks.map_index(commands.size, at => run_command(commands[at])))
+
+    restart_all()
+    for at, count in ["dock-1", "freezer-1"] {
+      if outcomes[at].exit_code == 0 { expect_complete(outcomes[at]) }
+      later = run_command("report s {count}")
+      if outcomes[at].stderr.contains("Started") or later != failure("there's no count {count}") {
+        expect_complete(later)
+      }
+    }
+
+    expect_complete(run_command("count s chill"))
+  })
+}
+
+test "whatever fails while a station recovers, a transfer that's posted again arrives once"
+    with scenarios {
+  set_time_limit(300s)
+  with_store(() => {
+    _ = start_all()
+    expect run_command("move s dock chill P1").exit_code == 0
+    expect run_command("move s chill freezer P1").exit_code == 0
+    kill()
+    simulate(() => {
+      for name in ["dock", "chill"] { _ = start_command("station s {name}") }
+      wait(500ms)
+    })
+
+    restart_all()
+    expect stock_at("chill") == "P3" and stock_at("freezer") == "P1 P4"
+    expect_complete(run_command("count s dock"))
   })
 }
