@@ -378,3 +378,17 @@ test "whatever fails while a station recovers, a transfer that's posted again ar
     expect_complete(run_command("count s dock"))
   })
 }
+
+test "a station that's restored from a backup doesn't pass an old count off as new" with scenarios {
+  with_store(() => {
+    backup = read_file("s/stations/dock/state.json") else panic("init saves it")
+    _ = start_all()
+    expect_complete(run_command("count s dock"))
+    kill()
+    write_file("s/stations/dock/state.json", backup)
+    _ = start_station("dock")
+    expect run_command("count s dock") == failure(
+      "station dock refused: count dock-1 exists already, so this station's state is out of date"
+    )
+  })
+}

@@ -21,13 +21,14 @@ pub type Station {
 
 pub Station is Json { is_saved = true }
 
-// Why a station won't send some pallets, or won't take a letter.
+// Why a station won't carry out an order, or won't take a letter.
 pub type Refusal =
   | no_route(Route)
   | not_held(Pallet)
   | already_held(Pallet)
   | out_of_turn
   | stray_marker(CountId)
+  | count_exists(CountId)
 
 pub Refusal is Json
 
@@ -39,6 +40,7 @@ Refusal is Shown {
       :already_held(pallet) => "pallet {pallet} is already at this station"
       :out_of_turn => "it isn't the next on any route to this station"
       :stray_marker(count) => "no marker for count {count} is due on this route"
+      :count_exists(count) => "count {count} exists already, so this station's state is out of date"
     }
   }
 }
@@ -152,7 +154,7 @@ pub fn Station.start_count(edit self) -> CountId {
   count
 }
 
-fn Station.next_count(self, starter: StationName) -> CountId {
+pub fn Station.next_count(self, starter: StationName) -> CountId {
   CountId { starter, number: (@recorded.get(starter) else 0) + 1 }
 }
 

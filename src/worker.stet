@@ -8,10 +8,10 @@ import io
 import system
 import tasks
 import ./folder_watch { FolderWatch }
-import ./names { StationName }
+import ./names { CountId, StationName }
 import ./orders { Order, Reply, Ticket }
 import ./papers { Letter }
-import ./station { Station }
+import ./station { Refusal, Station }
 import ./store { Damaged, Envelope, Store, read }
 
 type Worker {
@@ -93,18 +93,26 @@ fn Worker.take_order(edit self, take ticket: Ticket) -> (Ticket, Reply)? {
     return none
   }
 
-  reply = @carry_out(try order) catch refusal { :refused(refusal) }
+  reply = @carry_out(try order) catch Refusal(refusal) { :refused(refusal) }
   (ticket, reply)
 }
 
 fn Worker.carry_out(edit self, order: Order) -> Reply {
   reply: Reply = match order {
     :move(to, pallets) => :sent(@station.send(to, pallets))
-    :start_count => :started(@station.start_count())
+    :start_count => :started(@start_count())
   }
 
   @has_changed = true
   reply
+}
+
+// A station that was restored from a backup would use a name again, and the earlier count's sheets
+// would then pass for answers to the new one.
+fn Worker.start_count(edit self) -> CountId {
+  next = @station.next_count(@station.name)
+  if io.exists(@store.count_folder(next)) { fail Refusal.count_exists(next) }
+  @station.start_count()
 }
 
 fn Worker.warn(edit self, warning: LogLine) {
