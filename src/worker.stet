@@ -37,7 +37,7 @@ pub fn run(store: Store, name: StationName, forklift_interval: Duration?) {
 
   // The last run may have been killed before its save was durable, or its outbox was posted.
   worker.commit()
-  Log.line("{name}: running")
+  Log.line("station {name}: running")
 
   while not tasks.is_canceled() {
     tasks.uncanceled(forever, () => worker.run_round())
@@ -116,7 +116,7 @@ fn Worker.start_count(edit self) -> CountId {
 }
 
 fn Worker.warn(edit self, warning: LogLine) {
-  if @warnings.add("{warning}") { Log.line("{@station.name}: {warning}") }
+  if @warnings.add("{warning}") { Log.line("station {@station.name}: {warning}") }
 }
 
 fn Worker.drive_forklift(edit self) {
