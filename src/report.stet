@@ -56,14 +56,23 @@ pub fn Report.of(plan: Plan, count: CountId, sheets: Sheets) -> Report {
   }
 
   claim if result.verdict == :complete {
-    every route in plan.routes {
-      sheets.routes.get(route) is some(sheet) and sheet.count == count and sheet.route == route
-    }
+    every route in plan.routes { is_closed(sheets, count, route) }
   }
 
   claim every name: StationName {
     result.never_answered.has(name)
       == (plan.stations.has(name) and not has_answered(sheets, count, name))
+  }
+
+  // It's only called incomplete while an answer is owed.
+  claim if result.verdict == :incomplete {
+    (any name in plan.stations { not has_answered(sheets, count, name) })
+      or (any route in plan.routes { not is_closed(sheets, count, route) })
+  }
+
+  // What's at rest is what the stations recorded.
+  claim every name, sheet in result.at_rest {
+    has_answered(sheets, count, name) and identical(sheet, sheets.stock[name])
   }
 
   at_rest = sheets.stock.filter((name, sheet) => sheet.count == count and sheet.station == name)
@@ -110,6 +119,10 @@ pub fn Report.of(plan: Plan, count: CountId, sheets: Sheets) -> Report {
 
 spec fn has_answered(sheets: Sheets, count: CountId, name: StationName) -> Bool {
   sheets.stock.get(name) is some(sheet) and sheet.count == count and sheet.station == name
+}
+
+spec fn is_closed(sheets: Sheets, count: CountId, route: Route) -> Bool {
+  sheets.routes.get(route) is some(sheet) and sheet.count == count and sheet.route == route
 }
 
 spec fn times_listed(
