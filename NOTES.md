@@ -9,3 +9,17 @@
 3. An incomplete count never passes as complete, and it names each station that never answered.
 4. No pallet is lost or doubled when a station is killed, the disk fails or the power goes.
 5. The forklifts never wait for a count, and once every station is running, every count that was started finishes.
+
+## Other rules
+- Transfers and markers on a route share one run of numbers, so the transfers' numbers have gaps.
+- A station has answered once it has recorded its stock. If it stops after that, the report lists the routes into it as not yet counted, and what's on such a route isn't listed until its marker is taken.
+- A count never expires, and its folder is never removed.
+- `--wait` is 10 s unless it's given. For `count`, it applies once to starting the count and again to the answers.
+- An order that a station hasn't taken is withdrawn when the wait ends, or at SIGINT, SIGTERM or SIGHUP. If the command is killed outright or the power goes, the order stays, and is carried out when the station next runs. No order is carried out twice.
+- Ctrl-C during a count prints the report so far, and the count goes on.
+- A move goes along one route, and moves all of its pallets or none. Its receiver needn't be running.
+- A missing or damaged transfer or marker holds up its own route until it's put back, and the station logs that once. Files with other names in an inbox are left alone.
+- A station that can't write a file, or whose state is damaged, exits with 1. It never starts over from the plan.
+- A count with a file that can't be read gets an error that names the file, and no report.
+- Restoring one station from a backup isn't supported, and nor is editing the store's plan.txt. A station refuses to start a count under a name that has been used.
+- A station's name is up to 100 letters, digits, - or _, and doesn't start with -. A pallet's label is one printable word. Both are case-sensitive.
