@@ -106,8 +106,9 @@ pub fn Station.receive(edit self, letter: Letter) {
 
   // No count holds up a transfer, and each that's waiting on its route notes it.
   claim if letter.body is :transfer(pallets) {
-    succeeds
-      == ((old self).is_next(letter) and every pallet in pallets { not (old @stock).has(pallet) })
+    is_due =
+      letter.route.to == @name and (old @received).get(letter.route.from) == letter.number - 1
+    succeeds == (is_due and every pallet in pallets { not (old @stock).has(pallet) })
   }
 
   claim if succeeds and letter.body is :transfer(pallets) {
