@@ -47,6 +47,62 @@ test "init doesn't replace a store, or make one from a bad plan" with scenarios 
   })
 }
 
+test "a comment at the end of a line isn't counted as pallets" with scenarios {
+  with_plan(() => {
+    write_file(
+      "plan",
+      "station dock P1 P2 # loading bay\nstation chill P3\nroute dock chill\nroute chill dock\n",
+    )
+    expect run_command("init s plan")
+      == CommandResult { stdout: "Set up 2 stations, 2 routes and 3 pallets.\n" }
+    expect run_command("status s")
+      == CommandResult { stdout: "dock, stopped (2): P1 P2\nchill, stopped (1): P3\n" }
+
+    for name in ["dock", "chill"] { _ = start_station(name) }
+    counted = run_command("count s dock")
+    expect counted.exit_code == 0 and counted.stdout.contains("\n  dock (2): P1 P2\n")
+  })
+}
+
+test "any line may end with a comment, and a # further into a label is part of it" with scenarios {
+  with_plan(() => {
+    write_file(
+      "plan",
+      """
+        #station roof P9
+        station dock A#1 P2#\t# P3 went to #2
+        station chill # P3 went to #2
+        station chill P3 #
+        route dock chill # by the ramp
+        route chill dock #
+
+        """,
+    )
+    expect run_command("init s plan")
+      == CommandResult { stdout: "Set up 2 stations, 2 routes and 3 pallets.\n" }
+    expect run_command("status s")
+      == CommandResult { stdout: "dock, stopped (2): A#1 P2#\nchill, stopped (1): P3\n" }
+  })
+}
+
+test "init refuses a word that might be a comment or a label, or a line that a comment cuts short"
+    with scenarios {
+  unclear = "might be a comment or a label: put a space after a comment's #, or drop a label's"
+  (middle, message) = each(
+    ("station chill P3 #1042\nroute dock chill", "line 2 of the plan: \"#1042\" {unclear}"),
+    ("station chill P3\nroute dock chill #ramp", "line 3 of the plan: \"#ramp\" {unclear}"),
+    (
+      "station chill P3\nroute dock # chill",
+      "line 3 of the plan: expected `station NAME PALLET...` or `route FROM TO`",
+    ),
+  )
+  with_plan(() => {
+    write_file("plan", "station dock P1\n{middle}\nroute chill dock\n")
+    expect run_command("init s plan") == failure(message)
+    expect run_command("status s") == failure("\"s/plan.txt\": no such file or folder")
+  })
+}
+
 test "init makes a whole store or none" with scenarios {
   with_plan(() => check_all_or_nothing("init s plan", reads: ["status s"]))
 }
