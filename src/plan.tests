@@ -44,3 +44,100 @@ test "a plan is accepted just if every station can reach every other" (has_route
 
   expect (refusal(text) == "accepted") == reaches.all(row => not row.has(false))
 }
+
+// Words that mean something outside a comment, or would be refused there.
+const tricky_words: List<Text> = [
+  "#",
+  "##",
+  "#1042",
+  "A#1",
+  "P1",
+  "station",
+  "route",
+  "a",
+  "b",
+  "\u{1b}",
+  "K\u{fc}hl",
+]
+
+type Word = Int where 0 <= it < tricky_words.size
+
+table Gap | text: Str {
+  space   | " "
+  tab     | "\t"
+  wide    | " \t  "
+}
+
+type Comment { gap: Gap, words: List<Word>, rest: Text }
+
+fn Comment.after(self, line: Str) -> Text {
+  words = @words.map(word => tricky_words[word]) + [@rest.replace("\n", " ")]
+  "{line}{@gap.text}#{@gap.text}{words.join(@gap.text)}"
+}
+
+// Each of `comments` is for one line, and any that are left over get lines of their own.
+fn with_comments(lines: [Text], comments: [Comment?], line_end: Str) -> Text {
+  List
+    .filled_by(max(lines.size, comments.size), at => {
+      line = copy (lines.get(at) else "")
+      if comments.get(at) is some(some(comment)) { comment.after(line) } else { line }
+    })
+    .join(line_end)
+}
+
+table LabelForm | before: Str | after: Str {
+  plain         | "P"         | ""
+  hash_inside   | "A#"        | ""
+  hash_last     | "P"         | "#"
+}
+
+type Place = a | b
+
+test "a plan has just the stations, routes and pallets that it lists, whatever its comments say" (
+  stock: List<(Place, List<LabelForm>)>,
+  comments: List<Comment?>,
+  has_crlf: Bool,
+) {
+  var lines: List<Text> = ["station a", "station b", "route a b", "", "route b a"]
+  var listed = List<Text>()
+  for (place, forms) in stock {
+    var line = "station {place.name}"
+    for form in forms {
+      label = "{form.before}{listed.size}{form.after}"
+      line.add(" {label}")
+      listed.push("{label} at {place.name}")
+    }
+
+    lines.insert(2, line)
+  }
+
+  plan = Plan.parse(with_comments(lines, comments, if has_crlf { "\r\n" } else { "\n" }))
+  expect plan.starts_at.map((pallet, station) => "{pallet} at {station}").sorted()
+    == listed.sorted()
+  expect plan.stations.keys() == ["a", "b"]
+  expect plan.routes.keys() == [Route { from: "a", to: "b" }, Route { from: "b", to: "a" }]
+}
+
+type Opening = station | route | nothing
+
+fn line_of(opening: Opening, words: [Word]) -> Text {
+  start = if opening == :nothing { "" } else { "{opening.name} a " }
+  start + words.map(word => tricky_words[word]).join(" ")
+}
+
+test "a comment neither mends a bad line nor spoils a good one" (
+  opening: Opening,
+  words: List<Word>,
+  comment: Comment,
+) {
+  line = line_of(opening, words)
+  above = "station a\nstation b\nroute b a\nroute a b\n"
+  expect refusal(above + comment.after(line)) == refusal(above + line)
+}
+
+test "a word that might be a comment or a label is refused wherever it stands" (after: List<Word>) {
+  word = each("#1042", "#loading", "##", "#a#")
+  before = each("station", "station a", "station a P1 A#1", "route", "route a", "route a b", "what")
+  text = "# night\nstation a\nstation b\n{before} {word} {line_of(:nothing, after)}"
+  expect refusal(text).starts_with("line 4 of the plan: \"{word}\" might be a comment or a label")
+}
