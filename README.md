@@ -49,6 +49,26 @@ Never answered: none
 | 4 | The count is INCONSISTENT: the answers don't add up, as after the store's files were edited. |
 | 5 | The order wasn't confirmed, and may or may not have been carried out. |
 
+## The plan
+A plan is a UTF-8 text file. Its lines end with LF or CR LF, its words are separated by spaces or tabs, and blank lines are skipped.
+
+```text
+# The night shift's floor
+station dock P1 P2   # loading bay
+station chill A#1
+route dock chill     # by the ramp
+route chill dock
+```
+
+- `station NAME PALLET...` gives a station and the pallets that it starts with, if any. A station may have several lines, but a pallet is listed only once.
+- `route FROM TO` is a one-way route between two different stations that are listed above it. Routes have to lead from every station to every other.
+- A `#` that stands as a word by itself begins a comment, which runs to the end of the line, whatever it holds. What comes before it is read as a whole line.
+- A line whose first word begins with `#` is a comment.
+- Any other word outside a comment that begins with `#`, such as `#loading` or `#1042`, might be a comment or a label. So `init` exits with 1, names the line's number and the word, and makes no store.
+- A `#` further into a label, as in `A#1`, is part of the label.
+
+If a count is INCONSISTENT and lists `#` as "not in the plan", the store holds a comment's words as pallets, and has to be set up again.
+
 ## How sure it is
 **Checked on every report,** by code that's proved to let nothing else through:
 - A complete count lists each of the plan's pallets exactly once, and no other.
@@ -63,7 +83,8 @@ Never answered: none
 **Only tested:**
 - That those steps, across all the stations, bring every count to COMPLETE, and that the records' numbers match the real order of events. Overlapping counts on random floors are compared with an observer who sees everything.
 - That no pallet or count is lost to a kill, a power cut or a failing disk. All three are simulated, and real stations are killed and frozen.
-- Reading the plan and the files, printing the report, and the exit codes.
+- That a store has exactly the pallets that its plan lists, and that comments change nothing. Random plans with random comments are compared with the stock that they were written from.
+- The rest of reading the plan and the files, printing the report, and the exit codes.
 
 A count of a million pallets at 4 stations took 1.4 s, and one of 200 stations, or of 2,450 routes, 0.6 s. Expect longer on a disk whose syncs are slow. A station saves its whole stock with each batch of changes.
 

@@ -448,3 +448,36 @@ test "a station that's restored from a backup doesn't pass an old count off as n
     )
   })
 }
+
+// Makes the store that an earlier version did, which took every word after a station's name for a
+// pallet. The dock's line is `station dock P1 P2 WORD`.
+fn with_older_store(word: Str, scene: fn()) {
+  with_plan(() => {
+    write_file("plan", ring.replace("P2", "P2 WORD"))
+    expect run_command("init s plan").exit_code == 0
+    for file in ["s/plan.txt", "s/stations/dock/state.json"] {
+      saved = read_file(file) else panic("init saves it")
+      write_file(file, saved.replace("WORD", word))
+    }
+
+    _ = start_all()
+    scene()
+  })
+}
+
+test "an older store keeps a pallet whose label begins with #" with scenarios {
+  with_older_store("#1042", () => {
+    expect run_command("move s dock chill #1042").exit_code == 0
+    wait(1s)
+    counted = run_command("count s dock")
+    expect counted.exit_code == 0 and counted.stdout.contains("\n  chill (2): #1042 P3\n")
+  })
+}
+
+test "an older store that took a comment for pallets doesn't pass a count" with scenarios {
+  with_older_store("#", () => {
+    counted = run_command("count s dock")
+    expect counted.exit_code == 4
+    expect counted.stdout.ends_with("Discrepancies:\n  not in the plan: #\n")
+  })
+}

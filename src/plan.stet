@@ -1,6 +1,6 @@
 // The floor plan: the stations, the routes between them, and where each pallet starts.
 //
-//     station dock P1 P2
+//     station dock P1 P2  # a comment
 //     station freezer
 //     route dock freezer
 //     route freezer dock
@@ -20,6 +20,7 @@ pub type BadPlan =
 
 pub type Mistake =
   | unknown_form
+  | comment_or_label(Text)
   | bad_station_name(Text)
   | bad_label(Text)
   | repeated_pallet(Pallet)
@@ -40,6 +41,8 @@ Mistake is Shown {
   fn text(self) -> LogLine {
     match self {
       :unknown_form => "expected `station NAME PALLET...` or `route FROM TO`"
+      :comment_or_label(word) =>
+        "{word} might be a comment or a label: put a space after a comment's #, or drop a label's"
       :bad_station_name(word) => "{word} can't be a station's name"
       :bad_label(word) => "{word} can't be a pallet's label"
       :repeated_pallet(pallet) => "pallet {pallet} is listed twice"
@@ -49,25 +52,42 @@ Mistake is Shown {
   }
 }
 
-pub fn Plan.parse(text: Str) -> Plan {
+// A new plan can't have a label such as #1042, but an existing store's may: see `Store.open`.
+pub fn Plan.parse(text: Str, allows_hash_labels: Bool = false) -> Plan {
   var plan = Plan {}
   for index, line in text.lines() {
-    plan.add_line(line) catch mistake { fail BadPlan.bad_line(index + 1, mistake) }
+    plan.add_line(line, allows_hash_labels) catch mistake {
+      fail BadPlan.bad_line(index + 1, mistake)
+    }
   }
 
   plan.check_connected()
   plan
 }
 
-fn Plan.add_line(edit self, line: Str) {
-  words = line.words().list()
+fn Plan.add_line(edit self, line: Str, allows_hash_labels: Bool) {
+  words = words_before_comment(line)
+  if not allows_hash_labels and words.first_where(word => word.starts_with("#")) is some(unclear) {
+    fail Mistake.comment_or_label(unclear)
+  }
+
   match words {
     [] => {}
-    [first, ..] if first.starts_with("#") => {}
     ["station", name, ..] => @add_station(station_name(name), words[2..])
     ["route", from, to] => @add_route(Route { from: station_name(from), to: station_name(to) })
     else => fail Mistake.unknown_form
   }
+}
+
+// A comment begins at a # that's a word by itself, or at a first word that begins with #.
+fn words_before_comment(line: Str) -> List<Str> {
+  var words = List<Str>()
+  for word in line.words() {
+    if word == "#" or (words.is_empty() and word.starts_with("#")) { break }
+    words.push(word)
+  }
+
+  words
 }
 
 fn station_name(word: Str) -> StationName {

@@ -48,8 +48,9 @@ pub fn Store.create(top: Path, plan_text: Str) -> Store {
   Store { top, plan: floor_plan }
 }
 
+// Earlier versions made stores with labels such as #1042, and those pallets are still in stock.
 pub fn Store.open(top: Path) -> Store {
-  Store { top, plan: Plan.parse(io.read_text("{top}/plan.txt")) }
+  Store { top, plan: Plan.parse(io.read_text("{top}/plan.txt"), allows_hash_labels: true) }
 }
 
 pub fn Store.check_station(self, name: StationName) {
