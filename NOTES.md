@@ -1,7 +1,6 @@
 # Notes
 
 ## Open questions
-- **Do pallets enter or leave the cold store during the night?** SPEC.md only has them passing between stations. So the stations, routes and pallets are fixed when a store is set up, and each count is checked against that list.
 - **Should an existing store whose plan has a word such as `#1042` or `#loading` still open?** `init` refuses such a plan, but earlier versions took the word for a label. It may be a real pallet, so the store opens and keeps it. If it was meant as a comment, that store's counts overstate the stock until it's set up again.
 
 ## Rules that must always hold
@@ -12,6 +11,7 @@
 5. The forklifts never wait for a count, and once every station is running, every count that was started finishes.
 6. A store has exactly the pallets that its plan lists: no word of a comment becomes a pallet, and no label is silently dropped.
 7. Adding a comment to a plan, or taking one out, changes nothing about its stations, routes or pallets.
+8. Stations, routes and pallets are fixed when a store is set up, and each count is checked against that list.
 
 ## Other rules
 - Transfers and markers on a route share one run of numbers, so the transfers' numbers have gaps.
