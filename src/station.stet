@@ -150,6 +150,13 @@ fn Station.unload(edit self, route: Route, transfer: Transfer) {
 }
 
 pub fn Station.start_count(edit self) -> CountId {
+  // It's a new count, and the station records for it at once. No pallet moves.
+  claim result.starter == @name and is_next_count(old self, result)
+  claim has_made_record(old self, self, result)
+  claim @outbox.size == (old @outbox).size + 1 + (old @sent).size
+  claim identical(@open_sheets, old @open_sheets + blank_sheets(old self, result))
+  claim identical(@stock, old @stock) and identical(@received, old @received)
+
   count = @next_count(@name)
   @record(count)
   count
@@ -169,24 +176,10 @@ fn Station.take_marker(edit self, route: Route, count: CountId) {
 }
 
 fn Station.record(edit self, count: CountId) {
-  // The sheet shows the station as it was, and no pallet moves.
-  claim identical(@stock, old @stock)
-  claim @outbox.get((old @outbox).size) is some(:stock_sheet(sheet))
-    and identical(sheet, (old self).stock_sheet(count))
-
-  // The very next letter on every route out is a marker, and every route in gets a blank sheet.
-  claim every to, last in old @sent {
-    @sent.get(to) == last + 1 and any paper in @outbox {
-      paper is :letter(letter)
-        and letter.route == Route { from: @name, to }
-        and letter.number == last + 1
-        and letter.body == :marker(count)
-    }
-  }
-
-  claim every from, _ in @received {
-    @open_sheets.has(RouteSheet { count, route: Route { from, to: @name } })
-  }
+  claim has_made_record(old self, self, count)
+  claim @outbox.size == (old @outbox).size + 1 + (old @sent).size
+  claim identical(@open_sheets, old @open_sheets + blank_sheets(old self, count))
+  claim identical(@stock, old @stock) and identical(@received, old @received)
 
   @recorded[count.starter] = count.number
   @outbox.push(:stock_sheet(@stock_sheet(count)))
@@ -206,3 +199,44 @@ fn Station.stock_sheet(self, count: CountId) -> StockSheet {
 }
 
 pub fn Station.empty_outbox(edit self) -> List<Paper> { replace(edit @outbox, []) }
+
+spec fn counts_recorded(station: Station, starter: StationName) -> Int {
+  station.recorded.get(starter) else 0
+}
+
+spec fn is_next_count(station: Station, count: CountId) -> Bool {
+  count.number == counts_recorded(station, count.starter) + 1
+}
+
+// Whether a step made the station's record for this count, and for no other. Its outbox then goes
+// on with a sheet that shows the station as it was, and a marker as the very next letter on each
+// route out.
+spec fn has_made_record(earlier: Station, later: Station, count: CountId) -> Bool {
+  start = earlier.outbox.size
+  later.outbox.size >= start + 1 + earlier.sent.size
+    and identical(later.outbox[..start], earlier.outbox[..])
+    and later.outbox[start] is :stock_sheet(sheet)
+    and sheet.count == count
+    and sheet.station == earlier.name
+    and identical(sheet.pallets, earlier.stock)
+    and identical(sheet.sent, earlier.sent)
+    and identical(sheet.received, earlier.received)
+    and later.sent.size == earlier.sent.size
+    and (every at in 0..earlier.sent.size {
+      to = earlier.sent.key_at(at)
+      later.outbox[start + 1 + at] is :letter(letter)
+        and letter.route == Route { from: earlier.name, to }
+        and letter.number == earlier.sent[to] + 1
+        and letter.body == :marker(count)
+        and later.sent.get(to) == letter.number
+    })
+    and every starter: StationName {
+      counts_recorded(later, starter)
+        == if starter == count.starter { count.number } else { counts_recorded(earlier, starter) }
+    }
+}
+
+// One for each route in.
+spec fn blank_sheets(station: Station, count: CountId) -> [RouteSheet] {
+  station.received.keys().map(from => RouteSheet { count, route: Route { from, to: station.name } })
+}
