@@ -18,6 +18,12 @@ pub type Station {
   // so one station's counts get everywhere in the order that it started them.
   recorded: Map<StationName, Size> = Map(),
 }
+  // No record is forgotten. Only a starter's next count can be recorded, so none is recorded twice.
+  claim every method {
+    every starter: StationName {
+      counts_recorded(self, starter) >= counts_recorded(old self, starter)
+    }
+  }
 
 pub Station is Json { is_saved = true }
 
@@ -106,9 +112,8 @@ pub fn Station.receive(edit self, letter: Letter) {
 
   // No count holds up a transfer, and each that's waiting on its route notes it.
   claim if letter.body is :transfer(pallets) {
-    is_due =
-      letter.route.to == @name and (old @received).get(letter.route.from) == letter.number - 1
-    succeeds == (is_due and every pallet in pallets { not (old @stock).has(pallet) })
+    succeeds
+      == (is_due(old self, letter) and every pallet in pallets { not (old @stock).has(pallet) })
   }
 
   claim if succeeds and letter.body is :transfer(pallets) {
@@ -121,6 +126,39 @@ pub fn Station.receive(edit self, letter: Letter) {
       }
 
       identical(@open_sheets[at].transfers, noted)
+    }
+  }
+
+  // A marker is taken if it's a count's first, or if its route's sheet for that count is open.
+  claim if letter.body is :marker(count) {
+    succeeds
+      == (is_due(old self, letter)
+        and (is_next_count(old self, count)
+          or any sheet in old @open_sheets { is_sheet_for(sheet, count, letter.route) }))
+  }
+
+  // A count's first marker makes the station record, and no other letter does.
+  claim if succeeds {
+    match letter.body {
+      :marker(count) if is_next_count(old self, count) => has_made_record(old self, self, count)
+        and @outbox.size == (old @outbox).size + (old @sent).size + 2
+      :marker(_) => identical((@recorded, @sent), old (@recorded, @sent))
+        and @outbox.size == (old @outbox).size + 1
+        and identical(@outbox[..(old @outbox).size], (old @outbox)[..])
+      :transfer(_) => identical((@recorded, @sent, @outbox), old (@recorded, @sent, @outbox))
+    }
+  }
+
+  // A marker hands in its own route's sheet for its own count, with all that was noted on it. The
+  // other sheets stay open, as they were.
+  claim if succeeds and letter.body is :marker(count) {
+    opened = if is_next_count(old self, count) { blank_sheets(old self, count) } else { [] }
+    sheets = old @open_sheets + opened
+    any at, sheet in sheets {
+      is_sheet_for(sheet, count, letter.route)
+        and @outbox.last() is some(:route_sheet(closed))
+        and identical(closed, sheet)
+        and identical(@open_sheets, sheets[..at] + sheets[at + 1..])
     }
   }
 
@@ -176,6 +214,8 @@ fn Station.take_marker(edit self, route: Route, count: CountId) {
 }
 
 fn Station.record(edit self, count: CountId) {
+  proved require is_next_count(self, count)
+
   claim has_made_record(old self, self, count)
   claim @outbox.size == (old @outbox).size + 1 + (old @sent).size
   claim identical(@open_sheets, old @open_sheets + blank_sheets(old self, count))
@@ -199,6 +239,14 @@ fn Station.stock_sheet(self, count: CountId) -> StockSheet {
 }
 
 pub fn Station.empty_outbox(edit self) -> List<Paper> { replace(edit @outbox, []) }
+
+spec fn is_due(station: Station, letter: Letter) -> Bool {
+  letter.route.to == station.name and station.received.get(letter.route.from) == letter.number - 1
+}
+
+spec fn is_sheet_for(sheet: RouteSheet, count: CountId, route: Route) -> Bool {
+  sheet.count == count and sheet.route == route
+}
 
 spec fn counts_recorded(station: Station, starter: StationName) -> Int {
   station.recorded.get(starter) else 0

@@ -65,6 +65,29 @@ test "a transfer that crosses a marker goes on the route's sheet, and a later on
   expect a.open_sheets.is_empty() and b.open_sheets.is_empty() and a.stock.size == 3
 }
 
+test "with two routes in and two counts, each marker closes only its own sheet" {
+  star = Plan.parse(pair + "\nstation c P4\nroute a c\nroute c a")
+  var a = Station.new(star, "a")
+  first = a.start_count()
+  second = a.start_count()
+  _ = a.empty_outbox()
+
+  from_c = Route { from: "c", to: "a" }
+  a.receive(Letter { route: from_c, number: 1, body: :marker(first) })
+  a.receive(Letter { route: from_c, number: 2, body: :transfer(Set.of(["P4"])) })
+  a.receive(Letter { route: from_c, number: 3, body: :marker(second) })
+
+  transfer = Transfer { number: 2, pallets: Set.of(["P4"]) }
+  expect a.outbox == [
+    :route_sheet(RouteSheet { count: first, route: from_c }),
+    :route_sheet(RouteSheet { count: second, route: from_c, transfers: [transfer] }),
+  ]
+
+  from_b = Route { from: "b", to: "a" }
+  expect a.open_sheets
+    == [RouteSheet { count: first, route: from_b }, RouteSheet { count: second, route: from_b }]
+}
+
 test "a marker for a count that's over, or that skips one, is refused" {
   var a = new_station("a"), b = new_station("b")
   _ = a.start_count()
