@@ -52,6 +52,20 @@ Refusal is Shown {
 }
 
 pub fn Station.new(plan: Plan, name: StationName) -> Station {
+  // It starts with just the pallets and the routes that the plan gives it.
+  claim result.name == name and result.open_sheets.is_empty() and result.outbox.is_empty()
+  claim every pallet: Pallet {
+    result.stock.has(pallet) == (plan.starts_at.get(pallet) == name)
+  }
+
+  claim every other: StationName {
+    result.sent.get(other)
+        == (if plan.routes.has(Route { from: name, to: other }) { 0 } else { none })
+      and result.received.get(other)
+        == (if plan.routes.has(Route { from: other, to: name }) { 0 } else { none })
+      and counts_recorded(result, other) == 0
+  }
+
   Station {
     name,
     stock: Set.of(plan.first_stock(name)),
@@ -79,6 +93,10 @@ pub fn Station.send(edit self, to: StationName, pallets: Set<Pallet>) -> Size {
 
   claim if succeeds { result == (old @sent)[to] + 1 and @sent.get(to) == result }
 
+  // No other route is affected, and no count.
+  claim every other: StationName { other == to or @sent.get(other) == (old @sent).get(other) }
+  claim identical(self, Station { ..old self, stock: @stock, sent: @sent, outbox: @outbox })
+
   route = Route { from: @name, to }
   last = @sent.get(to) else fail Refusal.no_route(route)
   for pallet in pallets {
@@ -98,6 +116,10 @@ pub fn Station.receive(edit self, letter: Letter) {
     letter.route.to == @name
       and (old @received).get(letter.route.from) == letter.number - 1
       and @received.get(letter.route.from) == letter.number
+  }
+
+  claim every other: StationName {
+    other == letter.route.from or @received.get(other) == (old @received).get(other)
   }
 
   claim if fails { identical(self, old self) }
@@ -125,7 +147,8 @@ pub fn Station.receive(edit self, letter: Letter) {
         sheet.transfers
       }
 
-      identical(@open_sheets[at].transfers, noted)
+      is_sheet_for(@open_sheets[at], sheet.count, sheet.route)
+        and identical(@open_sheets[at].transfers, noted)
     }
   }
 
@@ -238,7 +261,11 @@ fn Station.stock_sheet(self, count: CountId) -> StockSheet {
   StockSheet { count, station: @name, pallets: @stock, sent: @sent, received: @received }
 }
 
-pub fn Station.empty_outbox(edit self) -> List<Paper> { replace(edit @outbox, []) }
+pub fn Station.empty_outbox(edit self) -> List<Paper> {
+  claim identical(result, old @outbox) and identical(self, Station { ..old self, outbox: [] })
+
+  replace(edit @outbox, [])
+}
 
 spec fn is_due(station: Station, letter: Letter) -> Bool {
   letter.route.to == station.name and station.received.get(letter.route.from) == letter.number - 1
