@@ -64,6 +64,18 @@ pub fn Report.of(plan: Plan, count: CountId, sheets: Sheets) -> Report {
       == (plan.stations.has(name) and not has_answered(sheets, count, name))
   }
 
+  claim every route: Route {
+    result.open_routes.has(route)
+      == (plan.routes.has(route) and not is_closed(sheets, count, route))
+  }
+
+  // The pallets not found are the plan's that aren't listed anywhere.
+  claim every pallet: Pallet {
+    result.not_found.has(pallet)
+      == (plan.starts_at.has(pallet)
+        and times_listed(result.at_rest, result.in_transit, pallet) == 0)
+  }
+
   // It's only called incomplete while an answer is owed.
   claim if result.verdict == :incomplete {
     (any name in plan.stations { not has_answered(sheets, count, name) })
@@ -71,6 +83,11 @@ pub fn Report.of(plan: Plan, count: CountId, sheets: Sheets) -> Report {
   }
 
   // What's at rest is what the stations recorded.
+  claim result.count == count
+  claim every name: StationName {
+    result.at_rest.has(name) == has_answered(sheets, count, name)
+  }
+
   claim every name, sheet in result.at_rest {
     has_answered(sheets, count, name) and identical(sheet, sheets.stock[name])
   }
@@ -160,6 +177,8 @@ fn tally_pallets(
     (result.get(pallet) else 0) == times_listed(at_rest, in_transit, pallet)
   }
 
+  claim every _, times in result { times > 0 }
+
   var tally = Map<Pallet, Int>()
   for sheet in at_rest.values() { add_to_tally(edit tally, sheet.pallets) }
   for listed in in_transit { add_to_tally(edit tally, listed.transfer.pallets) }
@@ -170,6 +189,10 @@ fn add_to_tally(edit tally: Map<Pallet, Int>, pallets: Set<Pallet>) {
   claim every pallet: Pallet {
     (tally.get(pallet) else 0)
       == ((old tally).get(pallet) else 0) + if pallets.has(pallet) { 1 } else { 0 }
+  }
+
+  claim if every _, times in old tally { times > 0 } {
+    every _, times in tally { times > 0 }
   }
 
   for pallet in pallets { tally.get_or_insert(pallet, 0) += 1 }
