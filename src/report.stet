@@ -82,6 +82,25 @@ pub fn Report.of(plan: Plan, count: CountId, sheets: Sheets) -> Report {
       or (any route in plan.routes { not is_closed(sheets, count, route) })
   }
 
+  // It lists all that's on the records, and each noted transfer that falls between two of them.
+  claim every listed in result.in_transit {
+    is_on_its_sheet(sheets.routes, listed) and is_closed(sheets, count, listed.route)
+  }
+
+  claim every pallet: Pallet {
+    times_listed(result.at_rest, result.in_transit, pallet)
+      == times_on_sheets(sheets.for_count(count), pallet)
+  }
+
+  // Honest sheets are never called inconsistent, and are complete as soon as they're all in.
+  claim if are_honest(plan, sheets.for_count(count)) {
+    result.verdict
+      == if are_all_in(plan, sheets.for_count(count)) { :complete } else { :incomplete }
+  }
+
+  // Any other sheets are called inconsistent, even before they're all in.
+  claim if not are_honest(plan, sheets.for_count(count)) { result.verdict == :inconsistent }
+
   // What's at rest is what the stations recorded.
   claim result.count == count
   claim every name: StationName {
@@ -92,29 +111,14 @@ pub fn Report.of(plan: Plan, count: CountId, sheets: Sheets) -> Report {
     has_answered(sheets, count, name) and identical(sheet, sheets.stock[name])
   }
 
-  at_rest = sheets.stock.filter((name, sheet) => sheet.count == count and sheet.station == name)
+  Sheets { stock: at_rest, routes: closed } = take sheets.for_count(count)
   never_answered = plan.stations.keys().filter(name => not at_rest.has(name))
-
-  closed = sheets.routes.filter((route, sheet) => sheet.count == count and sheet.route == route)
   open_routes = plan.routes.keys().filter(route => not closed.has(route))
 
-  var in_transit = List<InTransit>(), discrepancies = List<Discrepancy>()
-  for route, sheet in closed {
-    // Without both records, there's no telling whether a transfer falls between them.
-    sender = at_rest.get(route.from) else continue
-    receiver = at_rest.get(route.to) else continue
-    for transfer in sheet.transfers {
-      if is_between(sender, receiver, transfer) {
-        in_transit.push(InTransit { route, transfer })
-      } else {
-        discrepancies.push(:not_between_records(InTransit { route, transfer }))
-      }
-    }
-  }
-
+  (in_transit, misplaced) = sort_transfers(at_rest, closed)
   tally = tally_pallets(at_rest, in_transit)
   not_found = plan.starts_at.keys().filter(pallet => not tally.has(pallet))
-  discrepancies.append(miscounted(plan, tally))
+  discrepancies = misplaced + miscounted(plan, tally)
 
   verdict = judge(
     are_all_sheets_in: never_answered.is_empty() and open_routes.is_empty(),
@@ -134,6 +138,19 @@ pub fn Report.of(plan: Plan, count: CountId, sheets: Sheets) -> Report {
   }
 }
 
+// Leaves out any sheet that's for another count, or was filed under another name.
+fn Sheets.for_count(self, count: CountId) -> Sheets {
+  claim every name: StationName { result.stock.has(name) == has_answered(self, count, name) }
+  claim every route: Route { result.routes.has(route) == is_closed(self, count, route) }
+  claim every name, sheet in result.stock { identical(sheet, @stock[name]) }
+  claim every route, sheet in result.routes { identical(sheet, @routes[route]) }
+
+  Sheets {
+    stock: @stock.filter((name, sheet) => sheet.count == count and sheet.station == name),
+    routes: @routes.filter((route, sheet) => sheet.count == count and sheet.route == route),
+  }
+}
+
 spec fn has_answered(sheets: Sheets, count: CountId, name: StationName) -> Bool {
   sheets.stock.get(name) is some(sheet) and sheet.count == count and sheet.station == name
 }
@@ -142,13 +159,89 @@ spec fn is_closed(sheets: Sheets, count: CountId, route: Route) -> Bool {
   sheets.routes.get(route) is some(sheet) and sheet.count == count and sheet.route == route
 }
 
+spec fn are_all_in(plan: Plan, sheets: Sheets) -> Bool {
+  (every name in plan.stations { sheets.stock.has(name) })
+    and every route in plan.routes { sheets.routes.has(route) }
+}
+
+// What's true of one count's sheets if the stations work as they should, which is only tested.
+spec fn are_honest(plan: Plan, sheets: Sheets) -> Bool {
+  do_transfers_fit(sheets.stock, sheets.routes) and every pallet: Pallet {
+    times = times_on_sheets(sheets, pallet)
+    in_plan = if plan.starts_at.has(pallet) { 1 } else { 0 }
+    if are_all_in(plan, sheets) { times == in_plan } else { times <= in_plan }
+  }
+}
+
+spec fn do_transfers_fit(
+  records: Map<StationName, StockSheet>,
+  routes: Map<Route, RouteSheet>,
+) -> Bool {
+  every route, sheet in routes { do_all_fall_between(records, route, sheet.transfers) }
+}
+
+// A route is given the benefit of the doubt until both of its stations have answered.
+spec fn do_all_fall_between(
+  records: Map<StationName, StockSheet>,
+  route: Route,
+  transfers: [Transfer],
+) -> Bool {
+  if records.has(route.from) and records.has(route.to) {
+    every transfer in transfers { falls_between(records, route, transfer) }
+  }
+}
+
+spec fn is_on_its_sheet(routes: Map<Route, RouteSheet>, listed: InTransit) -> Bool {
+  routes.get(listed.route) is some(sheet)
+    and any transfer in sheet.transfers { identical(transfer, listed.transfer) }
+}
+
+spec fn falls_between(
+  records: Map<StationName, StockSheet>,
+  route: Route,
+  transfer: Transfer,
+) -> Bool {
+  records.get(route.from) is some(sender)
+    and records.get(route.to) is some(receiver)
+    and sender.sent.get(route.to) is some(last_sent)
+    and receiver.received.get(route.from) is some(last_received)
+    and last_received < transfer.number <= last_sent
+}
+
+spec fn times_on_sheets(sheets: Sheets, pallet: Pallet) -> Int {
+  sheets.stock.values().count(sheet => sheet.pallets.has(pallet))
+    + times_on_routes(sheets.stock, sheets.routes.entry_list(), pallet)
+}
+
+spec fn times_on_routes(
+  records: Map<StationName, StockSheet>,
+  routes: [MapEntry<Route, RouteSheet>],
+  pallet: Pallet,
+) -> Int {
+  routes.sum(entry => times_between(records, entry.key, entry.value.transfers, pallet))
+}
+
+spec fn times_between(
+  records: Map<StationName, StockSheet>,
+  route: Route,
+  transfers: [Transfer],
+  pallet: Pallet,
+) -> Int {
+  transfers.count(
+    transfer => transfer.pallets.has(pallet) and falls_between(records, route, transfer)
+  )
+}
+
 spec fn times_listed(
   at_rest: Map<StationName, StockSheet>,
   in_transit: [InTransit],
   pallet: Pallet,
 ) -> Int {
-  at_rest.values().count(sheet => sheet.pallets.has(pallet))
-    + in_transit.count(listed => listed.transfer.pallets.has(pallet))
+  at_rest.values().count(sheet => sheet.pallets.has(pallet)) + times_in_transit(in_transit, pallet)
+}
+
+spec fn times_in_transit(in_transit: [InTransit], pallet: Pallet) -> Int {
+  in_transit.count(listed => listed.transfer.pallets.has(pallet))
 }
 
 table judge(
@@ -160,6 +253,60 @@ table judge(
   false | _     | _     => :incomplete
   true  | false | _     => :inconsistent
   true  | true  | false => :complete
+}
+
+// Returns the transfers that fall between their stations' records, and a discrepancy for each that
+// doesn't.
+fn sort_transfers(
+  at_rest: Map<StationName, StockSheet>,
+  closed: Map<Route, RouteSheet>,
+) -> (List<InTransit>, List<Discrepancy>) {
+  proved require every name, sheet in at_rest { sheet.station == name }
+
+  claim every listed in result.0 { falls_between(at_rest, listed.route, listed.transfer) }
+  claim every listed in result.0 { is_on_its_sheet(closed, listed) }
+  claim result.1.is_empty() == do_transfers_fit(at_rest, closed)
+  claim every pallet: Pallet {
+    times_in_transit(result.0, pallet) == times_on_routes(at_rest, closed.entry_list(), pallet)
+  }
+
+  var in_transit = List<InTransit>(), discrepancies = List<Discrepancy>()
+  for route, sheet in closed {
+    invariant if do_transfers_fit(at_rest, closed) { discrepancies.is_empty() }
+    invariant if discrepancies.is_empty() {
+      every done, its_sheet in closed {
+        _rest.has(done) or do_all_fall_between(at_rest, done, its_sheet.transfers)
+      }
+    }
+
+    invariant every pallet: Pallet {
+      times_in_transit(in_transit, pallet) + times_on_routes(at_rest, _rest.entry_list(), pallet)
+        == times_on_routes(at_rest, closed.entry_list(), pallet)
+    }
+
+    // Without both records, there's no telling whether a transfer falls between them.
+    sender = at_rest.get(route.from) else continue
+    receiver = at_rest.get(route.to) else continue
+    spec earlier = in_transit
+    spec had_none = discrepancies.is_empty()
+    for at, transfer in sheet.transfers {
+      invariant discrepancies.is_empty()
+        == (had_none and do_all_fall_between(at_rest, route, sheet.transfers[..at]))
+      invariant every pallet: Pallet {
+        times_in_transit(in_transit, pallet)
+          == times_in_transit(earlier, pallet)
+            + times_between(at_rest, route, sheet.transfers[..at], pallet)
+      }
+
+      if is_between(sender, receiver, transfer) {
+        in_transit.push(InTransit { route, transfer })
+      } else {
+        discrepancies.push(:not_between_records(InTransit { route, transfer }))
+      }
+    }
+  }
+
+  (in_transit, discrepancies)
 }
 
 fn is_between(sender: StockSheet, receiver: StockSheet, transfer: Transfer) -> Bool {

@@ -77,3 +77,16 @@ test "a pallet that's on none of the sheets makes a finished count inconsistent"
   sheets.stock["a"].pallets.clear()
   expect report_on(sheets).verdict == :inconsistent
 }
+
+test "a transfer isn't in transit if a record has no number for its route" {
+  var sheets = good_sheets()
+  if each(true, false) {
+    sheets.stock["b"].sent.clear()
+  } else {
+    sheets.stock["a"].received.clear()
+  }
+
+  report = report_on(sheets)
+  expect report.verdict == :inconsistent and report.in_transit.is_empty()
+  expect report.discrepancies is [:not_between_records(listed)] and listed.route == back
+}
