@@ -262,9 +262,14 @@ fn Station.stock_sheet(self, count: CountId) -> StockSheet {
 }
 
 pub fn Station.empty_outbox(edit self) -> List<Paper> {
-  claim identical(result, old @outbox) and identical(self, Station { ..old self, outbox: [] })
+  claim identical(result, old @outbox) and is_emptied(old self, self)
 
   replace(edit @outbox, [])
+}
+
+// Whether `later` is `earlier` with an empty outbox.
+pub spec fn is_emptied(earlier: Station, later: Station) -> Bool {
+  identical(later, Station { ..earlier, outbox: [] })
 }
 
 spec fn is_due(station: Station, letter: Letter) -> Bool {

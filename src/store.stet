@@ -66,6 +66,8 @@ pub fn Store.load_station(self, name: StationName) -> Station {
 }
 
 pub fn Store.save_station(self, state: Station) {
+  claim if succeeds { io.save(durable: true) returned _ }
+
   io.save("{@station_folder(state.name)}/state.json", encode(state))
 }
 
@@ -97,6 +99,11 @@ pub fn Envelope.of(file: Str) -> Envelope? {
   Envelope { file, from: try StationName.of(from), number: try digits.to_int() }
 }
 
+// If a power cut brings the letter back, the station knows it for a repeat.
+pub fn Store.remove_letter(self, name: StationName, envelope: Envelope) {
+  io.remove("{@inbox(name)}/{envelope.file}", durable: false)
+}
+
 fn letter_file(letter: Letter) -> Text {
   kind = match letter.body {
     :transfer(_) => "transfer"
@@ -112,6 +119,9 @@ fn route_file(route: Route) -> Text { "{route.from}.{route.to}.route" }
 
 // The file appears whole, by a rename, and is durable when this returns.
 pub fn Store.post(self, paper: Paper) {
+  claim if succeeds { io.save(durable: true) returned _ }
+  claim before io.make_folders(_, durable) { durable }
+
   match paper {
     :letter(letter) => io.save("{@inbox(letter.route.to)}/{letter_file(letter)}", encode(letter))
     :stock_sheet(sheet) => @hand_in(sheet.count, stock_file(sheet.station), encode(sheet))

@@ -11,7 +11,7 @@ import ./folder_watch { FolderWatch }
 import ./names { CountId, StationName }
 import ./orders { Order, Reply, Ticket }
 import ./papers { Letter }
-import ./station { Refusal, Station }
+import ./station { Refusal, Station, is_emptied }
 import ./store { Damaged, Envelope, Store, read }
 
 type Worker {
@@ -29,6 +29,27 @@ data Forklift { interval: Duration, due: MonotonicTime }
 // Runs the station until its task is canceled. If it can't write a file it fails, and the next run
 // carries on from what was saved.
 pub fn run(store: Store, name: StationName, forklift_interval: Duration?) {
+  // It only posts what's in the outbox that it last saved, and stops if a post fails, since the
+  // next save would drop that paper.
+  claim before Store.post(_, paper) {
+    last Store.save_station(_, saved) returned _
+      and any each_paper in saved.outbox { identical(each_paper, paper) }
+  }
+
+  claim before Store.save_station(_, _) { Store.post never failed }
+
+  // It only replies to orders and removes letters while it has no change that isn't saved.
+  claim before Worker.acknowledge(worker, _, _) { is_saved(worker.station) }
+
+  claim never uses files except [
+    files.read,
+    Store.lock_station,
+    Store.save_station,
+    Store.post,
+    Ticket.take_order,
+    Worker.acknowledge,
+  ]
+
   _lock = store.lock_station(name)
   var inbox = FolderWatch.start(store.inbox(name))
   forklift =
@@ -40,28 +61,68 @@ pub fn run(store: Store, name: StationName, forklift_interval: Duration?) {
   Log.line("station {name}: running")
 
   while not tasks.is_canceled() {
+    invariant is_saved(worker.station)
+
     tasks.uncanceled(forever, () => worker.run_round())
     inbox.wait(worker.forklift.map(lift => lift.due - Clock.monotonic()) else forever)
   }
 }
 
+spec fn is_saved(station: Station) -> Bool {
+  last Store.save_station(_, saved) returned _ and is_emptied(saved, station)
+}
+
 fn Worker.run_round(edit self) {
-  inbox = @store.inbox(@station.name)
-  files = io.list_names(inbox)
+  claim before Worker.acknowledge(worker, _, _) {
+    is_saved_or_as_it_was(worker.station, old @station)
+  }
+
+  claim if succeeds { is_saved_or_as_it_was(@station, old @station) }
+
+  files = io.list_names(@store.inbox(@station.name))
   envelopes = files.filter_map(file => Envelope.of(file)).sorted_by(envelope => envelope.number)
+  replies = @take_steps(files, envelopes)
+  if @has_changed { @commit() }
+  @acknowledge(replies, envelopes)
+}
+
+spec fn is_saved_or_as_it_was(station: Station, earlier: Station) -> Bool {
+  is_saved(station) or (Store.save_station never called and identical(station, earlier))
+}
+
+fn Worker.take_steps(edit self, files: [Text], envelopes: [Envelope]) -> List<(Ticket, Reply)> {
+  claim if succeeds { @has_changed or identical(@station, old @station) }
+
   for envelope in envelopes { @take_letter(envelope) }
   replies = files.filter_map(file => @take_order(try Ticket.of(@store, @station.name, file)))
   @drive_forklift()
+  replies
+}
 
-  if @has_changed { @commit() }
+fn Worker.acknowledge(self, replies: [(Ticket, Reply)], envelopes: [Envelope]) {
+  // A letter is only removed from the station's own inbox, once the station has taken it.
+  claim before Store.remove_letter(_, name, envelope) {
+    name == @station.name
+      and @station.received.get(envelope.from) is some(last_taken)
+      and envelope.number <= last_taken
+  }
+
+  claim never uses files except [Ticket.answer, Store.remove_letter]
+
   for (ticket, reply) in replies { ticket.answer(reply) }
   for envelope in envelopes {
-    if @has_taken(envelope) { io.remove("{inbox}/{envelope.file}", durable: false) }
+    if @has_taken(envelope) { @store.remove_letter(@station.name, envelope) }
   }
 }
 
 fn Worker.commit(edit self) {
   claim before Store.post(_, _) { Store.save_station returned _ }
+  claim if succeeds { is_saved(@station) }
+  claim if succeeds {
+    every paper in (old @station).outbox {
+      any Store.post(_, posted) returned _ { identical(posted, paper) }
+    }
+  }
 
   @store.save_station(@station)
   @has_changed = false
