@@ -82,6 +82,9 @@ fn move(store: Store, route: Route, pallets: [Pallet], patience: Duration) -> Ex
 }
 
 fn take_count(store: Store, starter: StationName, patience: Duration) -> Exit {
+  // However the wait ended, only the report decides how the count went.
+  claim if succeeds { last print_report returned exit and exit == result }
+
   :started(count) =
     ask(store, starter, :start_count, patience) else panic("a count is answered with its name")
   Log.line("Started count {count}.")
@@ -96,8 +99,19 @@ fn take_count(store: Store, starter: StationName, patience: Duration) -> Exit {
 }
 
 fn print_report(store: Store, count: CountId) -> Exit {
-  claim if succeeds and result == :done {
-    last Report.of returned report and report.verdict == :complete
+  // The exit code is the verdict of the report that's printed.
+  claim if succeeds {
+    last Report.of returned report
+      and report.count == count
+      and result.code == match report.verdict {
+        :complete => 0
+        :incomplete => 3
+        :inconsistent => 4
+      }
+  }
+
+  claim before report_text.render(shown) {
+    last Report.of returned report and identical(shown, report)
   }
 
   report = Report.of(store.plan, count, store.read_sheets(count))

@@ -50,6 +50,8 @@ pub fn Ticket.of(store: Store, name: StationName, file: Str) -> Ticket? {
 // Returns none if the other side was first. The rename is durable, so a power cut can't bring back
 // an order that was carried out or withdrawn.
 pub fn Ticket.take_order(self) -> Order? {
+  claim if succeeds and result is not none { io.rename(durable: true) returned _ }
+
   io.rename(@order_file, @taken_file) catch io.Error { reason: :missing, .. } { return none }
   order = read<Order>(@taken_file)
   io.remove(@taken_file, durable: false)
@@ -78,6 +80,8 @@ pub fn ask(store: Store, name: StationName, order: Order, patience: Duration) ->
 
 // Returns none if the time ran out or the task was canceled, and the order was taken back.
 fn Ticket.await_reply(self, replies: Path, patience: Duration) -> Reply? {
+  claim if succeeds and result is none { Ticket.take_order returned some(_) }
+
   if not folder_watch.wait_until(replies, patience, () => io.exists(@reply_file)) {
     if as_cleanup(() => @take_order()) is not none { return none }
 
