@@ -23,7 +23,13 @@ pub fn FolderWatch.start(folder: Path) -> FolderWatch {
 // Returns after `limit` at the latest, and may return though nothing has changed.
 pub fn FolderWatch.wait(edit self, limit: Duration) {
   if edit @events is some(events) {
-    _ = tasks.limit_waits(min(limit, watching_interval), () => events.next())
+    // A new folder in this one needs a watch of its own, and there may be none left.
+    _ = tasks.limit_waits(
+      min(limit, watching_interval),
+      () => events.next(),
+    ) catch io.Error { reason: :too_many, .. } {
+      @events = none
+    }
   } else {
     _ = tasks.sleep(min(limit, polling_interval))
   }

@@ -1,7 +1,7 @@
 // These tests run the real main on a simulated machine.
 import sim
 import server/scenarios {
-  CommandResult, HostProcess, becomes_true, check_all_or_nothing, check_concurrent, kill,
+  CommandResult, HostProcess, becomes_true, check_all_or_nothing, check_concurrent, kill, main_host,
   power_loss, read_file, remove_file, run_command, start_command, wait, write_file,
 }
 
@@ -189,6 +189,38 @@ test "a move takes effect without waiting for the next look at the inbox" with s
     expect run_command("move s chill freezer P1 --wait 300ms").exit_code == 0
     wait(300ms)
     expect stock_at("chill") == "P2 P3" and stock_at("freezer") == "P1 P4"
+  })
+}
+
+fn limit_watches(most: Int) {
+  main_host().edit_disk(disk => { disk.max_watches = most })
+}
+
+test "moves, counts and forklifts all work when inotify has no watches left" with scenarios {
+  with_store(() => {
+    limit_watches(0)
+    stations = ["dock", "chill", "freezer --forklift 2s"].map(words => start_station(words))
+    expect run_command("move s dock chill P1 --wait 300ms").exit_code == 0
+    expect_complete(run_command("count s dock --wait 600ms"))
+    wait(2s)
+    expect stock_at("dock") == "P2 P4" and stock_at("chill") == "P1 P3"
+
+    for process in stations {
+      process.signal(:term)
+      expect process.wait_for_exit(50ms) == 0
+    }
+  })
+}
+
+test "a folder in an inbox doesn't stop a station when there's no watch left for it"
+    with scenarios {
+  with_store(() => {
+    limit_watches(1)
+    dock = start_station("dock")
+    main_host().run_function(() => io.make_folders("s/stations/dock/inbox/old"))
+    wait(2s)
+    expect dock.exit_code() is none
+    expect run_command("move s dock chill P1 --wait 300ms").exit_code == 0
   })
 }
 
