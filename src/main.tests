@@ -467,6 +467,81 @@ test "whatever fails while a station recovers, a transfer that's posted again ar
   })
 }
 
+// The ring with a shortcut, so that chill has two routes in and the freezer has two out.
+fn with_shortcut(scene: fn()) {
+  with_plan(() => {
+    write_file("plan", ring + "\nroute freezer chill")
+    expect run_command("init s plan").exit_code == 0
+    scene()
+  })
+}
+
+test "whatever fails while two routes into a station are being counted, what's in transit is caught"
+    with scenarios {
+  set_time_limit(300s)
+  with_shortcut(() => {
+    // Chill records, and the dock can't until the freezer has passed the marker on.
+    for name in ["dock", "chill"] { _ = start_station(name) }
+    expect run_command("count s chill --wait 1s").exit_code == 3
+    moved = simulate(() => {
+      outcome = run_command("move s dock chill P1")
+      _ = start_command("station s freezer")
+      wait(500ms)
+      outcome
+    })
+
+    power_loss()
+    restart_all()
+    was_moved = stock_at("chill") == "P1 P3"
+
+    // After SIGKILL (137) or SIGTERM (143) the command itself may not have said what happened.
+    expect (moved.exit_code, was_moved) is (0, true) | (1, false) | (5 | 137 | 143, _)
+
+    counted = run_command("report s chill-1")
+    expect_complete(counted)
+    expect counted.stdout.contains("\n  chill (1): P3\n  freezer (1): P4\n")
+    if moved.exit_code == 0 {
+      expect counted.stdout.contains("In transit:\n  dock -> chill, transfer 1 (1): P1\n\n")
+    }
+
+    if not was_moved { expect counted.stdout.contains("\n  dock (2): P1 P2\n") }
+  })
+}
+
+test "whatever fails while a station takes two counts' markers from two routes, both counts finish"
+    with scenarios {
+  set_time_limit(300s)
+  with_shortcut(() => {
+    // Both routes into chill fill up with markers and transfers while it's stopped.
+    for name in ["dock", "freezer"] { _ = start_station(name) }
+    expect run_command("count s dock --wait 1s").exit_code == 3
+    for move in ["freezer chill P4", "dock chill P1", "dock chill P2"] {
+      expect run_command("move s {move}").exit_code == 0
+    }
+
+    expect run_command("count s freezer --wait 1s").exit_code == 3
+    simulate(() => {
+      _ = start_command("station s chill")
+      wait(500ms)
+    })
+
+    power_loss()
+    restart_all()
+    expect run_command("status s").stdout
+      == "dock, running (0)\nchill, running (4): P1 P2 P3 P4\nfreezer, running (0)\n"
+
+    // Which route chill read first decides what it held, but the others' records are certain.
+    for (count, at_dock) in [("dock-1", "(2): P1 P2"), ("freezer-1", "(0)")] {
+      counted = run_command("report s {count}")
+      expect_complete(counted)
+      expect counted.stdout.contains("\n  dock {at_dock}\n")
+      expect counted.stdout.contains("\n  freezer (0)\n")
+    }
+
+    expect_complete(run_command("count s chill"))
+  })
+}
+
 test "a station that's restored from a backup doesn't pass an old count off as new" with scenarios {
   with_store(() => {
     backup = read_file("s/stations/dock/state.json") else panic("init saves it")
