@@ -1,12 +1,15 @@
 // A whole floor of stations in memory, watched by an observer who has what no station does: one
 // clock. The observer works out what each report has to say from SPEC.md's words, and knows nothing
 // of markers.
+import json
 import random
 import ./names { CountId, Pallet, Route, StationName }
 import ./papers { Letter }
 import ./plan { Plan }
 import ./report { Report, Sheets }
+import ./report_text
 import ./station { Station }
+import ./store { encode }
 
 // One pallet's ride along one route.
 data Trip { pallet: Pallet, route: Route, number: Int, sent_at: Int, received_at: Int? = none }
@@ -68,6 +71,11 @@ fn Floor.start_count(edit self, name: StationName) {
   @end_step(name)
 }
 
+// What a restart does to a station.
+fn Floor.reload(edit self, name: StationName) {
+  @stations[name] = json.decode_saved<Station>(encode(@stations[name]))
+}
+
 fn Floor.end_step(edit self, name: StationName) {
   for paper in @stations[name].empty_outbox() {
     match paper {
@@ -114,11 +122,51 @@ fn Floor.check(self, count: CountId) -> Bool {
     }
   }
 
+  @check_printed(found)
   if found.verdict == :incomplete { return false }
   expect found.verdict == :complete and silent.is_empty()
   expect places.size - at_rest == between.size
   expect places.sorted() == @plan.starts_at.keys().sorted()
   true
+}
+
+// The claims stop at the Report, so this reads the text back as the supervisor would.
+fn Floor.check_printed(self, found: Report) {
+  var expected = List<Text>(), at_rest = 0, in_transit = 0
+  for name, sheet in found.at_rest {
+    for pallet in sheet.pallets { expected.push("{pallet} At rest: {name}") }
+    at_rest += sheet.pallets.size
+  }
+
+  for listed in found.in_transit {
+    place = "{listed.route.from} -> {listed.route.to}, transfer {listed.transfer.number}"
+    for pallet in listed.transfer.pallets { expected.push("{pallet} In transit: {place}") }
+    in_transit += listed.transfer.pallets.size
+  }
+
+  for pallet in found.not_found { expected.push("{pallet} Not found: ") }
+  for name in found.never_answered { expected.push("{name} Never answered: ") }
+
+  text = report_text.render(found)
+  lines = text.lines()
+  var printed = List<Text>(), heading = ""
+  for line in lines {
+    if not line.starts_with("  ") {
+      heading = line
+    } else if heading == "Never answered:" {
+      printed.push("{line.trim().cut(' ').0} {heading} ")
+    } else {
+      place = if line.has('(') { line.cut('(').0.trim() } else { "" }
+      for word in line.words() {
+        if word[0] is 'A' | 'B' { printed.push("{word} {heading} {place}") }
+      }
+    }
+  }
+
+  expect printed.sorted() == expected.sorted()
+  expect lines[0].ends_with(if found.verdict == :complete { ": COMPLETE" } else { ": INCOMPLETE" })
+  missing = @plan.starts_at.size - at_rest - in_transit
+  expect lines[1] == "Pallets: {at_rest} at rest, {in_transit} in transit, {missing} not found"
 }
 
 test "overlapping counts agree with the observer, in any order of events" (seed: u64) {
@@ -133,6 +181,7 @@ test "overlapping counts agree with the observer, in any order of events" (seed:
       else => floor.deliver(route)
     }
 
+    if rng.below(8) == 0 { floor.reload(route.to) }
     if step % 10 == 0 {
       for count, _ in floor.sheets { _ = floor.check(count) }
     }
