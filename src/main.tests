@@ -1,5 +1,6 @@
 // These tests run the real main on a simulated machine.
 import sim
+import unix
 import server/scenarios {
   CommandResult, HostProcess, becomes_true, check_all_or_nothing, check_concurrent, kill, main_host,
   power_loss, read_file, remove_file, run_command, start_command, wait, write_file,
@@ -244,8 +245,9 @@ test "an order that's given up on isn't carried out later" with scenarios {
 
     interrupted = start_command("move s dock chill P2")
     wait(1s)
-    interrupted.signal(:int)
-    expect interrupted.wait_for_exit(1s) == 130
+    (signal, code) = each((unix.SignalKind.int, 130), (:term, 143), (:hup, 129))
+    interrupted.signal(signal)
+    expect interrupted.wait_for_exit(1s) == code
 
     _ = start_all()
     wait(2s)
@@ -283,6 +285,9 @@ test "a stray file or a damaged order doesn't stop a station" with scenarios {
 
     _ = start_station("dock")
     expect run_command("move s dock chill P1").exit_code == 0
+    for file in ["notes.txt", "roof.1.marker"] {
+      expect read_file("s/stations/dock/inbox/{file}") == "?"
+    }
   })
 }
 
