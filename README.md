@@ -75,16 +75,33 @@ If a count is INCONSISTENT and lists `#` as "not in the plan", the store holds a
 - A transfer is listed as in transit only if, by the numbers in the two stations' records, it was sent before its sender's record and received after its receiver's.
 - A count is complete only if every station and every route has answered that very count, and incomplete only while one hasn't. The stations named as never answering are exactly those with no record.
 
-**Proved of each station's steps:**
+**Proved of a report,** for whatever sheets (the files in a count's folder) it's given:
+- It lists all that the stations recorded, and each transfer on a route's sheet that falls between the two records, and nothing else.
+- The pallets not found are exactly the plan's that it doesn't list. The routes not yet counted are exactly those with no sheet for that count.
+- It's INCONSISTENT just if a transfer doesn't fall between its stations' records, a pallet is listed twice or isn't in the plan, or every sheet is in and a pallet is missing. Otherwise it's COMPLETE if every sheet is in, and INCOMPLETE if not. The exit code that's chosen for it is that verdict's.
+
+Finding and reading the sheets, printing the report and exiting with that code are only tested.
+
+**Proved of each station's steps,** one station at a time:
+- It starts with just the pallets and the routes that the plan gives it.
 - What leaves or joins its stock is exactly what's in the transfer, and a refusal changes nothing.
 - It takes only the next number on a route. No count makes it refuse to send or take a transfer, and each count that's waiting on the route notes the transfer.
-- When it records, the next thing on each of its routes out is a marker.
+- It records when it starts a count or takes the first marker of a station's next count, and never twice for one count. The record shows its stock and its routes' numbers at that instant, and the next thing on each of its routes out is a marker.
+- A marker hands in the sheet for its own route and count, with all that was noted on it, and leaves the other sheets open and unchanged. One that's next on its route is refused only if it neither begins a record nor has an open sheet.
+
+**Proved of the order of a station's writes,** within one run of its process:
+- It posts only the letters and sheets that are in the state that it last saved. It posts them all after each save, and doesn't save again if a post has failed.
+- It replies to orders and removes letters only while it has no unsaved change, and removes only letters whose numbers it has taken.
+- Its saves and posts, and the rename by which an order is taken or withdrawn, are made with the calls that sync to disk.
+
+The files' names and contents, and that this order is enough for the next run to recover, are only tested.
 
 **Only tested:**
-- That those steps, across all the stations, bring every count to COMPLETE, and that the records' numbers match the real order of events. Overlapping counts on random floors are compared with an observer who sees everything.
-- That no pallet or count is lost to a kill, a power cut or a failing disk. All three are simulated, and real stations are killed and frozen.
+- That those steps, across all the stations, bring every count to COMPLETE, and that the records' numbers match the real order of events. Overlapping counts on random floors are compared with an observer who sees everything, and each printed report is read back.
+- That no pallet or count is lost to a kill, a power cut or a failing disk. All three are simulated, on a ring and on a floor where a station has two routes in. The longer simulations try a sample of the possible faults. Real stations are killed and frozen.
+- That stations and commands poll when inotify has no instances or watches left, on a simulated machine.
 - That a store has exactly the pallets that its plan lists, and that comments change nothing. Random plans with random comments are compared with the stock that they were written from.
-- The rest of reading the plan and the files, printing the report, and the exit codes.
+- That an order is carried out at most once, as its command says, and the rest of reading the plan and of the exit codes.
 
 A count of a million pallets at 4 stations took 1.4 s, and one of 200 stations, or of 2,450 routes, 0.6 s. Expect longer on a disk whose syncs are slow. A station saves its whole stock with each batch of changes.
 
