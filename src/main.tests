@@ -593,3 +593,21 @@ test "an older store that took a comment for pallets doesn't pass a count" with 
     expect counted.stdout.ends_with("Discrepancies:\n  not in the plan: #\n")
   })
 }
+
+// Moves the store to old/, and sets it up again with one more pallet.
+fn set_up_again() {
+  main_host().run_function(() => io.rename("s", "old"))
+  write_file("plan", ring.replace("P2", "P2 P5"))
+  expect run_command("init s plan").exit_code == 0
+}
+
+test "a station that's left running doesn't overwrite a store that's set up in its store's place"
+    with scenarios {
+  with_store(() => {
+    _ = start_station("dock --forklift 1s")
+    wait(500ms)
+    set_up_again()
+    wait(3s)
+    expect stock_at("dock") == "P1 P2 P5"
+  })
+}
