@@ -611,3 +611,44 @@ test "a station that's left running doesn't overwrite a store that's set up in i
     expect stock_at("dock") == "P1 P2 P5"
   })
 }
+
+fn files_in(folder: Str) -> Map<Text, List<u8>> {
+  main_host().edit_disk(disk => disk.files.filter((path, _) => path.starts_with("{folder}/")))
+}
+
+type Millis = Int where 0 <= it <= 1200
+
+test "whenever another store takes its store's path, a running process keeps to its own" (
+  delay: Millis,
+  runs_dock: Bool,
+  runs_chill: Bool,
+) with scenarios {
+  set_time_limit(120s)
+  with_store(() => {
+    // The other store has a finished count of the same name, and an order that's waiting.
+    write_file("plan", "station dock Q1")
+    expect run_command("init other plan").exit_code == 0
+    _ = start_command("station other dock")
+    expect run_command("count other dock").exit_code == 0
+    kill()
+    _ = start_command("count other dock")
+    wait(100ms)
+    kill()
+    others = files_in("other").values()
+    expect not others.is_empty()
+
+    if runs_dock { _ = start_station("dock --forklift 700ms") }
+    if runs_chill { _ = start_station("chill --forklift 300ms") }
+    moving = start_command("move s freezer dock P4 --wait 2s")
+    counting = start_command("count s dock --wait 2s")
+    wait(100ms + Duration.from_ms(delay))
+    main_host().run_function(() => { expect io.swap("s", "other") })
+    wait(4s)
+
+    expect Set.of(files_in("s").values()) == Set.of(others)
+    expect moving.exit_code() == 1 and counting.exit_code() == if runs_dock { 3 } else { 1 }
+    kill()
+    for name in ["dock", "chill", "freezer"] { _ = start_command("station other {name}") }
+    expect_complete(run_command("count other dock"))
+  })
+}
