@@ -22,7 +22,8 @@
 - Ctrl-C during a count prints the report so far, and the count goes on.
 - A move goes along one route, and moves all of its pallets or none. Its receiver needn't be running.
 - A missing or damaged transfer or marker holds up its own route until it's put back, and the station logs that once. Files with other names in an inbox are left alone.
-- When inotify has no instances or watches left, a station or a command looks at its folder every 100 ms instead, until it ends.
+- A station or a command keeps to the store that it opened, even if that's moved and another is set up in its place. The store may be reached through a link, but no link inside it is followed.
+- When inotify has no instances or watches left, or a watch fails, a station or a command looks at its folder every 100 ms instead, until it ends.
 - A station that can't write a file, or whose state is damaged, exits with 1. It never starts over from the plan.
 - A count with a file that can't be read gets an error that names the file, and no report.
 - Restoring one station from a backup isn't supported, and nor is editing the store's plan.txt. A station refuses to start a count under a name that has been used.

@@ -17,7 +17,8 @@ fn make_inbox(shortage: Shortage) {
 }
 
 fn wait_for_letter(patience: Duration) -> Bool {
-  wait_until("inbox", patience, () => io.exists("inbox/letter"))
+  var watch = FolderWatch.start("inbox")
+  watch.wait_until(patience, () => io.exists("inbox/letter"))
 }
 
 test "a file is seen at once by inotify, and within a tenth of a second without it" {

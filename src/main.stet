@@ -4,12 +4,11 @@ import error
 import io
 import sockets
 import tasks
-import ./folder_watch
 import ./names { CountId, Pallet, Route, StationName }
 import ./orders { NoReply, Order, Reply }
 import ./report { Report }
 import ./report_text
-import ./store { Store }
+import ./store { Store, count_folder }
 import ./worker
 
 // Counts a cold store's pallets while its stations keep passing them around.
@@ -50,10 +49,10 @@ table Exit     | code: u8 {
 const stop_grace = 10s
 
 fn init(top: Path, plan_file: Path) -> Exit {
-  created = Store.create(top, io.read_text(plan_file))
-  stations = created.plan.stations.size.with_noun("station", "stations")
-  routes = created.plan.routes.size.with_noun("route", "routes")
-  pallets = created.plan.starts_at.size.with_noun("pallet", "pallets")
+  floor_plan = Store.create(top, io.read_text(plan_file))
+  stations = floor_plan.stations.size.with_noun("station", "stations")
+  routes = floor_plan.routes.size.with_noun("route", "routes")
+  pallets = floor_plan.starts_at.size.with_noun("pallet", "pallets")
   Console.print("Set up {stations}, {routes} and {pallets}.")
   :done
 }
@@ -88,11 +87,8 @@ fn take_count(store: Store, starter: StationName, patience: Duration) -> Exit {
   :started(count) =
     ask(store, starter, :start_count, patience) else panic("a count is answered with its name")
   Log.line("Started count {count}.")
-  _ = folder_watch.wait_until(
-    store.count_folder(count),
-    patience,
-    () => store.has_all_sheets(count),
-  )
+  var watch = store.watch(count_folder(count))
+  _ = watch.wait_until(patience, () => store.has_all_sheets(count))
 
   // After Ctrl-C, this shows how far the count has got.
   tasks.uncanceled(forever, () => print_report(store, count))

@@ -44,7 +44,7 @@ test "init doesn't replace a store, or make one from a bad plan" with scenarios 
     write_file("plan", "station a\nstation b\nroute a b")
     expect run_command("init t plan")
       == failure("no routes lead from b to a, so a count couldn't finish")
-    expect run_command("status t") == failure("\"t/plan.txt\": no such file or folder")
+    expect run_command("status t") == failure("\"t\": no such file or folder")
   })
 }
 
@@ -100,7 +100,7 @@ test "init refuses a word that might be a comment or a label, or a line that a c
   with_plan(() => {
     write_file("plan", "station dock P1\n{middle}\nroute chill dock\n")
     expect run_command("init s plan") == failure(message)
-    expect run_command("status s") == failure("\"s/plan.txt\": no such file or folder")
+    expect run_command("status s") == failure("\"s\": no such file or folder")
   })
 }
 

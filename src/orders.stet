@@ -6,10 +6,9 @@ import error
 import io
 import json { Json }
 import tasks
-import ./folder_watch
 import ./names { CountId, Pallet, StationName }
 import ./station { Refusal }
-import ./store { Store, encode, read }
+import ./store { Store, encode, inbox, replies }
 
 pub type Order = move(to: StationName, pallets: Set<Pallet>) | start_count
 pub type Reply = sent(number: Size) | started(CountId) | refused(Refusal)
@@ -32,46 +31,48 @@ NoReply is Shown {
 }
 
 // One order to one station.
-pub type Ticket { order_file: Path, taken_file: Path, reply_file: Path }
+pub type Ticket { order_file: Text, taken_file: Text, reply_file: Text }
 
-fn Ticket.new(store: Store, name: StationName, id: Str) -> Ticket {
+fn Ticket.new(name: StationName, id: Str) -> Ticket {
   Ticket {
-    order_file: "{store.inbox(name)}/{id}.order",
-    taken_file: "{store.inbox(name)}/{id}.taken",
-    reply_file: "{store.replies(name)}/{id}.reply",
+    order_file: "{inbox(name)}/{id}.order",
+    taken_file: "{inbox(name)}/{id}.taken",
+    reply_file: "{replies(name)}/{id}.reply",
   }
 }
 
 // Returns none if that file in the station's inbox isn't an order.
-pub fn Ticket.of(store: Store, name: StationName, file: Str) -> Ticket? {
-  Ticket.new(store, name, try file.strip_suffix(".order"))
+pub fn Ticket.of(name: StationName, file: Str) -> Ticket? {
+  Ticket.new(name, try file.strip_suffix(".order"))
 }
 
 // Returns none if the other side was first. The rename is durable, so a power cut can't bring back
 // an order that was carried out or withdrawn.
-pub fn Ticket.take_order(self) -> Order? {
-  claim if succeeds and result is not none { io.rename(durable: true) returned _ }
+pub fn Ticket.take_order(self, store: Store) -> Order? {
+  claim if succeeds and result is not none { io.Folder.rename(durable: true) returned _ }
 
-  io.rename(@order_file, @taken_file) catch io.Error { reason: :missing, .. } { return none }
-  order = read<Order>(@taken_file)
-  io.remove(@taken_file, durable: false)
+  store.top.rename(@order_file, @taken_file) catch io.Error { reason: :missing, .. } { return none }
+  order = store.read<Order>(@taken_file)
+  store.top.remove(@taken_file, durable: false)
   order
 }
 
 // A reply needn't outlast a power cut, since the command that waits for it won't.
-pub fn Ticket.answer(self, reply: Reply) { io.save(@reply_file, encode(reply), durable: false) }
+pub fn Ticket.answer(self, store: Store, reply: Reply) {
+  store.top.save(@reply_file, encode(reply), durable: false)
+}
 
 pub fn ask(store: Store, name: StationName, order: Order, patience: Duration) -> Reply {
   // With the time first, a listing has the oldest order first.
-  ticket = Ticket.new(store, name, "{Clock.now().ms()}-{codec.hex(Random.bytes(8))}")
+  ticket = Ticket.new(name, "{Clock.now().ms()}-{codec.hex(Random.bytes(8))}")
 
-  io.save(ticket.order_file, encode(order)) catch e {
+  store.top.save(ticket.order_file, encode(order)) catch e {
     // After this kind of failure, the file may be there all the same.
     if e.reason is :other { fail NoReply.unconfirmed(name, "{e}") }
     fail e
   }
 
-  reply = ticket.await_reply(store.replies(name), patience) catch e {
+  reply = ticket.await_reply(store, name, patience) catch e {
     fail NoReply.unconfirmed(name, "{e}")
   }
 
@@ -79,18 +80,19 @@ pub fn ask(store: Store, name: StationName, order: Order, patience: Duration) ->
 }
 
 // Returns none if the time ran out or the task was canceled, and the order was taken back.
-fn Ticket.await_reply(self, replies: Path, patience: Duration) -> Reply? {
+fn Ticket.await_reply(self, store: Store, name: StationName, patience: Duration) -> Reply? {
   claim if succeeds and result is none { Ticket.take_order returned some(_) }
 
-  if not folder_watch.wait_until(replies, patience, () => io.exists(@reply_file)) {
-    if as_cleanup(() => @take_order()) is not none { return none }
+  var watch = store.watch(replies(name))
+  if not watch.wait_until(patience, () => store.top.exists(@reply_file)) {
+    if as_cleanup(() => @take_order(store)) is not none { return none }
 
-    if not folder_watch.wait_until(replies, last_chance, () => io.exists(@reply_file)) {
+    if not watch.wait_until(last_chance, () => store.top.exists(@reply_file)) {
       fail error.other("no reply came")
     }
   }
 
-  reply = read<Reply>(@reply_file)
-  io.remove(@reply_file, durable: false)
+  reply = store.read<Reply>(@reply_file)
+  store.top.remove(@reply_file, durable: false)
   reply
 }

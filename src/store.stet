@@ -12,13 +12,16 @@ import file_trees
 import io
 import json { Json }
 import system
+import ./folder_watch { FolderWatch }
 import ./names { CountId, Route, StationName }
 import ./papers { Letter, Paper, RouteSheet, StockSheet }
 import ./plan { Plan }
 import ./report { Sheets }
 import ./station { Station }
 
-pub type Store { top: Path, pub readonly plan: Plan }
+// Every file is reached through the open folder. Its path may come to lead to another store, as
+// when this one is moved aside and set up again, so that's only good for a watch.
+pub type Store { pub readonly top: io.Folder, path: Path, pub readonly plan: Plan }
 
 pub data Damaged { file: Text, why: json.Error }
 
@@ -27,7 +30,7 @@ Damaged is Shown {
 }
 
 // The folder appears whole or not at all, and never takes the place of one with something in it.
-pub fn Store.create(top: Path, plan_text: Str) -> Store {
+pub fn Store.create(top: Path, plan_text: Str) -> Plan {
   floor_plan = Plan.parse(plan_text)
   options = system.TreeOptions {
     max_total_bytes: Size.largest(),
@@ -45,49 +48,54 @@ pub fn Store.create(top: Path, plan_text: Str) -> Store {
     }
   })
 
-  Store { top, plan: floor_plan }
+  floor_plan
 }
 
 // Earlier versions made stores with labels such as #1042, and those pallets are still in stock.
-pub fn Store.open(top: Path) -> Store {
-  Store { top, plan: Plan.parse(io.read_text("{top}/plan.txt"), allows_hash_labels: true) }
+pub fn Store.open(path: Path) -> Store {
+  top = io.Folder.open_to_edit(path)
+  floor_plan = Plan.parse(top.read_text("plan.txt"), allows_hash_labels: true)
+  Store { top, path, plan: floor_plan }
+}
+
+pub fn Store.watch(self, folder: Str) -> FolderWatch {
+  FolderWatch.start(@path.inside(folder) else panic("it's one of the store's folders"))
+}
+
+pub fn Store.read<T: Json + Owned>(self, file: Str) -> T {
+  bytes = @top.read(file)
+  json.decode_saved<T>(bytes) catch why { fail Damaged { file: @top.name_of(file), why } }
 }
 
 pub fn Store.check_station(self, name: StationName) {
   if not @plan.stations.has(name) { fail error.other("the plan has no station {name}") }
 }
 
-fn Store.station_folder(self, name: StationName) -> Path { "{@top}/stations/{name}" }
-pub fn Store.inbox(self, name: StationName) -> Path { "{@station_folder(name)}/inbox" }
-pub fn Store.replies(self, name: StationName) -> Path { "{@station_folder(name)}/replies" }
+fn station_folder(name: StationName) -> Text { "stations/{name}" }
+pub fn inbox(name: StationName) -> Text { "{station_folder(name)}/inbox" }
+pub fn replies(name: StationName) -> Text { "{station_folder(name)}/replies" }
 
 pub fn Store.load_station(self, name: StationName) -> Station {
-  read<Station>("{@station_folder(name)}/state.json")
+  @read<Station>("{station_folder(name)}/state.json")
 }
 
 pub fn Store.save_station(self, state: Station) {
-  claim if succeeds { io.save(durable: true) returned _ }
+  claim if succeeds { io.Folder.save(durable: true) returned _ }
 
-  io.save("{@station_folder(state.name)}/state.json", encode(state))
+  @top.save("{station_folder(state.name)}/state.json", encode(state))
 }
 
 // The kernel releases the lock however the process ends, so it's never left stale.
 pub fn Store.lock_station(self, name: StationName) -> io.Lock {
   // The wait is for `is_running`, which holds the lock for a moment.
-  io.lock("{@station_folder(name)}/", 2s) catch io.Error { reason: :busy, .. } {
+  @top.subfolder(station_folder(name)).lock(2s) catch io.Error { reason: :busy, .. } {
     fail error.other("station {name} is already running")
   }
 }
 
 pub fn Store.is_running(self, name: StationName) -> Bool {
-  _lock = io.lock(
-    "{@station_folder(name)}/",
-    0s,
-    shared: true,
-  ) catch io.Error { reason: :busy, .. } {
-    return true
-  }
-
+  folder = @top.subfolder(station_folder(name))
+  _lock = folder.lock(0s, shared: true) catch io.Error { reason: :busy, .. } { return true }
   false
 }
 
@@ -101,7 +109,7 @@ pub fn Envelope.of(file: Str) -> Envelope? {
 
 // If a power cut brings the letter back, the station knows it for a repeat.
 pub fn Store.remove_letter(self, name: StationName, envelope: Envelope) {
-  io.remove("{@inbox(name)}/{envelope.file}", durable: false)
+  @top.remove("{inbox(name)}/{envelope.file}", durable: false)
 }
 
 fn letter_file(letter: Letter) -> Text {
@@ -113,57 +121,52 @@ fn letter_file(letter: Letter) -> Text {
   "{letter.route.from}.{letter.number.zero_pad(6)}.{kind}"
 }
 
-pub fn Store.count_folder(self, count: CountId) -> Path { "{@top}/counts/{count.text()}" }
+pub fn count_folder(count: CountId) -> Text { "counts/{count.text()}" }
 fn stock_file(name: StationName) -> Text { "{name}.stock" }
 fn route_file(route: Route) -> Text { "{route.from}.{route.to}.route" }
 
 // The file appears whole, by a rename, and is durable when this returns.
 pub fn Store.post(self, paper: Paper) {
-  claim if succeeds { io.save(durable: true) returned _ }
-  claim before io.make_folders(_, durable) { durable }
+  claim if succeeds { io.Folder.save(durable: true) returned _ }
+  claim before io.Folder.make_folders(durable: is_durable) { is_durable }
 
   match paper {
-    :letter(letter) => io.save("{@inbox(letter.route.to)}/{letter_file(letter)}", encode(letter))
+    :letter(letter) => @top.save("{inbox(letter.route.to)}/{letter_file(letter)}", encode(letter))
     :stock_sheet(sheet) => @hand_in(sheet.count, stock_file(sheet.station), encode(sheet))
     :route_sheet(sheet) => @hand_in(sheet.count, route_file(sheet.route), encode(sheet))
   }
 }
 
 fn Store.hand_in(self, count: CountId, file: Str, sheet: Str) {
-  io.make_folders(@count_folder(count))
-  io.save("{@count_folder(count)}/{file}", sheet)
+  @top.make_folders(count_folder(count))
+  @top.save("{count_folder(count)}/{file}", sheet)
 }
 
 pub fn Store.has_all_sheets(self, count: CountId) -> Bool {
-  files = Set.of(io.list_names(@count_folder(count)))
+  files = Set.of(@top.list_names(count_folder(count)))
   @plan.stations.all(name => files.has(stock_file(name)))
     and @plan.routes.all(route => files.has(route_file(route)))
 }
 
 // A sheet never changes once it's handed in, so this needs no lock.
 pub fn Store.read_sheets(self, count: CountId) -> Sheets {
-  folder = @count_folder(count)
-  files = Set.of(io.list_names(folder)) catch io.Error { reason: :missing, .. } {
+  folder = count_folder(count)
+  files = Set.of(@top.list_names(folder)) catch io.Error { reason: :missing, .. } {
     fail error.other("there's no count {count}")
   }
 
   var sheets = Sheets {}
   for name in @plan.stations {
     file = stock_file(name)
-    if files.has(file) { sheets.stock[name] = read<StockSheet>("{folder}/{file}") }
+    if files.has(file) { sheets.stock[name] = @read<StockSheet>("{folder}/{file}") }
   }
 
   for route in @plan.routes {
     file = route_file(route)
-    if files.has(file) { sheets.routes[route] = read<RouteSheet>("{folder}/{file}") }
+    if files.has(file) { sheets.routes[route] = @read<RouteSheet>("{folder}/{file}") }
   }
 
   sheets
 }
 
 pub fn encode<T: Json>(value: T) -> Text { "{json.encode(value)}\n" }
-
-pub fn read<T: Json + Owned>(file: Path) -> T {
-  bytes = io.read(file)
-  json.decode_saved<T>(bytes) catch why { fail Damaged { file: file.display(), why } }
-}

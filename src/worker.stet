@@ -4,18 +4,16 @@
 // 1. It saves the station, with its outbox. Until then, nobody else has seen anything of the round.
 // 2. It posts the outbox. After a crash it posts it again, and receivers know repeats by number.
 // 3. It removes the letters that it took. After a crash those are repeats too.
-import io
 import system
 import tasks
-import ./folder_watch { FolderWatch }
 import ./names { CountId, StationName }
 import ./orders { Order, Reply, Ticket }
 import ./papers { Letter }
 import ./station { Refusal, Station, is_emptied }
-import ./store { Damaged, Envelope, Store, read }
+import ./store { Damaged, Envelope, Store, count_folder, inbox }
 
 type Worker {
-  store: Store,
+  store: read Store,
   station: Station,
   forklift: Forklift?,
   has_changed: Bool = false,
@@ -51,7 +49,7 @@ pub fn run(store: Store, name: StationName, forklift_interval: Duration?) {
   ]
 
   _lock = store.lock_station(name)
-  var inbox = FolderWatch.start(store.inbox(name))
+  var watch = store.watch(inbox(name))
   forklift =
     forklift_interval.map(interval => Forklift { interval, due: Clock.monotonic() + interval })
   var worker = Worker { store, station: store.load_station(name), forklift }
@@ -64,7 +62,7 @@ pub fn run(store: Store, name: StationName, forklift_interval: Duration?) {
     invariant is_saved(worker.station)
 
     tasks.uncanceled(forever, () => worker.run_round())
-    inbox.wait(worker.forklift.map(lift => lift.due - Clock.monotonic()) else forever)
+    watch.wait(worker.forklift.map(lift => lift.due - Clock.monotonic()) else forever)
   }
 }
 
@@ -79,7 +77,7 @@ fn Worker.run_round(edit self) {
 
   claim if succeeds { is_saved_or_as_it_was(@station, old @station) }
 
-  files = io.list_names(@store.inbox(@station.name))
+  files = @store.top.list_names(inbox(@station.name))
   envelopes = files.filter_map(file => Envelope.of(file)).sorted_by(envelope => envelope.number)
   replies = @take_steps(files, envelopes)
   if @has_changed { @commit() }
@@ -94,7 +92,7 @@ fn Worker.take_steps(edit self, files: [Text], envelopes: [Envelope]) -> List<(T
   claim if succeeds { @has_changed or identical(@station, old @station) }
 
   for envelope in envelopes { @take_letter(envelope) }
-  replies = files.filter_map(file => @take_order(try Ticket.of(@store, @station.name, file)))
+  replies = files.filter_map(file => @take_order(try Ticket.of(@station.name, file)))
   @drive_forklift()
   replies
 }
@@ -109,7 +107,7 @@ fn Worker.acknowledge(self, replies: [(Ticket, Reply)], envelopes: [Envelope]) {
 
   claim never uses files except [Ticket.answer, Store.remove_letter]
 
-  for (ticket, reply) in replies { ticket.answer(reply) }
+  for (ticket, reply) in replies { ticket.answer(@store, reply) }
   for envelope in envelopes {
     if @has_taken(envelope) { @store.remove_letter(@station.name, envelope) }
   }
@@ -141,7 +139,7 @@ fn Worker.take_letter(edit self, envelope: Envelope) {
     return @warn("waiting for letter {last + 1} from {envelope.from}, with later ones behind it")
   }
 
-  @station.receive(read<Letter>("{@store.inbox(@station.name)}/{envelope.file}")) catch e {
+  @station.receive(@store.read<Letter>("{inbox(@station.name)}/{envelope.file}")) catch e {
     return @warn("can't take {envelope.file}: {e}")
   }
 
@@ -149,7 +147,7 @@ fn Worker.take_letter(edit self, envelope: Envelope) {
 }
 
 fn Worker.take_order(edit self, take ticket: Ticket) -> (Ticket, Reply)? {
-  order = ticket.take_order() catch Damaged(e) {
+  order = ticket.take_order(@store) catch Damaged(e) {
     @warn("dropped an order: {e}")
     return none
   }
@@ -172,7 +170,7 @@ fn Worker.carry_out(edit self, order: Order) -> Reply {
 // would then pass for answers to the new one.
 fn Worker.start_count(edit self) -> CountId {
   next = @station.next_count(@station.name)
-  if io.exists(@store.count_folder(next)) { fail Refusal.count_exists(next) }
+  if @store.top.exists(count_folder(next)) { fail Refusal.count_exists(next) }
   @station.start_count()
 }
 
