@@ -652,3 +652,17 @@ test "whenever another store takes its store's path, a running process keeps to 
     expect_complete(run_command("count other dock"))
   })
 }
+
+test "a move that meets a disk error doesn't leave its order for the station to find later"
+    with scenarios {
+  with_store(() => {
+    // The order's file is synced and renamed into the inbox, and then the inbox can't be synced.
+    main_host().edit_disk(disk => { disk.syncs_before_failure = 1 })
+    expect run_command("move s dock chill P1").exit_code == 5
+    main_host().edit_disk(disk => { disk.syncs_before_failure = none })
+
+    _ = start_all()
+    wait(2s)
+    expect stock_at("dock") == "P1 P2"
+  })
+}
