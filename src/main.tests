@@ -666,3 +666,32 @@ test "a move that meets a disk error doesn't leave its order for the station to 
     expect stock_at("dock") == "P1 P2"
   })
 }
+
+test "whatever fails, a command leaves no order behind unless it's killed or says so"
+    with scenarios {
+  set_time_limit(300s)
+  with_store(() => {
+    command = each("move s dock chill P1", "count s dock")
+    asked = simulate(() => run_command("{command} --wait 1s"))
+    if asked.exit_code == 137 or asked.stderr.contains("may still carry it out") { return }
+
+    power_loss()
+    restart_all()
+    expect stock_at("dock") == "P1 P2"
+    expect run_command("report s dock-1") == failure("there's no count dock-1")
+  })
+}
+
+test "after any one disk error, a command still takes its order back" with scenarios {
+  with_store(() => {
+    changes_before = each(0..10)
+    main_host().edit_disk(disk => { disk.failing_changes = [changes_before] })
+    asked = run_command("move s dock chill P1 --wait 1s")
+    main_host().edit_disk(disk => { disk.failing_changes = [] })
+    expect not asked.stderr.contains("may still carry it out")
+
+    power_loss()
+    restart_all()
+    expect stock_at("dock") == "P1 P2"
+  })
+}
