@@ -18,7 +18,7 @@
 - A station has answered once it has recorded its stock. If it stops after that, the report lists the routes into it as not yet counted, and what's on such a route isn't listed until its marker is taken.
 - A count never expires, and its folder is never removed.
 - `--wait` is 10 s unless it's given. For `count`, it applies once to starting the count and again to the answers.
-- An order that a station hasn't taken is withdrawn when the wait ends, or at SIGINT, SIGTERM or SIGHUP. If the command is killed outright or the power goes, the order stays, and is carried out when the station next runs. No order is carried out twice.
+- An order that a station hasn't taken is withdrawn when the wait ends, at a disk error, or at SIGINT, SIGTERM or SIGHUP. If the command is killed outright, the power goes, or the command says that it couldn't take the order back, the order may stay, and is carried out when the station next runs. No order is carried out twice.
 - Ctrl-C during a count prints the report so far, and the count goes on.
 - A move goes along one route, and moves all of its pallets or none. Its receiver needn't be running.
 - A missing or damaged transfer or marker holds up its own route until it's put back, and the station logs that once. Files with other names in an inbox are left alone.

@@ -19,13 +19,18 @@ pub Reply is Json { is_saved = true }
 // How much longer to wait for the reply to an order that it's too late to take back.
 const last_chance = 2s
 
-pub type NoReply = withdrawn(StationName) | unconfirmed(StationName, cause: LogLine)
+pub type NoReply =
+  | withdrawn(StationName)
+  | unconfirmed(StationName, cause: LogLine)
+  | left_behind(StationName, cause: LogLine)
 
 NoReply is Shown {
   fn text(self) -> LogLine {
     match self {
       :withdrawn(name) => "station {name} didn't take the order, so nothing was done"
       :unconfirmed(name, cause) => "station {name} may have carried out the order, or not: {cause}"
+      :left_behind(name, cause) =>
+        "the order couldn't be taken back, so station {name} may still carry it out: {cause}"
     }
   }
 }
@@ -68,15 +73,21 @@ pub fn ask(store: Store, name: StationName, order: Order, patience: Duration) ->
 
   store.top.save(ticket.order_file, encode(order)) catch e {
     // After this kind of failure, the file may be there all the same.
-    if e.reason is :other { fail NoReply.unconfirmed(name, "{e}") }
+    if e.reason is :other { fail ticket.give_up(store, name, "{e}") }
     fail e
   }
 
   reply = ticket.await_reply(store, name, patience) catch e {
-    fail NoReply.unconfirmed(name, "{e}")
+    fail ticket.give_up(store, name, "{e}")
   }
 
   reply else fail NoReply.withdrawn(name)
+}
+
+// It's too late to learn whether the station has taken the order, but it mustn't find it later.
+fn Ticket.give_up(self, store: Store, name: StationName, cause: LogLine) -> NoReply {
+  as_cleanup(() => store.top.remove(@order_file)) catch _ { return :left_behind(name, cause) }
+  :unconfirmed(name, cause)
 }
 
 // Returns none if the time ran out or the task was canceled, and the order was taken back.
