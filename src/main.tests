@@ -1,4 +1,5 @@
 // These tests run the real main on a simulated machine.
+import file_details
 import sim
 import unix
 import server/scenarios {
@@ -693,5 +694,35 @@ test "after any one disk error, a command still takes its order back" with scena
     power_loss()
     restart_all()
     expect stock_at("dock") == "P1 P2"
+  })
+}
+
+test "an order that can't be read doesn't stop the station, or the order before it" with scenarios {
+  with_store(() => {
+    moving = start_command("move s dock chill P1")
+    wait(1s)
+
+    // As if it came from another user, whose umask is 077.
+    private = "9999999999999-0123456789abcdef.order"
+    write_file("s/stations/dock/inbox/{private}", `"start_count"`)
+    main_host().run_function(() => file_details.chmod("s/stations/dock/inbox/{private}", 0))
+
+    dock = start_station("dock")
+    expect moving.wait_for_exit(20s) == 0
+    expect dock.exit_code() is none and stock_at("dock") == "P2"
+  })
+}
+
+test "a transfer that's put in the wrong inbox isn't destroyed as a repeat" with scenarios {
+  with_shortcut(() => {
+    for name in ["dock", "freezer"] { _ = start_station(name) }
+    expect run_command("move s freezer chill P4").exit_code == 0
+    letter = read_file("s/stations/chill/inbox/freezer.000001.transfer") else panic("it was sent")
+
+    // The dock takes its own first letter from the freezer, which has the same name.
+    expect run_command("count s freezer --wait 1s").exit_code == 3
+    write_file("s/stations/dock/inbox/freezer.000001.transfer", letter)
+    wait(2s)
+    expect read_file("s/stations/dock/inbox/freezer.000001.transfer") == letter
   })
 }
