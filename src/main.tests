@@ -726,3 +726,59 @@ test "a transfer that's put in the wrong inbox isn't destroyed as a repeat" with
     expect read_file("s/stations/dock/inbox/freezer.000001.transfer") == letter
   })
 }
+
+// Names that look more or less like those of the dock's own letters and orders.
+const stray_names: List<Text> = [
+  "freezer.000001.transfer",
+  "freezer.000001.marker",
+  "freezer.2.transfer",
+  "freezer.0.transfer",
+  "freezer.-1.marker",
+  "roof.000001.marker",
+  "1803891600000-0123456789abcdef.order",
+  "purchase.order",
+  "purchase.taken",
+]
+
+type StrayName = Int where 0 <= it < stray_names.size
+type Stray = note | empty | unreadable | folder | link | letter_to_chill | misnamed_letter
+
+fn plant(name: Str, stray: Stray) {
+  path: Path = "s/stations/dock/inbox/{name}"
+  main_host().run_function(() => match stray {
+    :note => io.save(path, "mine")
+    :empty => io.save(path, "")
+    :unreadable => {
+      io.save(path, "mine")
+      file_details.chmod(path, 0)
+    }
+    :folder => io.make_folders("{path}/below")
+    :link => file_details.make_symlink("nowhere", path)
+    :letter_to_chill => io.save(path, transfer_from_freezer("chill", 1))
+    :misnamed_letter => io.save(path, transfer_from_freezer("dock", 9))
+  })
+}
+
+fn transfer_from_freezer(to: Str, number: Int) -> Text {
+  route = `{"from":"freezer","to":"TO"}`.replace("TO", to)
+  "\{\"route\":{route},\"number\":{number},\"body\":\{\"transfer\":[\"P9\"]}}"
+}
+
+test "whatever else is in its inbox, a station leaves it alone and does its work" (
+  strays: Map<StrayName, Stray>,
+) with scenarios {
+  set_time_limit(120s)
+  with_store(() => {
+    stations = start_all()
+    expect run_command("move s freezer dock P4").exit_code == 0
+    wait(1s)
+    for at, stray in strays { plant(stray_names[at], stray) }
+
+    expect run_command("move s dock chill P1").exit_code == 0
+    expect_complete(run_command("count s chill"))
+    wait(2s)
+    expect stations.all(process => process.exit_code() is none)
+    expect main_host().run_function(() => io.list_names("s/stations/dock/inbox"))
+      == strays.map((at, _) => stray_names[at]).sorted()
+  })
+}
