@@ -21,7 +21,7 @@
 - An order that a station hasn't taken is withdrawn when the wait ends, at a disk error, or at SIGINT, SIGTERM or SIGHUP. If the command is killed outright, the power goes, or the command says that it couldn't take the order back, the order may stay, and is carried out when the station next runs. No order is carried out twice.
 - Ctrl-C during a count prints the report so far, and the count goes on.
 - A move goes along one route, and moves all of its pallets or none. Its receiver needn't be running.
-- A missing or damaged transfer or marker holds up its own route until it's put back, and the station logs that once. Files with other names in an inbox are left alone.
+- A missing or damaged transfer or marker holds up its own route until it's put back, and the station logs that once. Anything else in an inbox is left alone, including an order that can't be read and a letter that isn't what its name says.
 - A station or a command keeps to the store that it opened, even if that's moved and another is set up in its place. The store may be reached through a link, but no link inside it is followed.
 - When inotify has no instances or watches left, or a watch fails, a station or a command looks at its folder every 100 ms instead, until it ends.
 - A station that can't write a file, or whose state is damaged, exits with 1. It never starts over from the plan.

@@ -286,7 +286,7 @@ test "a stray file or a damaged order doesn't stop a station" with scenarios {
 
     _ = start_station("dock")
     expect run_command("move s dock chill P1").exit_code == 0
-    for file in ["notes.txt", "roof.1.marker"] {
+    for file in ["notes.txt", "1.order", "roof.1.marker"] {
       expect read_file("s/stations/dock/inbox/{file}") == "?"
     }
   })

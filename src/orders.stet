@@ -46,20 +46,28 @@ fn Ticket.new(name: StationName, id: Str) -> Ticket {
   }
 }
 
-// Returns none if that file in the station's inbox isn't an order.
+// Returns none if that file in the station's inbox isn't named as an order.
 pub fn Ticket.of(name: StationName, file: Str) -> Ticket? {
   Ticket.new(name, try file.strip_suffix(".order"))
 }
 
-// Returns none if the other side was first. The rename is durable, so a power cut can't bring back
-// an order that was carried out or withdrawn.
-pub fn Ticket.take_order(self, store: Store) -> Order? {
-  claim if succeeds and result is not none { io.Folder.rename(durable: true) returned _ }
+// Returns none if it has been withdrawn. An order never changes, so it can be read before it's
+// taken.
+pub fn Ticket.read_order(self, store: Store) -> Order? {
+  store.read<Order>(@order_file) catch io.Error { reason: :missing, .. } { return none }
+}
 
-  store.top.rename(@order_file, @taken_file) catch io.Error { reason: :missing, .. } { return none }
-  order = store.read<Order>(@taken_file)
+// Returns false if the other side was first. The rename is durable, so a power cut can't bring back
+// an order that was carried out or withdrawn.
+pub fn Ticket.take_order(self, store: Store) -> Bool {
+  claim if succeeds and result { io.Folder.rename(durable: true) returned _ }
+
+  store.top.rename(@order_file, @taken_file) catch io.Error { reason: :missing, .. } {
+    return false
+  }
+
   store.top.remove(@taken_file, durable: false)
-  order
+  true
 }
 
 // A reply needn't outlast a power cut, since the command that waits for it won't.
@@ -92,11 +100,11 @@ fn Ticket.give_up(self, store: Store, name: StationName, cause: LogLine) -> NoRe
 
 // Returns none if the time ran out or the task was canceled, and the order was taken back.
 fn Ticket.await_reply(self, store: Store, name: StationName, patience: Duration) -> Reply? {
-  claim if succeeds and result is none { Ticket.take_order returned some(_) }
+  claim if succeeds and result is none { Ticket.take_order returned true }
 
   var watch = store.watch(replies(name))
   if not watch.wait_until(patience, () => store.top.exists(@reply_file)) {
-    if as_cleanup(() => @take_order(store)) is not none { return none }
+    if as_cleanup(() => @take_order(store)) { return none }
 
     if not watch.wait_until(last_chance, () => store.top.exists(@reply_file)) {
       fail error.other("no reply came")

@@ -107,6 +107,22 @@ pub fn Envelope.of(file: Str) -> Envelope? {
   Envelope { file, from: try StationName.of(from), number: try digits.to_int() }
 }
 
+// Fails unless the file holds the letter that its name says, and that's addressed to this station.
+pub fn Store.read_letter(self, name: StationName, envelope: Envelope) -> Letter {
+  claim if succeeds {
+    result.route.from == envelope.from
+      and result.route.to == name
+      and result.number == envelope.number
+  }
+
+  letter = @read<Letter>("{inbox(name)}/{envelope.file}")
+  if letter.route != (Route { from: envelope.from, to: name }) or letter.number != envelope.number {
+    fail error.other("it's letter {letter.number} from {letter.route.from} to {letter.route.to}")
+  }
+
+  letter
+}
+
 // If a power cut brings the letter back, the station knows it for a repeat.
 pub fn Store.remove_letter(self, name: StationName, envelope: Envelope) {
   @top.remove("{inbox(name)}/{envelope.file}", durable: false)

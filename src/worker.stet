@@ -8,9 +8,8 @@ import system
 import tasks
 import ./names { CountId, StationName }
 import ./orders { Order, Reply, Ticket }
-import ./papers { Letter }
 import ./station { Refusal, Station, is_emptied }
-import ./store { Damaged, Envelope, Store, count_folder, inbox }
+import ./store { Envelope, Store, count_folder, inbox }
 
 type Worker {
   store: read Store,
@@ -35,6 +34,11 @@ pub fn run(store: Store, name: StationName, forklift_interval: Duration?) {
   }
 
   claim before Store.save_station(_, _) { Store.post never failed }
+
+  // It only takes an order that it has just read.
+  claim before Ticket.take_order(ticket, _) {
+    last Ticket.read_order(read_ticket, _) returned some(_) and identical(read_ticket, ticket)
+  }
 
   // It only replies to orders and removes letters while it has no change that isn't saved.
   claim before Worker.acknowledge(worker, _, _) { is_saved(worker.station) }
@@ -78,8 +82,7 @@ fn Worker.run_round(edit self) {
   claim if succeeds { is_saved_or_as_it_was(@station, old @station) }
 
   files = @store.top.list_names(inbox(@station.name))
-  envelopes = files.filter_map(file => Envelope.of(file)).sorted_by(envelope => envelope.number)
-  replies = @take_steps(files, envelopes)
+  (replies, envelopes) = @take_steps(files)
   if @has_changed { @commit() }
   @acknowledge(replies, envelopes)
 }
@@ -88,13 +91,20 @@ spec fn is_saved_or_as_it_was(station: Station, earlier: Station) -> Bool {
   is_saved(station) or (Store.save_station never called and identical(station, earlier))
 }
 
-fn Worker.take_steps(edit self, files: [Text], envelopes: [Envelope]) -> List<(Ticket, Reply)> {
+spec fn is_change_noted(earlier: Worker, later: Worker) -> Bool {
+  later.has_changed or (not earlier.has_changed and identical(later.station, earlier.station))
+}
+
+// Returns the replies to send and the letters to remove. A file is read before anything is done to
+// it, and one that makes no sense is left where it is.
+fn Worker.take_steps(edit self, files: [Text]) -> (List<(Ticket, Reply)>, List<Envelope>) {
   claim if succeeds { @has_changed or identical(@station, old @station) }
 
-  for envelope in envelopes { @take_letter(envelope) }
+  envelopes = files.filter_map(file => Envelope.of(file)).sorted_by(envelope => envelope.number)
+  taken = envelopes.filter(envelope => @take_letter(envelope))
   replies = files.filter_map(file => @take_order(try Ticket.of(@station.name, file)))
   @drive_forklift()
-  replies
+  (replies, taken)
 }
 
 fn Worker.acknowledge(self, replies: [(Ticket, Reply)], envelopes: [Envelope]) {
@@ -131,28 +141,40 @@ fn Worker.has_taken(self, envelope: Envelope) -> Bool {
   @station.received.get(envelope.from) is some(last) and envelope.number <= last
 }
 
-// A letter that's missing or can't be taken holds up its route, and only that. Skipping it would
-// lose its pallets.
-fn Worker.take_letter(edit self, envelope: Envelope) {
-  if @has_taken(envelope) { return }
+// Returns whether the file is a letter that the station has taken, now or before. One that's
+// missing or can't be taken holds up its route, and only that. Skipping it would lose its pallets.
+fn Worker.take_letter(edit self, envelope: Envelope) -> Bool {
+  claim if succeeds { is_change_noted(old self, self) }
+
   if @station.received.get(envelope.from) is some(last) and envelope.number > last + 1 {
-    return @warn("waiting for letter {last + 1} from {envelope.from}, with later ones behind it")
+    @warn("waiting for letter {last + 1} from {envelope.from}, with later ones behind it")
+    return false
   }
 
-  @station.receive(@store.read<Letter>("{inbox(@station.name)}/{envelope.file}")) catch e {
-    return @warn("can't take {envelope.file}: {e}")
+  {
+    letter = @store.read_letter(@station.name, envelope)
+    if @has_taken(envelope) { return true }
+    @station.receive(letter)
+  } catch e {
+    @warn("can't take {envelope.file}: {e}")
+    return false
   }
 
   @has_changed = true
+  true
 }
 
 fn Worker.take_order(edit self, take ticket: Ticket) -> (Ticket, Reply)? {
-  order = ticket.take_order(@store) catch Damaged(e) {
-    @warn("dropped an order: {e}")
+  claim if succeeds { is_change_noted(old self, self) }
+
+  found = ticket.read_order(@store) catch e {
+    @warn("can't take an order: {e}")
     return none
   }
 
-  reply = @carry_out(try order) catch Refusal(refusal) { :refused(refusal) }
+  order = try found
+  if not ticket.take_order(@store) { return none }
+  reply = @carry_out(order) catch Refusal(refusal) { :refused(refusal) }
   (ticket, reply)
 }
 
