@@ -141,3 +141,7 @@ test "a word that might be a comment or a label is refused wherever it stands" (
   text = "# night\nstation a\nstation b\n{before} {word} {line_of(:nothing, after)}"
   expect refusal(text).starts_with("line 4 of the plan: \"{word}\" might be a comment or a label")
 }
+
+test "a CR in the middle of a line doesn't turn the next line's words into pallets" {
+  expect Plan.parse("station a P1\rstation a P2\n") fails :bad_line(1, :bad_label("P1\rstation"))
+}
