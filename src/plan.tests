@@ -145,3 +145,15 @@ test "a word that might be a comment or a label is refused wherever it stands" (
 test "a CR in the middle of a line doesn't turn the next line's words into pallets" {
   expect Plan.parse("station a P1\rstation a P2\n") fails :bad_line(1, :bad_label("P1\rstation"))
 }
+
+test "only a space or a tab separates two labels" {
+  between = Char(u8(each(0..=0xa0)))
+  if between == '\n' { return }
+  plan = Plan.parse("station a P1{between}P2") catch e {
+    expect e is :bad_line(1, :bad_label(_)) and between is not ' ' | '\t' | '!'..='~'
+    return
+  }
+
+  labels = plan.first_stock("a").map(pallet => "{pallet}")
+  expect labels == if between is ' ' | '\t' { ["P1", "P2"] } else { ["P1{between}P2"] }
+}
