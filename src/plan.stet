@@ -7,6 +7,9 @@
 import graph
 import ./names { Pallet, Route, StationName }
 
+const new_gaps = ascii_set(" \t")
+const older_gaps = ascii_set(" \t\r\u{c}")
+
 pub type Plan {
   pub readonly stations: Set<StationName> = Set(),
   pub readonly routes: Set<Route> = Set(),
@@ -52,22 +55,21 @@ Mistake is Shown {
   }
 }
 
-// A new plan can't have a label such as #1042, but an existing store's may: see `Store.open`.
-pub fn Plan.parse(text: Str, allows_hash_labels: Bool = false) -> Plan {
+// An existing store's plan may have what earlier versions accepted: a label such as #1042, or a CR
+// or a form feed between words.
+pub fn Plan.parse(text: Str, is_existing: Bool = false) -> Plan {
   var plan = Plan {}
   for index, line in text.lines() {
-    plan.add_line(line, allows_hash_labels) catch mistake {
-      fail BadPlan.bad_line(index + 1, mistake)
-    }
+    plan.add_line(line, is_existing) catch mistake { fail BadPlan.bad_line(index + 1, mistake) }
   }
 
   plan.check_connected()
   plan
 }
 
-fn Plan.add_line(edit self, line: Str, allows_hash_labels: Bool) {
-  words = words_before_comment(line)
-  if not allows_hash_labels and words.first_where(word => word.starts_with("#")) is some(unclear) {
+fn Plan.add_line(edit self, line: Str, is_existing: Bool) {
+  words = words_before_comment(line, if is_existing { older_gaps } else { new_gaps })
+  if not is_existing and words.first_where(word => word.starts_with("#")) is some(unclear) {
     fail Mistake.comment_or_label(unclear)
   }
 
@@ -80,11 +82,11 @@ fn Plan.add_line(edit self, line: Str, allows_hash_labels: Bool) {
 }
 
 // A comment begins at a # that's a word by itself, or at a first word that begins with #.
-fn words_before_comment(line: Str) -> List<Str> {
+fn words_before_comment(line: Str, gaps: AsciiSet) -> List<Str> {
   var words = List<Str>()
-  for word in line.words() {
+  for word in line.split_in(gaps) {
     if word == "#" or (words.is_empty() and word.starts_with("#")) { break }
-    words.push(word)
+    if not word.is_empty() { words.push(word) }
   }
 
   words

@@ -157,3 +157,8 @@ test "only a space or a tab separates two labels" {
   labels = plan.first_stock("a").map(pallet => "{pallet}")
   expect labels == if between is ' ' | '\t' { ["P1", "P2"] } else { ["P1{between}P2"] }
 }
+
+test "an existing store's plan is read as it was when the store was set up" {
+  plan = Plan.parse("station a P1\rP2\u{c}P3\r\r\n", is_existing: true)
+  expect plan.first_stock("a") == ["P1", "P2", "P3"]
+}

@@ -51,10 +51,9 @@ pub fn Store.create(top: Path, plan_text: Str) -> Plan {
   floor_plan
 }
 
-// Earlier versions made stores with labels such as #1042, and those pallets are still in stock.
 pub fn Store.open(path: Path) -> Store {
   top = io.Folder.open_to_edit(path)
-  floor_plan = Plan.parse(top.read_text("plan.txt"), allows_hash_labels: true)
+  floor_plan = Plan.parse(top.read_text("plan.txt"), is_existing: true)
   Store { top, path, plan: floor_plan }
 }
 
