@@ -43,11 +43,11 @@ pub fn run(store: Store, name: StationName, forklift_interval: Duration?) {
   // It only replies to orders and removes letters while it has no change that isn't saved.
   claim before Worker.acknowledge(worker, _, _) { is_saved(worker.station) }
 
+  // It only saves by a commit, which posts all that it has saved.
   claim never uses files except [
     files.read,
     Store.lock_station,
-    Store.save_station,
-    Store.post,
+    Worker.commit,
     Ticket.take_order,
     Worker.acknowledge,
   ]
@@ -131,6 +131,8 @@ fn Worker.commit(edit self) {
       any Store.post(_, posted) returned _ { identical(posted, paper) }
     }
   }
+
+  claim never uses files except [Store.save_station, Store.post]
 
   @store.save_station(@station)
   @has_changed = false
