@@ -2,6 +2,10 @@
 
 ## Open questions
 - **Should an existing store whose plan has a word such as `#1042` or `#loading` still open?** `init` refuses such a plan, but earlier versions took the word for a label. It may be a real pallet, so the store opens and keeps it. If it was meant as a comment, that store's counts overstate the stock until it's set up again.
+- **Should transfers and markers carry a checksum, and should senders keep copies?** Damage that leaves a file well formed isn't noticed. With P1 changed to P7 in a transfer, every later count is INCONSISTENT. With dock-1 changed to dack-1 in a marker, the route is held up for good. A lost file can only be put back from a backup. Checksums would change the files' format.
+- **Should a station that was restored from a backup refuse to run?** Today it runs and uses its transfers' numbers again. The receiver drops those as repeats, so `move` says "Sent" and the pallets are lost. Counts then fail. It could check its numbers against its neighbors' when it starts.
+- **Should an order expire?** One whose command was killed is carried out whenever the station next runs, even days later, and nobody is told. It could lapse at the end of its `--wait`, which would rely on the clock.
+- **Should `init` refuse a comment that holds a lone CR?** A comment runs to the LF, whatever it holds. Some editors show a lone CR as a new line, and the pallets on that line are then left out of the store without a word.
 
 ## Rules that must always hold
 1. A complete count lists every pallet exactly once, even when several counts overlap.
@@ -21,10 +25,10 @@
 - An order that a station hasn't taken is withdrawn when the wait ends, at a disk error, or at SIGINT, SIGTERM or SIGHUP. If the command is killed outright, the power goes, or the command says that it couldn't take the order back, the order may stay, and is carried out when the station next runs. No order is carried out twice.
 - Ctrl-C during a count prints the report so far, and the count goes on.
 - A move goes along one route, and moves all of its pallets or none. Its receiver needn't be running.
-- A missing or damaged transfer or marker holds up its own route until it's put back, and the station logs that once. Anything else in an inbox is left alone, including an order that can't be read and a letter that isn't what its name says.
+- A transfer or marker that's missing or can't be read holds up its own route until it's put back, and the station logs that once. Anything else in an inbox is left alone, including an order that can't be read and a letter that isn't what its name says.
 - A station or a command keeps to the store that it opened, even if that's moved and another is set up in its place. The store may be reached through a link, but no link inside it is followed.
 - When inotify has no instances or watches left, or a watch fails, a station or a command looks at its folder every 100 ms instead, until it ends.
 - A station that can't write a file, or whose state is damaged, exits with 1. It never starts over from the plan.
 - A count with a file that can't be read gets an error that names the file, and no report.
 - Restoring one station from a backup isn't supported, and nor is editing the store's plan.txt. A station refuses to start a count under a name that has been used.
-- A station's name is up to 100 letters, digits, - or _, and doesn't start with -. A pallet's label is one printable word. Both are case-sensitive.
+- A station's name is up to 100 letters, digits, - or _, and doesn't start with -. A pallet's label is one printable word. Both are case-sensitive. To move a pallet whose label starts with -, put `--` before it.
