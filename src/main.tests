@@ -179,6 +179,29 @@ test "a station whose state is damaged doesn't start over from the plan" with sc
   })
 }
 
+fn state_file(name: Str) -> Text { "s/stations/{name}/state.json" }
+fn saved_state(name: Str) -> Text { read_file(state_file(name)) else panic("init saves it") }
+
+test "a state that belongs to another station counts as damaged, and changes nothing"
+    with scenarios {
+  with_store(() => {
+    backup = saved_state("chill")
+    _ = start_all()
+    expect run_command("move s dock chill P1").exit_code == 0
+    wait(1s)
+    kill()
+    write_file(state_file("dock"), backup)
+    files = files_in("s")
+
+    refused = start_command(each("station s dock", "status s"))
+    wait(1s)
+    expect saved_state("chill").contains("P1") and files_in("s") == files
+    expect refused.exit_code() == 1 and refused.stdout() == ""
+    expect refused.stderr()
+      == "stocktake: \"s/stations/dock/state.json\" is damaged: it's the state of station chill\n"
+  })
+}
+
 fn start_all() -> List<HostProcess> {
   ["dock", "chill", "freezer"].map(name => start_station(name))
 }
