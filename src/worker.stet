@@ -26,6 +26,9 @@ data Forklift { interval: Duration, due: MonotonicTime }
 // Runs the station until its task is canceled. If it can't write a file it fails, and the next run
 // carries on from what was saved.
 pub fn run(store: Store, name: StationName, forklift_interval: Duration?) {
+  // It never saves another station's state.
+  claim before Store.save_station(_, saved) { saved.name == name }
+
   // It only posts what's in the outbox that it last saved, and stops if a post fails, since the
   // next save would drop that paper.
   claim before Store.post(_, paper) {
@@ -63,7 +66,7 @@ pub fn run(store: Store, name: StationName, forklift_interval: Duration?) {
   Log.line("station {name}: running")
 
   while not tasks.is_canceled() {
-    invariant is_saved(worker.station)
+    invariant is_saved(worker.station) and worker.station.name == name
 
     tasks.uncanceled(forever, () => worker.run_round())
     watch.wait(worker.forklift.map(lift => lift.due - Clock.monotonic()) else forever)
