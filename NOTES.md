@@ -16,6 +16,7 @@
 6. A store has exactly the pallets that its plan lists: no word of a comment becomes a pallet, and no label is silently dropped.
 7. Adding a comment to a plan, or taking one out, changes nothing about its stations, routes or pallets.
 8. Stations, routes and pallets are fixed when a store is set up, and each count is checked against that list.
+9. A station never changes another station's state.
 
 ## Other rules
 - Transfers and markers on a route share one run of numbers, so the transfers' numbers have gaps.
@@ -28,7 +29,7 @@
 - A transfer or marker that's missing or can't be read holds up its own route until it's put back, and the station logs that once. Anything else in an inbox is left alone, including an order that can't be read and a letter that isn't what its name says.
 - A station or a command keeps to the store that it opened, even if that's moved and another is set up in its place. The store may be reached through a link, but no link inside it is followed.
 - When inotify has no instances or watches left, or a watch fails, a station or a command looks at its folder every 100 ms instead, until it ends.
-- A station that can't write a file, or whose state is damaged, exits with 1. It never starts over from the plan.
+- A station that can't write a file, or whose state is damaged, exits with 1. It never starts over from the plan. A state that belongs to another station counts as damaged: `station` and `status` name the file and change nothing.
 - A count with a file that can't be read gets an error that names the file, and no report.
 - Restoring one station from a backup isn't supported, and nor is editing the store's plan.txt. A station refuses to start a count under a name that has been used.
 - A station's name is up to 100 letters, digits, - or _, and doesn't start with -. A pallet's label is one printable word. Both are case-sensitive. To move a pallet whose label starts with -, put `--` before it.

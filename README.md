@@ -91,6 +91,7 @@ Finding and reading the sheets, printing the report and exiting with that code a
 - A marker hands in the sheet for its own route and count, with all that was noted on it, and leaves the other sheets open and unchanged. One that's next on its route is refused only if it neither begins a record nor has an open sheet.
 
 **Proved of the order of a station's writes,** within one run of its process:
+- It saves no state but that of the station that it was started as.
 - It posts only the letters and sheets that are in the state that it last saved. It posts them all after each save, and doesn't save again if a post has failed.
 - It reads an order before it takes it.
 - It replies to orders and removes letters only while it has no unsaved change, and removes only letters whose numbers it has taken.

@@ -23,7 +23,7 @@ import ./station { Station }
 // when this one is moved aside and set up again, so that's only good for a watch.
 pub type Store { pub readonly top: io.Folder, path: Path, pub readonly plan: Plan }
 
-pub data Damaged { file: Text, why: json.Error }
+pub data Damaged { file: Text, why: LogLine }
 
 Damaged is Shown {
   fn text(self) -> LogLine { "{@file} is damaged: {@why}" }
@@ -63,7 +63,7 @@ pub fn Store.watch(self, folder: Str) -> FolderWatch {
 
 pub fn Store.read<T: Json + Owned>(self, file: Str) -> T {
   bytes = @top.read(file)
-  json.decode_saved<T>(bytes) catch why { fail Damaged { file: @top.name_of(file), why } }
+  json.decode_saved<T>(bytes) catch why { fail Damaged { file: @top.name_of(file), why: "{why}" } }
 }
 
 pub fn Store.check_station(self, name: StationName) {
@@ -71,17 +71,26 @@ pub fn Store.check_station(self, name: StationName) {
 }
 
 fn station_folder(name: StationName) -> Text { "stations/{name}" }
+fn state_file(name: StationName) -> Text { "{station_folder(name)}/state.json" }
 pub fn inbox(name: StationName) -> Text { "{station_folder(name)}/inbox" }
 pub fn replies(name: StationName) -> Text { "{station_folder(name)}/replies" }
 
 pub fn Store.load_station(self, name: StationName) -> Station {
-  @read<Station>("{station_folder(name)}/state.json")
+  claim if succeeds { result.name == name }
+
+  state = @read<Station>(state_file(name))
+  if state.name != name {
+    why: LogLine = "it's the state of station {state.name}"
+    fail Damaged { file: @top.name_of(state_file(name)), why }
+  }
+
+  state
 }
 
 pub fn Store.save_station(self, state: Station) {
   claim if succeeds { io.Folder.save(durable: true) returned _ }
 
-  @top.save("{station_folder(state.name)}/state.json", encode(state))
+  @top.save(state_file(state.name), encode(state))
 }
 
 // The kernel releases the lock however the process ends, so it's never left stale.
