@@ -805,3 +805,37 @@ test "whatever else is in its inbox, a station leaves it alone and does its work
       == strays.map((at, _) => stray_names[at]).sorted()
   })
 }
+
+fn out_of_date(name: Str, neighbor: Str, found: Int, last_sent: Int) -> CommandResult {
+  failure(
+    "station {name}'s state is out of date: it has sent {neighbor} letter {found}, "
+      + "but its state only goes up to {last_sent}"
+  )
+}
+
+// A station that starts has no exit code, and is reported as -1.
+fn try_station(name: Str) -> CommandResult {
+  process = start_command("station s {name}")
+  CommandResult {
+    exit_code: process.wait_for_exit(1s) else -1,
+    stdout: process.stdout(),
+    stderr: process.stderr(),
+  }
+}
+
+test "a station whose backup is from before a transfer doesn't start" with scenarios {
+  with_store(() => {
+    backup = saved_state("dock")
+    dock = start_station("dock")
+    if each(true, false) { _ = start_station("chill") }
+    expect run_command("move s dock chill P1").exit_code == 0
+    dock.signal(:term)
+    wait(1s)
+    write_file(state_file("dock"), backup)
+    files = files_in("s")
+
+    expect try_station("dock") == out_of_date("dock", "chill", 1, 0)
+    expect files_in("s") == files
+    expect run_command("move s dock chill P2 --wait 1s").exit_code == 1
+  })
+}
