@@ -839,3 +839,127 @@ test "a station whose backup is from before a transfer doesn't start" with scena
     expect run_command("move s dock chill P2 --wait 1s").exit_code == 1
   })
 }
+
+type Neighbor = chill | freezer
+type Event = send(Neighbor) | count | start(Neighbor) | stop(Neighbor)
+type History = List<Event> where it.size <= 4
+
+// The dock runs throughout. Returns the neighbors that it sent anything to.
+fn play(history: History, edit running: Map<Neighbor, HostProcess>) -> Set<Neighbor> {
+  var sent_to = Set<Neighbor>()
+  for event in history {
+    match event {
+      :send(to) => {
+        pallet = stock_at("dock").words().first() else panic("it has one for each event")
+        expect run_command("move s dock {to.name} {pallet}").exit_code == 0
+        sent_to.add(to)
+      }
+      :count => {
+        expect run_command("count s dock --wait 200ms").stderr.starts_with("Started")
+        sent_to.extend(Neighbor.all)
+      }
+      :start(name) => if not running.has(name) { running[name] = start_station(name.name) }
+      :stop(name) => if running.swap_remove(name) is some(process) { process.signal(:kill) }
+    }
+
+    wait(200ms)
+  }
+
+  sent_to
+}
+
+test "a restored station starts just if it has sent nothing since the backup" (
+  earlier: History,
+  later: History,
+) with scenarios {
+  set_time_limit(120s)
+  with_plan(() => {
+    var text = "station dock P1 P2 P3 P4 P5 P6 P7 P8\nstation chill\nstation freezer\n"
+    for to in Neighbor.all { text.add("route dock {to.name}\nroute {to.name} dock\n") }
+    write_file("plan", text)
+    expect run_command("init s plan").exit_code == 0
+
+    dock = start_station("dock")
+    var running = Map<Neighbor, HostProcess>()
+    _ = play(earlier, edit running)
+    backup = saved_state("dock")
+    ahead = play(later, edit running)
+    dock.signal(:kill)
+    wait(200ms)
+    write_file(state_file("dock"), backup)
+    files = files_in("s")
+
+    tried = try_station("dock")
+    if ahead.is_empty() {
+      expect tried.exit_code == -1 and tried.stderr.starts_with("station dock: running\n")
+    } else {
+      expect tried.exit_code == 1 and tried.stderr.contains("state is out of date")
+      expect ahead.any(neighbor => tried.stderr.contains(neighbor.name))
+      expect files_in("s") == files
+    }
+  })
+}
+
+test "a restored station doesn't start just as its neighbor takes the letter that it forgot"
+    with scenarios {
+  with_store(() => {
+    backup = saved_state("dock")
+    _ = start_station("dock")
+    expect run_command("move s dock chill P1").exit_code == 0
+    kill()
+    write_file(state_file("dock"), backup)
+    code = simulate(only: [], () => {
+      _ = start_command("station s chill")
+      start_command("station s dock").wait_for_exit(1h)
+    })
+
+    expect code == 1
+  })
+}
+
+test "no stray file in its neighbor's inbox stops a station" (strays: Map<StrayName, Stray>)
+    with scenarios {
+  with_store(() => {
+    for at, stray in strays { plant(stray_names[at], stray) }
+    expect try_station("freezer").exit_code == -1
+  })
+}
+
+test "a neighbor's unreadable state neither stops a station nor hides a letter that's waiting"
+    with scenarios {
+  with_store(() => {
+    backup = saved_state("dock")
+    _ = start_station("dock")
+    expect run_command("move s dock chill P1").exit_code == 0
+    kill()
+    match each(0..4) {
+      0 => write_file(state_file("chill"), "")
+      1 => remove_file(state_file("chill"))
+      2 => main_host().run_function(() => file_details.chmod("s/stations/chill/state.json", 0))
+      else =>
+        write_file(state_file("chill"), saved_state("freezer").replace(`"chill":0`, `"dock":9`))
+    }
+
+    expect try_station("dock").exit_code == -1
+    kill()
+    write_file(state_file("dock"), backup)
+    expect try_station("dock") == out_of_date("dock", "chill", 1, 0)
+  })
+}
+
+test "a backup that's behind only in what it received holds up that route" with scenarios {
+  with_store(() => {
+    backup = saved_state("chill")
+    _ = start_all()
+    expect run_command("move s dock chill P1").exit_code == 0
+    expect run_command("move s freezer dock P4").exit_code == 0
+    wait(1s)
+    kill()
+    write_file(state_file("chill"), backup)
+
+    [_, chill, _] = start_all() else panic("there are three")
+    expect run_command("move s dock chill P2").exit_code == 0
+    wait(2s)
+    expect stock_at("chill") == "P3" and chill.stderr().contains("waiting for letter 1 from dock")
+  })
+}
