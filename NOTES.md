@@ -1,9 +1,6 @@
 # Notes
 
 ## Open questions
-- **Should an existing store whose plan has a word such as `#1042` or `#loading` still open?** `init` refuses such a plan, but earlier versions took the word for a label. It may be a real pallet, so the store opens and keeps it. If it was meant as a comment, that store's counts overstate the stock until it's set up again.
-- **Should transfers and markers carry a checksum, and should senders keep copies?** Damage that leaves a file well formed isn't noticed. With P1 changed to P7 in a transfer, every later count is INCONSISTENT. With dock-1 changed to dack-1 in a marker, the route is held up for good. A lost file can only be put back from a backup. Checksums would change the files' format.
-- **Should a station that was restored from a backup refuse to run?** Today it runs and uses its transfers' numbers again. The receiver drops those as repeats, so `move` says "Sent" and the pallets are lost. Counts then fail. It could check its numbers against its neighbors' when it starts.
 - **Should an order expire?** One whose command was killed is carried out whenever the station next runs, even days later, and nobody is told. It could lapse at the end of its `--wait`, which would rely on the clock.
 - **Should `init` refuse a comment that holds a lone CR?** A comment runs to the LF, whatever it holds. Some editors show a lone CR as a new line, and the pallets on that line are then left out of the store without a word.
 
@@ -17,6 +14,7 @@
 7. Adding a comment to a plan, or taking one out, changes nothing about its stations, routes or pallets.
 8. Stations, routes and pallets are fixed when a store is set up, and each count is checked against that list.
 9. A station never changes another station's state.
+10. A station that was only killed, or lost power, always starts again.
 
 ## Other rules
 - Transfers and markers on a route share one run of numbers, so the transfers' numbers have gaps.
@@ -31,5 +29,7 @@
 - When inotify has no instances or watches left, or a watch fails, a station or a command looks at its folder every 100 ms instead, until it ends.
 - A station that can't write a file, or whose state is damaged, exits with 1. It never starts over from the plan. A state that belongs to another station counts as damaged: `station` and `status` name the file and change nothing.
 - A count with a file that can't be read gets an error that names the file, and no report.
-- Restoring one station from a backup isn't supported, and nor is editing the store's plan.txt. A station refuses to start a count under a name that has been used.
+- When a station can't read a neighbor's state or list its inbox as it starts, it logs that and goes by the rest. A file that isn't the letter that its name says, or can't be read, doesn't show that a state is out of date.
+- Editing the store's plan.txt isn't supported. A station refuses to start a count under a name that has been used.
+- An existing store keeps a label such as `#1042`, though `init` refuses one.
 - A station's name is up to 100 letters, digits, - or _, and doesn't start with -. A pallet's label is one printable word. Both are case-sensitive. To move a pallet whose label starts with -, put `--` before it.

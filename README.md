@@ -70,6 +70,13 @@ route chill dock
 
 If a count is INCONSISTENT and lists `#` as "not in the plan", the store holds a comment's words as pallets, and has to be set up again.
 
+## Backups and damage
+A station refuses to start if a station that it sends to has taken from it, or has waiting in its inbox, a transfer or marker later than the last that its own state has sent there. That's what an old backup of its state.json looks like. It exits with 1, says that its state is out of date, names that neighbor and changes no file, whether the neighbor is running or not.
+
+- A backup that's behind only in what it received does start. It waits for letters that it has already taken and removed, so that route is held up, and their pallets are missing until those letters or a newer state are put back.
+- A neighbor's unreadable state, or a stray or unreadable file in an inbox, doesn't stop a station. So a backup also starts if those were the only sign that it's behind.
+- There are no checksums, and no copies are kept of transfers or markers. Damage that leaves a file well formed isn't noticed when it's read: a changed label makes later counts INCONSISTENT, and a changed marker can hold up its route for good. A lost file can only be put back from your own backup.
+
 ## How sure it is
 **Checked on every report,** by code that's proved to let nothing else through:
 - A complete count lists each of the plan's pallets exactly once, and no other.
@@ -91,7 +98,7 @@ Finding and reading the sheets, printing the report and exiting with that code a
 - A marker hands in the sheet for its own route and count, with all that was noted on it, and leaves the other sheets open and unchanged. One that's next on its route is refused only if it neither begins a record nor has an open sheet.
 
 **Proved of the order of a station's writes,** within one run of its process:
-- It saves no state but that of the station that it was started as.
+- It saves no state but that of the station that it was started as, and none until its check against its neighbors has passed.
 - It posts only the letters and sheets that are in the state that it last saved. It posts them all after each save, and doesn't save again if a post has failed.
 - It reads an order before it takes it.
 - It replies to orders and removes letters only while it has no unsaved change, and removes only letters whose numbers it has taken.
@@ -102,6 +109,7 @@ The files' names and contents, that every letter and sheet stays in the outbox u
 **Only tested:**
 - That those steps, across all the stations, bring every count to COMPLETE, and that the records' numbers match the real order of events. Overlapping counts on random floors are compared with an observer who sees everything, and each printed report is read back.
 - That no pallet or count is lost to a kill, a power cut or a failing disk. All three are simulated, on a ring and on a floor where a station has two routes in. The longer simulations try a sample of the possible faults. Real stations are killed and frozen.
+- That the check against its neighbors stops a station just if it has sent something since its backup, on random histories, and never after a kill or a power cut.
 - That stations and commands poll when inotify has no instances or watches left, on a simulated machine.
 - That a store has exactly the pallets that its plan lists, and that comments change nothing. Random plans with random comments are compared with the stock that they were written from.
 - That a process keeps to its own store when another takes its path, and that a station leaves stray files in its inbox alone.

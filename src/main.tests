@@ -578,6 +578,10 @@ test "a station that's restored from a backup doesn't pass an old count off as n
     expect_complete(run_command("count s dock"))
     kill()
     write_file("s/stations/dock/state.json", backup)
+    expect try_station("dock") == out_of_date("dock", "chill", 1, 0)
+
+    // Now nothing but the count's folder shows that the dock is behind.
+    write_file(state_file("chill"), "")
     _ = start_station("dock")
     expect run_command("count s dock") == failure(
       "station dock refused: count dock-1 exists already, so this station's state is out of date"

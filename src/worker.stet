@@ -6,7 +6,7 @@
 // 3. It removes the letters that it took. After a crash those are repeats too.
 import system
 import tasks
-import ./names { CountId, StationName }
+import ./names { CountId, Route, StationName }
 import ./orders { Order, Reply, Ticket }
 import ./station { Refusal, Station, is_emptied }
 import ./store { Envelope, Store, count_folder, inbox }
@@ -23,11 +23,24 @@ type Worker {
 // Sends a pallet somewhere at random, once in each interval.
 data Forklift { interval: Duration, due: MonotonicTime }
 
+data OutOfDate { route: Route, number: Int, last_sent: Size }
+
+OutOfDate is Shown {
+  fn text(self) -> LogLine {
+    found: LogLine =
+      "it has sent {@route.to} letter {@number}, but its state only goes up to {@last_sent}"
+    "station {@route.from}'s state is out of date: {found}"
+  }
+}
+
 // Runs the station until its task is canceled. If it can't write a file it fails, and the next run
 // carries on from what was saved.
 pub fn run(store: Store, name: StationName, forklift_interval: Duration?) {
   // It never saves another station's state.
   claim before Store.save_station(_, saved) { saved.name == name }
+
+  // It saves nothing, and so posts nothing, until it has checked its state against its neighbors.
+  claim before Store.save_station(_, _) { check_up_to_date returned _ }
 
   // It only posts what's in the outbox that it last saved, and stops if a post fails, since the
   // next save would drop that paper.
@@ -60,6 +73,7 @@ pub fn run(store: Store, name: StationName, forklift_interval: Duration?) {
   forklift =
     forklift_interval.map(interval => Forklift { interval, due: Clock.monotonic() + interval })
   var worker = Worker { store, station: store.load_station(name), forklift }
+  tasks.uncanceled(forever, () => check_up_to_date(store, worker.station))
 
   // The last run may have been killed before its save was durable, or its outbox was posted.
   worker.commit()
@@ -71,6 +85,46 @@ pub fn run(store: Store, name: StationName, forklift_interval: Duration?) {
     tasks.uncanceled(forever, () => worker.run_round())
     watch.wait(worker.forklift.map(lift => lift.due - Clock.monotonic()) else forever)
   }
+}
+
+// A station that was restored from a backup would use its letters' numbers again, and lose their
+// pallets. A crash can't put it behind, since a letter is only posted once it has been saved.
+fn check_up_to_date(store: Store, station: Station) {
+  for to, last_sent in station.sent {
+    route = Route { from: station.name, to }
+
+    // The inbox comes first. A neighbor saves before it removes a letter, so one that it's taking
+    // just now is found in one place or the other.
+    later = later_waiting(store, route, last_sent) else later_taken(store, route, last_sent)
+    if later is some(number) { fail OutOfDate { route, number, last_sent } }
+  }
+}
+
+// A file that isn't the letter that its name says is a stray, and shows nothing.
+fn later_waiting(store: Store, route: Route, last_sent: Size) -> Int? {
+  files = store.top.list_names(inbox(route.to)) catch e {
+    Log.line("station {route.from}: can't check its state against {route.to}'s inbox: {e}")
+    return none
+  }
+
+  for envelope in files.filter_map(file => Envelope.of(file)) {
+    if envelope.from == route.from and envelope.number > last_sent {
+      _ = store.read_letter(route.to, envelope) catch _ { continue }
+      return envelope.number
+    }
+  }
+
+  none
+}
+
+fn later_taken(store: Store, route: Route, last_sent: Size) -> Int? {
+  neighbor = store.load_station(route.to) catch e {
+    Log.line("station {route.from}: can't check its state against {route.to}'s: {e}")
+    return none
+  }
+
+  last_taken = try neighbor.received.get(route.from)
+  if last_taken > last_sent { last_taken } else { none }
 }
 
 spec fn is_saved(station: Station) -> Bool {
@@ -193,8 +247,8 @@ fn Worker.carry_out(edit self, order: Order) -> Reply {
   reply
 }
 
-// A station that was restored from a backup would use a name again, and the earlier count's sheets
-// would then pass for answers to the new one.
+// A station that was restored from a backup, and had no neighbor to show it, would use a name
+// again. The earlier count's sheets would then pass for answers to the new one.
 fn Worker.start_count(edit self) -> CountId {
   next = @station.next_count(@station.name)
   if @store.top.exists(count_folder(next)) { fail Refusal.count_exists(next) }
