@@ -967,3 +967,25 @@ test "a backup that's behind only in what it received holds up that route" with 
     expect stock_at("chill") == "P3" and chill.stderr().contains("waiting for letter 1 from dock")
   })
 }
+
+fn inbox_names(name: Str) -> List<Text> {
+  main_host().run_function(() => io.list_names("s/stations/{name}/inbox"))
+}
+
+const dropped = "since its command has ended"
+
+test "a move that was killed while its station was stopped isn't carried out later" with scenarios {
+  with_store(() => {
+    moving = start_command("move s dock chill P1 --wait 2s")
+    wait(1s)
+    moving.signal(:kill)
+    wait(1m)
+    [order] = inbox_names("dock") else panic("the order is left")
+
+    dock = start_station("dock")
+    wait(5s)
+    expect stock_at("dock") == "P1 P2" and inbox_names("dock").is_empty()
+    expect dock.stderr()
+      == "station dock: running\nstation dock: dropped \"stations/dock/inbox/{order}\", {dropped}\n"
+  })
+}
