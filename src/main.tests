@@ -695,15 +695,13 @@ test "a move that meets a disk error doesn't leave its order for the station to 
   })
 }
 
-test "whatever fails, a command leaves no order behind unless it's killed or says so"
-    with scenarios {
+test "whatever fails, an order isn't carried out after its command has ended" with scenarios {
   set_time_limit(300s)
   with_store(() => {
     command = each("move s dock chill P1", "count s dock")
-    asked = simulate(() => run_command("{command} --wait 1s"))
-    if asked.exit_code == 137 or asked.stderr.contains("may still carry it out") { return }
+    _ = simulate(() => run_command("{command} --wait 1s"))
 
-    power_loss()
+    if each(true, false) { power_loss() }
     restart_all()
     expect stock_at("dock") == "P1 P2"
     expect run_command("report s dock-1") == failure("there's no count dock-1")
@@ -716,7 +714,8 @@ test "after any one disk error, a command still takes its order back" with scena
     main_host().edit_disk(disk => { disk.failing_changes = [changes_before] })
     asked = run_command("move s dock chill P1 --wait 1s")
     main_host().edit_disk(disk => { disk.failing_changes = [] })
-    expect not asked.stderr.contains("may still carry it out")
+    expect asked.exit_code is 1 | 5
+      and not inbox_names("dock").any(file => file.ends_with(".order"))
 
     power_loss()
     restart_all()
@@ -988,4 +987,84 @@ test "a move that was killed while its station was stopped isn't carried out lat
     expect dock.stderr()
       == "station dock: running\nstation dock: dropped \"stations/dock/inbox/{order}\", {dropped}\n"
   })
+}
+
+type Fate = waits | killed | interrupted | times_out
+type Driver { fate: Fate, is_counting: Bool }
+type Drivers = List<Driver> where it.size <= 5
+
+test "a station that starts late serves just the commands that are still waiting" (drivers: Drivers)
+    with scenarios {
+  set_time_limit(120s)
+  with_plan(() => {
+    write_file(
+      "plan",
+      "station dock Q0 Q1 Q2 Q3 Q4\nstation chill\nroute dock chill\nroute chill dock",
+    )
+    expect run_command("init s plan").exit_code == 0
+    _ = start_station("chill")
+    var commands = List<HostProcess>()
+    for at, driver in drivers {
+      words = if driver.is_counting { "count s dock" } else { "move s dock chill Q{at}" }
+      patience = if driver.fate == :times_out { "500ms" } else { "1h" }
+      commands.push(start_command("{words} --wait {patience}"))
+    }
+
+    wait(1s)
+    for at, driver in drivers {
+      if driver.fate == :killed { commands[at].signal(:kill) }
+      if driver.fate == :interrupted { commands[at].signal(:int) }
+    }
+
+    wait(1s)
+    dock = start_station("dock")
+    wait(3s)
+    var moved = List<Text>(), counts = 0
+    for at, driver in drivers {
+      expect (commands[at].exit_code() == 0) == (driver.fate == :waits)
+      if driver.fate == :waits and driver.is_counting { counts += 1 }
+      if driver.fate == :waits and not driver.is_counting { moved.push("Q{at}") }
+    }
+
+    expect stock_at("chill") == moved.join(" ") and inbox_names("dock").is_empty()
+    expect run_command("count s dock").stderr == "Started count dock-{counts + 1}.\n"
+    expect dock.stderr().count(dropped) == drivers.count(driver => driver.fate == :killed)
+  })
+}
+
+test "an order that an earlier version left in an inbox is dropped" with scenarios {
+  with_store(() => {
+    order = each(`"start_count"`, `{"move":["chill",["P1"]]}`)
+    write_file("s/stations/dock/inbox/1803891600000-0123456789abcdef.order", order)
+    files = files_in("s/stations/chill")
+    dock = start_station("dock")
+    wait(3s)
+    expect files_in("s/stations/chill") == files and inbox_names("dock").is_empty()
+    expect dock.stderr().count(dropped) == 1
+  })
+}
+
+test "on a slow disk, a killed command's order is finished just if the station had begun it"
+    with scenarios {
+  with_store(() => {
+    _ = start_station("dock")
+    scenarios.set_disk_fault(:slow(500ms))
+    moving = start_command("move s dock chill P1 --wait 1h")
+
+    // The order has this name while the station takes it, and is begun as soon as it's gone.
+    kills_early = each(true, false)
+    expect becomes_true(1m, is_being_taken)
+    if not kills_early {
+      expect becomes_true(1m, () => not is_being_taken())
+      wait(100ms)
+    }
+
+    moving.signal(:kill)
+    wait(1m)
+    expect stock_at("dock") == if kills_early { "P1 P2" } else { "P2" }
+  })
+}
+
+fn is_being_taken() -> Bool {
+  files_in("s/stations/dock/inbox").any((path, _) => path.ends_with(".taken"))
 }
