@@ -1,7 +1,6 @@
 # Notes
 
 ## Open questions
-- **Should an order expire?** One whose command was killed is carried out whenever the station next runs, even days later, and nobody is told. It could lapse at the end of its `--wait`, which would rely on the clock.
 - **Should `init` refuse a comment that holds a lone CR?** A comment runs to the LF, whatever it holds. Some editors show a lone CR as a new line, and the pallets on that line are then left out of the store without a word.
 
 ## Rules that must always hold
@@ -15,13 +14,16 @@
 8. Stations, routes and pallets are fixed when a store is set up, and each count is checked against that list.
 9. A station never changes another station's state.
 10. A station that was only killed, or lost power, always starts again.
+11. No order is begun after its command has ended.
 
 ## Other rules
 - Transfers and markers on a route share one run of numbers, so the transfers' numbers have gaps.
 - A station has answered once it has recorded its stock. If it stops after that, the report lists the routes into it as not yet counted, and what's on such a route isn't listed until its marker is taken.
 - A count never expires, and its folder is never removed.
 - `--wait` is 10 s unless it's given. For `count`, it applies once to starting the count and again to the answers.
-- An order that a station hasn't taken is withdrawn when the wait ends, at a disk error, or at SIGINT, SIGTERM or SIGHUP. If the command is killed outright, the power goes, or the command says that it couldn't take the order back, the order may stay, and is carried out when the station next runs. No order is carried out twice.
+- An order that a station hasn't taken is withdrawn when the wait ends, at a disk error, or at SIGINT, SIGTERM or SIGHUP. No order is carried out twice.
+- A command that's suspended, as by Ctrl-Z, hasn't ended, so its order is still served, even after its `--wait`. It reports the result when it's resumed.
+- A command that's killed as it writes its order may leave a .draft file in the inbox, which is never acted on.
 - Ctrl-C during a count prints the report so far, and the count goes on.
 - A move goes along one route, and moves all of its pallets or none. Its receiver needn't be running.
 - A transfer or marker that's missing or can't be read holds up its own route until it's put back, and the station logs that once. Anything else in an inbox is left alone, including an order that can't be read and a letter that isn't what its name says.

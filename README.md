@@ -47,8 +47,10 @@ Never answered: none
 | 2 | The command line is wrong. |
 | 3 | The count is INCOMPLETE: a station hasn't answered, or a route's marker hasn't been taken. |
 | 4 | The count is INCONSISTENT: the answers don't add up, as after the store's files were edited. |
-| 5 | The order wasn't confirmed, and may or may not have been carried out. A slow or frozen station that has taken it may yet finish it. |
+| 5 | The order wasn't confirmed, and may or may not have been carried out. A slow or frozen station that has begun it may yet finish it. |
 | 101 | The output couldn't be written, or the program has a bug. The command may have been carried out. |
+
+An order to move or count is carried out only if its command is still waiting when the station turns to it, even if the station starts late. If the command has ended, however it ended, the station removes the order, does nothing that it asks and logs that once. An order that the station has begun is finished.
 
 ## The plan
 A plan is a UTF-8 text file. Its lines end with LF or CR LF, its words are separated by spaces or tabs, and blank lines are skipped.
@@ -100,7 +102,7 @@ Finding and reading the sheets, printing the report and exiting with that code a
 **Proved of the order of a station's writes,** within one run of its process:
 - It saves no state but that of the station that it was started as, and none until its check against its neighbors has passed.
 - It posts only the letters and sheets that are in the state that it last saved. It posts them all after each save, and doesn't save again if a post has failed.
-- It reads an order before it takes it.
+- It reads an order before it takes it, and begins one only if its latest test of a command's lock was for that order, and found it held.
 - It replies to orders and removes letters only while it has no unsaved change, and removes only letters whose numbers it has taken.
 - Its saves and posts, and the rename by which an order is taken or withdrawn, are made with the calls that sync to disk.
 
@@ -113,6 +115,7 @@ The files' names and contents, that every letter and sheet stays in the outbox u
 - That stations and commands poll when inotify has no instances or watches left, on a simulated machine.
 - That a store has exactly the pallets that its plan lists, and that comments change nothing. Random plans with random comments are compared with the stock that they were written from.
 - That a process keeps to its own store when another takes its path, and that a station leaves stray files in its inbox alone.
+- That a command holds its order's lock just while it waits, so that a station serves the waiting commands and no others.
 - That an order is carried out at most once, as its command says, that a command that fails takes its order back, and the rest of reading the plan and of the exit codes.
 
 A count of a million pallets at 4 stations took 1.4 s, and one of 200 stations, or of 2,450 routes, 0.6 s. Expect longer on a disk whose syncs are slow. A station saves its whole stock with each batch of changes.

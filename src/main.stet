@@ -152,12 +152,7 @@ fn run(command: Command) -> Exit {
 pub fn main() -> u8 {
   command = cli.read<Command>("stocktake") catch e { return cli.report(e) }
   (run(command).code) catch e {
-    exit: Exit = if e is NoReply(:unconfirmed(_, _) | :left_behind(_, _)) {
-      :unconfirmed
-    } else {
-      :failed
-    }
-
+    exit: Exit = if e is NoReply(:unconfirmed(_, _)) { :unconfirmed } else { :failed }
     return io.report(exit.code, "stocktake: {e}")
   }
 }

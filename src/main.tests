@@ -985,7 +985,7 @@ test "a move that was killed while its station was stopped isn't carried out lat
     wait(5s)
     expect stock_at("dock") == "P1 P2" and inbox_names("dock").is_empty()
     expect dock.stderr()
-      == "station dock: running\nstation dock: dropped \"stations/dock/inbox/{order}\", {dropped}\n"
+      == "station dock: running\nstation dock: dropped stations/dock/inbox/{order}, {dropped}\n"
   })
 }
 

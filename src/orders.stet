@@ -1,6 +1,9 @@
 // How a command asks a station's process to do something. It puts an order in the inbox, and waits
 // for the reply. The station takes an order by renaming it, and a command that's tired of waiting
 // takes it back in the same way, so exactly one of them gets it.
+//
+// The command holds an flock on the order's file for as long as it waits. The kernel releases that
+// however the command ends, so an order that isn't locked is one that nobody is waiting for.
 import codec
 import error
 import io
@@ -19,27 +22,28 @@ pub Reply is Json { is_saved = true }
 // How much longer to wait for the reply to an order that it's too late to take back.
 const last_chance = 2s
 
-pub type NoReply =
-  | withdrawn(StationName)
-  | unconfirmed(StationName, cause: LogLine)
-  | left_behind(StationName, cause: LogLine)
+pub type NoReply = withdrawn(StationName) | unconfirmed(StationName, cause: LogLine)
 
 NoReply is Shown {
   fn text(self) -> LogLine {
     match self {
       :withdrawn(name) => "station {name} didn't take the order, so nothing was done"
       :unconfirmed(name, cause) => "station {name} may have carried out the order, or not: {cause}"
-      :left_behind(name, cause) =>
-        "the order couldn't be taken back, so station {name} may still carry it out: {cause}"
     }
   }
 }
 
 // One order to one station.
-pub type Ticket { order_file: Text, taken_file: Text, reply_file: Text }
+pub type Ticket {
+  draft_file: Text,
+  pub readonly order_file: Text,
+  taken_file: Text,
+  reply_file: Text,
+}
 
 fn Ticket.new(name: StationName, id: Str) -> Ticket {
   Ticket {
+    draft_file: "{inbox(name)}/{id}.draft",
     order_file: "{inbox(name)}/{id}.order",
     taken_file: "{inbox(name)}/{id}.taken",
     reply_file: "{replies(name)}/{id}.reply",
@@ -66,9 +70,17 @@ pub fn Ticket.take_order(self, store: Store) -> Bool {
     return false
   }
 
-  store.top.remove(@taken_file, durable: false)
   true
 }
+
+// Whether the command is still waiting for the order that has just been taken.
+pub fn Ticket.is_awaited(self, store: Store) -> Bool {
+  file = store.top.open(@taken_file)
+  file.lock(0s, shared: true) catch io.Error { reason: :busy, .. } { return true }
+  false
+}
+
+pub fn Ticket.remove_taken(self, store: Store) { store.top.remove(@taken_file, durable: false) }
 
 // A reply needn't outlast a power cut, since the command that waits for it won't.
 pub fn Ticket.answer(self, store: Store, reply: Reply) {
@@ -79,7 +91,7 @@ pub fn ask(store: Store, name: StationName, order: Order, patience: Duration) ->
   // With the time first, a listing has the oldest order first.
   ticket = Ticket.new(name, "{Clock.now().ms()}-{codec.hex(Random.bytes(8))}")
 
-  store.top.save(ticket.order_file, encode(order)) catch e {
+  _locked = ticket.place_order(store, order) catch e {
     // After this kind of failure, the file may be there all the same.
     if e.reason is :other { fail ticket.give_up(store, name, "{e}") }
     fail e
@@ -92,9 +104,28 @@ pub fn ask(store: Store, name: StationName, order: Order, patience: Duration) ->
   reply else fail NoReply.withdrawn(name)
 }
 
-// It's too late to learn whether the station has taken the order, but it mustn't find it later.
+// The order stands until the file that this returns is closed.
+fn Ticket.place_order(self, store: Store, order: Order) -> io.File {
+  // It's locked before a station can see it, or that would take it for an ended command's.
+  claim before io.Folder.rename(_, _, _) { io.File.lock(shared: false) returned _ }
+
+  file = store.top.create_new(@draft_file, replacing: none)
+  {
+    file.lock(0s)
+    file.add(encode(order))
+    store.top.rename(@draft_file, @order_file)
+  } catch e {
+    as_cleanup(() => store.top.remove(@draft_file, durable: false)) catch _ {}
+    fail e
+  }
+
+  file
+}
+
+// It's too late to learn whether the station has taken the order. If it hasn't, and the file can't
+// be removed, the station will find it unlocked and drop it.
 fn Ticket.give_up(self, store: Store, name: StationName, cause: LogLine) -> NoReply {
-  as_cleanup(() => store.top.remove(@order_file)) catch _ { return :left_behind(name, cause) }
+  as_cleanup(() => store.top.remove(@order_file)) catch _ {}
   :unconfirmed(name, cause)
 }
 
@@ -104,7 +135,10 @@ fn Ticket.await_reply(self, store: Store, name: StationName, patience: Duration)
 
   var watch = store.watch(replies(name))
   if not watch.wait_until(patience, () => store.top.exists(@reply_file)) {
-    if as_cleanup(() => @take_order(store)) { return none }
+    if as_cleanup(() => @take_order(store)) {
+      as_cleanup(() => @remove_taken(store))
+      return none
+    }
 
     if not watch.wait_until(last_chance, () => store.top.exists(@reply_file)) {
       fail error.other("no reply came")

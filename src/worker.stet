@@ -56,6 +56,16 @@ pub fn run(store: Store, name: StationName, forklift_interval: Duration?) {
     last Ticket.read_order(read_ticket, _) returned some(_) and identical(read_ticket, ticket)
   }
 
+  // It only begins an order that it has just taken, and whose command it found to be waiting.
+  claim before Worker.carry_out(_, order) {
+    last Ticket.read_order(ticket, _) returned some(asked)
+      and identical(asked, order)
+      and last Ticket.take_order(taken, _) returned true
+      and identical(taken, ticket)
+      and last Ticket.is_awaited(awaited, _) returned true
+      and identical(awaited, ticket)
+  }
+
   // It only replies to orders and removes letters while it has no change that isn't saved.
   claim before Worker.acknowledge(worker, _, _) { is_saved(worker.station) }
 
@@ -65,6 +75,8 @@ pub fn run(store: Store, name: StationName, forklift_interval: Duration?) {
     Store.lock_station,
     Worker.commit,
     Ticket.take_order,
+    Ticket.is_awaited,
+    Ticket.remove_taken,
     Worker.acknowledge,
   ]
 
@@ -233,6 +245,15 @@ fn Worker.take_order(edit self, take ticket: Ticket) -> (Ticket, Reply)? {
 
   order = try found
   if not ticket.take_order(@store) { return none }
+
+  // Taking an order waits for the disk, and its command may end meanwhile. So this comes after.
+  is_awaited = ticket.is_awaited(@store)
+  ticket.remove_taken(@store)
+  if not is_awaited {
+    Log.line("station {@station.name}: dropped {ticket.order_file}, since its command has ended")
+    return none
+  }
+
   reply = @carry_out(order) catch Refusal(refusal) { :refused(refusal) }
   (ticket, reply)
 }
