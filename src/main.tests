@@ -1068,3 +1068,38 @@ test "on a slow disk, a killed command's order is finished just if the station h
 fn is_being_taken() -> Bool {
   files_in("s/stations/dock/inbox").any((path, _) => path.ends_with(".taken"))
 }
+
+test "init refuses a plan whose comment would hide a line behind a lone CR" with scenarios {
+  with_plan(() => {
+    (text, line) = each(
+      ("station dock P1 # x\rstation chill P2\rroute dock chill\rroute chill dock\r", 1),
+      (
+        "station chill P7\nstation dock P8 # x\rstation dock P9\nroute dock chill\nroute chill dock\n",
+        2,
+      ),
+    )
+    write_file("plan", text)
+    expect run_command("init s plan")
+      == failure("line {line} of the plan: it has a CR that isn't followed by LF")
+    expect run_command("status s") == failure("\"s\": no such file or folder")
+  })
+}
+
+test "init accepts comments in a plan with CR LF line ends" with scenarios {
+  with_plan(() => {
+    write_file(
+      "plan",
+      "# floor\r\nstation dock P1 P2 # bay\r\nstation chill P3 #\r\nroute dock chill\r\nroute chill dock # ramp\r\n",
+    )
+    expect run_command("init s plan")
+      == CommandResult { stdout: "Set up 2 stations, 2 routes and 3 pallets.\n" }
+  })
+}
+
+test "an older store with a lone CR in a comment opens as it was set up" with scenarios {
+  with_store(() => {
+    before = run_command("status s")
+    write_file("s/plan.txt", ring.replace("P2", "P2 # x\rstation roof P9"))
+    expect run_command("status s") == before
+  })
+}
