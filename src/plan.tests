@@ -146,6 +146,19 @@ test "a CR in the middle of a line doesn't turn the next line's words into palle
   expect Plan.parse("station a P1\rstation a P2\n") fails :bad_line(1, :bad_label("P1\rstation"))
 }
 
+test "a CR at any place in a plan is refused with its line's number, unless an LF follows it" {
+  plan = "# night\nstation a P1 # bay\n\n#x y\nstation b #\nroute a b\nroute b a # end"
+  text = plan.replace("\n", each("\n", "\r\n")) + each("", "\n")
+  at = each(0..=text.size)
+  (before, after) = (text[..at], text[at..])
+  expect refusal("{before}\r{after}")
+    == if after.starts_with("\n") and not before.ends_with("\r") {
+      "accepted"
+    } else {
+      "line {before.count("\n") + 1} of the plan: it has a CR that isn't followed by LF"
+    }
+}
+
 test "only a space or a tab separates two labels" {
   between = Char(u8(each(0..=0xa0)))
   if between == '\n' { return }
