@@ -1,7 +1,7 @@
 # Notes
 
 ## Open questions
-- **Should `init` refuse a comment that holds a lone CR?** A comment runs to the LF, whatever it holds. Some editors show a lone CR as a new line, and the pallets on that line are then left out of the store without a word.
+None.
 
 ## Rules that must always hold
 1. A complete count lists every pallet exactly once, even when several counts overlap.
@@ -33,5 +33,5 @@
 - A count with a file that can't be read gets an error that names the file, and no report.
 - When a station can't read a neighbor's state or list its inbox as it starts, it logs that and goes by the rest. A file that isn't the letter that its name says, or can't be read, doesn't show that a state is out of date.
 - Editing the store's plan.txt isn't supported. A station refuses to start a count under a name that has been used.
-- An existing store keeps a label such as `#1042`, though `init` refuses one.
+- An existing store keeps a label such as `#1042`, and opens with a lone CR in its plan, though `init` refuses both.
 - A station's name is up to 100 letters, digits, - or _, and doesn't start with -. A pallet's label is one printable word. Both are case-sensitive. To move a pallet whose label starts with -, put `--` before it.

@@ -65,10 +65,11 @@ route chill dock
 
 - `station NAME PALLET...` gives a station and the pallets that it starts with, if any. A station may have several lines, but a pallet is listed only once.
 - `route FROM TO` is a one-way route between two different stations that are listed above it. Routes have to lead from every station to every other.
-- A `#` that stands as a word by itself begins a comment, which runs to the end of the line, whatever it holds. What comes before it is read as a whole line.
+- A `#` that stands as a word by itself begins a comment, which runs to the end of the line, whatever it holds but a lone CR. What comes before it is read as a whole line.
 - A line whose first word begins with `#` is a comment.
 - Any other word outside a comment that begins with `#`, such as `#loading` or `#1042`, might be a comment or a label. So `init` exits with 1, names the line's number and the word, and makes no store.
 - A `#` further into a label, as in `A#1`, is part of the label.
+- A CR that isn't followed by LF is refused, even in a comment. `init` exits with 1, names the line's number, counting by LFs, and makes no store.
 
 If a count is INCONSISTENT and lists `#` as "not in the plan", the store holds a comment's words as pallets, and has to be set up again.
 

@@ -22,6 +22,7 @@ pub type BadPlan =
   | unreachable(Route)  // No chain of routes leads this way, so a marker could never get there.
 
 pub type Mistake =
+  | lone_cr
   | unknown_form
   | comment_or_label(Text)
   | bad_station_name(Text)
@@ -43,6 +44,7 @@ BadPlan is Shown {
 Mistake is Shown {
   fn text(self) -> LogLine {
     match self {
+      :lone_cr => "it has a CR that isn't followed by LF"
       :unknown_form => "expected `station NAME PALLET...` or `route FROM TO`"
       :comment_or_label(word) =>
         "{word} might be a comment or a label: put a space after a comment's #, or drop a label's"
@@ -55,8 +57,8 @@ Mistake is Shown {
   }
 }
 
-// An existing store's plan may have what earlier versions accepted: a label such as #1042, or a CR
-// or a form feed between words.
+// An existing store's plan may have what earlier versions accepted: a label such as #1042, a CR in
+// a comment, or a CR or a form feed between words.
 pub fn Plan.parse(text: Str, is_existing: Bool = false) -> Plan {
   var plan = Plan {}
   for index, line in text.lines() {
@@ -68,6 +70,9 @@ pub fn Plan.parse(text: Str, is_existing: Bool = false) -> Plan {
 }
 
 fn Plan.add_line(edit self, line: Str, is_existing: Bool) {
+  // An editor may show it as a line's end, and in a comment it would hide what follows.
+  if not is_existing and line.has('\r') { fail Mistake.lone_cr }
+
   words = words_before_comment(line, if is_existing { older_gaps } else { new_gaps })
   if not is_existing and words.first_where(word => word.starts_with("#")) is some(unclear) {
     fail Mistake.comment_or_label(unclear)

@@ -71,7 +71,7 @@ table Gap | text: Str {
 type Comment { gap: Gap, words: List<Word>, rest: Text }
 
 fn Comment.after(self, line: Str) -> Text {
-  words = @words.map(word => tricky_words[word]) + [@rest.replace("\n", " ")]
+  words = @words.map(word => tricky_words[word]) + [@rest.replace("\n", " ").replace("\r", " ")]
   "{line}{@gap.text}#{@gap.text}{words.join(@gap.text)}"
 }
 
@@ -143,7 +143,7 @@ test "a word that might be a comment or a label is refused wherever it stands" (
 }
 
 test "a CR in the middle of a line doesn't turn the next line's words into pallets" {
-  expect Plan.parse("station a P1\rstation a P2\n") fails :bad_line(1, :bad_label("P1\rstation"))
+  expect Plan.parse("station a P1\rstation a P2\n") fails :bad_line(1, :lone_cr)
 }
 
 test "a CR at any place in a plan is refused with its line's number, unless an LF follows it" {
@@ -163,7 +163,13 @@ test "only a space or a tab separates two labels" {
   between = Char(u8(each(0..=0xa0)))
   if between == '\n' { return }
   plan = Plan.parse("station a P1{between}P2") catch e {
-    expect e is :bad_line(1, :bad_label(_)) and between is not ' ' | '\t' | '!'..='~'
+    expect if between == '\r' {
+      e is :bad_line(1, :lone_cr)
+    } else {
+      e is :bad_line(1, :bad_label(_))
+    }
+
+    expect between is not ' ' | '\t' | '!'..='~'
     return
   }
 
