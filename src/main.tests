@@ -109,6 +109,35 @@ test "init makes a whole store or none" with scenarios {
   with_plan(() => check_all_or_nothing("init s plan", reads: ["status s"]))
 }
 
+const staff = 50
+
+// Makes the empty folder s, as its owner would for the staff.
+fn prepare_folder(mode: Int) {
+  main_host().edit_disk(disk => { disk.default_umask = 0o002 })
+  main_host().run_function(() => {
+    io.make_folders("s")
+    file_details.chown("s", none, staff)
+    file_details.chmod("s", mode)
+  })
+}
+
+// The group and mode of s, or of something below it.
+fn access(path: Str) -> (Int, Int) {
+  main_host().run_function(() => {
+    found = file_details.metadata_in(io.Folder.open_to_read("s"), path) else panic("it's missing")
+    (found.group, found.mode)
+  })
+}
+
+test "init keeps the group and mode of a folder that was prepared for the staff" with scenarios {
+  with_plan(() => {
+    prepare_folder(0o2775)
+    expect run_command("init s plan").exit_code == 0
+    expect access("") == (staff, 0o2775) and access("stations/dock/inbox") == (staff, 0o2775)
+    expect access("plan.txt") == (staff, 0o664)
+  })
+}
+
 fn start_station(arguments: Str) -> HostProcess {
   process = start_command("station s {arguments}")
   expect becomes_true(5s, () => process.stderr().contains(": running"))
