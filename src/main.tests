@@ -138,6 +138,102 @@ test "init keeps the group and mode of a folder that was prepared for the staff"
   })
 }
 
+fn entries_of_store() -> List<Text> {
+  main_host().run_function(() => io.walk("s", _ => true).map(entry => copy entry.name))
+}
+
+test "an empty folder keeps its group and mode, and all in it is made as any new file would be"
+    with scenarios {
+  set_time_limit(120s)
+  mode = each(0, 0o1000, 0o2000, 0o3000) + each(0o700, 0o750, 0o775, 0o777)
+  umask = each(0o002, 0o022, 0o077)
+  with_plan(() => {
+    prepare_folder(mode)
+    main_host().edit_disk(disk => { disk.default_umask = umask })
+    expect run_command("init s plan").exit_code == 0
+    _ = start_all()
+    expect_complete(run_command("count s dock"))
+    expect access("") == (staff, mode)
+
+    main_host().run_function(() => {
+      io.save("s/any.file", "")
+      io.make_folders("s/any_folder")
+    })
+
+    for path in entries_of_store() {
+      expect access(path) == access(if path.has('.') { "any.file" } else { "any_folder" })
+    }
+  })
+}
+
+test "init makes a whole store or none in an empty folder too" with scenarios {
+  set_time_limit(300s)
+  with_plan(() => {
+    prepare_folder(0o2775)
+    check_all_or_nothing("init s plan", reads: ["status s"])
+  })
+}
+
+test "after any one disk error, init has made the store or left the folder as it was"
+    with scenarios {
+  set_time_limit(120s)
+  with_plan(() => {
+    prepare_folder(0o2775)
+    changes_before = each(0..80)
+    main_host().edit_disk(disk => { disk.failing_changes = [changes_before] })
+    made = run_command("init s plan")
+    main_host().edit_disk(disk => { disk.failing_changes = [] })
+
+    expect access("") == (staff, 0o2775)
+    if made.exit_code == 0 {
+      expect labels_in(run_command("status s").stdout) == "P1 P2 P3 P4"
+    } else {
+      expect made.exit_code == 1 and made.stderr != "" and entries_of_store().is_empty()
+      expect changes_before < 79  // Or the later changes aren't being tried.
+    }
+  })
+}
+
+test "init leaves alone a folder that it can't write, that isn't empty or that's someone else's"
+    with scenarios {
+  with_plan(() => {
+    (mode, file, owner) = each(
+      (0o2555, "", 0),
+      (0o2775, "notes.txt", 0),
+      (0o2775, "stations/dock/state.json", 0),
+      (0o2777, "", 1000),
+    )
+    prepare_folder(mode)
+    if file != "" { write_file("s/{file}", "mine") }
+    main_host().run_function(() => file_details.chown("s", owner, none))
+    before = (access(""), entries_of_store(), files_in("s"))
+
+    refused = run_command("init s plan")
+    expect refused.exit_code == 1
+    expect refused.stderr.contains(if mode == 0o2555 { "denied" } else { "already exists" })
+    expect (access(""), entries_of_store(), files_in("s")) == before
+  })
+}
+
+test "of two inits in one empty folder at once, one makes its whole store" with scenarios {
+  with_plan(() => {
+    prepare_folder(0o2775)
+    write_file("other", "station roof Q1")
+    plans = ["plan", "other"]
+    codes = simulate(
+      only: [],
+      () => tasks.map_index(2, at => run_command("init s {plans[at]}").exit_code),
+    )
+    expect codes.sorted() == [0, 1]
+    status = run_command("status s").stdout
+    expect if codes[0] == 0 {
+      labels_in(status) == "P1 P2 P3 P4"
+    } else {
+      status == "roof, stopped (1): Q1\n"
+    }
+  })
+}
+
 fn start_station(arguments: Str) -> HostProcess {
   process = start_command("station s {arguments}")
   expect becomes_true(5s, () => process.stderr().contains(": running"))
