@@ -34,4 +34,6 @@ None.
 - When a station can't read a neighbor's state or list its inbox as it starts, it logs that and goes by the rest. A file that isn't the letter that its name says, or can't be read, doesn't show that a state is out of date.
 - Editing the store's plan.txt isn't supported. A station refuses to start a count under a name that has been used.
 - An existing store keeps a label such as `#1042`, and opens with a lone CR in its plan, though `init` refuses both.
+- `init` refuses an empty folder that belongs to another user, or a link to one of its own, as existing already.
+- If `init` is killed while it fills an existing folder, it may leave plan.unfinished and stations/ there. That isn't a store, and the next `init` clears it.
 - A station's name is up to 100 letters, digits, - or _, and doesn't start with -. A pallet's label is one printable word. Both are case-sensitive. To move a pallet whose label starts with -, put `--` before it.

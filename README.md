@@ -33,7 +33,7 @@ Never answered: none
 
 | Command | What it does |
 |-|-|
-| `init STORE PLAN` | Makes the folder STORE from a floor plan. |
+| `init STORE PLAN` | Makes the folder STORE from a floor plan, or fills it if it's an empty folder of yours. |
 | `station STORE NAME [--forklift TIME]` | Runs a station until it's stopped. A forklift sends a random pallet that often. |
 | `move STORE FROM TO PALLET... [--wait TIME]` | Has FROM send those pallets in one transfer. |
 | `count STORE STATION [--wait TIME]` | Has STATION start a count, waits for the answers and prints the report. |
@@ -49,6 +49,8 @@ Never answered: none
 | 4 | The count is INCONSISTENT: the answers don't add up, as after the store's files were edited. |
 | 5 | The order wasn't confirmed, and may or may not have been carried out. A slow or frozen station that has begun it may yet finish it. |
 | 101 | The output couldn't be written, or the program has a bug. The command may have been carried out. |
+
+To share a store with your staff, prepare an empty folder with their group and mode 2775, and run `init` under umask 002. The folder keeps its group and mode, and what's made in it takes the group as any new file there would. If `init` can't fill it, it exits with 1, says why and leaves it as it was.
 
 An order to move or count is carried out only if its command is still waiting when the station turns to it, even if the station starts late. If the command has ended, however it ended, the station removes the order, does nothing that it asks and logs that once. An order that the station has begun is finished.
 
@@ -115,10 +117,11 @@ The files' names and contents, that every letter and sheet stays in the outbox u
 - That the check against its neighbors stops a station just if it has sent something since its backup, on random histories, and never after a kill or a power cut.
 - That stations and commands poll when inotify has no instances or watches left, on a simulated machine.
 - That a store has exactly the pallets that its plan lists, and that comments change nothing. Random plans with random comments are compared with the stock that they were written from.
+- That `init` makes a whole store or none, and keeps an empty folder's group and mode.
 - That a process keeps to its own store when another takes its path, and that a station leaves stray files in its inbox alone.
 - That a command holds its order's lock just while it waits, so that a station serves the waiting commands and no others.
 - That an order is carried out at most once, as its command says, that a command that fails takes its order back, and the rest of reading the plan and of the exit codes.
 
 A count of a million pallets at 4 stations took 1.4 s, and one of 200 stations, or of 2,450 routes, 0.6 s. Expect longer on a disk whose syncs are slow. A station saves its whole stock with each batch of changes.
 
-In src/, station.stet has the algorithm, report.stet the verdict, worker.stet the order of writes that survives a crash, and store.stet the folder's layout.
+In src/, station.stet has the algorithm, report.stet the verdict, worker.stet the order of writes that survives a crash, store.stet the folder's layout, and setup.stet how it's first made.

@@ -8,6 +8,7 @@ import ./names { CountId, Pallet, Route, StationName }
 import ./orders { NoReply, Order, Reply }
 import ./report { Report }
 import ./report_text
+import ./setup
 import ./store { Store, count_folder }
 import ./worker
 
@@ -49,7 +50,7 @@ table Exit     | code: u8 {
 const stop_grace = 10s
 
 fn init(top: Path, plan_file: Path) -> Exit {
-  floor_plan = Store.create(top, io.read_text(plan_file))
+  floor_plan = setup.create_store(top, io.read_text(plan_file))
   stations = floor_plan.stations.size.with_noun("station", "stations")
   routes = floor_plan.routes.size.with_noun("route", "routes")
   pallets = floor_plan.starts_at.size.with_noun("pallet", "pallets")

@@ -1,6 +1,6 @@
 // The folder that the stations share, and the name of each file in it.
 //
-//     plan.txt
+//     plan.txt                                    see setup.stet
 //     stations/dock/state.json
 //     stations/dock/inbox/chill.000007.transfer   the seventh letter from chill to dock
 //     stations/dock/inbox/chill.000008.marker
@@ -8,10 +8,8 @@
 //     counts/chill-1/dock.stock                   the dock's record for chill's first count
 //     counts/chill-1/chill.dock.route             what was in transit from chill to dock
 import error
-import file_trees
 import io
 import json { Json }
-import system
 import ./folder_watch { FolderWatch }
 import ./names { CountId, Route, StationName }
 import ./papers { Letter, Paper, RouteSheet, StockSheet }
@@ -29,31 +27,12 @@ Damaged is Shown {
   fn text(self) -> LogLine { "{@file} is damaged: {@why}" }
 }
 
-// The folder appears whole or not at all, and never takes the place of one with something in it.
-pub fn Store.create(top: Path, plan_text: Str) -> Plan {
-  floor_plan = Plan.parse(plan_text)
-  options = system.TreeOptions {
-    max_total_bytes: Size.largest(),
-    mode: 0o666,
-    allow_empty_target: true,
-  }
-
-  file_trees.save_tree_with(top, options, (edit tree) => {
-    tree.add_file("plan.txt", add => add(plan_text))
-    for name in floor_plan.stations {
-      state = encode(Station.new(floor_plan, name))
-      tree.add_file("stations/{name}/state.json", add => add(state))
-      tree.add_folder("stations/{name}/inbox")
-      tree.add_folder("stations/{name}/replies")
-    }
-  })
-
-  floor_plan
-}
+pub const plan_file = "plan.txt"
+pub const stations_folder = "stations"
 
 pub fn Store.open(path: Path) -> Store {
   top = io.Folder.open_to_edit(path)
-  floor_plan = Plan.parse(top.read_text("plan.txt"), is_existing: true)
+  floor_plan = Plan.parse(top.read_text(plan_file), is_existing: true)
   Store { top, path, plan: floor_plan }
 }
 
@@ -70,8 +49,8 @@ pub fn Store.check_station(self, name: StationName) {
   if not @plan.stations.has(name) { fail error.other("the plan has no station {name}") }
 }
 
-fn station_folder(name: StationName) -> Text { "stations/{name}" }
-fn state_file(name: StationName) -> Text { "{station_folder(name)}/state.json" }
+fn station_folder(name: StationName) -> Text { "{stations_folder}/{name}" }
+pub fn state_file(name: StationName) -> Text { "{station_folder(name)}/state.json" }
 pub fn inbox(name: StationName) -> Text { "{station_folder(name)}/inbox" }
 pub fn replies(name: StationName) -> Text { "{station_folder(name)}/replies" }
 
