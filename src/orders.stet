@@ -75,6 +75,10 @@ pub fn Ticket.take_order(self, store: Store) -> Bool {
 
 // Whether the command is still waiting for the order that has just been taken.
 pub fn Ticket.is_awaited(self, store: Store) -> Bool {
+  claim if succeeds and result {
+    any io.File.lock(_) failed refusal { refusal.reason is :busy }
+  }
+
   file = store.top.open(@taken_file)
   file.lock(0s, shared: true) catch io.Error { reason: :busy, .. } { return true }
   false
