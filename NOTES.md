@@ -10,7 +10,7 @@ None.
 4. No pallet is lost or doubled when a station is killed, the disk fails or the power goes.
 5. The forklifts never wait for a count, and once every station is running, every count that was started finishes.
 6. A store has exactly the pallets that its plan lists: no word of a comment becomes a pallet, and no label is silently dropped.
-7. Adding a comment to a plan, or taking one out, changes nothing about its stations, routes or pallets.
+7. Adding a comment to a plan, or taking one out, changes nothing about its stations, routes or pallets. The one exception is a comment with a lone CR, for which `init` refuses the plan.
 8. Stations, routes and pallets are fixed when a store is set up, and each count is checked against that list.
 9. A station never changes another station's state.
 10. A station that was only killed, or lost power, always starts again.
@@ -34,6 +34,6 @@ None.
 - When a station can't read a neighbor's state or list its inbox as it starts, it logs that and goes by the rest. A file that isn't the letter that its name says, or can't be read, doesn't show that a state is out of date.
 - Editing the store's plan.txt isn't supported. A station refuses to start a count under a name that has been used.
 - An existing store keeps a label such as `#1042`, and opens with a lone CR in its plan, though `init` refuses both.
-- `init` refuses an empty folder that belongs to another user, or a link to one of its own, as existing already.
+- `init` refuses an empty folder that belongs to another user, or a link to an empty folder, as existing already.
 - If `init` is killed while it fills an existing folder, it may leave plan.unfinished and stations/ there. That isn't a store, and the next `init` clears it.
 - A station's name is up to 100 letters, digits, - or _, and doesn't start with -. A pallet's label is one printable word. Both are case-sensitive. To move a pallet whose label starts with -, put `--` before it.
