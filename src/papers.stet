@@ -1,5 +1,6 @@
 // What a station writes for others to read. Each paper is one file.
 import json { Json }
+import ./bookings { Bookings, Totals }
 import ./names { CountId, Pallet, Route, StationName }
 
 // The letters on a route are numbered from 1, and are taken in that order. That turns a folder
@@ -16,6 +17,10 @@ pub data StockSheet {
   pallets: Set<Pallet>,
   sent: Map<StationName, Size>,
   received: Map<StationName, Size>,
+  // All that it has booked since set-up, and how much of that was on its record for the same
+  // starter's previous count.
+  bookings: Bookings = Bookings {},
+  booked_before: Totals = Totals {},
 }
 
 // The transfers that came along a route between its receiver's record and its sender's marker.

@@ -1,6 +1,7 @@
 // One station's rules. Nothing here touches a file: what the station has to tell others goes in
 // its outbox, which is saved together with the change that caused it.
 import json { Json }
+import ./bookings { Bookings, Totals }
 import ./names { CountId, Pallet, Route, StationName }
 import ./papers { Letter, Paper, RouteSheet, StockSheet, Transfer }
 import ./plan { Plan }
@@ -17,6 +18,9 @@ pub type Station {
   // How many of each station's counts have been recorded here. Markers can't overtake each other,
   // so one station's counts get everywhere in the order that it started them.
   recorded: Map<StationName, Size> = Map(),
+  pub readonly bookings: Bookings = Bookings {},
+  // How much had been booked at the latest record for each starter.
+  booked_at_record: Map<StationName, Totals> = Map(),
 }
   // No record is forgotten. Only a starter's next count can be recorded, so none is recorded twice.
   claim every method {
@@ -54,6 +58,7 @@ Refusal is Shown {
 pub fn Station.new(plan: Plan, name: StationName) -> Station {
   // It starts with just the pallets and the routes that the plan gives it.
   claim result.name == name and result.open_sheets.is_empty() and result.outbox.is_empty()
+  claim result.bookings.received.is_empty() and result.bookings.dispatched.is_empty()
   claim every pallet: Pallet {
     result.stock.has(pallet) == (plan.starts_at.get(pallet) == name)
   }
@@ -110,6 +115,61 @@ pub fn Station.send(edit self, to: StationName, pallets: Set<Pallet>) -> Size {
   number
 }
 
+// Whether the labels are new to the rest of the store is for the caller to find out.
+pub fn Station.book_in(edit self, pallets: Set<Pallet>) {
+  // No count holds it up, and it takes the whole load or none.
+  claim succeeds == every pallet in pallets { not (old @stock).has(pallet) }
+  claim if fails { identical(self, old self) }
+
+  // What joins the stock is exactly what's booked.
+  claim if succeeds {
+    every pallet: Pallet {
+      @stock.has(pallet) == ((old @stock).has(pallet) or pallets.has(pallet))
+    }
+  }
+
+  claim if succeeds {
+    @bookings.received == old @bookings.received + pallets.keys()
+      and @bookings.dispatched == old @bookings.dispatched
+  }
+
+  claim identical(self, Station { ..old self, stock: @stock, bookings: @bookings })
+
+  for pallet in pallets {
+    if @stock.has(pallet) { fail Refusal.already_held(pallet) }
+  }
+
+  @stock.add_all(pallets)
+  @bookings.received.append(pallets.keys())
+}
+
+pub fn Station.book_out(edit self, pallets: Set<Pallet>) {
+  // No count holds it up, and it takes the whole load or none.
+  claim succeeds == every pallet in pallets { (old @stock).has(pallet) }
+  claim if fails { identical(self, old self) }
+
+  // What leaves the stock is exactly what's booked.
+  claim if succeeds {
+    every pallet: Pallet {
+      @stock.has(pallet) == ((old @stock).has(pallet) and not pallets.has(pallet))
+    }
+  }
+
+  claim if succeeds {
+    @bookings.dispatched == old @bookings.dispatched + pallets.keys()
+      and @bookings.received == old @bookings.received
+  }
+
+  claim identical(self, Station { ..old self, stock: @stock, bookings: @bookings })
+
+  for pallet in pallets {
+    if not @stock.has(pallet) { fail Refusal.not_held(pallet) }
+  }
+
+  @stock.remove_all(pallets)
+  @bookings.dispatched.append(pallets.keys())
+}
+
 pub fn Station.receive(edit self, letter: Letter) {
   // Letters are taken in order, so none is skipped or taken twice.
   claim if succeeds {
@@ -123,6 +183,7 @@ pub fn Station.receive(edit self, letter: Letter) {
   }
 
   claim if fails { identical(self, old self) }
+  claim has_same_bookings(old self, self)
 
   // What joins the stock is exactly what's in the transfer.
   claim if succeeds {
@@ -217,6 +278,7 @@ pub fn Station.start_count(edit self) -> CountId {
   claim @outbox.size == (old @outbox).size + 1 + (old @sent).size
   claim identical(@open_sheets, old @open_sheets + blank_sheets(old self, result))
   claim identical(@stock, old @stock) and identical(@received, old @received)
+  claim has_same_bookings(old self, self)
 
   count = @next_count(@name)
   @record(count)
@@ -243,9 +305,11 @@ fn Station.record(edit self, count: CountId) {
   claim @outbox.size == (old @outbox).size + 1 + (old @sent).size
   claim identical(@open_sheets, old @open_sheets + blank_sheets(old self, count))
   claim identical(@stock, old @stock) and identical(@received, old @received)
+  claim has_same_bookings(old self, self)
 
   @recorded[count.starter] = count.number
   @outbox.push(:stock_sheet(@stock_sheet(count)))
+  @booked_at_record[count.starter] = @bookings.totals()
   for to, edit last in @sent {
     last += 1
     marker = Letter { route: Route { from: @name, to }, number: last, body: :marker(count) }
@@ -258,7 +322,15 @@ fn Station.record(edit self, count: CountId) {
 }
 
 fn Station.stock_sheet(self, count: CountId) -> StockSheet {
-  StockSheet { count, station: @name, pallets: @stock, sent: @sent, received: @received }
+  StockSheet {
+    count,
+    station: @name,
+    pallets: @stock,
+    sent: @sent,
+    received: @received,
+    bookings: @bookings,
+    booked_before: @booked_at_record.get(count.starter) else Totals {},
+  }
 }
 
 pub fn Station.empty_outbox(edit self) -> List<Paper> {
@@ -270,6 +342,10 @@ pub fn Station.empty_outbox(edit self) -> List<Paper> {
 // Whether `later` is `earlier` with an empty outbox.
 pub spec fn is_emptied(earlier: Station, later: Station) -> Bool {
   identical(later, Station { ..earlier, outbox: [] })
+}
+
+spec fn has_same_bookings(earlier: Station, later: Station) -> Bool {
+  identical(later.bookings, earlier.bookings)
 }
 
 spec fn is_due(station: Station, letter: Letter) -> Bool {
@@ -301,6 +377,7 @@ spec fn has_made_record(earlier: Station, later: Station, count: CountId) -> Boo
     and identical(sheet.pallets, earlier.stock)
     and identical(sheet.sent, earlier.sent)
     and identical(sheet.received, earlier.received)
+    and identical(sheet.bookings, earlier.bookings)
     and later.sent.size == earlier.sent.size
     and (every at in 0..earlier.sent.size {
       to = earlier.sent.key_at(at)

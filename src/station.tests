@@ -102,3 +102,36 @@ test "a count's name reads back, even if its station's has a dash" {
   expect "{count}" == "bay-7-12" and CountId.read("bay-7-12") == count
   expect CountId.read(each("dock", "dock-", "-1", "../x-1")) is none
 }
+
+test "a booking takes its whole load or none of it" {
+  var a = new_station("a")
+  expect a.book_in(Set.of(["N1", "P2"])) fails :already_held("P2")
+  expect a.book_out(Set.of(["P1", "P3"])) fails :not_held("P3")
+  expect a == new_station("a")
+
+  a.book_in(Set.of(["N2", "N1"]))
+  a.book_out(Set.of(["P1", "N1"]))
+  expect a.stock == Set.of(["P2", "N2"])
+  expect a.bookings == Bookings { received: ["N2", "N1"], dispatched: ["P1", "N1"] }
+}
+
+fn Station.last_record(self) -> StockSheet {
+  records = @outbox.filter_map(paper => if paper is :stock_sheet(sheet) { sheet } else { none })
+  records.last() else panic("it has recorded")
+}
+
+test "a record has all the bookings, and says which came before the same starter's last count" {
+  var a = new_station("a"), b = new_station("b")
+  a.book_in(Set.of(["N1"]))
+  _ = a.start_count()
+  expect a.last_record().booked_before == Totals {}
+
+  a.book_out(Set.of(["P1"]))
+  _ = b.start_count()
+  a.receive(b.post()[0])
+  expect a.last_record().booked_before == Totals {}
+
+  _ = a.start_count()
+  expect a.last_record().bookings == Bookings { received: ["N1"], dispatched: ["P1"] }
+  expect a.last_record().booked_before == Totals { received: 1 }
+}
