@@ -1,5 +1,8 @@
 // Puts one count's sheets together, and decides whether the count is complete. It trusts no
-// station: the sheets are checked against each other and against the plan.
+// station: the sheets are checked against each other and against the count's books.
+import ./books {
+  Books, SoFar, are_all_known, is_gone, is_gone_on_record, times_dispatched, times_received,
+}
 import ./names { CountId, Pallet, Route, StationName }
 import ./papers { RouteSheet, StockSheet, Transfer }
 import ./plan { Plan }
@@ -8,6 +11,8 @@ import ./plan { Plan }
 pub data Sheets {
   stock: Map<StationName, StockSheet> = Map(),
   routes: Map<Route, RouteSheet> = Map(),
+  // For each station that hasn't answered, unless its bookings couldn't be read.
+  so_far: Map<StationName, SoFar> = Map(),
 }
 
 pub type Report {
@@ -27,14 +32,30 @@ pub type Verdict = complete | incomplete | inconsistent
 pub data InTransit { route: Route, transfer: Transfer }
 
 // None of these can happen unless someone has edited or restored the store's files.
-pub type Discrepancy = listed_again(Pallet) | not_in_plan(Pallet) | not_between_records(InTransit)
+pub type Discrepancy =
+  | listed_again(Pallet)
+  | not_in_plan(Pallet)  // Nor was it received.
+  | not_between_records(InTransit)
+  | received_again(Pallet)
+  | dispatched_again(Pallet)
+  | dispatched_and_listed(Pallet)
+  | dispatched_from_nowhere(Pallet)
 
 pub fn Report.of(plan: Plan, count: CountId, sheets: Sheets) -> Report {
-  // A complete count lists each of the plan's pallets exactly once, and no other.
+  // A complete count lists each pallet on its books exactly once, and no other.
   claim if result.verdict == :complete {
     every pallet: Pallet {
       times_listed(result.at_rest, result.in_transit, pallet)
-        == if plan.starts_at.has(pallet) { 1 } else { 0 }
+        == if is_on_books(plan, sheets.for_count(count), pallet) { 1 } else { 0 }
+    }
+  }
+
+  // Its books balance for every label, and no label has come into the store twice.
+  claim if result.verdict == :complete {
+    every pallet: Pallet {
+      came = times_entered(plan, sheets.for_count(count), pallet)
+      went = times_dispatched(plan.stations.keys(), sheets.for_count(count), pallet)
+      came <= 1 and came == went + times_listed(result.at_rest, result.in_transit, pallet)
     }
   }
 
@@ -69,10 +90,10 @@ pub fn Report.of(plan: Plan, count: CountId, sheets: Sheets) -> Report {
       == (plan.routes.has(route) and not is_closed(sheets, count, route))
   }
 
-  // The pallets not found are the plan's that aren't listed anywhere.
+  // The pallets not found are those on the books that aren't listed anywhere.
   claim every pallet: Pallet {
     result.not_found.has(pallet)
-      == (plan.starts_at.has(pallet)
+      == (is_on_books(plan, sheets.for_count(count), pallet)
         and times_listed(result.at_rest, result.in_transit, pallet) == 0)
   }
 
@@ -111,14 +132,16 @@ pub fn Report.of(plan: Plan, count: CountId, sheets: Sheets) -> Report {
     has_answered(sheets, count, name) and identical(sheet, sheets.stock[name])
   }
 
-  Sheets { stock: at_rest, routes: closed } = take sheets.for_count(count)
+  answers = sheets.for_count(count)
+  books = Books.of(plan.stations.keys(), answers)
+  Sheets { stock: at_rest, routes: closed, .. } = take answers
   never_answered = plan.stations.keys().filter(name => not at_rest.has(name))
   open_routes = plan.routes.keys().filter(route => not closed.has(route))
 
   (in_transit, misplaced) = sort_transfers(at_rest, closed)
   tally = tally_pallets(at_rest, in_transit)
-  not_found = plan.starts_at.keys().filter(pallet => not tally.has(pallet))
-  discrepancies = misplaced + miscounted(plan, tally)
+  not_found = unlisted(plan, books, tally)
+  discrepancies = misplaced + miscounted(plan, books, tally) + misbooked(plan, books)
 
   verdict = judge(
     are_all_sheets_in: never_answered.is_empty() and open_routes.is_empty(),
@@ -144,11 +167,19 @@ fn Sheets.for_count(self, count: CountId) -> Sheets {
   claim every route: Route { result.routes.has(route) == is_closed(self, count, route) }
   claim every name, sheet in result.stock { identical(sheet, @stock[name]) }
   claim every route, sheet in result.routes { identical(sheet, @routes[route]) }
+  claim identical(result.so_far, @so_far)
 
   Sheets {
     stock: @stock.filter((name, sheet) => sheet.count == count and sheet.station == name),
     routes: @routes.filter((route, sheet) => sheet.count == count and sheet.route == route),
+    so_far: @so_far,
   }
+}
+
+pub fn Sheets.has_answer(self, count: CountId, name: StationName) -> Bool {
+  claim result == has_answered(self, count, name)
+
+  @stock.get(name) is some(sheet) and sheet.count == count and sheet.station == name
 }
 
 spec fn has_answered(sheets: Sheets, count: CountId, name: StationName) -> Bool {
@@ -166,11 +197,31 @@ spec fn are_all_in(plan: Plan, sheets: Sheets) -> Bool {
 
 // What's true of one count's sheets if the stations work as they should, which is only tested.
 spec fn are_honest(plan: Plan, sheets: Sheets) -> Bool {
-  do_transfers_fit(sheets.stock, sheets.routes) and every pallet: Pallet {
-    times = times_on_sheets(sheets, pallet)
-    in_plan = if plan.starts_at.has(pallet) { 1 } else { 0 }
-    if are_all_in(plan, sheets) { times == in_plan } else { times <= in_plan }
-  }
+  do_transfers_fit(sheets.stock, sheets.routes)
+    and every pallet: Pallet { is_accounted_for(plan, sheets, pallet) }
+}
+
+spec fn is_accounted_for(plan: Plan, sheets: Sheets, pallet: Pallet) -> Bool {
+  stations = plan.stations.keys()
+  listed = times_on_sheets(sheets, pallet)
+  came = times_entered(plan, sheets, pallet)
+  is_on_record = listed > 0 or is_gone_on_record(stations, sheets, pallet)
+  listed <= 1
+    and came <= 1
+    and times_dispatched(stations, sheets, pallet) <= 1
+    and (if is_gone(stations, sheets, pallet) { listed == 0 })
+    and (if is_on_record and are_all_known(stations, sheets) { came > 0 })
+    and (if are_all_in(plan, sheets) and is_on_books(plan, sheets, pallet) { listed > 0 })
+}
+
+spec fn times_entered(plan: Plan, sheets: Sheets, pallet: Pallet) -> Int {
+  at_set_up = if plan.starts_at.has(pallet) { 1 } else { 0 }
+  at_set_up + times_received(plan.stations.keys(), sheets, pallet)
+}
+
+spec fn is_on_books(plan: Plan, sheets: Sheets, pallet: Pallet) -> Bool {
+  times_entered(plan, sheets, pallet) > 0
+    and times_dispatched(plan.stations.keys(), sheets, pallet) == 0
 }
 
 spec fn do_transfers_fit(
@@ -345,14 +396,59 @@ fn add_to_tally(edit tally: Map<Pallet, Int>, pallets: Set<Pallet>) {
   for pallet in pallets { tally.get_or_insert(pallet, 0) += 1 }
 }
 
-fn miscounted(plan: Plan, tally: Map<Pallet, Int>) -> List<Discrepancy> {
-  claim result.is_empty()
-    == every pallet, times in tally { times == 1 and plan.starts_at.has(pallet) }
+// The pallets on the books that aren't in the tally.
+fn unlisted(plan: Plan, books: Books, tally: Map<Pallet, Int>) -> List<Pallet> {
+  claim every pallet: Pallet {
+    result.has(pallet)
+      == ((plan.starts_at.has(pallet) or books.received.has(pallet))
+        and not books.dispatched.has(pallet)
+        and not tally.has(pallet))
+  }
+
+  added = books.received.keys().filter(pallet => not plan.starts_at.has(pallet))
+  entered = plan.starts_at.keys() + added
+  entered.filter(pallet => not books.dispatched.has(pallet) and not tally.has(pallet))
+}
+
+// A station whose bookings couldn't be read may have received anything.
+fn is_from_nowhere(plan: Plan, books: Books, pallet: Pallet) -> Bool {
+  books.is_whole and not plan.starts_at.has(pallet) and not books.received.has(pallet)
+}
+
+fn miscounted(plan: Plan, books: Books, tally: Map<Pallet, Int>) -> List<Discrepancy> {
+  claim result.is_empty() == every pallet, times in tally {
+    times == 1 and not is_from_nowhere(plan, books, pallet) and not books.gone.has(pallet)
+  }
 
   var found = List<Discrepancy>()
   for pallet, times in tally {
-    if not plan.starts_at.has(pallet) { found.push(:not_in_plan(pallet)) }
+    if is_from_nowhere(plan, books, pallet) { found.push(:not_in_plan(pallet)) }
     if times != 1 { found.push(:listed_again(pallet)) }
+    if books.gone.has(pallet) { found.push(:dispatched_and_listed(pallet)) }
+  }
+
+  found
+}
+
+fn misbooked(plan: Plan, books: Books) -> List<Discrepancy> {
+  claim result.is_empty()
+    == ((every pallet, times in books.received { times == 1 and not plan.starts_at.has(pallet) })
+      and (every _, times in books.dispatched { times == 1 })
+      and every pallet in books.gone_on_record { not is_from_nowhere(plan, books, pallet) })
+
+  var found = List<Discrepancy>()
+  for pallet, times in books.received {
+    if times != 1 or plan.starts_at.has(pallet) { found.push(:received_again(pallet)) }
+  }
+
+  for pallet, times in books.dispatched {
+    if times != 1 { found.push(:dispatched_again(pallet)) }
+  }
+
+  // The stations that haven't answered are read one after another as they work, so what one of
+  // them dispatched may have come in at another just after that was read.
+  for pallet in books.gone_on_record {
+    if is_from_nowhere(plan, books, pallet) { found.push(:dispatched_from_nowhere(pallet)) }
   }
 
   found

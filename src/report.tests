@@ -1,3 +1,5 @@
+import ./bookings { Bookings }
+
 const count = CountId { starter: "a", number: 1 }
 const outward = Route { from: "a", to: "b" }
 const back = Route { from: "b", to: "a" }
@@ -89,4 +91,78 @@ test "a transfer isn't in transit if a record has no number for its route" {
   report = report_on(sheets)
   expect report.verdict == :inconsistent and report.in_transit.is_empty()
   expect report.discrepancies is [:not_between_records(listed)] and listed.route == back
+}
+
+// On top of those, a has received N1 and N2, and b has dispatched N2.
+fn booked_sheets() -> Sheets {
+  var sheets = good_sheets()
+  sheets.stock["a"].pallets.add("N1")
+  sheets.stock["a"].bookings.received = ["N1", "N2"]
+  sheets.stock["b"].bookings.dispatched = ["N2"]
+  sheets
+}
+
+test "a count is checked against its books, and not just the plan" {
+  var sheets = booked_sheets()
+  expect report_on(sheets).verdict == :complete
+
+  sheets.stock["b"].bookings.dispatched.clear()
+  report = report_on(sheets)
+  expect report.verdict == :inconsistent and report.not_found == ["N2"]
+}
+
+test "bookings that don't add up are inconsistent, and the pallet is named" {
+  var sheets = booked_sheets()
+  edit bookings = sheets.stock[each("a", "b")].bookings
+  discrepancy: Discrepancy = each(
+    :received_again("N1"),
+    :received_again("N2"),
+    :received_again("P1"),
+    :dispatched_again("N2"),
+    :dispatched_and_listed("N1"),
+    :dispatched_and_listed("P3"),
+    :dispatched_from_nowhere("X9"),
+  )
+  match discrepancy {
+    :received_again(pallet) => bookings.received.push(pallet)
+    :dispatched_again(pallet) | :dispatched_and_listed(pallet) | :dispatched_from_nowhere(pallet) =>
+      bookings.dispatched.push(pallet)
+    else => panic("it isn't one of those above")
+  }
+
+  report = report_on(sheets)
+  expect report.verdict == :inconsistent and report.discrepancies == [discrepancy]
+}
+
+// Only a has answered, and it holds N1, which came from b.
+fn report_without_b(so_far: SoFar?) -> Report {
+  var sheets = good_sheets()
+  sheets.stock.swap_remove("b")
+  sheets.stock["a"].pallets.add("N1")
+  if so_far is some(found) { sheets.so_far["b"] = found }
+  report_on(sheets)
+}
+
+test "until a station has answered, the books go by all that it has booked so far" {
+  bookings = Bookings { received: ["N1", "N2"], dispatched: ["P2"] }
+  report = report_without_b(SoFar { bookings, has_recorded: each(true, false) })
+  expect report.verdict == :incomplete and report.not_found == ["P3", "N2"]
+}
+
+test "a pallet may have come from a silent station just if its bookings can't be read" {
+  expect report_without_b(none).verdict == :incomplete
+  nothing = SoFar { bookings: Bookings {}, has_recorded: false }
+  expect report_without_b(nothing).discrepancies == [:not_in_plan("N1")]
+}
+
+test "a silent station may have dispatched a listed pallet just if it has recorded" {
+  bookings = Bookings { received: ["N1"], dispatched: ["P1"] }
+  expect report_without_b(SoFar { bookings, has_recorded: true }).verdict == :incomplete
+  expect report_without_b(SoFar { bookings, has_recorded: false }).discrepancies
+    == [:dispatched_and_listed("P1")]
+}
+
+test "a silent station may have dispatched what came in after another's bookings were read" {
+  bookings = Bookings { received: ["N1"], dispatched: ["N7"] }
+  expect report_without_b(SoFar { bookings, has_recorded: false }).verdict == :incomplete
 }

@@ -59,5 +59,9 @@ fn discrepancy_line(discrepancy: Discrepancy) -> Text {
     :listed_again(pallet) => "listed more than once: {pallet}"
     :not_in_plan(pallet) => "not in the plan: {pallet}"
     :not_between_records(listed) => "not between its stations' records: {transfer_line(listed)}"
+    :received_again(pallet) => "received under a label that was already used: {pallet}"
+    :dispatched_again(pallet) => "dispatched more than once: {pallet}"
+    :dispatched_and_listed(pallet) => "both dispatched and listed: {pallet}"
+    :dispatched_from_nowhere(pallet) => "dispatched, but never in the store: {pallet}"
   }
 }

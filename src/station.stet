@@ -289,6 +289,10 @@ pub fn Station.next_count(self, starter: StationName) -> CountId {
   CountId { starter, number: (@recorded.get(starter) else 0) + 1 }
 }
 
+pub fn Station.has_recorded(self, count: CountId) -> Bool {
+  count.number <= (@recorded.get(count.starter) else 0)
+}
+
 // A count's first marker makes the station record, and each marker closes its own route's sheet.
 fn Station.take_marker(edit self, route: Route, count: CountId) {
   if count == @next_count(count.starter) { @record(count) }

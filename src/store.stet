@@ -10,6 +10,7 @@
 import error
 import io
 import json { Json }
+import ./books { SoFar }
 import ./folder_watch { FolderWatch }
 import ./names { CountId, Route, StationName }
 import ./papers { Letter, Paper, RouteSheet, StockSheet }
@@ -169,7 +170,21 @@ pub fn Store.read_sheets(self, count: CountId) -> Sheets {
     if files.has(file) { sheets.routes[route] = @read<RouteSheet>("{folder}/{file}") }
   }
 
+  // These come last, so that they have the receipt of every pallet that's on a sheet.
+  for name in @plan.stations {
+    if sheets.has_answer(count, name) { continue }
+    sheets.so_far[name] = @booked_so_far(name, count) catch e {
+      Log.line("The report leaves out station {name}'s bookings, which can't be read: {e}")
+      continue
+    }
+  }
+
   sheets
+}
+
+fn Store.booked_so_far(self, name: StationName, count: CountId) -> SoFar {
+  state = @load_station(name)
+  SoFar { bookings: state.bookings, has_recorded: state.has_recorded(count) }
 }
 
 pub fn encode<T: Json>(value: T) -> Text { "{json.encode(value)}\n" }

@@ -1,0 +1,108 @@
+// One count's books: what all the stations have received and dispatched, as far as it's known.
+import ./bookings { Bookings }
+import ./names { Pallet, StationName }
+import ./report { Sheets }
+
+// All that a station has booked, which stands in for its record until it has answered. It may have
+// recorded without its sheet being in yet, and then some of these may have come after its record.
+pub data SoFar { bookings: Bookings, has_recorded: Bool }
+
+pub type Books {
+  // How many times each pallet was booked.
+  pub readonly received: Map<Pallet, Int> = Map(),
+  pub readonly dispatched: Map<Pallet, Int> = Map(),
+  // The dispatches that certainly belong to the count, and those of them that are on a record.
+  pub readonly gone: Set<Pallet> = Set(),
+  pub readonly gone_on_record: Set<Pallet> = Set(),
+  // Whether every station's bookings are in them.
+  pub readonly is_whole: Bool = true,
+}
+
+pub fn Books.of(stations: [StationName], sheets: Sheets) -> Books {
+  claim every pallet: Pallet {
+    (result.received.get(pallet) else 0) == times_received(stations, sheets, pallet)
+  }
+
+  claim every pallet: Pallet {
+    (result.dispatched.get(pallet) else 0) == times_dispatched(stations, sheets, pallet)
+  }
+
+  claim is_positive(result.received) and is_positive(result.dispatched)
+  claim every pallet: Pallet { result.gone.has(pallet) == is_gone(stations, sheets, pallet) }
+  claim every pallet: Pallet {
+    result.gone_on_record.has(pallet) == is_gone_on_record(stations, sheets, pallet)
+  }
+
+  claim result.is_whole == are_all_known(stations, sheets)
+
+  var books = Books {}
+  for name in stations {
+    if sheets.stock.get(name) is some(record) {
+      books.add(record.bookings)
+      books.gone.extend(record.bookings.dispatched)
+      books.gone_on_record.extend(record.bookings.dispatched)
+    } else if sheets.so_far.get(name) is some(found) {
+      books.add(found.bookings)
+      if not found.has_recorded { books.gone.extend(found.bookings.dispatched) }
+    } else {
+      books.is_whole = false
+    }
+  }
+
+  books
+}
+
+fn Books.add(edit self, bookings: Bookings) {
+  tally(edit @received, bookings.received)
+  tally(edit @dispatched, bookings.dispatched)
+}
+
+fn tally(edit times: Map<Pallet, Int>, pallets: [Pallet]) {
+  claim every pallet: Pallet {
+    (times.get(pallet) else 0) == ((old times).get(pallet) else 0) + times_in(pallets, pallet)
+  }
+
+  claim if is_positive(old times) { is_positive(times) }
+
+  for pallet in pallets { times.get_or_insert(pallet, 0) += 1 }
+}
+
+pub spec fn is_positive(times: Map<Pallet, Int>) -> Bool {
+  every _, number in times { number > 0 }
+}
+
+spec fn times_in(pallets: [Pallet], pallet: Pallet) -> Int {
+  pallets.count(other => other == pallet)
+}
+
+spec fn bookings_of(sheets: Sheets, name: StationName) -> Bookings {
+  if sheets.stock.get(name) is some(record) { return record.bookings }
+  if sheets.so_far.get(name) is some(found) { found.bookings } else { Bookings {} }
+}
+
+pub spec fn times_received(stations: [StationName], sheets: Sheets, pallet: Pallet) -> Int {
+  stations.sum(name => times_in(bookings_of(sheets, name).received, pallet))
+}
+
+pub spec fn times_dispatched(stations: [StationName], sheets: Sheets, pallet: Pallet) -> Int {
+  stations.sum(name => times_in(bookings_of(sheets, name).dispatched, pallet))
+}
+
+// Whether it was dispatched by a station that has answered, or by one that has yet to record.
+pub spec fn is_gone(stations: [StationName], sheets: Sheets, pallet: Pallet) -> Bool {
+  any name in stations {
+    bookings_of(sheets, name).dispatched.has(pallet)
+      and (sheets.stock.has(name)
+        or (sheets.so_far.get(name) is some(found) and not found.has_recorded))
+  }
+}
+
+pub spec fn is_gone_on_record(stations: [StationName], sheets: Sheets, pallet: Pallet) -> Bool {
+  any name in stations {
+    sheets.stock.get(name) is some(record) and record.bookings.dispatched.has(pallet)
+  }
+}
+
+pub spec fn are_all_known(stations: [StationName], sheets: Sheets) -> Bool {
+  every name in stations { sheets.stock.has(name) or sheets.so_far.has(name) }
+}
