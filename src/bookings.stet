@@ -10,3 +10,11 @@ pub data Totals { received: Size = 0, dispatched: Size = 0 }
 pub fn Bookings.totals(self) -> Totals {
   Totals { received: @received.size, dispatched: @dispatched.size }
 }
+
+// An edited sheet may name a point that's past the end.
+pub fn Bookings.since(self, earlier: Totals) -> Bookings {
+  Bookings {
+    received: @received[min(earlier.received, @received.size)..],
+    dispatched: @dispatched[min(earlier.dispatched, @dispatched.size)..],
+  }
+}

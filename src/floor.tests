@@ -3,6 +3,7 @@
 // of markers.
 import json
 import random
+import ./books { SoFar }
 import ./names { CountId, Pallet, Route, StationName }
 import ./papers { Letter }
 import ./plan { Plan }
@@ -14,6 +15,9 @@ import ./store { encode }
 // One pallet's ride along one route.
 data Trip { pallet: Pallet, route: Route, number: Int, sent_at: Int, received_at: Int? = none }
 
+// One pallet's way into the store, or out of it.
+data Booked { pallet: Pallet, station: StationName, is_receipt: Bool, at: Int }
+
 type Floor {
   plan: Plan,
   stations: Map<StationName, Station>,
@@ -22,6 +26,7 @@ type Floor {
   // What the observer has seen.
   now: Int = 0,
   trips: List<Trip> = [],
+  booked: List<Booked> = [],
   recorded_at: Map<(CountId, StationName), Int> = Map(),
 }
 
@@ -51,6 +56,26 @@ fn Floor.send(edit self, route: Route, edit rng: random.Rng) {
   number = @stations[route.from].send(route.to, pallets)
   for pallet in pallets { @trips.push(Trip { pallet, route, number, sent_at: @now }) }
   @end_step(route.from)
+}
+
+fn Floor.book(edit self, name: StationName, is_receipt: Bool, edit rng: random.Rng) {
+  var pallets = Set<Pallet>()
+  if is_receipt {
+    for at in 0..=rng.below(2) {
+      pallets.add(Pallet.of("N{@now}.{at}") else panic("it's a label"))
+    }
+
+    @stations[name].book_in(pallets)
+  } else {
+    pallets = @stations[name].stock.filter(_ => rng.below(3) == 0)
+    @stations[name].book_out(pallets)
+  }
+
+  for pallet in pallets {
+    @booked.push(Booked { pallet, station: name, is_receipt, at: @now })
+  }
+
+  @end_step(name)
 }
 
 fn Floor.deliver(edit self, route: Route) {
@@ -99,11 +124,31 @@ fn Floor.was_in_transit(self, count: CountId, trip: Trip) -> Bool {
   trip.sent_at < senders_record and (trip.received_at else @now) > receivers_record
 }
 
+// The pallets whose receipts, or whose dispatches, the count's books go by.
+fn Floor.on_books(self, count: CountId, is_receipt: Bool) -> List<Pallet> {
+  @booked
+    .filter(booked => booked.at < (@recorded_at.get((count, booked.station)) else @now))
+    .filter_map(booked => if booked.is_receipt == is_receipt { booked.pallet } else { none })
+}
+
+fn Floor.books(self, count: CountId) -> List<Pallet> {
+  gone = @on_books(count, is_receipt: false)
+  entered = @plan.starts_at.keys() + @on_books(count, is_receipt: true)
+  entered.filter(pallet => not gone.has(pallet))
+}
+
+fn Floor.so_far(self, count: CountId, name: StationName) -> SoFar {
+  SoFar { bookings: @stations[name].bookings, has_recorded: @stations[name].has_recorded(count) }
+}
+
 // Returns whether the count is complete.
 fn Floor.check(self, count: CountId) -> Bool {
-  found = Report.of(@plan, count, @sheets[count])
   silent = @plan.stations.keys().filter(name => not @recorded_at.has((count, name)))
+  var sheets = @sheets[count]
+  for name in silent { sheets.so_far[name] = @so_far(count, name) }
+  found = Report.of(@plan, count, sheets)
   expect found.never_answered == silent
+  for name in @plan.stations { @check_without(name, count, sheets) }
 
   var places = List<Pallet>()
   for _, sheet in found.at_rest { places.extend(sheet.pallets.keys()) }
@@ -122,12 +167,22 @@ fn Floor.check(self, count: CountId) -> Bool {
     }
   }
 
+  expect found.not_found.sorted() == @books(count).filter(pallet => not places.has(pallet)).sorted()
   @check_printed(found)
   if found.verdict == :incomplete { return false }
   expect found.verdict == :complete and silent.is_empty()
   expect places.size - at_rest == between.size
-  expect places.sorted() == @plan.starts_at.keys().sorted()
+  expect places.sorted() == @books(count).sorted()
   true
+}
+
+// A report may be made before a station's sheet has been posted, or while it can't be read at all.
+fn Floor.check_without(self, name: StationName, count: CountId, take sheets: Sheets) {
+  sheets.stock.swap_remove(name)
+  sheets.so_far[name] = @so_far(count, name)
+  expect Report.of(@plan, count, sheets).verdict == :incomplete
+  sheets.so_far.swap_remove(name)
+  expect Report.of(@plan, count, sheets).verdict == :incomplete
 }
 
 // The claims stop at the Report, so this reads the text back as the supervisor would.
@@ -147,6 +202,17 @@ fn Floor.check_printed(self, found: Report) {
   for pallet in found.not_found { expected.push("{pallet} Not found: ") }
   for name in found.never_answered { expected.push("{name} Never answered: ") }
 
+  count = found.count
+  previous = CountId { ..count, number: count.number - 1 }
+  since = if count.number == 1 { "set-up" } else { previous.text() }
+  for booked in @booked {
+    record = @recorded_at.get((count, booked.station)) else continue
+    if (@recorded_at.get((previous, booked.station)) else -1) < booked.at < record {
+      kind = if booked.is_receipt { "Received" } else { "Dispatched" }
+      expected.push("{booked.pallet} {kind} since {since}: {booked.station}")
+    }
+  }
+
   text = report_text.render(found)
   lines = text.lines()
   var printed = List<Text>(), heading = ""
@@ -158,23 +224,35 @@ fn Floor.check_printed(self, found: Report) {
     } else {
       place = if line.has('(') { line.cut('(').0.trim() } else { "" }
       for word in line.words() {
-        if word[0] is 'A' | 'B' { printed.push("{word} {heading} {place}") }
+        if word[0] is 'A' | 'B' | 'N' { printed.push("{word} {heading} {place}") }
       }
     }
   }
 
   expect printed.sorted() == expected.sorted()
   expect lines[0].ends_with(if found.verdict == :complete { ": COMPLETE" } else { ": INCOMPLETE" })
-  missing = @plan.starts_at.size - at_rest - in_transit
+  on_books = @books(count).size
+  missing = on_books - at_rest - in_transit
   expect lines[1] == "Pallets: {at_rest} at rest, {in_transit} in transit, {missing} not found"
+
+  came = @on_books(count, is_receipt: true).size
+  went = @on_books(count, is_receipt: false).size
+  expect lines[2]
+    == if found.never_answered.is_empty() and came + went > 0 {
+      "Books: {@plan.starts_at.size} at set-up + {came} received - {went} dispatched = {on_books}"
+    } else {
+      ""
+    }
 }
 
 test "overlapping counts agree with the observer, in any order of events" (seed: u64) {
   var rng = random.new(seed)
   var floor = Floor.new(edit rng)
   routes = floor.plan.routes.keys()
+  has_lorries = rng.below(4) > 0
   for step in 0..100 {
     route = routes[rng.below(routes.size)]
+    if has_lorries and rng.below(4) == 0 { floor.book(route.to, rng.below(2) == 0, edit rng) }
     match rng.below(16) {
       0 => floor.start_count(route.from)
       1..=6 => floor.send(route, edit rng)

@@ -18,6 +18,7 @@ pub data Sheets {
 pub type Report {
   pub readonly count: CountId,
   pub readonly verdict: Verdict,
+  pub readonly at_set_up: Size,
   pub readonly at_rest: Map<StationName, StockSheet>,
   pub readonly in_transit: List<InTransit>,
   pub readonly never_answered: List<StationName>,
@@ -152,6 +153,7 @@ pub fn Report.of(plan: Plan, count: CountId, sheets: Sheets) -> Report {
   Report {
     count,
     verdict,
+    at_set_up: plan.starts_at.size,
     at_rest,
     in_transit,
     never_answered,

@@ -1,4 +1,5 @@
 import ./bookings { Bookings }
+import ./report_text
 
 const count = CountId { starter: "a", number: 1 }
 const outward = Route { from: "a", to: "b" }
@@ -132,6 +133,13 @@ test "bookings that don't add up are inconsistent, and the pallet is named" {
 
   report = report_on(sheets)
   expect report.verdict == :inconsistent and report.discrepancies == [discrepancy]
+}
+
+test "a report prints even if an edit has removed bookings that an earlier count had" {
+  var sheets = booked_sheets()
+  sheets.stock["a"].booked_before.received = 2
+  sheets.stock["a"].bookings.received = ["N2"]
+  expect report_text.render(report_on(sheets)).ends_with("Discrepancies:\n  not in the plan: N1")
 }
 
 // Only a has answered, and it holds N1, which came from b.

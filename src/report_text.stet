@@ -1,5 +1,5 @@
 // The report as the supervisor reads it.
-import ./names { Pallet, Route, StationName }
+import ./names { CountId, Pallet, Route, StationName }
 import ./report { Discrepancy, InTransit, Report }
 
 pub fn render(report: Report) -> Text {
@@ -7,14 +7,19 @@ pub fn render(report: Report) -> Text {
   in_transit = report.in_transit.sum(listed => listed.transfer.pallets.size)
   var sections: List<Text> = [
     "Count {report.count}: {report.verdict.name.upper_ascii()}\n"
-      + "Pallets: {at_rest} at rest, {in_transit} in transit, {report.not_found.size} not found",
+      + "Pallets: {at_rest} at rest, {in_transit} in transit, {report.not_found.size} not found"
+      + books_line(report),
     section(
       "At rest",
       report.at_rest.map((name, sheet) => pallet_line("{name}", sheet.pallets.keys())),
     ),
     section("In transit", report.in_transit.map(transfer_line)),
-    section("Never answered", report.never_answered.map(name => silent_line(report, name))),
   ]
+
+  sections.append(booking_sections(report))
+  sections.push(
+    section("Never answered", report.never_answered.map(name => silent_line(report, name)))
+  )
 
   if not report.open_routes.is_empty() {
     sections.push(section("Routes not yet counted", report.open_routes.map(arrow)))
@@ -29,6 +34,40 @@ pub fn render(report: Report) -> Text {
   }
 
   sections.join("\n\n")
+}
+
+// This begins with its line break, and is empty if the report has no such line.
+fn books_line(report: Report) -> Text {
+  received = report.at_rest.map((_, sheet) => sheet.bookings.received.size).sum()
+  dispatched = report.at_rest.map((_, sheet) => sheet.bookings.dispatched.size).sum()
+  if not report.never_answered.is_empty() or received + dispatched == 0 { return "" }
+
+  total = report.at_set_up + received - dispatched
+  "\nBooks: {report.at_set_up} at set-up + {received} received - {dispatched} dispatched = {total}"
+}
+
+fn booking_sections(report: Report) -> List<Text> {
+  var received = List<Text>(), dispatched = List<Text>()
+  for name, sheet in report.at_rest {
+    latest = sheet.bookings.since(sheet.booked_before)
+    if not latest.received.is_empty() { received.push(pallet_line("{name}", latest.received)) }
+    if not latest.dispatched.is_empty() {
+      dispatched.push(pallet_line("{name}", latest.dispatched))
+    }
+  }
+
+  since = previous(report.count)
+  var sections = List<Text>()
+  if not received.is_empty() { sections.push(section("Received since {since}", received)) }
+  if not dispatched.is_empty() {
+    sections.push(section("Dispatched since {since}", dispatched))
+  }
+
+  sections
+}
+
+fn previous(count: CountId) -> Text {
+  if count.number > 1 { CountId { ..count, number: count.number - 1 }.text() } else { "set-up" }
 }
 
 pub fn pallet_line(place: Str, pallets: [Pallet]) -> Text {
