@@ -19,6 +19,8 @@ type Command =
   | station(store: cli.File, name: StationName, StationOptions)
   // have a station send pallets
   | move(store: cli.File, from: StationName, to: StationName, pallets: Pallets, Patience)
+  // have a station take pallets out of the store
+  | dispatch(store: cli.File, station: StationName, pallets: Pallets, Patience)
   // have a station start a count, and print the report
   | count(store: cli.File, station: StationName, Patience)
   | report(store: cli.File, count: CountId)  // print a count's report as it now stands
@@ -78,6 +80,22 @@ fn move(store: Store, route: Route, pallets: [Pallet], patience: Duration) -> Ex
   :sent(number) = ask(store, route.from, :move(route.to, Set.of(pallets)), patience)
     else panic("a move is answered with its transfer")
   Console.print("Sent from {route.from} to {route.to} as transfer {number}.")
+  :done
+}
+
+fn load_of(pallets: [Pallet]) -> Set<Pallet> {
+  var load = Set<Pallet>()
+  for pallet in pallets {
+    if not load.add(pallet) { fail error.other("pallet {pallet} is given twice") }
+  }
+
+  load
+}
+
+fn dispatch(store: Store, name: StationName, pallets: [Pallet], patience: Duration) -> Exit {
+  :booked = ask(store, name, :dispatch(load_of(pallets)), patience)
+    else panic("a dispatch is answered with its booking")
+  Console.print("Dispatched {pallets.size.with_noun("pallet", "pallets")} from {name}.")
   :done
 }
 
@@ -142,6 +160,9 @@ fn run(command: Command) -> Exit {
     :station(top, name, options) => run_station(Store.open(top.path()), name, options)
     :move(top, from, to, pallets, patience) => interruptible(() => {
       move(Store.open(top.path()), Route { from, to }, pallets, patience.wait)
+    })
+    :dispatch(top, name, pallets, patience) => interruptible(() => {
+      dispatch(Store.open(top.path()), name, pallets, patience.wait)
     })
     :count(top, starter, patience) =>
       interruptible(() => { take_count(Store.open(top.path()), starter, patience.wait) })

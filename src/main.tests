@@ -1230,3 +1230,88 @@ test "an older store with a lone CR in a comment opens as it was set up" with sc
     expect run_command("status s") == before
   })
 }
+
+const pair = "station dock P1 P2\nstation chill P3\nroute dock chill\nroute chill dock\n"
+
+fn with_pair(scene: fn()) {
+  with_plan(() => {
+    write_file("plan", pair)
+    expect run_command("init s plan").exit_code == 0
+    scene()
+  })
+}
+
+// Runs each command in turn, and lets its transfer arrive.
+fn run_all(commands: [Str]) {
+  for command in commands {
+    expect run_command(command).exit_code == 0
+    wait(200ms)
+  }
+}
+
+fn stop(station: HostProcess) {
+  station.signal(:term)
+  expect station.wait_for_exit(1s) == 0
+}
+
+test "a dispatch takes its whole load out of the store, or none of it" with scenarios {
+  with_store(() => {
+    _ = start_all()
+    expect run_command("dispatch s dock P1 P3")
+      == failure("station dock refused: pallet P3 isn't at this station")
+    expect run_command("dispatch s roof P1") == failure("the plan has no station roof")
+    expect run_command("dispatch s dock").exit_code == 2
+    expect run_command("dispatch s dock P2 P1")
+      == CommandResult { stdout: "Dispatched 2 pallets from dock.\n" }
+    expect run_command("dispatch s dock P1").exit_code == 1
+    expect labels_in(run_command("status s").stdout) == "P3 P4"
+  })
+}
+
+test "an older store's pallet whose label begins with # can be dispatched" with scenarios {
+  with_older_store("#1042", () => run_all(["dispatch s dock #1042", "count s dock"]))
+}
+
+test "of a move and two dispatches of one pallet at once, one succeeds" with scenarios {
+  with_store(() => {
+    _ = start_all()
+    commands = ["move s dock chill P1", "dispatch s dock P1", "dispatch s dock P1"]
+    codes = simulate(
+      only: [],
+      () => tasks.map_index(3, at => run_command("{commands[at]} --wait 1h").exit_code),
+    )
+    expect codes.sorted() == [0, 1, 1]
+    run_all(["count s dock"])
+    expect stock_at("chill") == if codes[0] == 0 { "P1 P3" } else { "P3" }
+  })
+}
+
+test "what a silent station has dispatched is missed only if its bookings can't be read"
+    with scenarios {
+  with_pair(() => {
+    _ = start_station("dock")
+    chill = start_station("chill")
+    run_all(["move s dock chill P1", "dispatch s chill P1"])
+    stop(chill)
+    counted = run_command("count s dock --wait 1s")
+    expect counted.exit_code == 3 and counted.stdout.ends_with("Not found:\n  P3\n")
+    expect counted.stderr == "Started count dock-1.\n"
+
+    write_file(state_file("chill"), "")
+    later = run_command("report s dock-1")
+    expect later.exit_code == 3 and later.stdout.ends_with("Not found:\n  P1 P3\n")
+    expect later.stderr.starts_with(
+      "The report leaves out station chill's bookings, which can't be read: \"s/stations/chill/"
+    )
+  })
+}
+
+test "a dispatch after a record whose sheet isn't in yet is no discrepancy" with scenarios {
+  with_store(() => {
+    _ = start_all()
+    run_all(["count s dock", "move s dock chill P1", "dispatch s chill P1"])
+    remove_file("s/counts/dock-1/chill.stock")
+    counted = run_command("report s dock-1")
+    expect counted.exit_code == 3 and counted.stdout.ends_with("Not found:\n  P3\n")
+  })
+}

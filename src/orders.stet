@@ -13,8 +13,8 @@ import ./names { CountId, Pallet, StationName }
 import ./station { Refusal }
 import ./store { Store, encode, inbox, replies }
 
-pub type Order = move(to: StationName, pallets: Set<Pallet>) | start_count
-pub type Reply = sent(number: Size) | started(CountId) | refused(Refusal)
+pub type Order = move(to: StationName, pallets: Set<Pallet>) | start_count | dispatch(Set<Pallet>)
+pub type Reply = sent(number: Size) | started(CountId) | booked | refused(Refusal)
 
 pub Order is Json { is_saved = true }
 pub Reply is Json { is_saved = true }

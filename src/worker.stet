@@ -262,6 +262,10 @@ fn Worker.carry_out(edit self, order: Order) -> Reply {
   reply: Reply = match order {
     :move(to, pallets) => :sent(@station.send(to, pallets))
     :start_count => :started(@start_count())
+    :dispatch(pallets) => {
+      @station.book_out(pallets)
+      :booked
+    }
   }
 
   @has_changed = true
