@@ -5,7 +5,7 @@ import io
 import sockets
 import tasks
 import ./names { CountId, Pallet, Route, StationName }
-import ./orders { NoReply, Order, Reply }
+import ./orders { Load, NoReply, Order, Reply }
 import ./report { Report }
 import ./report_text
 import ./setup
@@ -19,6 +19,8 @@ type Command =
   | station(store: cli.File, name: StationName, StationOptions)
   // have a station send pallets
   | move(store: cli.File, from: StationName, to: StationName, pallets: Pallets, Patience)
+  // have a station take new pallets into the store
+  | receive(store: cli.File, station: StationName, pallets: Pallets, Patience)
   // have a station take pallets out of the store
   | dispatch(store: cli.File, station: StationName, pallets: Pallets, Patience)
   // have a station start a count, and print the report
@@ -83,13 +85,24 @@ fn move(store: Store, route: Route, pallets: [Pallet], patience: Duration) -> Ex
   :done
 }
 
-fn load_of(pallets: [Pallet]) -> Set<Pallet> {
+fn load_of(pallets: [Pallet]) -> Load {
   var load = Set<Pallet>()
   for pallet in pallets {
     if not load.add(pallet) { fail error.other("pallet {pallet} is given twice") }
   }
 
   load
+}
+
+fn receive(store: Store, name: StationName, pallets: [Pallet], patience: Duration) -> Exit {
+  if pallets.first_where(pallet => "{pallet}".starts_with("#")) is some(pallet) {
+    fail error.other("label {pallet} can't be received, since it begins with #")
+  }
+
+  :booked = ask(store, name, :receive(load_of(pallets)), patience)
+    else panic("a receipt is answered with its booking")
+  Console.print("Received {pallets.size.with_noun("pallet", "pallets")} at {name}.")
+  :done
 }
 
 fn dispatch(store: Store, name: StationName, pallets: [Pallet], patience: Duration) -> Exit {
@@ -160,6 +173,9 @@ fn run(command: Command) -> Exit {
     :station(top, name, options) => run_station(Store.open(top.path()), name, options)
     :move(top, from, to, pallets, patience) => interruptible(() => {
       move(Store.open(top.path()), Route { from, to }, pallets, patience.wait)
+    })
+    :receive(top, name, pallets, patience) => interruptible(() => {
+      receive(Store.open(top.path()), name, pallets, patience.wait)
     })
     :dispatch(top, name, pallets, patience) => interruptible(() => {
       dispatch(Store.open(top.path()), name, pallets, patience.wait)

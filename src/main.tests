@@ -1315,3 +1315,151 @@ test "a dispatch after a record whose sheet isn't in yet is no discrepancy" with
     expect counted.exit_code == 3 and counted.stdout.ends_with("Not found:\n  P3\n")
   })
 }
+
+fn used(name: Str, label: Str) -> CommandResult {
+  failure("station {name} refused: label {label} has been used already")
+}
+
+const first_report = """
+  Count dock-1: COMPLETE
+  Pallets: 4 at rest, 0 in transit, 0 not found
+  Books: 3 at set-up + 2 received - 1 dispatched = 4
+
+  At rest:
+    dock (3): N2 P1 P2
+    chill (1): N1
+
+  In transit: none
+
+  Received since set-up:
+    dock (2): N1 N2
+
+  Dispatched since set-up:
+    chill (1): P3
+
+  Never answered: none
+
+  """
+
+test "goods come and go, and each count has the bookings from before its records" with scenarios {
+  with_pair(() => {
+    _ = start_station("dock")
+    chill = start_station("chill")
+    expect run_command("receive s dock N2 N1")
+      == CommandResult { stdout: "Received 2 pallets at dock.\n" }
+    run_all(["move s dock chill N1"])
+    expect run_command("dispatch s chill P3")
+      == CommandResult { stdout: "Dispatched 1 pallet from chill.\n" }
+    expect run_command("count s dock")
+      == CommandResult { stdout: first_report, stderr: "Started count dock-1.\n" }
+
+    expect run_command("receive s chill N3 N2") == used("chill", "N2")
+    expect run_command("receive s dock P3") == used("dock", "P3")
+    expect run_command("dispatch s dock P1 N1")
+      == failure("station dock refused: pallet N1 isn't at this station")
+    expect run_command("receive s chill N3")
+      == CommandResult { stdout: "Received 1 pallet at chill.\n" }
+    run_all(["move s chill dock N3"])
+    stop(chill)
+    run_all(["dispatch s dock P1"])
+    expect run_command("count s dock --wait 1s") == CommandResult {
+      exit_code: 3,
+      stderr: "Started count dock-2.\n",
+      stdout: """
+        Count dock-2: INCOMPLETE
+        Pallets: 3 at rest, 0 in transit, 1 not found
+
+        At rest:
+          dock (3): N2 N3 P2
+
+        In transit: none
+
+        Dispatched since dock-1:
+          dock (1): P1
+
+        Never answered:
+          chill
+
+        Routes not yet counted:
+          dock -> chill
+          chill -> dock
+
+        Not found:
+          N1
+
+        """,
+    }
+
+    run_all(["receive s dock N4", "dispatch s dock P2"])
+    _ = start_station("chill")
+    wait(1s)
+    expect run_command("report s dock-1") == CommandResult { stdout: first_report }
+    expect run_command("report s dock-2") == CommandResult {
+      stdout: """
+        Count dock-2: COMPLETE
+        Pallets: 4 at rest, 0 in transit, 0 not found
+        Books: 3 at set-up + 3 received - 2 dispatched = 4
+
+        At rest:
+          dock (3): N2 N3 P2
+          chill (1): N1
+
+        In transit: none
+
+        Received since dock-1:
+          chill (1): N3
+
+        Dispatched since dock-1:
+          dock (1): P1
+
+        Never answered: none
+
+        """,
+    }
+  })
+}
+
+test "a label that's given twice, or is received with a #, is refused at once" with scenarios {
+  with_pair(() => {
+    (words, message) = each(
+      ("receive s dock N1 N2 N1", "pallet N1 is given twice"),
+      ("dispatch s dock P2 P1 P2", "pallet P2 is given twice"),
+      ("receive s dock N1 #1042", "label \"#1042\" can't be received, since it begins with #"),
+    )
+    refused = start_command(words)
+    expect refused.wait_for_exit(50ms) == 1 and refused.stderr() == failure(message).stderr
+  })
+}
+
+test "a label stays used while it's in transit, and after it has been dispatched" with scenarios {
+  with_store(() => {
+    for name in ["dock", "freezer"] { _ = start_station(name) }
+    run_all(["receive s dock N1 N2", "move s dock chill N1", "dispatch s dock N2"])
+    (name, label) = (each("dock", "freezer"), each("N1", "N2"))
+    expect run_command("receive s {name} N3 {label}") == used(name, label)
+  })
+}
+
+test "a comment's word that an older store holds as a pallet can't be received" with scenarios {
+  with_older_store("bay", () => {
+    kill()
+    write_file("s/plan.txt", ring.replace("P2", "P2 # bay"))
+    _ = start_station("chill")
+    expect run_command("receive s chill bay") == used("chill", "bay")
+  })
+}
+
+test "a station that can't read another's state refuses a receipt, and carries on" with scenarios {
+  with_store(() => {
+    _ = start_station("dock")
+    saved = saved_state("freezer")
+    write_file(state_file("freezer"), each("", saved_state("chill")))
+    refused = run_command("receive s dock N1")
+    expect refused.exit_code == 1
+    expect refused.stderr.contains(`be sure that label N1 is new: "s/stations/freezer/state.json"`)
+    run_all(["dispatch s dock P1"])
+
+    write_file(state_file("freezer"), saved)
+    run_all(["receive s dock N1"])
+  })
+}

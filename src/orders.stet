@@ -13,7 +13,13 @@ import ./names { CountId, Pallet, StationName }
 import ./station { Refusal }
 import ./store { Store, encode, inbox, replies }
 
-pub type Order = move(to: StationName, pallets: Set<Pallet>) | start_count | dispatch(Set<Pallet>)
+pub type Order =
+  | move(to: StationName, pallets: Set<Pallet>)
+  | start_count
+  | receive(Load)
+  | dispatch(Load)
+
+pub type Load = Set<Pallet> where it.size > 0
 pub type Reply = sent(number: Size) | started(CountId) | booked | refused(Refusal)
 
 pub Order is Json { is_saved = true }

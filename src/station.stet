@@ -1,6 +1,7 @@
 // One station's rules. Nothing here touches a file: what the station has to tell others goes in
 // its outbox, which is saved together with the change that caused it.
 import json { Json }
+import system
 import ./bookings { Bookings, Totals }
 import ./names { CountId, Pallet, Route, StationName }
 import ./papers { Letter, Paper, RouteSheet, StockSheet, Transfer }
@@ -39,6 +40,8 @@ pub type Refusal =
   | out_of_turn
   | stray_marker(CountId)
   | count_exists(CountId)
+  | label_used(Pallet)
+  | unsure(Pallet, why: Text)
 
 pub Refusal is Json
 
@@ -51,6 +54,9 @@ Refusal is Shown {
       :out_of_turn => "it isn't the next on any route to this station"
       :stray_marker(count) => "no marker for count {count} is due on this route"
       :count_exists(count) => "count {count} exists already, so this station's state is out of date"
+      :label_used(pallet) => "label {pallet} has been used already"
+      :unsure(pallet, why) =>
+        "can't be sure that label {pallet} is new: {system.unquoted_line(why)}"
     }
   }
 }

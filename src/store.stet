@@ -2,6 +2,7 @@
 //
 //     plan.txt                                    see setup.stet
 //     stations/dock/state.json
+//     stations/dock/hold.json                     see labels.stet
 //     stations/dock/inbox/chill.000007.transfer   the seventh letter from chill to dock
 //     stations/dock/inbox/chill.000008.marker
 //     stations/dock/replies/                      see orders.stet
@@ -41,8 +42,9 @@ pub fn Store.watch(self, folder: Str) -> FolderWatch {
   FolderWatch.start(@path.inside(folder) else panic("it's one of the store's folders"))
 }
 
-pub fn Store.read<T: Json + Owned>(self, file: Str) -> T {
-  bytes = @top.read(file)
+pub fn Store.read<T: Json + Owned>(self, file: Str) -> T { @decode<T>(file, @top.read(file)) }
+
+pub fn Store.decode<T: Json + Owned>(self, file: Str, bytes: [u8]) -> T {
   json.decode_saved<T>(bytes) catch why { fail Damaged { file: @top.name_of(file), why: "{why}" } }
 }
 
@@ -52,6 +54,8 @@ pub fn Store.check_station(self, name: StationName) {
 
 fn station_folder(name: StationName) -> Text { "{stations_folder}/{name}" }
 pub fn state_file(name: StationName) -> Text { "{station_folder(name)}/state.json" }
+pub fn hold_file(name: StationName) -> Text { "{station_folder(name)}/hold.json" }
+pub fn hold_draft(name: StationName) -> Text { "{station_folder(name)}/hold.draft" }
 pub fn inbox(name: StationName) -> Text { "{station_folder(name)}/inbox" }
 pub fn replies(name: StationName) -> Text { "{station_folder(name)}/replies" }
 

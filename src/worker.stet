@@ -6,7 +6,8 @@
 // 3. It removes the letters that it took. After a crash those are repeats too.
 import system
 import tasks
-import ./names { CountId, Route, StationName }
+import ./labels { Hold }
+import ./names { CountId, Pallet, Route, StationName }
 import ./orders { Order, Reply, Ticket }
 import ./station { Refusal, Station, is_emptied }
 import ./store { Envelope, Store, count_folder, inbox }
@@ -16,6 +17,10 @@ type Worker {
   station: Station,
   forklift: Forklift?,
   has_changed: Bool = false,
+  // A receipt is a round's last order, so that no reply waits for a queue of them to be checked.
+  has_met_receipt: Bool = false,
+  // The labels of the receipt that's waiting to be saved.
+  hold: Hold? = none,
   // What has been logged already, since a stuck file is met again in every round.
   warnings: Set<Text> = Set(),
 }
@@ -66,6 +71,11 @@ pub fn run(store: Store, name: StationName, forklift_interval: Duration?) {
       and identical(awaited, ticket)
   }
 
+  // It only books pallets in when it has just found their labels to be new.
+  claim before Station.book_in(_, pallets) {
+    last labels.hold_if_new(_, _, checked) returned _ and identical(checked, pallets)
+  }
+
   // It only replies to orders and removes letters while it has no change that isn't saved.
   claim before Worker.acknowledge(worker, _, _) { is_saved(worker.station) }
 
@@ -77,6 +87,7 @@ pub fn run(store: Store, name: StationName, forklift_interval: Duration?) {
     Ticket.take_order,
     Ticket.is_awaited,
     Ticket.remove_taken,
+    labels.hold_if_new,
     Worker.acknowledge,
   ]
 
@@ -153,6 +164,8 @@ fn Worker.run_round(edit self) {
   files = @store.top.list_names(inbox(@station.name))
   (replies, envelopes) = @take_steps(files)
   if @has_changed { @commit() }
+  @hold = none
+  @has_met_receipt = false
   @acknowledge(replies, envelopes)
 }
 
@@ -238,6 +251,7 @@ fn Worker.take_letter(edit self, envelope: Envelope) -> Bool {
 fn Worker.take_order(edit self, take ticket: Ticket) -> (Ticket, Reply)? {
   claim if succeeds { is_change_noted(old self, self) }
 
+  if @has_met_receipt { return none }
   found = ticket.read_order(@store) catch e {
     @warn("can't take an order: {e}")
     return none
@@ -262,6 +276,10 @@ fn Worker.carry_out(edit self, order: Order) -> Reply {
   reply: Reply = match order {
     :move(to, pallets) => :sent(@station.send(to, pallets))
     :start_count => :started(@start_count())
+    :receive(pallets) => {
+      @book_in(pallets)
+      :booked
+    }
     :dispatch(pallets) => {
       @station.book_out(pallets)
       :booked
@@ -270,6 +288,12 @@ fn Worker.carry_out(edit self, order: Order) -> Reply {
 
   @has_changed = true
   reply
+}
+
+fn Worker.book_in(edit self, pallets: Set<Pallet>) {
+  @has_met_receipt = true
+  @hold = labels.hold_if_new(@store, @station, pallets)
+  @station.book_in(pallets)
 }
 
 // A station that was restored from a backup, and had no neighbor to show it, would use a name

@@ -1,0 +1,117 @@
+// How a station makes sure that labels are new, without waiting for the other stations to work.
+//
+// It holds the labels, by listing them in a file that it keeps an flock on. Then it looks at the
+// others' holds, and then at their bookings, and it keeps its own hold until its receipt is saved.
+// Of two stations with the same label, the one that held it later is bound to find either the
+// other's hold or its booking. A hold ends with its process, so only a booking uses a label up.
+import io
+import json { Json }
+import tasks
+import ./names { Pallet, StationName }
+import ./station { Refusal, Station }
+import ./store { Store, encode, hold_draft, hold_file }
+
+// How long to wait for another station that holds one of the labels. A command that gives up waits
+// longer than this for the reply to an order that has been taken.
+const clash_patience = 1s
+
+// No other station can receive the labels until this is dropped.
+pub type Hold { file: io.File }
+
+data Held { pallets: Set<Pallet> }
+
+Held is Json { is_saved = true }
+
+pub fn hold_if_new(store: Store, station: Station, pallets: Set<Pallet>) -> Hold fails Refusal {
+  // The bookings are read last.
+  claim before check_unused(_, _, _) { hold_alone returned _ }
+  claim if succeeds { check_unused(pallets: pallets) returned _ }
+
+  for pallet in pallets {
+    if store.plan.starts_at.has(pallet) { fail Refusal.label_used(pallet) }
+  }
+
+  {
+    hold = hold_alone(store, station.name, pallets)
+    check_unused(store, station, pallets)
+    hold
+  } catch e {
+    fail match e {
+      Refusal(refusal) => refusal
+      else => :unsure(pallets.key_at(0), "{e}")
+    }
+  }
+}
+
+// Two stations may each find the other's hold. Both let go, and try again at different times.
+fn hold_alone(store: Store, name: StationName, pallets: Set<Pallet>) -> Hold {
+  // Its own hold is in place before it looks at the others'.
+  claim before find_clash(_, _, _) { Hold.place returned _ }
+  claim if succeeds { last find_clash returned none }
+
+  deadline = Clock.monotonic() + clash_patience
+  loop {
+    hold = Hold.place(store, name, pallets)
+    (other, pallet) = find_clash(store, name, pallets) else return hold
+    hold.file.unlock()
+    if Clock.monotonic() >= deadline {
+      fail Refusal.unsure(pallet, "station {other} is in the middle of receiving it")
+    }
+
+    _ = tasks.sleep(Duration.from_ms(1 + Random.below(50)))
+  }
+}
+
+// Each hold is a new file, which is locked before anyone can see it. So a station that's frozen as
+// it tests an earlier one can't get in the way.
+fn Hold.place(store: Store, name: StationName, pallets: Set<Pallet>) -> Hold {
+  claim before io.Folder.rename(_, _, _) { io.File.lock(shared: false) returned _ }
+
+  store.top.remove(hold_draft(name), durable: false)
+  file = store.top.create_new(hold_draft(name), replacing: none)
+  file.lock(0s)
+  file.add(encode(Held { pallets }))
+  store.top.rename(hold_draft(name), hold_file(name), durable: false)
+  Hold { file }
+}
+
+fn find_clash(store: Store, name: StationName, pallets: Set<Pallet>) -> (StationName, Pallet)? {
+  for other in store.plan.stations {
+    if other == name { continue }
+    for pallet in held_by(store, other) {
+      if pallets.has(pallet) { return (other, pallet) }
+    }
+  }
+
+  none
+}
+
+fn held_by(store: Store, name: StationName) -> Set<Pallet> {
+  file = store.top.open(hold_file(name)) catch io.Error { reason: :missing, .. } { return Set() }
+  file.lock(0s, shared: true) catch io.Error { reason: :busy, .. } {
+    return store.decode<Held>(hold_file(name), file.read_all()).pallets
+  }
+
+  Set()
+}
+
+fn check_unused(store: Store, station: Station, pallets: Set<Pallet>) {
+  for name in store.plan.stations {
+    if name == station.name {
+      check_unused_at(station, pallets)
+    } else {
+      check_unused_at(store.load_station(name), pallets)
+    }
+  }
+}
+
+fn check_unused_at(station: Station, pallets: Set<Pallet>) {
+  // An older store may hold a comment's words as pallets, which aren't in its plan.
+  for pallet in pallets {
+    if station.stock.has(pallet) { fail Refusal.label_used(pallet) }
+  }
+
+  for pallet in station.bookings.received {
+    if pallets.has(pallet) { fail Refusal.label_used(pallet) }
+  }
+}
