@@ -1275,11 +1275,7 @@ test "an older store's pallet whose label begins with # can be dispatched" with 
 test "of a move and two dispatches of one pallet at once, one succeeds" with scenarios {
   with_store(() => {
     _ = start_all()
-    commands = ["move s dock chill P1", "dispatch s dock P1", "dispatch s dock P1"]
-    codes = simulate(
-      only: [],
-      () => tasks.map_index(3, at => run_command("{commands[at]} --wait 1h").exit_code),
-    )
+    codes = race(["move s dock chill P1", "dispatch s dock P1", "dispatch s dock P1"])
     expect codes.sorted() == [0, 1, 1]
     run_all(["count s dock"])
     expect stock_at("chill") == if codes[0] == 0 { "P1 P3" } else { "P3" }
@@ -1461,5 +1457,139 @@ test "a station that can't read another's state refuses a receipt, and carries o
 
     write_file(state_file("freezer"), saved)
     run_all(["receive s dock N1"])
+  })
+}
+
+// Runs the commands at once, in any order of their steps and the stations'.
+fn race(commands: [Str]) -> List<Int> {
+  simulate(
+    only: [],
+    () => tasks.map_index(commands.size, at => run_command("{commands[at]} --wait 1h").exit_code),
+  )
+}
+
+fn new_labels_in(output: Str) -> Text {
+  output.words().filter(word => word.starts_with("N") and word[1].is_digit()).sorted().join(" ")
+}
+
+test "of stations that are given the same label together, at most one accepts it" with scenarios {
+  set_time_limit(300s)
+  with_store(() => {
+    _ = start_all()
+    codes = race(["receive s dock N0 N9", "receive s chill N9 N1", "receive s freezer N2 N9"])
+    expect codes.sorted() is [0 | 1, 1, 1]
+
+    // Those that were refused have used up none of their labels.
+    for at, code in codes {
+      expect run_command("receive s dock N{at}").exit_code == 1 - code
+    }
+
+    expect run_command("receive s dock N9").exit_code == if codes.has(0) { 1 } else { 0 }
+    expect new_labels_in(run_command("status s").stdout) == "N0 N1 N2 N9"
+  })
+}
+
+test "receipts of different labels don't get in each other's way, or wait for a count"
+    with scenarios {
+  set_time_limit(300s)
+  with_store(() => {
+    for name in ["dock", "chill"] { _ = start_station(name) }
+    expect run_command("count s dock --wait 1s").exit_code == 3
+    expect race(["receive s dock N1", "receive s chill N2", "receive s dock N3"]) == [0, 0, 0]
+  })
+}
+
+test "a queue of orders is served oldest first, and without a pause after each receipt"
+    with scenarios {
+  with_pair(() => {
+    var commands = List<HostProcess>()
+    for words in [
+      "receive s dock N1",
+      "receive s dock N2 N1",
+      "receive s dock N2",
+      "move s dock chill N1",
+      "dispatch s dock N2",
+    ] {
+      commands.push(start_command(words))
+      wait(10ms)
+    }
+
+    _ = start_station("dock")
+    wait(300ms)
+    expect commands.map(command => command.exit_code() else -1) == [0, 1, 0, 0, 0]
+  })
+}
+
+test "a station that's frozen in mid-receipt holds up its own labels only, until it's killed"
+    with scenarios {
+  with_store(() => {
+    _ = start_station("dock")
+    chill = start_station("chill")
+    scenarios.set_disk_fault(:slow(500ms))
+    stuck = start_command("receive s chill N1 N2")
+    expect becomes_true(1m, () => files_in("s").has("s/stations/chill/hold.json"))
+    chill.signal(:stop)
+    scenarios.set_disk_fault(:ok)
+
+    expect run_command("receive s dock N3 N2") == failure(
+      "station dock refused: can't be sure that label N2 is new: "
+        + "station chill is in the middle of receiving it"
+    )
+    run_all(["receive s dock N3", "move s dock chill P1"])
+
+    chill.signal(:kill)
+    expect stuck.wait_for_exit(1m) == 5
+    run_all(["receive s dock N1 N2"])
+    restart_all()
+    expect stock_at("dock") == "N1 N2 N3 P2" and stock_at("chill") == "P1 P3"
+  })
+}
+
+test "whatever fails during a receipt, it's booked whole or uses up no label, as the command said"
+    with scenarios {
+  set_time_limit(300s)
+  with_pair(() => {
+    _ = start_station("dock")
+    code = simulate(() => run_command("receive s dock N1 N2").exit_code)
+
+    // The dock may not have recovered when chill is given the same label.
+    if each(true, false) { power_loss() } else { kill() }
+    _ = start_station("chill")
+    was_booked = run_command("receive s chill N2") == used("chill", "N2")
+    expect (code, was_booked) is (0, true) | (1, false) | (5 | 137 | 143, _)
+
+    _ = start_station("dock")
+    expect stock_at("dock") == if was_booked { "N1 N2 P1 P2" } else { "P1 P2" }
+    expect stock_at("chill") == if was_booked { "P3" } else { "N2 P3" }
+    run_all(["count s dock"])
+  })
+}
+
+test "whatever fails while bookings race a count, no label is doubled and the books balance"
+    with scenarios {
+  set_time_limit(300s)
+  with_pair(() => {
+    for name in ["dock", "chill"] { _ = start_station(name) }
+    commands = ["receive s dock N1", "receive s chill N1", "dispatch s chill P3", "count s dock"]
+    codes =
+      simulate(() => tasks.map_index(commands.size, at => run_command(commands[at]).exit_code))
+    expect codes[3] != 4
+
+    power_loss()
+    expect run_command("report s dock-1").exit_code != 4
+    for name in ["dock", "chill"] { _ = start_station(name) }
+    status = run_command("status s").stdout
+    expect new_labels_in(status) is "" | "N1"
+    for at, (name, label, is_held) in [
+      ("dock", "N1", true),
+      ("chill", "N1", true),
+      ("chill", "P3", false),
+    ] {
+      if codes[at] is 0 | 1 {
+        expect stock_at(name).contains(label) == (is_held == (codes[at] == 0))
+      }
+    }
+
+    run_all(["count s dock", "report s dock-1"])
   })
 }
