@@ -7,14 +7,24 @@ pub data Bookings { received: List<Pallet> = [], dispatched: List<Pallet> = [] }
 // A point in a station's bookings, given by how many pallets of each kind came before it.
 pub data Totals { received: Size = 0, dispatched: Size = 0 }
 
-pub fn Bookings.totals(self) -> Totals {
-  Totals { received: @received.size, dispatched: @dispatched.size }
-}
-
 // An edited sheet may name a point that's past the end.
 pub fn Bookings.since(self, earlier: Totals) -> Bookings {
   Bookings {
     received: @received[min(earlier.received, @received.size)..],
     dispatched: @dispatched[min(earlier.dispatched, @dispatched.size)..],
+  }
+}
+
+pub fn Bookings.size(self) -> Int { @received.size + @dispatched.size }
+
+pub fn Bookings.append(edit self, take later: Bookings) {
+  @received.append(take later.received)
+  @dispatched.append(take later.dispatched)
+}
+
+pub fn Totals.plus(self, later: Bookings) -> Totals {
+  Totals {
+    received: @received + later.received.size,
+    dispatched: @dispatched + later.dispatched.size,
   }
 }

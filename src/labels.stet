@@ -98,20 +98,20 @@ fn held_by(store: Store, name: StationName) -> Set<Pallet> {
 fn check_unused(store: Store, station: Station, pallets: Set<Pallet>) {
   for name in store.plan.stations {
     if name == station.name {
-      check_unused_at(station, pallets)
+      check_unused_at(store, station, pallets)
     } else {
-      check_unused_at(store.load_station(name), pallets)
+      check_unused_at(store, store.load_station(name), pallets)
     }
   }
 }
 
-fn check_unused_at(station: Station, pallets: Set<Pallet>) {
+fn check_unused_at(store: Store, station: Station, pallets: Set<Pallet>) {
   // An older store may hold a comment's words as pallets, which aren't in its plan.
   for pallet in pallets {
     if station.stock.has(pallet) { fail Refusal.label_used(pallet) }
   }
 
-  for pallet in station.bookings.received {
+  for pallet in store.read_bookings(station.open_page(), station.outbox).received {
     if pallets.has(pallet) { fail Refusal.label_used(pallet) }
   }
 }

@@ -1593,3 +1593,81 @@ test "whatever fails while bookings race a count, no label is doubled and the bo
     run_all(["count s dock", "report s dock-1"])
   })
 }
+
+// The labels N1000, N1001 and so on, from one place in that run up to another.
+fn lorry(from: Int, to: Int) -> Text {
+  List.filled_by(to - from, at => "N{1000 + from + at}").join(" ")
+}
+
+const first_page = "s/books/dock/000001.page"
+
+test "full pages of bookings leave the state, but not the books" with scenarios {
+  with_pair(() => {
+    dock = start_station("dock")
+    _ = start_station("chill")
+    run_all(["receive s dock {lorry(0, 600)}", "dispatch s dock {lorry(1, 300)}"])
+    first = run_command("count s dock")
+    run_all(["receive s dock {lorry(600, 1700)}", "dispatch s dock {lorry(300, 1699)}"])
+    run_all(["receive s dock N1", "move s dock chill N1000"])
+    expect saved_state("dock").size < 1000
+
+    name = each("dock", "chill")
+    for label in ["N1000", "N1001", "N2698"] {
+      expect run_command("receive s {name} {label}") == used(name, label)
+    }
+
+    second = run_command("count s dock")
+    expect second.exit_code == 0 and run_command("report s dock-1").stdout == first.stdout
+    for part in [
+      "Books: 3 at set-up + 1701 received - 1698 dispatched = 6",
+      "Received since dock-1:\n  dock (1101): N1 {lorry(600, 1700)}",
+      "Dispatched since dock-1:\n  dock (1399): {lorry(300, 1699)}",
+    ] {
+      expect second.stdout.contains("\n{part}\n")
+    }
+
+    expect not run_command("count s dock").stdout.contains("since")
+    stop(dock)
+    expect run_command("count s chill --wait 1s").stdout.ends_with("found:\n  N1 N2699 P1 P2\n")
+  })
+}
+
+test "a full page that's lost or misplaced stops receipts, and the reports that need it"
+    with scenarios {
+  with_pair(() => {
+    for name in ["dock", "chill"] { _ = start_station(name) }
+    run_all(["count s dock", "receive s dock {lorry(0, 1000)}", "count s dock"])
+    page = read_file(first_page) else panic("it's full")
+    match each(0..4) {
+      0 => remove_file(first_page)
+      1 => write_file(first_page, page[..100])
+      2 => write_file(first_page, page.replace("dock", "chill"))
+      else => write_file(first_page, page.replace(`"number":1`, `"number":2`))
+    }
+
+    for command in ["receive s dock N1", "receive s chill N1", "report s dock-2"] {
+      refused = run_command(command)
+      expect refused.exit_code == 1 and refused.stderr.contains(first_page)
+    }
+
+    run_all(["report s dock-1", "dispatch s dock N1000", "move s dock chill P1"])
+    write_file(first_page, page)
+    run_all(["receive s chill N1", "count s dock"])
+  })
+}
+
+test "whatever fails as a page is filled, the labels on it stay used" with scenarios {
+  set_time_limit(300s)
+  with_pair(() => {
+    _ = start_station("dock")
+    run_all(["receive s dock {lorry(0, 500)}", "dispatch s dock {lorry(1, 500)}"])
+    code = simulate(() => run_command("dispatch s dock N1000").exit_code)
+
+    power_loss()
+    _ = start_station("chill")
+    expect run_command("receive s chill N1001") == used("chill", "N1001")
+    _ = start_station("dock")
+    expect (code, stock_at("dock")) is (0, "P1 P2") | (1, "N1000 P1 P2") | (5 | 137 | 143, _)
+    run_all(["count s dock"])
+  })
+}

@@ -17,9 +17,10 @@ pub data StockSheet {
   pallets: Set<Pallet>,
   sent: Map<StationName, Size>,
   received: Map<StationName, Size>,
-  // All that it has booked since set-up, and how much of that was on its record for the same
-  // starter's previous count.
+  // All that it has booked since set-up is on its first `full_pages` pages, and then in `bookings`.
+  full_pages: Size = 0,
   bookings: Bookings = Bookings {},
+  // How much of all that was on its record for the same starter's previous count.
   booked_before: Totals = Totals {},
 }
 
@@ -28,8 +29,16 @@ pub data RouteSheet { count: CountId, route: Route, transfers: List<Transfer> = 
 
 pub data Transfer { number: Size, pallets: Set<Pallet> }
 
-pub type Paper = letter(Letter) | stock_sheet(StockSheet) | route_sheet(RouteSheet)
+// A run of one station's bookings. Its pages are numbered from 1, and a full one never changes.
+pub data Page { station: StationName, number: Size, bookings: Bookings }
+
+pub type Paper =
+  | letter(Letter)
+  | stock_sheet(StockSheet)
+  | route_sheet(RouteSheet)
+  | full_page(Page)
 
 pub Letter is Json { is_saved = true }
 pub StockSheet is Json { is_saved = true }
 pub RouteSheet is Json { is_saved = true }
+pub Page is Json { is_saved = true }

@@ -7,7 +7,8 @@ import ./names { CountId, Pallet, Route, StationName }
 import ./papers { RouteSheet, StockSheet, Transfer }
 import ./plan { Plan }
 
-// The sheets that have been handed in, under the names that they were filed by.
+// The sheets that have been handed in, under the names that they were filed by. Each stock sheet
+// has all of its bookings written out, and refers to no full pages.
 pub data Sheets {
   stock: Map<StationName, StockSheet> = Map(),
   routes: Map<Route, RouteSheet> = Map(),

@@ -4,8 +4,12 @@ import json { Json }
 import system
 import ./bookings { Bookings, Totals }
 import ./names { CountId, Pallet, Route, StationName }
-import ./papers { Letter, Paper, RouteSheet, StockSheet, Transfer }
+import ./papers { Letter, Page, Paper, RouteSheet, StockSheet, Transfer }
 import ./plan { Plan }
+
+// How many labels fill a page of bookings. Only the open page is part of the state, so that saving
+// doesn't get slower as goods come and go.
+const page_labels = 1000
 
 pub type Station {
   pub readonly name: StationName,
@@ -19,6 +23,9 @@ pub type Station {
   // How many of each station's counts have been recorded here. Markers can't overtake each other,
   // so one station's counts get everywhere in the order that it started them.
   recorded: Map<StationName, Size> = Map(),
+  // How many pages it has filled, how much is on them, and what's on the open page.
+  pub readonly full_pages: Size = 0,
+  brought_forward: Totals = Totals {},
   pub readonly bookings: Bookings = Bookings {},
   // How much had been booked at the latest record for each starter.
   booked_at_record: Map<StationName, Totals> = Map(),
@@ -64,7 +71,7 @@ Refusal is Shown {
 pub fn Station.new(plan: Plan, name: StationName) -> Station {
   // It starts with just the pallets and the routes that the plan gives it.
   claim result.name == name and result.open_sheets.is_empty() and result.outbox.is_empty()
-  claim result.bookings.received.is_empty() and result.bookings.dispatched.is_empty()
+  claim result.full_pages == 0 and result.bookings.size() == 0
   claim every pallet: Pallet {
     result.stock.has(pallet) == (plan.starts_at.get(pallet) == name)
   }
@@ -174,6 +181,31 @@ pub fn Station.book_out(edit self, pallets: Set<Pallet>) {
 
   @stock.remove_all(pallets)
   @bookings.dispatched.append(pallets.keys())
+}
+
+pub fn Station.open_page(self) -> Page {
+  Page { station: @name, number: @full_pages + 1, bookings: @bookings }
+}
+
+// Call this after each booking.
+pub fn Station.file_bookings(edit self) {
+  // Bookings leave the state only as the next full page, with none lost or changed.
+  claim has_same_bookings(old self, self)
+    or (@full_pages == old @full_pages + 1
+      and @bookings.size() == 0
+      and @outbox.get((old @outbox).size) is some(:full_page(page))
+      and page.station == @name
+      and page.number == @full_pages
+      and identical(page.bookings, old @bookings))
+
+  claim @name == old @name and identical(@stock, old @stock)
+
+  if @bookings.size() >= page_labels {
+    @outbox.push(:full_page(@open_page()))
+    @full_pages += 1
+    @brought_forward = @brought_forward.plus(@bookings)
+    @bookings = Bookings {}
+  }
 }
 
 pub fn Station.receive(edit self, letter: Letter) {
@@ -319,7 +351,7 @@ fn Station.record(edit self, count: CountId) {
 
   @recorded[count.starter] = count.number
   @outbox.push(:stock_sheet(@stock_sheet(count)))
-  @booked_at_record[count.starter] = @bookings.totals()
+  @booked_at_record[count.starter] = @brought_forward.plus(@bookings)
   for to, edit last in @sent {
     last += 1
     marker = Letter { route: Route { from: @name, to }, number: last, body: :marker(count) }
@@ -338,6 +370,7 @@ fn Station.stock_sheet(self, count: CountId) -> StockSheet {
     pallets: @stock,
     sent: @sent,
     received: @received,
+    full_pages: @full_pages,
     bookings: @bookings,
     booked_before: @booked_at_record.get(count.starter) else Totals {},
   }
@@ -355,7 +388,7 @@ pub spec fn is_emptied(earlier: Station, later: Station) -> Bool {
 }
 
 spec fn has_same_bookings(earlier: Station, later: Station) -> Bool {
-  identical(later.bookings, earlier.bookings)
+  later.full_pages == earlier.full_pages and identical(later.bookings, earlier.bookings)
 }
 
 spec fn is_due(station: Station, letter: Letter) -> Bool {
@@ -387,6 +420,7 @@ spec fn has_made_record(earlier: Station, later: Station, count: CountId) -> Boo
     and identical(sheet.pallets, earlier.stock)
     and identical(sheet.sent, earlier.sent)
     and identical(sheet.received, earlier.received)
+    and sheet.full_pages == earlier.full_pages
     and identical(sheet.bookings, earlier.bookings)
     and later.sent.size == earlier.sent.size
     and (every at in 0..earlier.sent.size {

@@ -6,15 +6,17 @@
 //     stations/dock/inbox/chill.000007.transfer   the seventh letter from chill to dock
 //     stations/dock/inbox/chill.000008.marker
 //     stations/dock/replies/                      see orders.stet
+//     books/dock/000001.page                      the first full page of the dock's bookings
 //     counts/chill-1/dock.stock                   the dock's record for chill's first count
 //     counts/chill-1/chill.dock.route             what was in transit from chill to dock
 import error
 import io
 import json { Json }
+import ./bookings { Bookings }
 import ./books { SoFar }
 import ./folder_watch { FolderWatch }
 import ./names { CountId, Route, StationName }
-import ./papers { Letter, Paper, RouteSheet, StockSheet }
+import ./papers { Letter, Page, Paper, RouteSheet, StockSheet }
 import ./plan { Plan }
 import ./report { Sheets }
 import ./station { Station }
@@ -133,6 +135,9 @@ pub fn count_folder(count: CountId) -> Text { "counts/{count.text()}" }
 fn stock_file(name: StationName) -> Text { "{name}.stock" }
 fn route_file(route: Route) -> Text { "{route.from}.{route.to}.route" }
 
+fn books_folder(name: StationName) -> Text { "books/{name}" }
+fn page_file(number: Int) -> Text { "{number.zero_pad(6)}.page" }
+
 // The file appears whole, by a rename, and is durable when this returns.
 pub fn Store.post(self, paper: Paper) {
   claim if succeeds { io.Folder.save(durable: true) returned _ }
@@ -140,14 +145,44 @@ pub fn Store.post(self, paper: Paper) {
 
   match paper {
     :letter(letter) => @top.save("{inbox(letter.route.to)}/{letter_file(letter)}", encode(letter))
-    :stock_sheet(sheet) => @hand_in(sheet.count, stock_file(sheet.station), encode(sheet))
-    :route_sheet(sheet) => @hand_in(sheet.count, route_file(sheet.route), encode(sheet))
+    :stock_sheet(sheet) =>
+      @hand_in(count_folder(sheet.count), stock_file(sheet.station), encode(sheet))
+    :route_sheet(sheet) =>
+      @hand_in(count_folder(sheet.count), route_file(sheet.route), encode(sheet))
+    :full_page(page) => @hand_in(books_folder(page.station), page_file(page.number), encode(page))
   }
 }
 
-fn Store.hand_in(self, count: CountId, file: Str, sheet: Str) {
-  @top.make_folders(count_folder(count))
-  @top.save("{count_folder(count)}/{file}", sheet)
+fn Store.hand_in(self, folder: Str, file: Str, contents: Str) {
+  @top.make_folders(folder)
+  @top.save("{folder}/{file}", contents)
+}
+
+fn Store.read_full_page(self, name: StationName, number: Int) -> Bookings {
+  file = "{books_folder(name)}/{page_file(number)}"
+  page = @read<Page>(file)
+  if page.station != name or page.number != number {
+    fail Damaged { file: @top.name_of(file), why: "it's page {page.number} of {page.station}'s" }
+  }
+
+  page.bookings
+}
+
+// A station's bookings from set-up to the end of this page. An earlier page that it hasn't posted
+// yet is in its outbox.
+pub fn Store.read_bookings(self, last: Page, outbox: [Paper] = []) -> Bookings {
+  unposted = outbox.filter_map(paper => if paper is :full_page(page) { page } else { none })
+  var all = Bookings {}
+  for number in 1..last.number {
+    if unposted.first_where(page => page.number == number) is some(page) {
+      all.append(page.bookings)
+    } else {
+      all.append(@read_full_page(last.station, number))
+    }
+  }
+
+  all.append(last.bookings)
+  all
 }
 
 pub fn Store.has_all_sheets(self, count: CountId) -> Bool {
@@ -166,7 +201,7 @@ pub fn Store.read_sheets(self, count: CountId) -> Sheets {
   var sheets = Sheets {}
   for name in @plan.stations {
     file = stock_file(name)
-    if files.has(file) { sheets.stock[name] = @read<StockSheet>("{folder}/{file}") }
+    if files.has(file) { sheets.stock[name] = @read_record("{folder}/{file}") }
   }
 
   for route in @plan.routes {
@@ -186,9 +221,19 @@ pub fn Store.read_sheets(self, count: CountId) -> Sheets {
   sheets
 }
 
+// Returns the sheet with its full pages written out in its bookings, as a report needs it.
+fn Store.read_record(self, file: Str) -> StockSheet {
+  var sheet = @read<StockSheet>(file)
+  last = Page { station: sheet.station, number: sheet.full_pages + 1, bookings: sheet.bookings }
+  sheet.bookings = @read_bookings(last)
+  sheet.full_pages = 0
+  sheet
+}
+
 fn Store.booked_so_far(self, name: StationName, count: CountId) -> SoFar {
   state = @load_station(name)
-  SoFar { bookings: state.bookings, has_recorded: state.has_recorded(count) }
+  bookings = @read_bookings(state.open_page(), state.outbox)
+  SoFar { bookings, has_recorded: state.has_recorded(count) }
 }
 
 pub fn encode<T: Json>(value: T) -> Text { "{json.encode(value)}\n" }

@@ -278,10 +278,12 @@ fn Worker.carry_out(edit self, order: Order) -> Reply {
     :start_count => :started(@start_count())
     :receive(pallets) => {
       @book_in(pallets)
+      @station.file_bookings()
       :booked
     }
     :dispatch(pallets) => {
       @station.book_out(pallets)
+      @station.file_bookings()
       :booked
     }
   }
