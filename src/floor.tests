@@ -112,7 +112,7 @@ fn Floor.end_step(edit self, name: StationName) {
       :route_sheet(sheet) => {
         expect @sheets[sheet.count].routes.put(sheet.route, sheet) is none
       }
-      :full_page(_) => panic("this floor keeps all of a station's bookings on one page")
+      :full_page(_) | :open_page(_) => panic("this floor files no bookings")
     }
   }
 

@@ -7,6 +7,7 @@
 import io
 import json { Json }
 import tasks
+import ./bookings { Bookings }
 import ./names { Pallet, StationName }
 import ./station { Refusal, Station }
 import ./store { Store, encode, hold_draft, hold_file }
@@ -98,20 +99,21 @@ fn held_by(store: Store, name: StationName) -> Set<Pallet> {
 fn check_unused(store: Store, station: Station, pallets: Set<Pallet>) {
   for name in store.plan.stations {
     if name == station.name {
-      check_unused_at(store, station, pallets)
+      check_unused_at(station, store.read_bookings(station.open_page(), station.outbox), pallets)
     } else {
-      check_unused_at(store, store.load_station(name), pallets)
+      (other, bookings) = store.load_with_bookings(name)
+      check_unused_at(other, bookings, pallets)
     }
   }
 }
 
-fn check_unused_at(store: Store, station: Station, pallets: Set<Pallet>) {
+fn check_unused_at(station: Station, bookings: Bookings, pallets: Set<Pallet>) {
   // An older store may hold a comment's words as pallets, which aren't in its plan.
   for pallet in pallets {
     if station.stock.has(pallet) { fail Refusal.label_used(pallet) }
   }
 
-  for pallet in store.read_bookings(station.open_page(), station.outbox).received {
+  for pallet in bookings.received {
     if pallets.has(pallet) { fail Refusal.label_used(pallet) }
   }
 }

@@ -1671,3 +1671,47 @@ test "whatever fails as a page is filled, the labels on it stay used" with scena
     run_all(["count s dock"])
   })
 }
+
+test "a station whose backup is from before a booking doesn't start, and the labels stay used"
+    with scenarios {
+  with_pair(() => {
+    dock = start_station("dock")
+    _ = start_station("chill")
+    if each(true, false) { run_all(["receive s dock {lorry(0, 999)}"]) }
+    backup = saved_state("dock")
+    (booking, label) = each(("receive s dock N1", "N1"), ("dispatch s dock P1", "P1"))
+    run_all([booking])
+    stop(dock)
+    newest = saved_state("dock")
+    counted = run_command("count s chill --wait 1s")
+    write_file(state_file("dock"), backup)
+    files = files_in("s")
+
+    expect try_station("dock")
+      == failure("station dock's state is out of date: it has made later bookings")
+    expect files_in("s") == files
+    expect run_command("receive s chill {label}") == used("chill", label)
+    expect run_command("report s chill-1").stdout == counted.stdout
+    run_all(["receive s chill N2"])
+
+    write_file(state_file("dock"), newest)
+    _ = start_station("dock")
+    run_all(["count s dock"])
+  })
+}
+
+test "a damaged copy of an open page stops receipts elsewhere, until the next booking mends it"
+    with scenarios {
+  with_pair(() => {
+    dock = start_station("dock")
+    _ = start_station("chill")
+    run_all(["receive s dock N1"])
+    stop(dock)
+    write_file("s/books/dock/open.page", "")
+    refused = run_command("receive s chill N2")
+    expect refused.exit_code == 1 and refused.stderr.contains("s/books/dock/open.page")
+
+    expect start_station("dock").stderr().contains("can't check its state against its bookings")
+    run_all(["dispatch s dock P1", "receive s chill N2", "count s dock"])
+  })
+}

@@ -32,11 +32,16 @@ pub data Transfer { number: Size, pallets: Set<Pallet> }
 // A run of one station's bookings. Its pages are numbered from 1, and a full one never changes.
 pub data Page { station: StationName, number: Size, bookings: Bookings }
 
+pub fn Page.is_later_than(self, other: Page) -> Bool {
+  (@number, @bookings.size()) > (other.number, other.bookings.size())
+}
+
 pub type Paper =
   | letter(Letter)
   | stock_sheet(StockSheet)
   | route_sheet(RouteSheet)
   | full_page(Page)
+  | open_page(Page)  // a copy, which outlasts a state that's restored from a backup
 
 pub Letter is Json { is_saved = true }
 pub StockSheet is Json { is_saved = true }

@@ -206,6 +206,8 @@ pub fn Station.file_bookings(edit self) {
     @brought_forward = @brought_forward.plus(@bookings)
     @bookings = Bookings {}
   }
+
+  @outbox.push(:open_page(@open_page()))
 }
 
 pub fn Station.receive(edit self, letter: Letter) {

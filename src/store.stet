@@ -7,6 +7,7 @@
 //     stations/dock/inbox/chill.000008.marker
 //     stations/dock/replies/                      see orders.stet
 //     books/dock/000001.page                      the first full page of the dock's bookings
+//     books/dock/open.page                        a copy of the page that's in its state
 //     counts/chill-1/dock.stock                   the dock's record for chill's first count
 //     counts/chill-1/chill.dock.route             what was in transit from chill to dock
 import error
@@ -136,6 +137,7 @@ fn stock_file(name: StationName) -> Text { "{name}.stock" }
 fn route_file(route: Route) -> Text { "{route.from}.{route.to}.route" }
 
 fn books_folder(name: StationName) -> Text { "books/{name}" }
+const open_page_file = "open.page"
 fn page_file(number: Int) -> Text { "{number.zero_pad(6)}.page" }
 
 // The file appears whole, by a rename, and is durable when this returns.
@@ -150,6 +152,7 @@ pub fn Store.post(self, paper: Paper) {
     :route_sheet(sheet) =>
       @hand_in(count_folder(sheet.count), route_file(sheet.route), encode(sheet))
     :full_page(page) => @hand_in(books_folder(page.station), page_file(page.number), encode(page))
+    :open_page(page) => @hand_in(books_folder(page.station), open_page_file, encode(page))
   }
 }
 
@@ -158,14 +161,31 @@ fn Store.hand_in(self, folder: Str, file: Str, contents: Str) {
   @top.save("{folder}/{file}", contents)
 }
 
-fn Store.read_full_page(self, name: StationName, number: Int) -> Bookings {
-  file = "{books_folder(name)}/{page_file(number)}"
+// The open page may have any number.
+fn Store.read_page(self, name: StationName, number: Int?) -> Page {
+  file = "{books_folder(name)}/{number.map(page_file) else open_page_file}"
   page = @read<Page>(file)
-  if page.station != name or page.number != number {
+  if page.station != name or page.number != (number else page.number) {
     fail Damaged { file: @top.name_of(file), why: "it's page {page.number} of {page.station}'s" }
   }
 
-  page.bookings
+  page
+}
+
+// Returns none if the station has yet to post a booking.
+pub fn Store.read_open_page(self, name: StationName) -> Page? {
+  @read_page(name, none) catch io.Error { reason: :missing, .. } { return none }
+}
+
+// Another station's state, and all that it has booked, even if that state is an old backup.
+pub fn Store.load_with_bookings(self, name: StationName) -> (Station, Bookings) {
+  // The copy comes first, so that it can't be ahead of a state that's up to date.
+  posted = @read_open_page(name)
+  state = @load_station(name)
+  var last = state.open_page()
+  if posted is some(page) and page.is_later_than(last) { last = page }
+  bookings = @read_bookings(last, state.outbox)
+  (state, bookings)
 }
 
 // A station's bookings from set-up to the end of this page. An earlier page that it hasn't posted
@@ -177,7 +197,7 @@ pub fn Store.read_bookings(self, last: Page, outbox: [Paper] = []) -> Bookings {
     if unposted.first_where(page => page.number == number) is some(page) {
       all.append(page.bookings)
     } else {
-      all.append(@read_full_page(last.station, number))
+      all.append(@read_page(last.station, number).bookings)
     }
   }
 
@@ -231,8 +251,7 @@ fn Store.read_record(self, file: Str) -> StockSheet {
 }
 
 fn Store.booked_so_far(self, name: StationName, count: CountId) -> SoFar {
-  state = @load_station(name)
-  bookings = @read_bookings(state.open_page(), state.outbox)
+  (state, bookings) = @load_with_bookings(name)
   SoFar { bookings, has_recorded: state.has_recorded(count) }
 }
 

@@ -4,6 +4,7 @@
 // 1. It saves the station, with its outbox. Until then, nobody else has seen anything of the round.
 // 2. It posts the outbox. After a crash it posts it again, and receivers know repeats by number.
 // 3. It removes the letters that it took. After a crash those are repeats too.
+import error
 import system
 import tasks
 import ./labels { Hold }
@@ -44,7 +45,8 @@ pub fn run(store: Store, name: StationName, forklift_interval: Duration?) {
   // It never saves another station's state.
   claim before Store.save_station(_, saved) { saved.name == name }
 
-  // It saves nothing, and so posts nothing, until it has checked its state against its neighbors.
+  // It saves nothing, and so posts nothing, until it has checked its state against its neighbors
+  // and its bookings.
   claim before Store.save_station(_, _) { check_up_to_date returned _ }
 
   // It only posts what's in the outbox that it last saved, and stops if a post fails, since the
@@ -121,6 +123,20 @@ fn check_up_to_date(store: Store, station: Station) {
     later = later_waiting(store, route, last_sent) else later_taken(store, route, last_sent)
     if later is some(number) { fail OutOfDate { route, number, last_sent } }
   }
+
+  // It would also drop the pallets that it has received since, and bring back those dispatched.
+  if has_later_bookings(store, station) {
+    fail error.other("station {station.name}'s state is out of date: it has made later bookings")
+  }
+}
+
+fn has_later_bookings(store: Store, station: Station) -> Bool {
+  posted = store.read_open_page(station.name) catch e {
+    Log.line("station {station.name}: can't check its state against its bookings: {e}")
+    return false
+  }
+
+  posted is some(page) and page.is_later_than(station.open_page())
 }
 
 // A file that isn't the letter that its name says is a stray, and shows nothing.
