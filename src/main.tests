@@ -1715,3 +1715,94 @@ test "a damaged copy of an open page stops receipts elsewhere, until the next bo
     run_all(["dispatch s dock P1", "receive s chill N2", "count s dock"])
   })
 }
+
+// The dock has started a count that chill has yet to answer.
+const older_files: List<(Text, Text)> = [
+  ("s/plan.txt", pair),
+  (
+    "s/stations/dock/state.json",
+    `{"name":"dock","stock":["P1","P2"],"sent":{"chill":1},"received":{"chill":0},`
+      + `"open_sheets":[{"count":"dock-1","route":{"from":"chill","to":"dock"},"transfers":[]}],`
+      + `"outbox":[],"recorded":{"dock":1}}`,
+  ),
+  (
+    "s/stations/chill/state.json",
+    `{"name":"chill","stock":["P3"],"sent":{"dock":0},"received":{"dock":0},"open_sheets":[],`
+      + `"outbox":[],"recorded":{}}`,
+  ),
+  ("s/stations/dock/inbox/keep", ""),
+  ("s/stations/dock/replies/keep", ""),
+  ("s/stations/chill/replies/keep", ""),
+  (
+    "s/stations/chill/inbox/dock.000001.marker",
+    `{"route":{"from":"dock","to":"chill"},"number":1,"body":{"marker":"dock-1"}}`,
+  ),
+  (
+    "s/counts/dock-1/dock.stock",
+    `{"count":"dock-1","station":"dock","pallets":["P1","P2"],"sent":{"chill":0},`
+      + `"received":{"chill":0}}`,
+  ),
+]
+
+const older_report = """
+  Count dock-1: INCOMPLETE
+  Pallets: 2 at rest, 0 in transit, 1 not found
+
+  At rest:
+    dock (2): P1 P2
+
+  In transit: none
+
+  Never answered:
+    chill
+
+  Routes not yet counted:
+    dock -> chill
+    chill -> dock
+
+  Not found:
+    P3
+
+  """
+
+fn with_older_count(scene: fn()) {
+  with_plan(() => {
+    for (path, contents) in older_files { write_file(path, contents) }
+    scene()
+  })
+}
+
+test "a store from before bookings reports as it did, and can book goods" with scenarios {
+  with_older_count(() => {
+    for words in ["receive s dock N1", "dispatch s dock P1"] {
+      expect run_command("{words} --wait 100ms")
+        == failure("station dock didn't take the order, so nothing was done")
+    }
+
+    expect run_command("status s").stdout == "dock, stopped (2): P1 P2\nchill, stopped (1): P3\n"
+    expect run_command("report s dock-1") == CommandResult { exit_code: 3, stdout: older_report }
+
+    _ = start_station("dock")
+    run_all(["receive s dock N1", "dispatch s dock P1"])
+    expect run_command("report s dock-1").stdout == older_report
+    _ = start_station("chill")
+    finished = run_command("report s dock-1")
+    expect finished.exit_code == 0 and not finished.stdout.contains("Books")
+    expect run_command("count s dock").stdout.contains(
+      "\nReceived since dock-1:\n  dock (1): N1\n\nDispatched since dock-1:\n  dock (1): P1\n"
+    )
+  })
+}
+
+test "an unknown pallet on a record from before bookings is still a discrepancy" with scenarios {
+  with_older_count(() => {
+    file = "s/counts/dock-1/dock.stock"
+    write_file(file, (read_file(file) else panic("it was written")).replace(`"P2"`, `"P2","X9"`))
+    edited = older_report
+      .replace("INCOMPLETE", "INCONSISTENT")
+      .replace("2 at rest", "3 at rest")
+      .replace("(2): P1 P2", "(3): P1 P2 X9")
+    expect run_command("report s dock-1")
+      == CommandResult { exit_code: 4, stdout: "{edited}\nDiscrepancies:\n  not in the plan: X9\n" }
+  })
+}
