@@ -143,7 +143,37 @@ pub fn Report.of(plan: Plan, count: CountId, sheets: Sheets) -> Report {
   (in_transit, misplaced) = sort_transfers(at_rest, closed)
   tally = tally_pallets(at_rest, in_transit)
   not_found = unlisted(plan, books, tally)
-  discrepancies = misplaced + miscounted(plan, books, tally) + misbooked(plan, books)
+  wrongly_listed = miscounted(plan, books, tally)
+  wrongly_booked = misbooked(plan, books)
+
+  spec counted = sheets.for_count(count)
+  prove every pallet: Pallet { (tally.get(pallet) else 0) == times_on_sheets(counted, pallet) }
+  prove are_all_in(plan, counted) == (never_answered.is_empty() and open_routes.is_empty())
+  prove if are_honest(plan, counted) { misplaced.is_empty() }
+  prove if are_honest(plan, counted) { wrongly_listed.is_empty() }
+  prove if are_honest(plan, counted) { wrongly_booked.is_empty() }
+  prove every pallet: Pallet {
+    not_found.has(pallet) == (is_on_books(plan, counted, pallet) and not tally.has(pallet))
+  }
+
+  prove if not_found.first() is some(pallet) and are_all_in(plan, counted) {
+    not is_accounted_for(plan, counted, pallet)
+  }
+
+  discrepancies = misplaced + wrongly_listed + wrongly_booked
+  prove if discrepancies.is_empty() and (not_found.is_empty() or not are_all_in(plan, counted)) {
+    every pallet: Pallet { is_accounted_for(plan, counted, pallet) }
+  }
+
+  // Once every station has answered, each dispatch is on a record.
+  prove if never_answered.is_empty() {
+    are_all_known(plan.stations.keys(), counted) and every pallet: Pallet {
+      if times_dispatched(plan.stations.keys(), counted, pallet) > 0 {
+        is_gone(plan.stations.keys(), counted, pallet)
+          and is_gone_on_record(plan.stations.keys(), counted, pallet)
+      }
+    }
+  }
 
   verdict = judge(
     are_all_sheets_in: never_answered.is_empty() and open_routes.is_empty(),
@@ -439,20 +469,14 @@ fn misbooked(plan: Plan, books: Books) -> List<Discrepancy> {
       and (every _, times in books.dispatched { times == 1 })
       and every pallet in books.gone_on_record { not is_from_nowhere(plan, books, pallet) })
 
-  var found = List<Discrepancy>()
-  for pallet, times in books.received {
-    if times != 1 or plan.starts_at.has(pallet) { found.push(:received_again(pallet)) }
-  }
-
-  for pallet, times in books.dispatched {
-    if times != 1 { found.push(:dispatched_again(pallet)) }
-  }
+  reused = books.received.filter((pallet, times) => times != 1 or plan.starts_at.has(pallet))
+  repeated = books.dispatched.filter((_, times) => times != 1)
 
   // The stations that haven't answered are read one after another as they work, so what one of
   // them dispatched may have come in at another just after that was read.
-  for pallet in books.gone_on_record {
-    if is_from_nowhere(plan, books, pallet) { found.push(:dispatched_from_nowhere(pallet)) }
-  }
+  unknown = books.gone_on_record.filter(pallet => is_from_nowhere(plan, books, pallet))
 
-  found
+  reused.map((pallet, _) => Discrepancy.received_again(pallet))
+    + repeated.map((pallet, _) => Discrepancy.dispatched_again(pallet))
+    + unknown.map(pallet => Discrepancy.dispatched_from_nowhere(pallet))
 }
