@@ -1599,7 +1599,7 @@ fn lorry(from: Int, to: Int) -> Text {
   List.filled_by(to - from, at => "N{1000 + from + at}").join(" ")
 }
 
-const first_page = "s/books/dock/000001.page"
+const first_page = "s/books/dock.000001.page"
 
 test "full pages of bookings leave the state, but not the books" with scenarios {
   with_pair(() => {
@@ -1672,6 +1672,23 @@ test "whatever fails as a page is filled, the labels on it stay used" with scena
   })
 }
 
+test "whatever fails as the first page is posted, a later power cut doesn't lose it"
+    with scenarios {
+  set_time_limit(300s)
+  with_pair(() => {
+    _ = start_station("dock")
+    _ = simulate(() => run_command("receive s dock {lorry(0, 1000)}"))
+
+    // The dock posts the page again, and its next save leaves that as the only copy.
+    kill()
+    _ = start_station("dock")
+    run_all(["move s dock chill P1"])
+    power_loss()
+    for name in ["dock", "chill"] { _ = start_station(name) }
+    run_all(["receive s chill N1"])
+  })
+}
+
 test "a station whose backup is from before a booking doesn't start, and the labels stay used"
     with scenarios {
   with_pair(() => {
@@ -1707,9 +1724,9 @@ test "a damaged copy of an open page stops receipts elsewhere, until the next bo
     _ = start_station("chill")
     run_all(["receive s dock N1"])
     stop(dock)
-    write_file("s/books/dock/open.page", "")
+    write_file("s/books/dock.open.page", "")
     refused = run_command("receive s chill N2")
-    expect refused.exit_code == 1 and refused.stderr.contains("s/books/dock/open.page")
+    expect refused.exit_code == 1 and refused.stderr.contains("s/books/dock.open.page")
 
     expect start_station("dock").stderr().contains("can't check its state against its bookings")
     run_all(["dispatch s dock P1", "receive s chill N2", "count s dock"])

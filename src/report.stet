@@ -147,7 +147,10 @@ pub fn Report.of(plan: Plan, count: CountId, sheets: Sheets) -> Report {
   wrongly_booked = misbooked(plan, books)
 
   spec counted = sheets.for_count(count)
-  prove every pallet: Pallet { (tally.get(pallet) else 0) == times_on_sheets(counted, pallet) }
+  prove every pallet: Pallet {
+    (tally.get(pallet) else 0) == times_on_sheets(counted, pallet)
+  }
+
   prove are_all_in(plan, counted) == (never_answered.is_empty() and open_routes.is_empty())
   prove if are_honest(plan, counted) { misplaced.is_empty() }
   prove if are_honest(plan, counted) { wrongly_listed.is_empty() }

@@ -6,8 +6,8 @@
 //     stations/dock/inbox/chill.000007.transfer   the seventh letter from chill to dock
 //     stations/dock/inbox/chill.000008.marker
 //     stations/dock/replies/                      see orders.stet
-//     books/dock/000001.page                      the first full page of the dock's bookings
-//     books/dock/open.page                        a copy of the page that's in its state
+//     books/dock.000001.page                      the first full page of the dock's bookings
+//     books/dock.open.page                        a copy of the page that's in its state
 //     counts/chill-1/dock.stock                   the dock's record for chill's first count
 //     counts/chill-1/chill.dock.route             what was in transit from chill to dock
 import error
@@ -136,9 +136,14 @@ pub fn count_folder(count: CountId) -> Text { "counts/{count.text()}" }
 fn stock_file(name: StationName) -> Text { "{name}.stock" }
 fn route_file(route: Route) -> Text { "{route.from}.{route.to}.route" }
 
-fn books_folder(name: StationName) -> Text { "books/{name}" }
-const open_page_file = "open.page"
-fn page_file(number: Int) -> Text { "{number.zero_pad(6)}.page" }
+// It has no folders inside it. If a station is killed as it makes two levels of them, a second try
+// only syncs the lower one's name.
+const books_folder = "books"
+
+// The open page's file has no number.
+fn page_file(name: StationName, number: Int?) -> Text {
+  if number is some(full) { "{name}.{full.zero_pad(6)}.page" } else { "{name}.open.page" }
+}
 
 // The file appears whole, by a rename, and is durable when this returns.
 pub fn Store.post(self, paper: Paper) {
@@ -151,8 +156,8 @@ pub fn Store.post(self, paper: Paper) {
       @hand_in(count_folder(sheet.count), stock_file(sheet.station), encode(sheet))
     :route_sheet(sheet) =>
       @hand_in(count_folder(sheet.count), route_file(sheet.route), encode(sheet))
-    :full_page(page) => @hand_in(books_folder(page.station), page_file(page.number), encode(page))
-    :open_page(page) => @hand_in(books_folder(page.station), open_page_file, encode(page))
+    :full_page(page) => @hand_in(books_folder, page_file(page.station, page.number), encode(page))
+    :open_page(page) => @hand_in(books_folder, page_file(page.station, none), encode(page))
   }
 }
 
@@ -161,9 +166,8 @@ fn Store.hand_in(self, folder: Str, file: Str, contents: Str) {
   @top.save("{folder}/{file}", contents)
 }
 
-// The open page may have any number.
 fn Store.read_page(self, name: StationName, number: Int?) -> Page {
-  file = "{books_folder(name)}/{number.map(page_file) else open_page_file}"
+  file = "{books_folder}/{page_file(name, number)}"
   page = @read<Page>(file)
   if page.station != name or page.number != (number else page.number) {
     fail Damaged { file: @top.name_of(file), why: "it's page {page.number} of {page.station}'s" }

@@ -178,7 +178,9 @@ fn Worker.run_round(edit self) {
   claim if succeeds { is_saved_or_as_it_was(@station, old @station) }
 
   // A receipt's labels are still held when it's saved.
-  claim before Worker.commit(worker) { if Station.book_in called { worker.hold is not none } }
+  claim before Worker.commit(worker) {
+    if Station.book_in called { worker.hold is not none }
+  }
 
   files = @store.top.list_names(inbox(@station.name))
   (replies, envelopes) = @take_steps(files)
