@@ -441,9 +441,9 @@ fn unlisted(plan: Plan, books: Books, tally: Map<Pallet, Int>) -> List<Pallet> {
         and not tally.has(pallet))
   }
 
-  added = books.received.keys().filter(pallet => not plan.starts_at.has(pallet))
-  entered = plan.starts_at.keys() + added
-  entered.filter(pallet => not books.dispatched.has(pallet) and not tally.has(pallet))
+  planned = plan.starts_at.filter((pallet, _) => not tally.has(pallet))
+  added = books.received.filter((pallet, _) => not tally.has(pallet) and not planned.has(pallet))
+  (planned.keys() + added.keys()).filter(pallet => not books.dispatched.has(pallet))
 }
 
 // A station whose bookings couldn't be read may have received anything.
