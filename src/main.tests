@@ -1460,6 +1460,26 @@ test "a station that can't read another's state refuses a receipt, and carries o
   })
 }
 
+test "a record whose bookings are edited is inconsistent, and the pallet is named" with scenarios {
+  with_pair(() => {
+    for name in ["dock", "chill"] { _ = start_station(name) }
+    run_all(["receive s dock N1", "receive s chill N2", "dispatch s chill P3", "count s dock"])
+    (entry, added, discrepancy) = each(
+      (`"received":[`, "N1", "received under a label that was already used"),
+      (`"dispatched":[`, "P3", "dispatched more than once"),
+      (`"dispatched":[`, "N1", "both dispatched and listed"),
+      (`"dispatched":[`, "X9", "dispatched, but never in the store"),
+    )
+    file = "s/counts/dock-1/chill.stock"
+    sheet = read_file(file) else panic("it was handed in")
+    write_file(file, sheet.replace(entry, "{entry}\"{added}\","))
+
+    edited = run_command("report s dock-1")
+    expect edited.exit_code == 4
+    expect edited.stdout.ends_with("Discrepancies:\n  {discrepancy}: {added}\n")
+  })
+}
+
 // Runs the commands at once, in any order of their steps and the stations'.
 fn race(commands: [Str]) -> List<Int> {
   simulate(
