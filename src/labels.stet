@@ -9,6 +9,7 @@ import json { Json }
 import tasks
 import ./bookings { Bookings }
 import ./names { Pallet, StationName }
+import ./orders { Load }
 import ./station { Refusal, Station }
 import ./store { Store, encode, hold_draft, hold_file }
 
@@ -23,10 +24,13 @@ data Held { pallets: Set<Pallet> }
 
 Held is Json { is_saved = true }
 
-pub fn hold_if_new(store: Store, station: Station, pallets: Set<Pallet>) -> Hold fails Refusal {
+pub fn hold_if_new(store: Store, station: Station, pallets: Load) -> Hold fails Refusal {
   // The bookings are read last.
   claim before check_unused(_, _, _) { hold_alone returned _ }
   claim if succeeds { check_unused(pallets: pallets) returned _ }
+
+  // It writes nothing but its own hold.
+  claim never uses files except [files.read, Hold.place, io.File.lock, io.File.unlock]
 
   for pallet in pallets {
     if store.plan.starts_at.has(pallet) { fail Refusal.label_used(pallet) }

@@ -8,8 +8,8 @@ import error
 import system
 import tasks
 import ./labels { Hold }
-import ./names { CountId, Pallet, Route, StationName }
-import ./orders { Order, Reply, Ticket }
+import ./names { CountId, Route, StationName }
+import ./orders { Load, Order, Reply, Ticket }
 import ./station { Refusal, Station, is_emptied }
 import ./store { Envelope, Store, count_folder, inbox }
 
@@ -313,7 +313,7 @@ fn Worker.carry_out(edit self, order: Order) -> Reply {
   reply
 }
 
-fn Worker.book_in(edit self, pallets: Set<Pallet>) {
+fn Worker.book_in(edit self, pallets: Load) {
   @has_met_receipt = true
   @hold = labels.hold_if_new(@store, @station, pallets)
   @station.book_in(pallets)
