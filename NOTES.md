@@ -32,15 +32,15 @@ None.
 - A move goes along one route, and moves all of its pallets or none. Its receiver needn't be running.
 - A label given twice is refused by `receive` and `dispatch`, but `move` takes it as given once.
 - A receipt waits only for another station that's receiving one of the same labels, and is refused after 1 s of that. A station that's frozen in mid-receipt holds up no other label.
-- A station that can't read another's state or bookings, or can't tell the others what it's receiving, refuses the receipt and keeps running. Dispatches go on.
+- A station that can't read another's state or anyone's full pages of bookings, or can't tell the others what it's receiving, refuses the receipt and keeps running. Dispatches go on.
 - While the bookings of a station that hasn't answered can't be read, a pallet of unknown origin is no discrepancy, and what that station dispatched may show as not found.
 - If a station has recorded but its sheet isn't in the count's folder, a listed pallet that it has dispatched is no discrepancy, since that may have come after its record.
 - A transfer or marker that's missing or can't be read holds up its own route until it's put back, and the station logs that once. Anything else in an inbox is left alone, including an order that can't be read and a letter that isn't what its name says.
 - A station or a command keeps to the store that it opened, even if that's moved and another is set up in its place. The store may be reached through a link, but no link inside it is followed.
 - When inotify has no instances or watches left, or a watch fails, a station or a command looks at its folder every 100 ms instead, until it ends.
 - A station that can't write a file, or whose state is damaged, exits with 1. It never starts over from the plan. A state that belongs to another station counts as damaged: `station` and `status` name the file and change nothing.
-- A count with a file that can't be read gets an error that names the file, and no report.
-- When a station can't read a neighbor's state or list its inbox as it starts, it logs that and goes by the rest. A file that isn't the letter that its name says, or can't be read, doesn't show that a state is out of date.
+- A count with a file that can't be read, or a full page of bookings that its records include, gets an error that names the file, and no report.
+- When a station can't read a neighbor's state, list that neighbor's inbox or read its own open.page as it starts, it logs that and goes by the rest. A file that isn't the letter that its name says, or can't be read, doesn't show that a state is out of date.
 - Editing the store's plan.txt isn't supported. A station refuses to start a count under a name that has been used.
 - An existing store keeps a label such as `#1042`, which can be dispatched, and opens with a lone CR in its plan, though `init` refuses both.
 - `init` refuses an empty folder that belongs to another user, or a link to an empty folder, as existing already.

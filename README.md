@@ -1,6 +1,6 @@
 # stocktake
 
-Counts the pallets in a cold store while the forklifts keep moving. Each station is a Linux process that puts numbered transfer files in other stations' inboxes. Any station can start a count, and marker files then catch whatever is between stations, as in Chandy and Lamport's snapshot algorithm. Stations wake by inotify, hold an flock while they run, and can be killed at any time.
+Counts the pallets in a cold store while the forklifts keep moving and lorries come and go. Each station is a Linux process that puts numbered transfer files in other stations' inboxes. Any station can start a count, and marker files then catch whatever is between stations, as in Chandy and Lamport's snapshot algorithm. Stations wake by inotify, hold an flock while they run, and can be killed at any time.
 
 ## Try it
 Build it with `stet build`, which writes tmp/main. [example.plan](example.plan) describes three stations in a ring.
@@ -36,6 +36,8 @@ Never answered: none
 | `init STORE PLAN` | Makes the folder STORE from a floor plan, or fills it if it's an empty folder of yours. |
 | `station STORE NAME [--forklift TIME]` | Runs a station until it's stopped. A forklift sends a random pallet that often. |
 | `move STORE FROM TO PALLET... [--wait TIME]` | Has FROM send those pallets in one transfer. |
+| `receive STORE STATION PALLET... [--wait TIME]` | Has STATION take those new pallets into the store. |
+| `dispatch STORE STATION PALLET... [--wait TIME]` | Has STATION take those pallets, which it holds, out of the store. |
 | `count STORE STATION [--wait TIME]` | Has STATION start a count, waits for the answers and prints the report. |
 | `report STORE COUNT` | Prints a count's report as it now stands. STORE/counts has a folder for each count. |
 | `status STORE` | Shows which stations are running and what each holds. This isn't a count, so a moving pallet may be missed or shown twice. |
@@ -43,7 +45,7 @@ Never answered: none
 | Exit code | Meaning |
 |-|-|
 | 0 | It's done, or the count is COMPLETE. |
-| 1 | It failed or was refused. A move that exits so has moved nothing. |
+| 1 | It failed or was refused. A move, a receipt or a dispatch that exits so has done nothing. |
 | 2 | The command line is wrong. |
 | 3 | The count is INCOMPLETE: a station hasn't answered, or a route's marker hasn't been taken. |
 | 4 | The count is INCONSISTENT: the answers don't add up, as after the store's files were edited. |
@@ -52,7 +54,38 @@ Never answered: none
 
 To share a store with your staff, prepare an empty folder with their group and mode 2775, and run `init` under umask 002. The folder keeps its group and mode, and what's made in it takes the group as any new file there would. If `init` can't fill it, it exits with 1, says why and leaves it as it was.
 
-An order to move or count is carried out only if its command is still waiting when the station turns to it, even if the station starts late. If the command has ended, however it ended, the station removes the order, does nothing that it asks and logs that once. An order that the station has begun is finished.
+An order to move, receive, dispatch or count is carried out only if its command is still waiting when the station turns to it, even if the station starts late. If the command has ended, however it ended, the station removes the order, does nothing that it asks and logs that once. An order that the station has begun is finished.
+
+## Goods in and out
+A receipt or a dispatch takes its whole load or none of it, and a refusal names a label at fault. A label that's given twice is refused at once, and so is receiving one that begins with `#`.
+
+A label is used once. `receive` refuses one that's in the plan or has ever been received, even if that pallet has been dispatched. It doesn't matter whether the other stations are busy or stopped. A station that can't be sure that a label is new refuses and says why. That happens if another station's state or a page of bookings can't be read, or if another station is frozen as it receives the same label. A receipt that isn't booked uses up no label.
+
+A booking belongs to a count if it came before its station's record. The count's books are the plan's pallets, plus those received, less those dispatched, and the report is checked against them:
+
+```text
+Count dock-2: COMPLETE
+Pallets: 4 at rest, 0 in transit, 0 not found
+Books: 3 at set-up + 3 received - 2 dispatched = 4
+
+At rest:
+  dock (3): N2 N3 P2
+  chill (1): N1
+
+In transit: none
+
+Received since dock-1:
+  chill (1): N3
+
+Dispatched since dock-1:
+  dock (1): P1
+
+Never answered: none
+```
+
+The Books line has the totals since set-up. It's there once every station has answered, if any booking belongs to the count. The two sections have what each station booked since its record for the same starter's previous count. Until a station has answered, the books go by all that it has booked so far. If that can't be read, the report says so on standard error, and goes by the rest.
+
+A store from an earlier version can use both commands, once its stations have been restarted with this one. After a booking, don't go back to an earlier version, which knows nothing of them.
 
 ## The plan
 A plan is a UTF-8 text file. Its lines end with LF or CR LF, its words are separated by spaces or tabs, and blank lines are skipped.
@@ -80,43 +113,55 @@ A station refuses to start if a station that it sends to has taken from it, or h
 
 - A backup that's behind only in what it received does start. It waits for letters that it has already taken and removed, so that route is held up, and their pallets are missing until those letters or a newer state are put back.
 - A neighbor's unreadable state, or a stray or unreadable file in an inbox, doesn't stop a station. So a backup also starts if those were the only sign that it's behind.
-- There are no checksums, and no copies are kept of transfers or markers. Damage that leaves a file well formed isn't noticed when it's read: a changed label makes later counts INCONSISTENT, and a changed marker can hold up its route for good. A lost file can only be put back from your own backup.
+- Restoring an old state.json doesn't undo a booking. STORE/books has each station's bookings apart from its state, and a station whose state is from before one of its receipts or dispatches refuses to start in the same way, until a newer state is put back. Meanwhile its labels stay used, the other stations go on receiving, and finished reports stay as they were.
+- If STORE/books is restored along with the state, as with a backup of the whole store, the bookings since that backup are forgotten. The pallets received since are gone, their labels can be received again, and those dispatched are back in stock. Book them again. The same happens if the station's books/NAME.open.page is missing or can't be read, and nothing else shows that its state is behind.
+- Keep STORE/books. Each numbered page there is the only record of 1,000 or more labels. While one can't be read, every receipt is refused, and a count whose records include it has no report. An open.page is only a copy. A damaged one stops receipts at the other stations until it's removed, or its own station books something.
+- There are no checksums, and no copies are kept of transfers or markers. Damage that leaves a file well formed isn't noticed when it's read: a changed label makes later counts INCONSISTENT, one that's changed on a page can also be received again, and a changed marker can hold up its route for good. A lost file can only be put back from your own backup.
 
 ## How sure it is
 **Checked on every report,** by code that's proved to let nothing else through:
-- A complete count lists each of the plan's pallets exactly once, and no other.
+- A complete count lists each pallet on its books exactly once, and no other, and by those books no label has come into the store twice.
 - A transfer is listed as in transit only if, by the numbers in the two stations' records, it was sent before its sender's record and received after its receiver's.
 - A count is complete only if every station and every route has answered that very count, and incomplete only while one hasn't. The stations named as never answering are exactly those with no record.
 
-**Proved of a report,** for whatever sheets (the files in a count's folder) it's given:
+**Proved of a report,** for whatever sheets (the files in a count's folder) and bookings it's given:
 - It lists all that the stations recorded, and each transfer on a route's sheet that falls between the two records, and nothing else.
-- The pallets not found are exactly the plan's that it doesn't list. The routes not yet counted are exactly those with no sheet for that count.
-- It's INCONSISTENT just if a transfer doesn't fall between its stations' records, a pallet is listed twice or isn't in the plan, or every sheet is in and a pallet is missing. Otherwise it's COMPLETE if every sheet is in, and INCOMPLETE if not. The exit code that's chosen for it is that verdict's.
+- The pallets not found are exactly those on its books that it doesn't list. The routes not yet counted are exactly those with no sheet for that count.
+- It's INCONSISTENT just if one of these is so. Otherwise it's COMPLETE if every sheet is in, and INCOMPLETE if not. The exit code that's chosen for it is that verdict's.
+  - A transfer doesn't fall between its stations' records.
+  - A pallet is listed twice, dispatched twice, or received when it's in the plan or was received already.
+  - A listed pallet was dispatched by a station that has answered, or by one that has yet to record.
+  - Every station's bookings could be read, and a pallet that's listed, or is dispatched on a record, was neither in the plan nor received.
+  - Every sheet is in, and a pallet on the books is missing.
 
-Finding and reading the sheets, printing the report and exiting with that code are only tested.
+Finding and reading the sheets and the bookings, printing the report with its Books line and what was booked since the previous count, and exiting with that code are only tested.
 
 **Proved of each station's steps,** one station at a time:
 - It starts with just the pallets and the routes that the plan gives it.
-- What leaves or joins its stock is exactly what's in the transfer, and a refusal changes nothing.
+- What leaves or joins its stock is exactly what's in the transfer or the booking, and a refusal changes nothing.
+- A booking adds just its own pallets to the open page of bookings, whatever counts are under way. Bookings leave that page only as the next full one.
 - It takes only the next number on a route. No count makes it refuse to send or take a transfer, and each count that's waiting on the route notes the transfer.
-- It records when it starts a count or takes the first marker of a station's next count, and never twice for one count. The record shows its stock and its routes' numbers at that instant, and the next thing on each of its routes out is a marker.
+- It records when it starts a count or takes the first marker of a station's next count, and never twice for one count. The record shows its stock, its open page, how many full ones it has and its routes' numbers at that instant, and the next thing on each of its routes out is a marker.
 - A marker hands in the sheet for its own route and count, with all that was noted on it, and leaves the other sheets open and unchanged. One that's next on its route is refused only if it neither begins a record nor has an open sheet.
 
 **Proved of the order of a station's writes,** within one run of its process:
-- It saves no state but that of the station that it was started as, and none until its check against its neighbors has passed.
-- It posts only the letters and sheets that are in the state that it last saved. It posts them all after each save, and doesn't save again if a post has failed.
+- It saves no state but that of the station that it was started as, and none until its check against its neighbors and its bookings has passed.
+- It posts only the letters, sheets and pages that are in the state that it last saved. It posts them all after each save, and doesn't save again if a post has failed.
 - It reads an order before it takes it, and begins one only if its latest test of a command's lock was for that order, and found it held.
+- It books pallets in only if its latest check of labels was of those, and passed. A check puts its own hold on the labels in place, then looks for the others' holds, and reads the bookings last. The station has a hold when it saves a receipt.
 - It replies to orders and removes letters only while it has no unsaved change, and removes only letters whose numbers it has taken.
 - Its saves and posts, and the rename by which an order is taken or withdrawn, are made with the calls that sync to disk.
 
-The files' names and contents, that every letter and sheet stays in the outbox until it's saved, and that this order is enough for the next run to recover, are only tested.
+The files' names and contents, that every letter, sheet and page stays in the outbox until it's saved, and that this order is enough for the next run to recover, are only tested.
 
 **Only tested:**
-- That those steps, across all the stations, bring every count to COMPLETE, and that the records' numbers match the real order of events. Overlapping counts on random floors are compared with an observer who sees everything, and each printed report is read back.
-- That no pallet or count is lost to a kill, a power cut or a failing disk. All three are simulated, on a ring and on a floor where a station has two routes in. The longer simulations try a sample of the possible faults. Real stations are killed and frozen.
+- That those steps, across all the stations, bring every count to COMPLETE, and that the records' numbers match the real order of events. Overlapping counts on random floors, with goods coming and going, are compared with an observer who sees everything, and each printed report is read back.
+- That no label is accepted twice, and that a receipt that isn't booked uses up none. Simulated stations race for a label as the disk fails and the power goes, and real ones race as one is frozen and killed.
+- That no pallet, confirmed booking or count is lost to a kill, a power cut or a failing disk. All three are simulated, on a pair of stations, on a ring and on a floor where a station has two routes in. The longer simulations try a sample of the possible faults. Real stations are killed and frozen.
 - That the check against its neighbors stops a station just if it has sent something since its backup, on random histories, and never after a kill or a power cut.
+- That a state from before a booking doesn't start, and its labels stay used.
 - That stations and commands poll when inotify has no instances or watches left, on a simulated machine.
-- That a store has exactly the pallets that its plan lists, and that comments change nothing. Random plans with random comments are compared with the stock that they were written from.
+- That a new store has exactly the pallets that its plan lists, and that comments change nothing. Random plans with random comments are compared with the stock that they were written from.
 - That `init` makes a whole store or none, and keeps an empty folder's group and mode.
 - That a process keeps to its own store when another takes its path, and that a station leaves stray files in its inbox alone.
 - That a command holds its order's lock just while it waits, so that a station serves the waiting commands and no others.
@@ -124,4 +169,6 @@ The files' names and contents, that every letter and sheet stays in the outbox u
 
 A count of a million pallets at 4 stations took 1.4 s, and one of 200 stations, or of 2,450 routes, 0.6 s. Expect longer on a disk whose syncs are slow. A station saves its whole stock with each batch of changes.
 
-In src/, station.stet has the algorithm, report.stet the verdict, worker.stet the order of writes that survives a crash, store.stet the folder's layout, and setup.stet how it's first made.
+After 300,000 pallets had come and gone at 2 stations, a receipt took about 0.08 s, a move 0.03 s and a count 0.5 s. In the new store they took 0.03 s, 0.03 s and 0.06 s. A receipt and a report read all past bookings, so they slow down in step with them, and a move or a dispatch doesn't. A receipt also reads every station's state, and took 0.7 s with a million pallets in stock.
+
+In src/, station.stet has the algorithm, report.stet the verdict, books.stet what it's checked against, labels.stet how a label is used only once, worker.stet the order of writes that survives a crash, store.stet the folder's layout, and setup.stet how it's first made.
