@@ -4,7 +4,7 @@
 None.
 
 ## Rules that must always hold
-1. A complete count lists each pallet on its books exactly once, and no other, even when several counts overlap. Its books are the plan's pallets, plus those received, less those dispatched, before each station's record.
+1. A complete count lists each pallet on its books exactly once, and no other, even when several counts overlap. Its books are the plan's pallets, plus those received or returned, less those dispatched, before each station's record.
 2. A transfer is listed as in transit only if it was sent before its sender's record and received after its receiver's.
 3. An incomplete count never passes as complete, and it names each station that never answered.
 4. No pallet is lost or doubled when a station is killed, the disk fails or the power goes.
@@ -15,10 +15,13 @@ None.
 9. A station never changes another station's state.
 10. A station that was only killed, or lost power, always starts again.
 11. No order is begun after its command has ended.
-12. No two pallets in the store ever have the same label, whatever runs at once or is killed. A label that's in the plan or has ever been received is never received again.
+12. No two pallets in the store ever have the same label, whatever runs at once or is killed. A label that's in the plan or has ever been received comes in again only as a return, by `receive --returned`.
 13. A receipt that's refused, or cut short before it's booked, uses up none of its labels. Busy or stopped stations elsewhere don't prevent a receipt.
 14. A confirmed booking survives a kill or a power cut.
 15. A finished report never changes, and a count whose files nobody has touched is never INCONSISTENT.
+16. A pallet comes back only once for each time that it was dispatched, whatever runs at once or is killed. Any station can take it back, even if the one that dispatched it is stopped.
+17. A return that's refused changes no stock, and its pallets that are out can still come back.
+18. A return belongs to a count only if the dispatch before it does, and a power cut never keeps a return and loses that dispatch.
 
 ## Other rules
 - Transfers and markers on a route share one run of numbers, so the transfers' numbers have gaps.
@@ -31,10 +34,11 @@ None.
 - Ctrl-C during a count prints the report so far, and the count goes on.
 - A move goes along one route, and moves all of its pallets or none. Its receiver needn't be running.
 - A label given twice is refused by `receive` and `dispatch`, but `move` takes it as given once.
+- A return is a receipt in every rule that doesn't say otherwise.
 - A receipt waits only for another station that's receiving one of the same labels, and is refused after 1 s of that. A station that's frozen in mid-receipt holds up no other label.
 - A station that can't read another's state or anyone's full pages of bookings, or can't tell the others what it's receiving, refuses the receipt and keeps running. Dispatches go on.
-- While the bookings of a station that hasn't answered can't be read, a pallet of unknown origin is no discrepancy, and what that station dispatched may show as not found.
-- If a station has recorded but its sheet isn't in the count's folder, a listed pallet that it has dispatched is no discrepancy, since that may have come after its record.
+- While the bookings of a station that hasn't answered can't be read, it may have received or taken back anything. So a pallet of unknown origin is no discrepancy, nor is one that's dispatched twice, or dispatched and listed, or back with no dispatch. What that station dispatched may show as not found.
+- If a station has recorded but its sheet isn't in the count's folder, its dispatches make no discrepancy, since they may have come after its record.
 - A transfer or marker that's missing or can't be read holds up its own route until it's put back, and the station logs that once. Anything else in an inbox is left alone, including an order that can't be read and a letter that isn't what its name says.
 - A station or a command keeps to the store that it opened, even if that's moved and another is set up in its place. The store may be reached through a link, but no link inside it is followed.
 - When inotify has no instances or watches left, or a watch fails, a station or a command looks at its folder every 100 ms instead, until it ends.
@@ -42,7 +46,7 @@ None.
 - A count with a file that can't be read, or a full page of bookings that its records include, gets an error that names the file, and no report.
 - When a station can't read a neighbor's state, list that neighbor's inbox or read its own open.page as it starts, it logs that and goes by the rest. A file that isn't the letter that its name says, or can't be read, doesn't show that a state is out of date.
 - Editing the store's plan.txt isn't supported. A station refuses to start a count under a name that has been used.
-- An existing store keeps a label such as `#1042`, which can be dispatched, and opens with a lone CR in its plan, though `init` refuses both.
+- An existing store keeps a label such as `#1042`, which can be dispatched but can't come back, and opens with a lone CR in its plan, though `init` refuses both.
 - `init` refuses an empty folder that belongs to another user, or a link to an empty folder, as existing already.
 - If `init` is killed while it fills an existing folder, it may leave plan.unfinished and stations/ there. That isn't a store, and the next `init` clears it.
 - A station's name is up to 100 letters, digits, - or _, and doesn't start with -. A pallet's label is one printable word. Both are case-sensitive. To name a pallet whose label starts with -, put `--` before it.
