@@ -1,4 +1,4 @@
-// One count's books: what all the stations have received and dispatched, as far as it's known.
+// One count's books: what all the stations have booked in and out, as far as it's known.
 import ./bookings { Bookings }
 import ./names { Pallet, StationName }
 import ./report { Sheets }
@@ -11,9 +11,12 @@ pub type Books {
   // How many times each pallet was booked.
   pub readonly received: Map<Pallet, Int> = Map(),
   pub readonly dispatched: Map<Pallet, Int> = Map(),
-  // The dispatches that certainly belong to the count, and those of them that are on a record.
-  pub readonly gone: Set<Pallet> = Set(),
+  pub readonly returned: Map<Pallet, Int> = Map(),
+  // The dispatches that certainly belong to the count.
+  pub readonly gone: Map<Pallet, Int> = Map(),
+  // The dispatches and the returns that are on a record.
   pub readonly gone_on_record: Set<Pallet> = Set(),
+  pub readonly back_on_record: Map<Pallet, Int> = Map(),
   // Whether every station's bookings are in them.
   pub readonly is_whole: Bool = true,
 }
@@ -27,8 +30,19 @@ pub fn Books.of(stations: [StationName], sheets: Sheets) -> Books {
     (result.dispatched.get(pallet) else 0) == times_dispatched(stations, sheets, pallet)
   }
 
-  claim is_positive(result.received) and is_positive(result.dispatched)
-  claim every pallet: Pallet { result.gone.has(pallet) == is_gone(stations, sheets, pallet) }
+  claim every pallet: Pallet {
+    (result.returned.get(pallet) else 0) == times_returned(stations, sheets, pallet)
+  }
+
+  claim every pallet: Pallet {
+    (result.gone.get(pallet) else 0) == times_gone(stations, sheets, pallet)
+  }
+
+  claim every pallet: Pallet {
+    (result.back_on_record.get(pallet) else 0) == times_back_on_record(stations, sheets, pallet)
+  }
+
+  claim is_positive(result.received)
   claim every pallet: Pallet {
     result.gone_on_record.has(pallet) == is_gone_on_record(stations, sheets, pallet)
   }
@@ -39,11 +53,12 @@ pub fn Books.of(stations: [StationName], sheets: Sheets) -> Books {
   for name in stations {
     if sheets.stock.get(name) is some(record) {
       books.add(record.bookings)
-      books.gone.extend(record.bookings.dispatched)
+      tally(edit books.gone, record.bookings.dispatched)
       books.gone_on_record.extend(record.bookings.dispatched)
+      tally(edit books.back_on_record, record.bookings.returned)
     } else if sheets.so_far.get(name) is some(found) {
       books.add(found.bookings)
-      if not found.has_recorded { books.gone.extend(found.bookings.dispatched) }
+      if not found.has_recorded { tally(edit books.gone, found.bookings.dispatched) }
     } else {
       books.is_whole = false
     }
@@ -55,6 +70,7 @@ pub fn Books.of(stations: [StationName], sheets: Sheets) -> Books {
 fn Books.add(edit self, bookings: Bookings) {
   tally(edit @received, bookings.received)
   tally(edit @dispatched, bookings.dispatched)
+  tally(edit @returned, bookings.returned)
 }
 
 fn tally(edit times: Map<Pallet, Int>, pallets: [Pallet]) {
@@ -88,13 +104,23 @@ pub spec fn times_dispatched(stations: [StationName], sheets: Sheets, pallet: Pa
   stations.sum(name => times_in(bookings_of(sheets, name).dispatched, pallet))
 }
 
-// Whether it was dispatched by a station that has answered, or by one that has yet to record.
-pub spec fn is_gone(stations: [StationName], sheets: Sheets, pallet: Pallet) -> Bool {
-  any name in stations {
-    bookings_of(sheets, name).dispatched.has(pallet)
-      and (sheets.stock.has(name)
-        or (sheets.so_far.get(name) is some(found) and not found.has_recorded))
-  }
+pub spec fn times_returned(stations: [StationName], sheets: Sheets, pallet: Pallet) -> Int {
+  stations.sum(name => times_in(bookings_of(sheets, name).returned, pallet))
+}
+
+// How often it was dispatched by a station that has answered, or by one that has yet to record.
+pub spec fn times_gone(stations: [StationName], sheets: Sheets, pallet: Pallet) -> Int {
+  stations.sum(name => {
+    is_certain =
+      sheets.stock.has(name) or (sheets.so_far.get(name) is some(found) and not found.has_recorded)
+    if is_certain { times_in(bookings_of(sheets, name).dispatched, pallet) } else { 0 }
+  })
+}
+
+pub spec fn times_back_on_record(stations: [StationName], sheets: Sheets, pallet: Pallet) -> Int {
+  stations.sum(name => {
+    if sheets.stock.has(name) { times_in(bookings_of(sheets, name).returned, pallet) } else { 0 }
+  })
 }
 
 pub spec fn is_gone_on_record(stations: [StationName], sheets: Sheets, pallet: Pallet) -> Bool {

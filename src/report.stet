@@ -1,7 +1,8 @@
 // Puts one count's sheets together, and decides whether the count is complete. It trusts no
 // station: the sheets are checked against each other and against the count's books.
 import ./books {
-  Books, SoFar, are_all_known, is_gone, is_gone_on_record, times_dispatched, times_received,
+  Books, SoFar, are_all_known, is_gone_on_record, times_back_on_record, times_dispatched,
+  times_gone, times_received, times_returned,
 }
 import ./names { CountId, Pallet, Route, StationName }
 import ./papers { RouteSheet, StockSheet, Transfer }
@@ -39,9 +40,10 @@ pub type Discrepancy =
   | not_in_plan(Pallet)  // Nor was it received.
   | not_between_records(InTransit)
   | received_again(Pallet)
-  | dispatched_again(Pallet)
+  | dispatched_again(Pallet)  // It hadn't come back.
   | dispatched_and_listed(Pallet)
   | dispatched_from_nowhere(Pallet)
+  | returned_while_in(Pallet)
 
 pub fn Report.of(plan: Plan, count: CountId, sheets: Sheets) -> Report {
   // A complete count lists each pallet on its books exactly once, and no other.
@@ -52,12 +54,16 @@ pub fn Report.of(plan: Plan, count: CountId, sheets: Sheets) -> Report {
     }
   }
 
-  // Its books balance for every label, and no label has come into the store twice.
+  // Its books balance for every label, no label has come into the store twice as new, and none has
+  // come back more often than it went.
   claim if result.verdict == :complete {
     every pallet: Pallet {
       came = times_entered(plan, sheets.for_count(count), pallet)
       went = times_dispatched(plan.stations.keys(), sheets.for_count(count), pallet)
-      came <= 1 and came == went + times_listed(result.at_rest, result.in_transit, pallet)
+      back = times_returned(plan.stations.keys(), sheets.for_count(count), pallet)
+      came <= 1
+        and back <= went
+        and came + back == went + times_listed(result.at_rest, result.in_transit, pallet)
     }
   }
 
@@ -168,13 +174,14 @@ pub fn Report.of(plan: Plan, count: CountId, sheets: Sheets) -> Report {
     every pallet: Pallet { is_accounted_for(plan, counted, pallet) }
   }
 
-  // Once every station has answered, each dispatch is on a record.
+  // Once every station has answered, each booking is on a record.
   prove if never_answered.is_empty() {
     are_all_known(plan.stations.keys(), counted) and every pallet: Pallet {
-      if times_dispatched(plan.stations.keys(), counted, pallet) > 0 {
-        is_gone(plan.stations.keys(), counted, pallet)
-          and is_gone_on_record(plan.stations.keys(), counted, pallet)
-      }
+      went = times_dispatched(plan.stations.keys(), counted, pallet)
+      times_gone(plan.stations.keys(), counted, pallet) == went
+        and is_gone_on_record(plan.stations.keys(), counted, pallet) == (went > 0)
+        and times_back_on_record(plan.stations.keys(), counted, pallet)
+          == times_returned(plan.stations.keys(), counted, pallet)
     }
   }
 
@@ -242,11 +249,13 @@ spec fn is_accounted_for(plan: Plan, sheets: Sheets, pallet: Pallet) -> Bool {
   listed = times_on_sheets(sheets, pallet)
   came = times_entered(plan, sheets, pallet)
   is_on_record = listed > 0 or is_gone_on_record(stations, sheets, pallet)
+  adds_up = (if is_on_record { came > 0 })
+    and times_gone(stations, sheets, pallet) + listed
+      <= 1 + times_returned(stations, sheets, pallet)
+    and times_back_on_record(stations, sheets, pallet) <= times_dispatched(stations, sheets, pallet)
   listed <= 1
     and came <= 1
-    and times_dispatched(stations, sheets, pallet) <= 1
-    and (if is_gone(stations, sheets, pallet) { listed == 0 })
-    and (if is_on_record and are_all_known(stations, sheets) { came > 0 })
+    and (if are_all_known(stations, sheets) { adds_up })
     and (if are_all_in(plan, sheets) and is_on_books(plan, sheets, pallet) { listed > 0 })
 }
 
@@ -257,7 +266,8 @@ spec fn times_entered(plan: Plan, sheets: Sheets, pallet: Pallet) -> Int {
 
 spec fn is_on_books(plan: Plan, sheets: Sheets, pallet: Pallet) -> Bool {
   times_entered(plan, sheets, pallet) > 0
-    and times_dispatched(plan.stations.keys(), sheets, pallet) == 0
+    and times_dispatched(plan.stations.keys(), sheets, pallet)
+      <= times_returned(plan.stations.keys(), sheets, pallet)
 }
 
 spec fn do_transfers_fit(
@@ -437,13 +447,15 @@ fn unlisted(plan: Plan, books: Books, tally: Map<Pallet, Int>) -> List<Pallet> {
   claim every pallet: Pallet {
     result.has(pallet)
       == ((plan.starts_at.has(pallet) or books.received.has(pallet))
-        and not books.dispatched.has(pallet)
+        and (books.dispatched.get(pallet) else 0) <= (books.returned.get(pallet) else 0)
         and not tally.has(pallet))
   }
 
   planned = plan.starts_at.filter((pallet, _) => not tally.has(pallet))
   added = books.received.filter((pallet, _) => not tally.has(pallet) and not planned.has(pallet))
-  (planned.keys() + added.keys()).filter(pallet => not books.dispatched.has(pallet))
+  (planned.keys() + added.keys()).filter(pallet => {
+    (books.dispatched.get(pallet) else 0) <= (books.returned.get(pallet) else 0)
+  })
 }
 
 // A station whose bookings couldn't be read may have received anything.
@@ -451,16 +463,23 @@ fn is_from_nowhere(plan: Plan, books: Books, pallet: Pallet) -> Bool {
   books.is_whole and not plan.starts_at.has(pallet) and not books.received.has(pallet)
 }
 
+// How many of its dispatches no return can make up for. A station whose bookings couldn't be read
+// may have taken anything back.
+fn times_out(books: Books, pallet: Pallet) -> Int {
+  if not books.is_whole { return 0 }
+  (books.gone.get(pallet) else 0) - (books.returned.get(pallet) else 0)
+}
+
 fn miscounted(plan: Plan, books: Books, tally: Map<Pallet, Int>) -> List<Discrepancy> {
   claim result.is_empty() == every pallet, times in tally {
-    times == 1 and not is_from_nowhere(plan, books, pallet) and not books.gone.has(pallet)
+    times == 1 and not is_from_nowhere(plan, books, pallet) and times_out(books, pallet) <= 0
   }
 
   var found = List<Discrepancy>()
   for pallet, times in tally {
     if is_from_nowhere(plan, books, pallet) { found.push(:not_in_plan(pallet)) }
     if times != 1 { found.push(:listed_again(pallet)) }
-    if books.gone.has(pallet) { found.push(:dispatched_and_listed(pallet)) }
+    if times_out(books, pallet) > 0 { found.push(:dispatched_and_listed(pallet)) }
   }
 
   found
@@ -469,17 +488,24 @@ fn miscounted(plan: Plan, books: Books, tally: Map<Pallet, Int>) -> List<Discrep
 fn misbooked(plan: Plan, books: Books) -> List<Discrepancy> {
   claim result.is_empty()
     == ((every pallet, times in books.received { times == 1 and not plan.starts_at.has(pallet) })
-      and (every _, times in books.dispatched { times == 1 })
+      and (every pallet, _ in books.gone { times_out(books, pallet) <= 1 })
+      and (every pallet, times in books.back_on_record {
+        not books.is_whole or times <= (books.dispatched.get(pallet) else 0)
+      })
       and every pallet in books.gone_on_record { not is_from_nowhere(plan, books, pallet) })
 
   reused = books.received.filter((pallet, times) => times != 1 or plan.starts_at.has(pallet))
-  repeated = books.dispatched.filter((_, times) => times != 1)
+  repeated = books.gone.filter((pallet, _) => times_out(books, pallet) > 1)
 
   // The stations that haven't answered are read one after another as they work, so what one of
   // them dispatched may have come in at another just after that was read.
   unknown = books.gone_on_record.filter(pallet => is_from_nowhere(plan, books, pallet))
+  never_out = books.back_on_record.filter((pallet, times) => {
+    books.is_whole and times > (books.dispatched.get(pallet) else 0)
+  })
 
   reused.map((pallet, _) => Discrepancy.received_again(pallet))
     + repeated.map((pallet, _) => Discrepancy.dispatched_again(pallet))
     + unknown.map(pallet => Discrepancy.dispatched_from_nowhere(pallet))
+    + never_out.map((pallet, _) => Discrepancy.returned_while_in(pallet))
 }

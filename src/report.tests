@@ -123,9 +123,12 @@ test "bookings that don't add up are inconsistent, and the pallet is named" {
     :dispatched_and_listed("N1"),
     :dispatched_and_listed("P3"),
     :dispatched_from_nowhere("X9"),
+    :returned_while_in("P1"),
+    :returned_while_in("X9"),
   )
   match discrepancy {
     :received_again(pallet) => bookings.received.push(pallet)
+    :returned_while_in(pallet) => bookings.returned.push(pallet)
     :dispatched_again(pallet) | :dispatched_and_listed(pallet) | :dispatched_from_nowhere(pallet) =>
       bookings.dispatched.push(pallet)
     else => panic("it isn't one of those above")
@@ -173,4 +176,61 @@ test "a silent station may have dispatched a listed pallet just if it has record
 test "a silent station may have dispatched what came in after another's bookings were read" {
   bookings = Bookings { received: ["N1"], dispatched: ["N7"] }
   expect report_without_b(SoFar { bookings, has_recorded: false }).verdict == :incomplete
+}
+
+// On top of those, N2 has come back to a, left it, and come back to it again.
+fn returned_sheets() -> Sheets {
+  var sheets = booked_sheets()
+  sheets.stock["a"].pallets.add("N2")
+  sheets.stock["a"].bookings.dispatched = ["N2"]
+  sheets.stock["a"].bookings.returned = ["N2", "N2"]
+  sheets
+}
+
+test "a pallet that has come back is on the books, and each return counts as received" {
+  var sheets = returned_sheets()
+  report = report_on(sheets)
+  expect report.verdict == :complete
+  text = report_text.render(report)
+  expect text.contains("\nBooks: 3 at set-up + 4 received - 2 dispatched = 5\n")
+  expect text.contains("\nReceived since set-up:\n  a (4): N1 N2 N2 N2\n")
+
+  sheets.stock["a"].pallets.swap_remove("N2")
+  lost = report_on(sheets)
+  expect lost.verdict == :inconsistent and lost.not_found == ["N2"]
+}
+
+test "a pallet has to come back just once for each dispatch" {
+  var sheets = returned_sheets()
+  (returns, discrepancies): (Int, List<Discrepancy>) = each(
+    (0, [:dispatched_and_listed("N2"), :dispatched_again("N2")]),
+    (1, [:dispatched_and_listed("N2")]),
+    (3, [:returned_while_in("N2")]),
+  )
+  sheets.stock["a"].bookings.returned = List.filled(returns, "N2")
+  report = report_on(sheets)
+  expect report.verdict == :inconsistent and report.discrepancies == discrepancies
+}
+
+test "a silent station may have taken a pallet back just if its bookings say so, or can't be read" {
+  var sheets = good_sheets()
+  sheets.stock.swap_remove("b")
+  sheets.stock["a"].bookings.dispatched = ["P1", "P1"]
+  expect report_on(sheets).verdict == :incomplete
+
+  has_recorded = each(true, false)
+  sheets.so_far["b"] = SoFar { bookings: Bookings { returned: ["P1", "P1"] }, has_recorded }
+  expect report_on(sheets).verdict == :incomplete
+  sheets.so_far["b"].bookings.returned = ["P1"]
+  expect report_on(sheets).discrepancies == [:dispatched_and_listed("P1")]
+}
+
+test "a silent station may have dispatched a pallet again just if it has recorded" {
+  var sheets = good_sheets()
+  sheets.stock.swap_remove("b")
+  sheets.stock["a"].bookings.dispatched = ["P2"]
+  sheets.so_far["b"] = SoFar { bookings: Bookings { dispatched: ["P2"] }, has_recorded: true }
+  expect report_on(sheets).verdict == :incomplete
+  sheets.so_far["b"].has_recorded = false
+  expect report_on(sheets).discrepancies == [:dispatched_again("P2")]
 }

@@ -38,7 +38,9 @@ pub fn render(report: Report) -> Text {
 
 // This begins with its line break, and is empty if the report has no such line.
 fn books_line(report: Report) -> Text {
-  received = report.at_rest.map((_, sheet) => sheet.bookings.received.size).sum()
+  received = report.at_rest
+    .map((_, sheet) => sheet.bookings.received.size + sheet.bookings.returned.size)
+    .sum()
   dispatched = report.at_rest.map((_, sheet) => sheet.bookings.dispatched.size).sum()
   if not report.never_answered.is_empty() or received + dispatched == 0 { return "" }
 
@@ -50,7 +52,8 @@ fn booking_sections(report: Report) -> List<Text> {
   var received = List<Text>(), dispatched = List<Text>()
   for name, sheet in report.at_rest {
     latest = sheet.bookings.since(sheet.booked_before)
-    if not latest.received.is_empty() { received.push(pallet_line("{name}", latest.received)) }
+    came_in = latest.received + latest.returned
+    if not came_in.is_empty() { received.push(pallet_line("{name}", came_in)) }
     if not latest.dispatched.is_empty() {
       dispatched.push(pallet_line("{name}", latest.dispatched))
     }
@@ -102,5 +105,6 @@ fn discrepancy_line(discrepancy: Discrepancy) -> Text {
     :dispatched_again(pallet) => "dispatched more than once: {pallet}"
     :dispatched_and_listed(pallet) => "both dispatched and listed: {pallet}"
     :dispatched_from_nowhere(pallet) => "dispatched, but never in the store: {pallet}"
+    :returned_while_in(pallet) => "returned more often than it was dispatched: {pallet}"
   }
 }
