@@ -23,6 +23,11 @@ pub fn Bookings.since(self, earlier: Totals) -> Bookings {
 
 pub fn Bookings.size(self) -> Int { @received.size + @dispatched.size + @returned.size }
 
+// The place in `dispatched` of the latest dispatch of any of these pallets.
+pub fn Bookings.last_dispatch(self, pallets: Set<Pallet>) -> Size? {
+  @dispatched.find_last_where(pallet => pallets.has(pallet))
+}
+
 pub fn Bookings.append(edit self, take later: Bookings) {
   @received.append(take later.received)
   @dispatched.append(take later.dispatched)

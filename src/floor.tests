@@ -78,6 +78,29 @@ fn Floor.book(edit self, name: StationName, is_receipt: Bool, edit rng: random.R
   @end_step(name)
 }
 
+// A lorry brings back some of the pallets that were last seen leaving the store.
+fn Floor.take_back(edit self, name: StationName, edit rng: random.Rng) {
+  var is_in = Map<Pallet, Bool>()
+  for booked in @booked { is_in[booked.pallet] = booked.is_receipt }
+  pallets = Set.of(is_in.filter((_, is_back) => not is_back and rng.below(2) == 0).keys())
+
+  var counts = List<CountId>()
+  for _, other in @stations {
+    at = other.bookings.last_dispatch(pallets) else continue
+    counts.append(other.counts_before_dispatch(at))
+  }
+
+  @stations[name].book_back(pallets, counts)
+
+  // Any record that this made came before the return.
+  @end_step(name)
+  for pallet in pallets {
+    @booked.push(Booked { pallet, station: name, is_receipt: true, at: @now })
+  }
+
+  @now += 1
+}
+
 fn Floor.deliver(edit self, route: Route) {
   if @queues[route].is_empty() { return }
   letter = @queues[route].remove(0)
@@ -133,9 +156,12 @@ fn Floor.on_books(self, count: CountId, is_receipt: Bool) -> List<Pallet> {
 }
 
 fn Floor.books(self, count: CountId) -> List<Pallet> {
-  gone = @on_books(count, is_receipt: false)
-  entered = @plan.starts_at.keys() + @on_books(count, is_receipt: true)
-  entered.filter(pallet => not gone.has(pallet))
+  var left = @plan.starts_at.keys() + @on_books(count, is_receipt: true)
+  for pallet in @on_books(count, is_receipt: false) {
+    _ = left.remove(left.find(pallet) else panic("the count has a dispatch without its receipt"))
+  }
+
+  left
 }
 
 fn Floor.so_far(self, count: CountId, name: StationName) -> SoFar {
@@ -254,6 +280,7 @@ test "overlapping counts agree with the observer, in any order of events" (seed:
   for step in 0..100 {
     route = routes[rng.below(routes.size)]
     if has_lorries and rng.below(4) == 0 { floor.book(route.to, rng.below(2) == 0, edit rng) }
+    if has_lorries and rng.below(8) == 0 { floor.take_back(route.from, edit rng) }
     match rng.below(16) {
       0 => floor.start_count(route.from)
       1..=6 => floor.send(route, edit rng)

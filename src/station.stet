@@ -144,6 +144,7 @@ pub fn Station.book_in(edit self, pallets: Set<Pallet>) {
   claim if succeeds {
     @bookings.received == old @bookings.received + pallets.keys()
       and @bookings.dispatched == old @bookings.dispatched
+      and @bookings.returned == old @bookings.returned
   }
 
   claim identical(self, Station { ..old self, stock: @stock, bookings: @bookings })
@@ -171,6 +172,7 @@ pub fn Station.book_out(edit self, pallets: Set<Pallet>) {
   claim if succeeds {
     @bookings.dispatched == old @bookings.dispatched + pallets.keys()
       and @bookings.received == old @bookings.received
+      and @bookings.returned == old @bookings.returned
   }
 
   claim identical(self, Station { ..old self, stock: @stock, bookings: @bookings })
@@ -181,6 +183,58 @@ pub fn Station.book_out(edit self, pallets: Set<Pallet>) {
 
   @stock.remove_all(pallets)
   @bookings.dispatched.append(pallets.keys())
+}
+
+// A lorry is a way from one station to another that carries no marker. A count that has a pallet
+// from before its dispatch would have it twice if it also had its return. So the station first
+// records for `counts`, which the caller gets from the dispatchers' `counts_before_dispatch`, and
+// for their starters' earlier ones. Whether the pallets are out is also for the caller to find out.
+pub fn Station.book_back(edit self, pallets: Set<Pallet>, counts: [CountId]) {
+  // No count holds it up, and it takes the whole load or none.
+  claim succeeds == every pallet in pallets { not (old @stock).has(pallet) }
+  claim if fails { identical(self, old self) }
+
+  // What joins the stock is exactly what's booked.
+  claim if succeeds {
+    every pallet: Pallet {
+      @stock.has(pallet) == ((old @stock).has(pallet) or pallets.has(pallet))
+    }
+  }
+
+  claim if succeeds {
+    @bookings.returned == old @bookings.returned + pallets.keys()
+      and @bookings.received == old @bookings.received
+      and @bookings.dispatched == old @bookings.dispatched
+  }
+
+  // It has recorded for each of those counts, and no record that it made has the load on it.
+  claim if succeeds {
+    every count in counts { counts_recorded(self, count.starter) >= count.number }
+  }
+
+  claim are_new_records_as_it_was(old self, self)
+  claim @name == old @name and @full_pages == old @full_pages
+  claim identical(@received, old @received)
+
+  for pallet in pallets {
+    if @stock.has(pallet) { fail Refusal.already_held(pallet) }
+  }
+
+  for count in counts {
+    while not @has_recorded(count) { @record(@next_count(count.starter)) }
+  }
+
+  @stock.add_all(pallets)
+  @bookings.returned.append(pallets.keys())
+}
+
+// For each starter, the latest count that the station may have recorded for before the dispatch at
+// that place in its bookings. It only remembers where its last record for each of them fell.
+pub fn Station.counts_before_dispatch(self, at: Size) -> List<CountId> {
+  @recorded.filter_map((starter, last) => {
+    is_last_later = @booked_at_record.get(starter) is some(booked) and at < booked.dispatched
+    CountId { starter, number: try Size.of(if is_last_later { last - 1 } else { last }) }
+  })
 }
 
 pub fn Station.open_page(self) -> Page {
@@ -391,6 +445,18 @@ pub spec fn is_emptied(earlier: Station, later: Station) -> Bool {
 
 spec fn has_same_bookings(earlier: Station, later: Station) -> Bool {
   later.full_pages == earlier.full_pages and identical(later.bookings, earlier.bookings)
+}
+
+// Whether the outbox has only grown, and each record that was added shows the station as it was.
+spec fn are_new_records_as_it_was(earlier: Station, later: Station) -> Bool {
+  start = earlier.outbox.size
+  later.outbox.size >= start
+    and identical(later.outbox[..start], earlier.outbox[..])
+    and every at in start..later.outbox.size {
+      if later.outbox[at] is :stock_sheet(sheet) {
+        identical(sheet.pallets, earlier.stock) and identical(sheet.bookings, earlier.bookings)
+      }
+    }
 }
 
 spec fn is_due(station: Station, letter: Letter) -> Bool {

@@ -135,3 +135,23 @@ test "a record has all the bookings, and says which came before the same starter
   expect a.last_record().bookings == Bookings { received: ["N1"], dispatched: ["P1"] }
   expect a.last_record().booked_before == Totals { received: 1 }
 }
+
+test "a return comes after the records of counts that had the pallet before its dispatch" {
+  var a = new_station("a"), b = new_station("b")
+  load = Set<Pallet>.of(["P1"])
+  for _ in 0..2 { _ = a.start_count() }
+  a.book_out(load)
+  _ = a.start_count()
+
+  counts = a.counts_before_dispatch(0)
+  expect b.book_back(Set.of(["P1", "P3"]), counts) fails :already_held("P3")
+  expect b == new_station("b")
+
+  b.book_back(load, counts)
+  expect b.last_record().count.number == 2 and b.last_record().pallets == Set.of(["P3"])
+  expect b.closed_sheets().is_empty()
+
+  for letter in a.post() { b.receive(letter) }
+  expect b.last_record().count.number == 3 and b.last_record().bookings.returned == ["P1"]
+  expect b.closed_sheets().size == 3 and b.open_sheets.is_empty()
+}
