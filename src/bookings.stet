@@ -23,6 +23,14 @@ pub fn Bookings.since(self, earlier: Totals) -> Bookings {
 
 pub fn Bookings.size(self) -> Int { @received.size + @dispatched.size + @returned.size }
 
+pub fn Bookings.only(self, pallets: Set<Pallet>) -> Bookings {
+  Bookings {
+    received: @received.filter(pallet => pallets.has(pallet)),
+    dispatched: @dispatched.filter(pallet => pallets.has(pallet)),
+    returned: @returned.filter(pallet => pallets.has(pallet)),
+  }
+}
+
 // The place in `dispatched` of the latest dispatch of any of these pallets.
 pub fn Bookings.last_dispatch(self, pallets: Set<Pallet>) -> Size? {
   @dispatched.find_last_where(pallet => pallets.has(pallet))

@@ -73,6 +73,25 @@ fn Books.add(edit self, bookings: Bookings) {
   tally(edit @returned, bookings.returned)
 }
 
+// Returns a pallet of the load that isn't out, going by the bookings of all the stations together.
+pub fn first_not_out(load: Set<Pallet>, bookings: Bookings) -> Pallet? {
+  claim (result is none) == every pallet in load { is_out(bookings, pallet) }
+  claim if result is some(pallet) { load.has(pallet) and not is_out(bookings, pallet) }
+
+  var went = Map<Pallet, Int>(), back = Map<Pallet, Int>()
+  tally(edit went, bookings.dispatched)
+  tally(edit back, bookings.returned)
+  for pallet in load {
+    if (went.get(pallet) else 0) != (back.get(pallet) else 0) + 1 { return pallet }
+  }
+
+  none
+}
+
+spec fn is_out(bookings: Bookings, pallet: Pallet) -> Bool {
+  times_in(bookings.dispatched, pallet) == times_in(bookings.returned, pallet) + 1
+}
+
 fn tally(edit times: Map<Pallet, Int>, pallets: [Pallet]) {
   claim every pallet: Pallet {
     (times.get(pallet) else 0) == ((old times).get(pallet) else 0) + times_in(pallets, pallet)

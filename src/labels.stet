@@ -1,14 +1,19 @@
-// How a station makes sure that labels are new, without waiting for the other stations to work.
+// How a station makes sure that labels are new, or that returned pallets are out, without waiting
+// for the other stations to work.
 //
 // It holds the labels, by listing them in a file that it keeps an flock on. Then it looks at the
 // others' holds, and then at their bookings, and it keeps its own hold until its receipt is saved.
 // Of two stations with the same label, the one that held it later is bound to find either the
 // other's hold or its booking. A hold ends with its process, so only a booking uses a label up.
+//
+// A dispatch takes no hold, so a check of a return may miss one that's made meanwhile. That can
+// only lead to a refusal, of a pallet that was still in the store when the check began.
 import io
 import json { Json }
 import tasks
 import ./bookings { Bookings }
-import ./names { Pallet, StationName }
+import ./books { first_not_out }
+import ./names { CountId, Pallet, StationName }
 import ./orders { Load }
 import ./station { Refusal, Station }
 import ./store { Store, encode, hold_draft, hold_file }
@@ -44,6 +49,32 @@ pub fn hold_if_new(store: Store, station: Station, pallets: Load) -> Hold fails 
     fail match e {
       Refusal(refusal) => refusal
       else => :unsure(pallets.key_at(0), "{e}")
+    }
+  }
+}
+
+// Also returns the counts that the station has to record for before it takes the pallets back.
+pub fn hold_if_out(store: Store, station: Station, pallets: Load) -> (Hold, List<CountId>)
+    fails Refusal {
+  // The bookings are read last.
+  claim before check_out(_, _, _) { hold_alone returned _ }
+  claim if succeeds {
+    last check_out(_, _, checked) returned counts
+      and identical(checked, pallets)
+      and counts == result.1
+  }
+
+  // It writes nothing but its own hold.
+  claim never uses files except [files.read, Hold.place, io.File.lock, io.File.unlock]
+
+  {
+    hold = hold_alone(store, station.name, pallets)
+    (hold, check_out(store, station, pallets))
+  } catch e {
+    fail match e {
+      Refusal(:unsure(pallet, why)) => Refusal.unsure_if_out(pallet, why)
+      Refusal(refusal) => refusal
+      else => :unsure_if_out(pallets.key_at(0), "{e}")
     }
   }
 }
@@ -100,15 +131,20 @@ fn held_by(store: Store, name: StationName) -> Set<Pallet> {
   Set()
 }
 
-fn check_unused(store: Store, station: Station, pallets: Set<Pallet>) {
+// Passes on each station's state, and all that it has booked. Its own may not be saved yet.
+fn read_each<E>(store: Store, own: Station, visit: fn(Station, Bookings) fails E) {
   for name in store.plan.stations {
-    if name == station.name {
-      check_unused_at(station, store.read_bookings(station.open_page(), station.outbox), pallets)
+    if name == own.name {
+      visit(own, store.read_bookings(own.open_page(), own.outbox))
     } else {
       (other, bookings) = store.load_with_bookings(name)
-      check_unused_at(other, bookings, pallets)
+      visit(other, bookings)
     }
   }
+}
+
+fn check_unused(store: Store, station: Station, pallets: Set<Pallet>) {
+  read_each(store, station, (state, bookings) => check_unused_at(state, bookings, pallets))
 }
 
 fn check_unused_at(station: Station, bookings: Bookings, pallets: Set<Pallet>) {
@@ -120,4 +156,17 @@ fn check_unused_at(station: Station, bookings: Bookings, pallets: Set<Pallet>) {
   for pallet in bookings.received {
     if pallets.has(pallet) { fail Refusal.label_used(pallet) }
   }
+}
+
+fn check_out(store: Store, station: Station, pallets: Set<Pallet>) -> List<CountId> {
+  var history = Bookings {}, counts = List<CountId>()
+  read_each(store, station, (state, bookings) => {
+    history.append(bookings.only(pallets))
+    if bookings.last_dispatch(pallets) is some(at) {
+      counts.append(state.counts_before_dispatch(at))
+    }
+  })
+
+  if first_not_out(pallets, history) is some(pallet) { fail Refusal.not_out(pallet) }
+  counts
 }

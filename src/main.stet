@@ -19,8 +19,8 @@ type Command =
   | station(store: cli.File, name: StationName, StationOptions)
   // have a station send pallets
   | move(store: cli.File, from: StationName, to: StationName, pallets: Pallets, Patience)
-  // have a station take new pallets into the store
-  | receive(store: cli.File, station: StationName, pallets: Pallets, Patience)
+  // have a station take new or returned pallets into the store
+  | receive(store: cli.File, station: StationName, pallets: Pallets, ReceiptOptions)
   // have a station take pallets out of the store
   | dispatch(store: cli.File, station: StationName, pallets: Pallets, Patience)
   // have a station start a count, and print the report
@@ -32,8 +32,15 @@ data StationOptions {
   forklift: Interval?,  // send a random pallet along a random route this often
 }
 
+const default_wait = 10s
+
 data Patience {
-  wait: Duration = 10s,  // how long to wait for an answer
+  wait: Duration = default_wait,  // how long to wait for an answer
+}
+
+data ReceiptOptions {
+  wait: Duration = default_wait,  // how long to wait for an answer
+  returned: Bool,                 // take back pallets that were dispatched
 }
 
 type Pallets = List<Pallet> where it.size > 0
@@ -94,14 +101,17 @@ fn load_of(pallets: [Pallet]) -> Load {
   load
 }
 
-fn receive(store: Store, name: StationName, pallets: [Pallet], patience: Duration) -> Exit {
+fn receive(store: Store, name: StationName, pallets: [Pallet], options: ReceiptOptions) -> Exit {
   if pallets.first_where(pallet => "{pallet}".starts_with("#")) is some(pallet) {
     fail error.other("label {pallet} can't be received, since it begins with #")
   }
 
-  :booked = ask(store, name, :receive(load_of(pallets)), patience)
-    else panic("a receipt is answered with its booking")
-  Console.print("Received {pallets.size.with_noun("pallet", "pallets")} at {name}.")
+  load = load_of(pallets)
+  order: Order = if options.returned { :take_back(load) } else { :receive(load) }
+  :booked =
+    ask(store, name, order, options.wait) else panic("a receipt is answered with its booking")
+  noun = if options.returned { "returned pallet" } else { "pallet" }
+  Console.print("Received {pallets.size.with_noun(noun, "{noun}s")} at {name}.")
   :done
 }
 
@@ -174,9 +184,8 @@ fn run(command: Command) -> Exit {
     :move(top, from, to, pallets, patience) => interruptible(() => {
       move(Store.open(top.path()), Route { from, to }, pallets, patience.wait)
     })
-    :receive(top, name, pallets, patience) => interruptible(() => {
-      receive(Store.open(top.path()), name, pallets, patience.wait)
-    })
+    :receive(top, name, pallets, options) =>
+      interruptible(() => { receive(Store.open(top.path()), name, pallets, options) })
     :dispatch(top, name, pallets, patience) => interruptible(() => {
       dispatch(Store.open(top.path()), name, pallets, patience.wait)
     })

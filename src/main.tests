@@ -1843,3 +1843,159 @@ test "an unknown pallet on a record from before bookings is still a discrepancy"
       == CommandResult { exit_code: 4, stdout: "{edited}\nDiscrepancies:\n  not in the plan: X9\n" }
   })
 }
+
+fn not_out(name: Str, label: Str) -> CommandResult {
+  failure("station {name} refused: pallet {label} hasn't been dispatched, or has come back already")
+}
+
+test "dispatched pallets come back at any station, as often as they leave" with scenarios {
+  with_pair(() => {
+    _ = start_station("dock")
+    chill = start_station("chill")
+    run_all(["dispatch s dock P1 P2", "count s dock"])
+    expect run_command("receive s chill P1 --returned")
+      == CommandResult { stdout: "Received 1 returned pallet at chill.\n" }
+    second = run_command("count s dock")
+    expect second == CommandResult {
+      stderr: "Started count dock-2.\n",
+      stdout: """
+        Count dock-2: COMPLETE
+        Pallets: 2 at rest, 0 in transit, 0 not found
+        Books: 3 at set-up + 1 received - 2 dispatched = 2
+
+        At rest:
+          dock (0)
+          chill (2): P1 P3
+
+        In transit: none
+
+        Received since dock-1:
+          chill (1): P1
+
+        Never answered: none
+
+        """,
+    }
+
+    expect run_command("receive s dock P2") == used("dock", "P2")
+    expect run_command("receive s dock P2 P1 --returned") == not_out("dock", "P1")
+    expect run_command("receive s dock P2 N9 --returned") == not_out("dock", "N9")
+
+    run_all(["dispatch s chill P1", "receive s chill P1 --returned", "dispatch s chill P1"])
+    stop(chill)
+    expect run_command("receive s dock P1 P2 --returned")
+      == CommandResult { stdout: "Received 2 returned pallets at dock.\n" }
+    _ = start_station("chill")
+    expect run_command("count s dock") == CommandResult {
+      stderr: "Started count dock-3.\n",
+      stdout: """
+        Count dock-3: COMPLETE
+        Pallets: 3 at rest, 0 in transit, 0 not found
+        Books: 3 at set-up + 4 received - 4 dispatched = 3
+
+        At rest:
+          dock (2): P1 P2
+          chill (1): P3
+
+        In transit: none
+
+        Received since dock-2:
+          dock (2): P1 P2
+          chill (1): P1
+
+        Dispatched since dock-2:
+          chill (2): P1 P1
+
+        Never answered: none
+
+        """,
+    }
+
+    expect run_command("report s dock-2").stdout == second.stdout
+  })
+}
+
+test "a return has a receipt's refusals, and no other command takes the option" with scenarios {
+  with_pair(() => {
+    for (words, message) in [
+      ("dock P1 P1", "pallet P1 is given twice"),
+      ("dock P1 #1042", "label \"#1042\" can't be received, since it begins with #"),
+      ("roof P1", "the plan has no station roof"),
+      ("chill P1 --wait 100ms", "station chill didn't take the order, so nothing was done"),
+    ] {
+      refused = start_command("receive s {words} --returned")
+      expect refused.wait_for_exit(500ms) == 1 and refused.stderr() == failure(message).stderr
+    }
+
+    for words in ["dispatch s dock P2", "move s dock chill P1", "count s dock", "receive s dock"] {
+      expect run_command("{words} --returned").exit_code == 2
+    }
+  })
+}
+
+test "a pallet that's in transit isn't out, even if it has been" with scenarios {
+  with_store(() => {
+    for name in ["dock", "freezer"] { _ = start_station(name) }
+    run_all(["receive s dock N1 N2", "dispatch s dock P2 N2", "receive s dock P2 N2 --returned"])
+    run_all(["move s dock chill P1 P2 N1 N2"])
+    for label in ["P1", "P2", "N1", "N2"] {
+      expect run_command("receive s freezer {label} --returned") == not_out("freezer", label)
+      expect run_command("receive s freezer {label}") == used("freezer", label)
+    }
+  })
+}
+
+test "a count doesn't list a pallet twice when its lorry is faster than the markers"
+    with scenarios {
+  with_store(() => {
+    dock = start_station("dock")
+    _ = start_station("freezer")
+    for _ in 0..2 { expect run_command("count s dock --wait 1s").exit_code == 3 }
+    run_all(["dispatch s dock P1"])
+    if each(true, false) { stop(dock) }
+    run_all(["receive s freezer P1 --returned", "move s freezer dock P1"])
+    expect run_command("report s dock-1").exit_code == 3
+
+    restart_all()
+    for count in ["dock-1", "dock-2"] {
+      counted = run_command("report s {count}")
+      expect_complete(counted)
+      expect counted.stdout.contains("\n  dock (2): P1 P2\n")
+    }
+
+    run_all(["count s dock"])
+  })
+}
+
+test "a return belongs to a count that has its dispatch, until the marker comes" with scenarios {
+  with_store(() => {
+    for name in ["dock", "freezer"] { _ = start_station(name) }
+    run_all(["dispatch s dock P1 P2"])
+    expect run_command("count s dock --wait 1s").exit_code == 3
+    run_all(["receive s freezer P1 --returned"])
+    waiting = run_command("report s dock-1")
+    expect waiting.exit_code == 3 and waiting.stdout.ends_with("Not found:\n  P1 P3 P4\n")
+
+    restart_all()
+    counted = run_command("report s dock-1")
+    expect counted.exit_code == 0 and counted.stdout.contains("\n  freezer (2): P1 P4\n")
+  })
+}
+
+test "returns and their dispatches may be on full pages" with scenarios {
+  with_pair(() => {
+    for name in ["dock", "chill"] { _ = start_station(name) }
+    load = lorry(0, 1000)
+    run_all([
+      "receive s dock {load}",
+      "dispatch s dock {load}",
+      "receive s chill {load} --returned",
+    ])
+    run_all(["count s dock", "dispatch s chill {load}", "receive s chill N1000 --returned"])
+    expect saved_state("chill").size < 1000
+    expect run_command("receive s dock N1001 N1000 --returned") == not_out("dock", "N1000")
+    run_all(["receive s dock N1001 --returned"])
+    expect run_command("count s dock").stdout
+      .contains("\nReceived since dock-1:\n  dock (1): N1001\n  chill (1): N1000\n")
+  })
+}

@@ -18,6 +18,7 @@ pub type Order =
   | start_count
   | receive(Load)
   | dispatch(Load)
+  | take_back(Load)
 
 pub type Load = Set<Pallet> where it.size > 0
 pub type Reply = sent(number: Size) | started(CountId) | booked | refused(Refusal)

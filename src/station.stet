@@ -49,6 +49,8 @@ pub type Refusal =
   | count_exists(CountId)
   | label_used(Pallet)
   | unsure(Pallet, why: Text)
+  | not_out(Pallet)
+  | unsure_if_out(Pallet, why: Text)
 
 pub Refusal is Json
 
@@ -64,6 +66,9 @@ Refusal is Shown {
       :label_used(pallet) => "label {pallet} has been used already"
       :unsure(pallet, why) =>
         "can't be sure that label {pallet} is new: {system.unquoted_line(why)}"
+      :not_out(pallet) => "pallet {pallet} hasn't been dispatched, or has come back already"
+      :unsure_if_out(pallet, why) =>
+        "can't be sure that pallet {pallet} is out: {system.unquoted_line(why)}"
     }
   }
 }

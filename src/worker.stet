@@ -78,6 +78,11 @@ pub fn run(store: Store, name: StationName, forklift_interval: Duration?) {
     last labels.hold_if_new(_, _, checked) returned _ and identical(checked, pallets)
   }
 
+  // It only books pallets back when it has just found them to be out.
+  claim before Station.book_back(_, pallets, _) {
+    last labels.hold_if_out(_, _, checked) returned _ and identical(checked, pallets)
+  }
+
   // It only replies to orders and removes letters while it has no change that isn't saved.
   claim before Worker.acknowledge(worker, _, _) { is_saved(worker.station) }
 
@@ -90,6 +95,7 @@ pub fn run(store: Store, name: StationName, forklift_interval: Duration?) {
     Ticket.is_awaited,
     Ticket.remove_taken,
     labels.hold_if_new,
+    labels.hold_if_out,
     Worker.acknowledge,
   ]
 
@@ -179,7 +185,7 @@ fn Worker.run_round(edit self) {
 
   // A receipt's labels are still held when it's saved.
   claim before Worker.commit(worker) {
-    if Station.book_in called { worker.hold is not none }
+    if Station.book_in called or Station.book_back called { worker.hold is not none }
   }
 
   files = @store.top.list_names(inbox(@station.name))
@@ -302,6 +308,11 @@ fn Worker.carry_out(edit self, order: Order) -> Reply {
       @station.file_bookings()
       :booked
     }
+    :take_back(pallets) => {
+      @book_back(pallets)
+      @station.file_bookings()
+      :booked
+    }
     :dispatch(pallets) => {
       @station.book_out(pallets)
       @station.file_bookings()
@@ -317,6 +328,13 @@ fn Worker.book_in(edit self, pallets: Load) {
   @has_met_receipt = true
   @hold = labels.hold_if_new(@store, @station, pallets)
   @station.book_in(pallets)
+}
+
+fn Worker.book_back(edit self, pallets: Load) {
+  @has_met_receipt = true
+  (hold, counts) = labels.hold_if_out(@store, @station, pallets)
+  @hold = hold
+  @station.book_back(pallets, counts)
 }
 
 // A station that was restored from a backup, and had no neighbor to show it, would use a name
