@@ -65,7 +65,13 @@ pub fn hold_if_out(store: Store, station: Station, pallets: Load) -> (Hold, List
   }
 
   // It writes nothing but its own hold.
-  claim never uses files except [files.read, Hold.place, io.File.lock, io.File.unlock]
+  claim never uses files except [
+    files.read,
+    Hold.place,
+    io.File.lock,
+    io.File.unlock,
+    io.Folder.sync,
+  ]
 
   {
     hold = hold_alone(store, station.name, pallets)
@@ -163,6 +169,8 @@ fn check_out(store: Store, station: Station, pallets: Set<Pallet>) -> List<Count
   read_each(store, station, (state, bookings) => {
     history.append(bookings.only(pallets))
     if bookings.last_dispatch(pallets) is some(at) {
+      // If a power cut undid the dispatch and not the return, the pallet would be in two places.
+      store.sync_station(state.name)
       counts.append(state.counts_before_dispatch(at))
     }
   })

@@ -1999,3 +1999,137 @@ test "returns and their dispatches may be on full pages" with scenarios {
       .contains("\nReceived since dock-1:\n  dock (1): N1001\n  chill (1): N1000\n")
   })
 }
+
+test "of stations that are given the same returned pallet together, at most one takes it back"
+    with scenarios {
+  set_time_limit(300s)
+  with_store(() => {
+    _ = start_all()
+    run_all(["receive s dock N0 N1 N2 N9", "dispatch s dock N0 N1 N2 N9"])
+    codes = race([
+      "receive s dock N0 N9 --returned",
+      "receive s chill N9 N1 --returned",
+      "receive s freezer N2 N9 --returned",
+    ])
+    expect codes.sorted() is [0 | 1, 1, 1]
+
+    // What was refused can still come back.
+    for at, code in codes {
+      expect run_command("receive s dock N{at} --returned").exit_code == 1 - code
+    }
+
+    last = run_command("receive s dock N9 --returned")
+    expect last.exit_code == if codes.has(0) { 1 } else { 0 }
+    expect new_labels_in(run_command("status s").stdout) == "N0 N1 N2 N9"
+  })
+}
+
+test "a station that's frozen in mid-return holds up its own pallets only, until it's killed"
+    with scenarios {
+  with_pair(() => {
+    _ = start_station("dock")
+    chill = start_station("chill")
+    run_all(["dispatch s dock P1 P2"])
+    scenarios.set_disk_fault(:slow(500ms))
+    stuck = start_command("receive s chill P1 --returned")
+    expect becomes_true(1m, () => files_in("s").has("s/stations/chill/hold.json"))
+    chill.signal(:stop)
+    scenarios.set_disk_fault(:ok)
+
+    expect run_command("receive s dock P2 P1 --returned") == failure(
+      "station dock refused: can't be sure that pallet P1 is out: "
+        + "station chill is in the middle of receiving it"
+    )
+    run_all(["receive s dock P2 --returned"])
+
+    chill.signal(:kill)
+    expect stuck.wait_for_exit(1m) == 5
+    run_all(["receive s dock P1 --returned"])
+    _ = start_station("chill")
+    expect stock_at("dock") == "P1 P2" and stock_at("chill") == "P3"
+  })
+}
+
+test "a station that can't read another's state refuses a return, and carries on" with scenarios {
+  with_store(() => {
+    _ = start_station("dock")
+    run_all(["dispatch s dock P1"])
+    saved = saved_state("freezer")
+    write_file(state_file("freezer"), "")
+    refused = run_command("receive s dock P1 --returned")
+    expect refused.exit_code == 1
+    expect refused.stderr.contains(`sure that pallet P1 is out: "s/stations/freezer/state.json"`)
+
+    write_file(state_file("freezer"), saved)
+    run_all(["receive s dock P1 --returned"])
+  })
+}
+
+test "whatever fails during a return, it's booked whole or its pallets are still out"
+    with scenarios {
+  set_time_limit(300s)
+  with_pair(() => {
+    _ = start_station("dock")
+    run_all(["dispatch s dock P1 P2"])
+    code = simulate(() => run_command("receive s dock P1 P2 --returned").exit_code)
+
+    // The dock may not have recovered when chill is given the same pallet.
+    if each(true, false) { power_loss() } else { kill() }
+    _ = start_station("chill")
+    was_booked = run_command("receive s chill P2 --returned") == not_out("chill", "P2")
+    expect (code, was_booked) is (0, true) | (1, false) | (5 | 137 | 143, _)
+
+    _ = start_station("dock")
+    expect stock_at("dock") == if was_booked { "P1 P2" } else { "" }
+    expect stock_at("chill") == if was_booked { "P3" } else { "P2 P3" }
+    run_all(["count s dock"])
+  })
+}
+
+test "whatever fails as a return follows a dispatch that's cut short, a power cut doubles nothing"
+    with scenarios {
+  set_time_limit(300s)
+  with_pair(() => {
+    _ = start_station("dock")
+    _ = simulate(() => run_command("dispatch s dock P1"))
+
+    // The dispatch may show in the dock's state, without being on the disk yet.
+    kill()
+    _ = start_station("chill")
+    is_out = stock_at("dock") == "P2"
+    expect run_command("receive s chill P1 --returned").exit_code == if is_out { 0 } else { 1 }
+
+    power_loss()
+    for name in ["dock", "chill"] { _ = start_station(name) }
+    expect labels_in(run_command("status s").stdout) == "P1 P2 P3"
+    run_all(["count s dock"])
+  })
+}
+
+test "whatever fails while a dispatch and two returns race a count, the books balance"
+    with scenarios {
+  set_time_limit(300s)
+  with_store(() => {
+    // Until chill starts, the freezer can only learn of the count from the return.
+    for name in ["dock", "freezer"] { _ = start_station(name) }
+    expect run_command("count s dock --wait 100ms").exit_code == 3
+    run_all(["dispatch s dock P1"])
+    commands = [
+      "receive s freezer P1 --returned",
+      "receive s dock P1 --returned",
+      "dispatch s freezer P1",
+      "report s dock-1",
+    ]
+    codes =
+      simulate(() => tasks.map_index(commands.size, at => run_command(commands[at]).exit_code))
+    expect codes[3] != 4
+
+    power_loss()
+    expect run_command("report s dock-1").exit_code == 3
+    restart_all()
+    expect labels_in(run_command("status s").stdout) is "P1 P2 P3 P4" | "P2 P3 P4"
+    if codes[0] == 0 and codes[1] == 0 { expect codes[2] != 1 }
+    expect_complete(run_command("report s dock-1"))
+    run_all(["count s dock"])
+  })
+}

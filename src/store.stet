@@ -80,6 +80,14 @@ pub fn Store.save_station(self, state: Station) {
   @top.save(state_file(state.name), encode(state))
 }
 
+// A state can be read a moment before it's durable, and its station may be stopped in that moment.
+// After this, a power cut can't bring back an earlier state than the one that has been read.
+pub fn Store.sync_station(self, name: StationName) {
+  claim if succeeds { io.Folder.sync returned _ }
+
+  @top.sync(station_folder(name))
+}
+
 // The kernel releases the lock however the process ends, so it's never left stale.
 pub fn Store.lock_station(self, name: StationName) -> io.Lock {
   // The wait is for `is_running`, which holds the lock for a moment.
