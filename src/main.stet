@@ -152,7 +152,13 @@ fn print_report(store: Store, count: CountId) -> Exit {
     last Report.of returned report and identical(shown, report)
   }
 
-  report = Report.of(store.plan, count, store.read_sheets(count))
+  var sheets = store.read_sheets(count)
+  var report = Report.of(store.plan, count, sheets)
+  if report.discrepancies.any(found => found is :dispatched_again(_)) {
+    store.read_returns_again(count, edit sheets)
+    report = Report.of(store.plan, count, sheets)
+  }
+
   Console.print(report_text.render(report))
   match report.verdict {
     :complete => :done

@@ -2133,3 +2133,30 @@ test "whatever fails while a dispatch and two returns race a count, the books ba
     run_all(["count s dock"])
   })
 }
+
+test "a pallet that comes back and leaves while a report reads the silent stations is no discrepancy"
+    with scenarios {
+  with_plan(() => {
+    write_file(
+      "plan",
+      "station dock P1\nstation chill\nstation hall\nstation freezer\n"
+        + "route dock hall\nroute hall chill\nroute chill freezer\nroute freezer dock",
+    )
+    expect run_command("init s plan").exit_code == 0
+    _ = start_all()
+    run_all(["dispatch s dock P1"])
+    expect run_command("count s dock --wait 1s").exit_code == 3
+
+    // The report is held up after it has read chill's bookings, and before the freezer's.
+    scenarios.set_disk_fault(:stalled(state_file("hall")))
+    reporting = start_command("report s dock-1")
+    wait(1s)
+    reporting.signal(:stop)
+    scenarios.set_disk_fault(:ok)
+    run_all(["receive s chill P1 --returned", "move s chill freezer P1", "dispatch s freezer P1"])
+
+    reporting.signal(:cont)
+    expect reporting.wait_for_exit(1s) == 3
+    expect reporting.stdout() == run_command("report s dock-1").stdout
+  })
+}

@@ -244,13 +244,23 @@ pub fn Store.read_sheets(self, count: CountId) -> Sheets {
   // These come last, so that they have the receipt of every pallet that's on a sheet.
   for name in @plan.stations {
     if sheets.has_answer(count, name) { continue }
-    sheets.so_far[name] = @booked_so_far(name, count) catch e {
-      Log.line("The report leaves out station {name}'s bookings, which can't be read: {e}")
-      continue
-    }
+    if @booked_so_far(name, count) is some(found) { sheets.so_far[name] = found }
   }
 
   sheets
+}
+
+// The stations that haven't answered are read one after another as they work. So a pallet may have
+// come back at one just after that was read, and have been dispatched by the next just before.
+// After this, the sheets have every return that came before one of their dispatches.
+pub fn Store.read_returns_again(self, count: CountId, edit sheets: Sheets) {
+  for name in sheets.so_far.keys() {
+    if @booked_so_far(name, count) is some(found) {
+      sheets.so_far[name].bookings.returned = found.bookings.returned
+    } else {
+      sheets.so_far.swap_remove(name)
+    }
+  }
 }
 
 // Returns the sheet with its full pages written out in its bookings, as a report needs it.
@@ -262,8 +272,12 @@ fn Store.read_record(self, file: Str) -> StockSheet {
   sheet
 }
 
-fn Store.booked_so_far(self, name: StationName, count: CountId) -> SoFar {
-  (state, bookings) = @load_with_bookings(name)
+fn Store.booked_so_far(self, name: StationName, count: CountId) -> SoFar? {
+  (state, bookings) = @load_with_bookings(name) catch e {
+    Log.line("The report leaves out station {name}'s bookings, which can't be read: {e}")
+    return none
+  }
+
   SoFar { bookings, has_recorded: state.has_recorded(count) }
 }
 
