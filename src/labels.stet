@@ -168,13 +168,27 @@ fn check_out(store: Store, station: Station, pallets: Set<Pallet>) -> List<Count
   var history = Bookings {}, counts = List<CountId>()
   read_each(store, station, (state, bookings) => {
     history.append(bookings.only(pallets))
+
+    // An old backup may hold what has been dispatched since, and lack the records before that.
+    is_behind = not bookings.since(state.booked()).dispatched.is_empty()
+    for pallet in pallets {
+      if state.stock.has(pallet) and not is_behind { fail Refusal.not_out(pallet) }
+    }
+
     if bookings.last_dispatch(pallets) is some(at) {
       // If a power cut undid the dispatch and not the return, the pallet would be in two places.
       store.sync_station(state.name)
       counts.append(state.counts_before_dispatch(at))
+      if is_behind { counts.append(store.forgotten_counts(state)) }
     }
   })
 
   if first_not_out(pallets, history) is some(pallet) { fail Refusal.not_out(pallet) }
+
+  // If its own state is an old backup, a second record would replace one that a report has shown.
+  if counts.any(count => not station.has_recorded(count)) {
+    if store.forgotten_counts(station).first() is some(count) { fail Refusal.count_exists(count) }
+  }
+
   counts
 }

@@ -2160,3 +2160,77 @@ test "a pallet that comes back and leaves while a report reads the silent statio
     expect reporting.stdout() == run_command("report s dock-1").stdout
   })
 }
+
+test "a backup from before a return doesn't start, and the pallet can't come back again"
+    with scenarios {
+  with_pair(() => {
+    _ = start_station("dock")
+    chill = start_station("chill")
+    run_all(["dispatch s dock P1"])
+    backup = saved_state("chill")
+    run_all(["receive s chill P1 --returned"])
+    stop(chill)
+    write_file(state_file("chill"), backup)
+
+    expect try_station("chill")
+      == failure("station chill's state is out of date: it has made later bookings")
+    expect run_command("receive s dock P1 --returned") == not_out("dock", "P1")
+  })
+}
+
+test "a pallet that a station holds can't come back, even if its return has been forgotten"
+    with scenarios {
+  with_store(() => {
+    [_, chill, _] = start_all() else panic("there are three")
+    run_all(["dispatch s dock P1"])
+    backup = saved_state("chill")
+    run_all(["receive s chill P1 --returned", "move s chill freezer P1"])
+    stop(chill)
+    write_file(state_file("chill"), backup)
+    remove_file("s/books/chill.open.page")
+    expect run_command("receive s dock P1 --returned") == not_out("dock", "P1")
+  })
+}
+
+test "a pallet can come back while its dispatcher's state is from before the dispatch and a count"
+    with scenarios {
+  with_store(() => {
+    backup = saved_state("dock")
+    dock = start_station("dock")
+    _ = start_station("freezer")
+    expect run_command("count s dock --wait 1s").exit_code == 3
+    run_all(["dispatch s dock P1"])
+    stop(dock)
+    newest = saved_state("dock")
+    write_file(state_file("dock"), backup)
+    run_all(["receive s freezer P1 --returned"])
+
+    write_file(state_file("dock"), newest)
+    restart_all()
+    expect_complete(run_command("report s dock-1"))
+    run_all(["count s dock"])
+  })
+}
+
+test "a return at a station that's restored from a backup doesn't change a finished report"
+    with scenarios {
+  with_store(() => {
+    backup = saved_state("dock")
+    _ = start_all()
+    counted = run_command("count s chill")
+    run_all(["dispatch s freezer P4"])
+    kill()
+
+    // Only chill's state would show that the dock is behind.
+    write_file(state_file("dock"), backup)
+    saved = saved_state("chill")
+    write_file(state_file("chill"), "")
+    _ = start_station("dock")
+    write_file(state_file("chill"), saved)
+
+    expect run_command("receive s dock P4 --returned") == failure(
+      "station dock refused: count chill-1 exists already, so this station's state is out of date"
+    )
+    expect run_command("report s chill-1").stdout == counted.stdout
+  })
+}

@@ -242,6 +242,8 @@ pub fn Station.counts_before_dispatch(self, at: Size) -> List<CountId> {
   })
 }
 
+pub fn Station.booked(self) -> Totals { @brought_forward.plus(@bookings) }
+
 pub fn Station.open_page(self) -> Page {
   Page { station: @name, number: @full_pages + 1, bookings: @bookings }
 }
@@ -412,7 +414,7 @@ fn Station.record(edit self, count: CountId) {
 
   @recorded[count.starter] = count.number
   @outbox.push(:stock_sheet(@stock_sheet(count)))
-  @booked_at_record[count.starter] = @brought_forward.plus(@bookings)
+  @booked_at_record[count.starter] = @booked()
   for to, edit last in @sent {
     last += 1
     marker = Letter { route: Route { from: @name, to }, number: last, body: :marker(count) }

@@ -217,6 +217,20 @@ pub fn Store.read_bookings(self, last: Page, outbox: [Paper] = []) -> Bookings {
   all
 }
 
+// The counts that a station has recorded for and its state doesn't have, as that's an old backup.
+pub fn Store.forgotten_counts(self, state: Station) -> List<CountId> {
+  var counts = List<CountId>()
+  for starter in @plan.stations {
+    var count = state.next_count(starter)
+    while @top.exists("{count_folder(count)}/{stock_file(state.name)}") {
+      counts.push(count)
+      count.number += 1
+    }
+  }
+
+  counts
+}
+
 pub fn Store.has_all_sheets(self, count: CountId) -> Bool {
   files = Set.of(@top.list_names(count_folder(count)))
   @plan.stations.all(name => files.has(stock_file(name)))
