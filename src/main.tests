@@ -2234,3 +2234,96 @@ test "a return at a station that's restored from a backup doesn't change a finis
     expect run_command("report s chill-1").stdout == counted.stdout
   })
 }
+
+const older_bookings = `{"received":["N1"],"dispatched":["P1"]}`
+const no_bookings = `{"received":[],"dispatched":[]}`
+
+// As the version before returns left it. The dock has received N1, dispatched P1 and been counted.
+fn with_older_bookings(scene: fn()) {
+  with_plan(() => {
+    write_file("s/plan.txt", pair)
+    write_file(
+      "s/books/dock.open.page",
+      `{"station":"dock","number":1,"bookings":` + older_bookings + "}",
+    )
+
+    state = `{"name":"NAME","stock":STOCK,"sent":{"OTHER":1},"received":{"OTHER":1},`
+      + `"open_sheets":[],"outbox":[],"recorded":{"dock":1},"full_pages":0,`
+      + `"brought_forward":{"received":0,"dispatched":0},"bookings":BOOKINGS,`
+      + `"booked_at_record":{"dock":{"received":TOTAL,"dispatched":TOTAL}}}`
+    record = `{"count":"dock-1","station":"NAME","pallets":STOCK,"sent":{"OTHER":0},`
+      + `"received":{"OTHER":0},"full_pages":0,"bookings":BOOKINGS,`
+      + `"booked_before":{"received":0,"dispatched":0}}`
+    route = `{"count":"dock-1","route":{"from":"NAME","to":"OTHER"},"transfers":[]}`
+    for (name, other, stock, bookings, total) in [
+      ("dock", "chill", `["P2","N1"]`, older_bookings, "1"),
+      ("chill", "dock", `["P3"]`, no_bookings, "0"),
+    ] {
+      for (file, form) in [
+        (state_file(name), copy state),
+        ("s/counts/dock-1/{name}.stock", copy record),
+        ("s/counts/dock-1/{name}.{other}.route", copy route),
+      ] {
+        named = form.replace("NAME", name).replace("OTHER", other).replace("STOCK", stock)
+        write_file(file, named.replace("BOOKINGS", bookings).replace("TOTAL", total))
+      }
+
+      for folder in ["inbox", "replies"] { write_file("s/stations/{name}/{folder}/keep", "") }
+    }
+
+    scene()
+  })
+}
+
+const older_booked_report = """
+  Count dock-1: COMPLETE
+  Pallets: 3 at rest, 0 in transit, 0 not found
+  Books: 3 at set-up + 1 received - 1 dispatched = 3
+
+  At rest:
+    dock (2): N1 P2
+    chill (1): P3
+
+  In transit: none
+
+  Received since set-up:
+    dock (1): N1
+
+  Dispatched since set-up:
+    dock (1): P1
+
+  Never answered: none
+
+  """
+
+test "a store from before returns reports as it did, and its dispatched pallets can come back"
+    with scenarios {
+  with_older_bookings(() => {
+    expect run_command("status s").stdout == "dock, stopped (2): N1 P2\nchill, stopped (1): P3\n"
+    _ = start_station("chill")
+    run_all(["receive s chill P1 --returned"])
+    expect run_command("report s dock-1") == CommandResult { stdout: older_booked_report }
+
+    _ = start_station("dock")
+    counted = run_command("count s dock")
+    expect counted.exit_code == 0
+    expect counted.stdout.contains("\nReceived since dock-1:\n  chill (1): P1\n\nNever answered")
+  })
+}
+
+test "a label that's received twice on a record from before returns is still a discrepancy"
+    with scenarios {
+  with_older_bookings(() => {
+    file = "s/counts/dock-1/dock.stock"
+    sheet = read_file(file) else panic("it was written")
+    write_file(file, sheet.replace(`["N1"]`, `["N1","N1"]`))
+    edited = older_booked_report
+      .replace("COMPLETE", "INCONSISTENT")
+      .replace("1 received - 1 dispatched = 3", "2 received - 1 dispatched = 4")
+      .replace("(1): N1", "(2): N1 N1")
+    expect run_command("report s dock-1") == CommandResult {
+      exit_code: 4,
+      stdout: "{edited}\nDiscrepancies:\n  received under a label that was already used: N1\n",
+    }
+  })
+}
