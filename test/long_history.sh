@@ -28,3 +28,10 @@ done
 "$PROGRAM" count store dock --wait 1m > report
 grep -qx 'Books: 1 at set-up + 300001 received - 300000 dispatched = 2' report
 [ "$(cat store/stations/*/state.json store/counts/*/* | wc -c)" -lt 10000 ]
+
+# The oldest and the newest can come back, at a station that didn't dispatch them, but only once.
+"$PROGRAM" receive store dock $(seq -f 'L%06g' 0 9999) L299999 --returned --wait 1m
+if "$PROGRAM" receive store chill L010000 L000000 --returned --wait 1m 2> refusal; then exit 1; fi
+grep -q "pallet L000000 hasn't been dispatched, or has come back already" refusal
+"$PROGRAM" count store dock --wait 1m > report
+grep -qx 'Books: 1 at set-up + 310002 received - 300000 dispatched = 10003' report

@@ -1,0 +1,82 @@
+#!/bin/sh
+# Real stations all try to take back and dispatch the same pallets, while counts run and one station
+# is frozen and killed.
+set -eu
+
+dock='' chill='' freezer=''
+trap 'kill -KILL $dock $chill $freezer 2> /dev/null || true; wait' EXIT
+
+# Starts a station, and keeps its process id in the variable of the same name.
+start() {
+  "$PROGRAM" station store "$1" --forklift 50ms 2>> stations.log &
+  eval "$1=$!"
+}
+
+# Notes the label and the exit code of each booking. One whose station is killed waits to the end.
+book() {
+  kind=$1 name=$2 label=$3 code=0
+  shift 3
+  "$PROGRAM" "$kind" store "$name" "$label" --wait 2s "$@" >> commands.log 2>&1 || code=$?
+  echo "$label $code" >> "$kind.codes"
+}
+
+lorry() {
+  for _ in $(seq 40); do
+    for pallet in P1 P2 P3; do book dispatch "$1" $pallet; done
+    for pallet in P1 P2 P3; do book receive "$1" $pallet --returned; done
+  done
+}
+
+# How often a label is under those of the last report's headings that match.
+times_under() { awk -v RS= "/^($1)/" last.report | grep -o "$2" | wc -l; }
+
+cat > plan << END
+station dock P1 P2
+station chill P3
+station freezer
+route dock freezer
+route freezer chill
+route chill dock
+END
+"$PROGRAM" init store plan
+lorries=''
+for name in dock chill freezer; do
+  start $name
+  lorry $name &
+  lorries="$lorries $!"
+done
+
+# While the freezer is frozen, only a lorry can tell chill of the dock's count.
+for round in $(seq 10); do
+  kill -STOP "$freezer"
+  code=0
+  "$PROGRAM" count store dock --wait 200ms > frozen.report || code=$?
+  case $code in 3) ;; 1 | 5) echo 'The dock was too busy to start the count.' ;; *) exit 1 ;; esac
+  kill -KILL "$freezer"
+  wait "$freezer" || true
+  start freezer
+  "$PROGRAM" count store dock --wait 1m > $round.report
+done
+for each in $lorries; do wait "$each"; done
+
+# Chill's first count has every booking since set-up.
+"$PROGRAM" count store chill --wait 1m > last.report
+for count in $(ls store/counts); do "$PROGRAM" report store "$count" > /dev/null; done
+if grep -v ' [015]$' receive.codes dispatch.codes; then exit 1; fi
+grep -q ' 0$' receive.codes
+
+# Each confirmed booking is there once, and any other was one whose command couldn't tell.
+check_booked() {
+  [ "$3" -ge "$(grep -c "^$2 0" "$1.codes")" ]
+  [ "$3" -le "$(grep -c "^$2 [05]" "$1.codes")" ]
+}
+
+for pallet in P1 P2 P3; do
+  back=$(times_under Received $pallet)
+  went=$(times_under Dispatched $pallet)
+  listed=$(times_under 'At rest|In transit' $pallet)
+  check_booked receive $pallet "$back"
+  check_booked dispatch $pallet "$went"
+  [ "$listed" -le 1 ]
+  [ $((1 + back - went)) = "$listed" ]
+done
