@@ -165,6 +165,8 @@ fn check_unused_at(station: Station, bookings: Bookings, pallets: Set<Pallet>) {
 }
 
 fn check_out(store: Store, station: Station, pallets: Set<Pallet>) -> List<CountId> {
+  claim if succeeds { first_not_out(load: pallets) returned none }
+
   var history = Bookings {}, counts = List<CountId>()
   read_each(store, station, (state, bookings) => {
     history.append(bookings.only(pallets))

@@ -488,14 +488,14 @@ fn miscounted(plan: Plan, books: Books, tally: Map<Pallet, Int>) -> List<Discrep
 fn misbooked(plan: Plan, books: Books) -> List<Discrepancy> {
   claim result.is_empty()
     == ((every pallet, times in books.received { times == 1 and not plan.starts_at.has(pallet) })
-      and (every pallet, _ in books.gone { times_out(books, pallet) <= 1 })
+      and (every pallet, times in books.gone { times <= 1 or times_out(books, pallet) <= 1 })
       and (every pallet, times in books.back_on_record {
         not books.is_whole or times <= (books.dispatched.get(pallet) else 0)
       })
       and every pallet in books.gone_on_record { not is_from_nowhere(plan, books, pallet) })
 
   reused = books.received.filter((pallet, times) => times != 1 or plan.starts_at.has(pallet))
-  repeated = books.gone.filter((pallet, _) => times_out(books, pallet) > 1)
+  repeated = books.gone.filter((pallet, times) => times > 1 and times_out(books, pallet) > 1)
 
   // The stations that haven't answered are read one after another as they work, so what one of
   // them dispatched may have come in at another just after that was read.

@@ -212,11 +212,13 @@ pub fn Station.book_back(edit self, pallets: Set<Pallet>, counts: [CountId]) {
       and @bookings.dispatched == old @bookings.dispatched
   }
 
-  // It has recorded for each of those counts, and no record that it made has the load on it.
+  // It has recorded for each of those counts and no later one, and the load is on none of the
+  // records that it made.
   claim if succeeds {
     every count in counts { counts_recorded(self, count.starter) >= count.number }
   }
 
+  claim has_recorded_no_more(old self, self, counts)
   claim are_new_records_as_it_was(old self, self)
   claim @name == old @name and @full_pages == old @full_pages
   claim identical(@received, old @received)
@@ -226,7 +228,13 @@ pub fn Station.book_back(edit self, pallets: Set<Pallet>, counts: [CountId]) {
   }
 
   for count in counts {
-    while not @has_recorded(count) { @record(@next_count(count.starter)) }
+    invariant has_recorded_no_more(old self, self, counts)
+
+    while not @has_recorded(count) {
+      invariant has_recorded_no_more(old self, self, counts)
+
+      @record(@next_count(count.starter))
+    }
   }
 
   @stock.add_all(pallets)
@@ -452,6 +460,15 @@ pub spec fn is_emptied(earlier: Station, later: Station) -> Bool {
 
 spec fn has_same_bookings(earlier: Station, later: Station) -> Bool {
   later.full_pages == earlier.full_pages and identical(later.bookings, earlier.bookings)
+}
+
+// Whether each record that it has made since is for one of these counts, or one before it.
+spec fn has_recorded_no_more(earlier: Station, later: Station, counts: [CountId]) -> Bool {
+  every starter: StationName {
+    latest = counts_recorded(later, starter)
+    latest == counts_recorded(earlier, starter)
+      or any count in counts { count.starter == starter and latest <= count.number }
+  }
 }
 
 // Whether the outbox has only grown, and each record that was added shows the station as it was.

@@ -331,6 +331,11 @@ fn Worker.book_in(edit self, pallets: Load) {
 }
 
 fn Worker.book_back(edit self, pallets: Load) {
+  // The station records for the counts that the check found.
+  claim before Station.book_back(_, _, counts) {
+    any labels.hold_if_out(_, _, _) returned found { counts == found.1 }
+  }
+
   @has_met_receipt = true
   (hold, counts) = labels.hold_if_out(@store, @station, pallets)
   @hold = hold
