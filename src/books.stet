@@ -12,8 +12,8 @@ pub type Books {
   pub readonly received: Map<Pallet, Int> = Map(),
   pub readonly dispatched: Map<Pallet, Int> = Map(),
   pub readonly returned: Map<Pallet, Int> = Map(),
-  // The dispatches that certainly belong to the count.
-  pub readonly gone: Map<Pallet, Int> = Map(),
+  // The dispatches that may have come after their station's record.
+  pub readonly in_doubt: Map<Pallet, Int> = Map(),
   // The dispatches and the returns that are on a record.
   pub readonly gone_on_record: Set<Pallet> = Set(),
   pub readonly back_on_record: Map<Pallet, Int> = Map(),
@@ -35,7 +35,7 @@ pub fn Books.of(stations: [StationName], sheets: Sheets) -> Books {
   }
 
   claim every pallet: Pallet {
-    (result.gone.get(pallet) else 0) == times_gone(stations, sheets, pallet)
+    (result.in_doubt.get(pallet) else 0) == times_in_doubt(stations, sheets, pallet)
   }
 
   claim every pallet: Pallet {
@@ -53,12 +53,11 @@ pub fn Books.of(stations: [StationName], sheets: Sheets) -> Books {
   for name in stations {
     if sheets.stock.get(name) is some(record) {
       books.add(record.bookings)
-      tally(edit books.gone, record.bookings.dispatched)
       books.gone_on_record.extend(record.bookings.dispatched)
       tally(edit books.back_on_record, record.bookings.returned)
     } else if sheets.so_far.get(name) is some(found) {
       books.add(found.bookings)
-      if not found.has_recorded { tally(edit books.gone, found.bookings.dispatched) }
+      if found.has_recorded { tally(edit books.in_doubt, found.bookings.dispatched) }
     } else {
       books.is_whole = false
     }
@@ -127,12 +126,12 @@ pub spec fn times_returned(stations: [StationName], sheets: Sheets, pallet: Pall
   stations.sum(name => times_in(bookings_of(sheets, name).returned, pallet))
 }
 
-// How often it was dispatched by a station that has answered, or by one that has yet to record.
-pub spec fn times_gone(stations: [StationName], sheets: Sheets, pallet: Pallet) -> Int {
+// How often it was dispatched by a station that has recorded, but whose sheet isn't in.
+pub spec fn times_in_doubt(stations: [StationName], sheets: Sheets, pallet: Pallet) -> Int {
   stations.sum(name => {
-    is_certain =
-      sheets.stock.has(name) or (sheets.so_far.get(name) is some(found) and not found.has_recorded)
-    if is_certain { times_in(bookings_of(sheets, name).dispatched, pallet) } else { 0 }
+    is_in_doubt =
+      not sheets.stock.has(name) and sheets.so_far.get(name) is some(found) and found.has_recorded
+    if is_in_doubt { times_in(bookings_of(sheets, name).dispatched, pallet) } else { 0 }
   })
 }
 

@@ -2,7 +2,7 @@
 // station: the sheets are checked against each other and against the count's books.
 import ./books {
   Books, SoFar, are_all_known, is_gone_on_record, times_back_on_record, times_dispatched,
-  times_gone, times_received, times_returned,
+  times_in_doubt, times_received, times_returned,
 }
 import ./names { CountId, Pallet, Route, StationName }
 import ./papers { RouteSheet, StockSheet, Transfer }
@@ -178,7 +178,7 @@ pub fn Report.of(plan: Plan, count: CountId, sheets: Sheets) -> Report {
   prove if never_answered.is_empty() {
     are_all_known(plan.stations.keys(), counted) and every pallet: Pallet {
       went = times_dispatched(plan.stations.keys(), counted, pallet)
-      times_gone(plan.stations.keys(), counted, pallet) == went
+      times_in_doubt(plan.stations.keys(), counted, pallet) == 0
         and is_gone_on_record(plan.stations.keys(), counted, pallet) == (went > 0)
         and times_back_on_record(plan.stations.keys(), counted, pallet)
           == times_returned(plan.stations.keys(), counted, pallet)
@@ -249,9 +249,9 @@ spec fn is_accounted_for(plan: Plan, sheets: Sheets, pallet: Pallet) -> Bool {
   listed = times_on_sheets(sheets, pallet)
   came = times_entered(plan, sheets, pallet)
   is_on_record = listed > 0 or is_gone_on_record(stations, sheets, pallet)
+  gone = times_dispatched(stations, sheets, pallet) - times_in_doubt(stations, sheets, pallet)
   adds_up = (if is_on_record { came > 0 })
-    and times_gone(stations, sheets, pallet) + listed
-      <= 1 + times_returned(stations, sheets, pallet)
+    and gone + listed <= 1 + times_returned(stations, sheets, pallet)
     and times_back_on_record(stations, sheets, pallet) <= times_dispatched(stations, sheets, pallet)
   listed <= 1
     and came <= 1
@@ -467,7 +467,8 @@ fn is_from_nowhere(plan: Plan, books: Books, pallet: Pallet) -> Bool {
 // may have taken anything back.
 fn times_out(books: Books, pallet: Pallet) -> Int {
   if not books.is_whole { return 0 }
-  (books.gone.get(pallet) else 0) - (books.returned.get(pallet) else 0)
+  gone = (books.dispatched.get(pallet) else 0) - (books.in_doubt.get(pallet) else 0)
+  gone - (books.returned.get(pallet) else 0)
 }
 
 fn miscounted(plan: Plan, books: Books, tally: Map<Pallet, Int>) -> List<Discrepancy> {
@@ -488,14 +489,14 @@ fn miscounted(plan: Plan, books: Books, tally: Map<Pallet, Int>) -> List<Discrep
 fn misbooked(plan: Plan, books: Books) -> List<Discrepancy> {
   claim result.is_empty()
     == ((every pallet, times in books.received { times == 1 and not plan.starts_at.has(pallet) })
-      and (every pallet, times in books.gone { times <= 1 or times_out(books, pallet) <= 1 })
+      and (every pallet, times in books.dispatched { times <= 1 or times_out(books, pallet) <= 1 })
       and (every pallet, times in books.back_on_record {
         not books.is_whole or times <= (books.dispatched.get(pallet) else 0)
       })
       and every pallet in books.gone_on_record { not is_from_nowhere(plan, books, pallet) })
 
   reused = books.received.filter((pallet, times) => times != 1 or plan.starts_at.has(pallet))
-  repeated = books.gone.filter((pallet, times) => times > 1 and times_out(books, pallet) > 1)
+  repeated = books.dispatched.filter((pallet, times) => times > 1 and times_out(books, pallet) > 1)
 
   // The stations that haven't answered are read one after another as they work, so what one of
   // them dispatched may have come in at another just after that was read.
