@@ -36,7 +36,7 @@ Never answered: none
 | `init STORE PLAN` | Makes the folder STORE from a floor plan, or fills it if it's an empty folder of yours. |
 | `station STORE NAME [--forklift TIME]` | Runs a station until it's stopped. A forklift sends a random pallet that often. |
 | `move STORE FROM TO PALLET... [--wait TIME]` | Has FROM send those pallets in one transfer. |
-| `receive STORE STATION PALLET... [--wait TIME]` | Has STATION take those new pallets into the store. |
+| `receive STORE STATION PALLET... [--returned] [--wait TIME]` | Has STATION take those new pallets into the store, or with `--returned` take back ones that were dispatched. |
 | `dispatch STORE STATION PALLET... [--wait TIME]` | Has STATION take those pallets, which it holds, out of the store. |
 | `count STORE STATION [--wait TIME]` | Has STATION start a count, waits for the answers and prints the report. |
 | `report STORE COUNT` | Prints a count's report as it now stands. STORE/counts has a folder for each count. |
@@ -59,7 +59,7 @@ An order to move, receive, dispatch or count is carried out only if its command 
 ## Goods in and out
 A receipt or a dispatch takes its whole load or none of it, and a refusal names a label at fault. A label that's given twice is refused at once, and so is receiving one that begins with `#`.
 
-A label is used once. `receive` refuses one that's in the plan or has ever been received, even if that pallet has been dispatched. It doesn't matter whether the other stations are busy or stopped. A station that can't be sure that a label is new refuses and says why. That happens if another station's state or a page of bookings can't be read, or if another station is frozen as it receives the same label. A receipt that isn't booked uses up no label.
+A label is used for one pallet. Without `--returned`, `receive` refuses one that's in the plan or has ever been received, even if that pallet has been dispatched. It doesn't matter whether the other stations are busy or stopped. A station that can't be sure that a label is new refuses and says why. That happens if another station's state or a page of bookings can't be read, or if another station is frozen as it receives the same label. A receipt that isn't booked uses up no label.
 
 A booking belongs to a count if it came before its station's record. The count's books are the plan's pallets, plus those received, less those dispatched, and the report is checked against them:
 
@@ -87,6 +87,15 @@ The Books line has the totals since set-up. It's there once every station has an
 
 A store from an earlier version can use both commands, once its stations have been restarted with this one. After a booking, don't go back to an earlier version, which knows nothing of them.
 
+## Returns
+`receive STORE STATION PALLET... --returned` takes dispatched pallets back under their own labels. Any station can do it, even if the one that dispatched them is stopped. Each pallet has to be out: dispatched, and not taken back since. Otherwise the whole load is refused, and those of it that are out can still come back. Once back, a pallet can be moved, dispatched and returned again. In every other way a return is a receipt.
+
+A return counts as received, in the Books line and under "Received since". A pallet that a station has booked the same way twice is named twice on its line, and counted twice.
+
+A lorry can be quicker than a count's markers. If a pallet was dispatched after that station's record, the station that takes it back records first, without waiting for a marker, and the return belongs to a later count. So the count has the pallet once, as it was before it left.
+
+Pallets that an earlier version dispatched can come back. Restart the stations with this version first, since an earlier one leaves a return's order untaken. After a return, don't go back to an earlier version, which would drop it from the books.
+
 ## The plan
 A plan is a UTF-8 text file. Its lines end with LF or CR LF, its words are separated by spaces or tabs, and blank lines are skipped.
 
@@ -113,14 +122,14 @@ A station refuses to start if a station that it sends to has taken from it, or h
 
 - A backup that's behind only in what it received does start. It waits for letters that it has already taken and removed, so that route is held up, and their pallets are missing until those letters or a newer state are put back.
 - A neighbor's unreadable state, or a stray or unreadable file in an inbox, doesn't stop a station. So a backup also starts if those were the only sign that it's behind.
-- Restoring an old state.json doesn't undo a booking. STORE/books has each station's bookings apart from its state, and a station whose state is from before one of its receipts or dispatches refuses to start in the same way, until a newer state is put back. Meanwhile its labels stay used, the other stations go on receiving, and finished reports stay as they were.
-- If STORE/books is restored along with the state, as with a backup of the whole store, the bookings since that backup are forgotten. The pallets received since are gone, their labels can be received again, and those dispatched are back in stock. Book them again. The same happens if the station's books/NAME.open.page is missing or can't be read, and nothing else shows that its state is behind.
+- Restoring an old state.json doesn't undo a booking. STORE/books has each station's bookings apart from its state, and a station whose state is from before one of its receipts, dispatches or returns refuses to start in the same way, until a newer state is put back. Meanwhile its labels stay used, the other stations go on receiving and taking back what it dispatched, and finished reports stay as they were.
+- If STORE/books is restored along with the state, as with a backup of the whole store, the bookings since that backup are forgotten. The pallets received since are gone, their labels can be received again, those dispatched are back in stock, and those returned are out. Book them again. The same happens if the station's books/NAME.open.page is missing or can't be read, and nothing else shows that its state is behind.
 - Keep STORE/books. Each numbered page there is the only record of 1,000 or more labels. While one can't be read, every receipt is refused, and a count whose records include it has no report. An open.page is only a copy. A damaged one stops receipts at the other stations until it's removed, or its own station books something.
 - There are no checksums, and no copies are kept of transfers or markers. Damage that leaves a file well formed isn't noticed when it's read: a changed label makes later counts INCONSISTENT, one that's changed on a page can also be received again, and a changed marker can hold up its route for good. A lost file can only be put back from your own backup.
 
 ## How sure it is
 **Checked on every report,** by code that's proved to let nothing else through:
-- A complete count lists each pallet on its books exactly once, and no other, and by those books no label has come into the store twice.
+- A complete count lists each pallet on its books exactly once, and no other, and by those books no label has come into the store twice as new, or come back more often than it was dispatched.
 - A transfer is listed as in transit only if, by the numbers in the two stations' records, it was sent before its sender's record and received after its receiver's.
 - A count is complete only if every station and every route has answered that very count, and incomplete only while one hasn't. The stations named as never answering are exactly those with no record.
 
@@ -129,9 +138,10 @@ A station refuses to start if a station that it sends to has taken from it, or h
 - The pallets not found are exactly those on its books that it doesn't list. The routes not yet counted are exactly those with no sheet for that count.
 - It's INCONSISTENT just if one of these is so. Otherwise it's COMPLETE if every sheet is in, and INCOMPLETE if not. The exit code that's chosen for it is that verdict's.
   - A transfer doesn't fall between its stations' records.
-  - A pallet is listed twice, dispatched twice, or received when it's in the plan or was received already.
-  - A listed pallet was dispatched by a station that has answered, or by one that has yet to record.
+  - A pallet is listed twice, or received as new when it's in the plan or was received already.
   - Every station's bookings could be read, and a pallet that's listed, or is dispatched on a record, was neither in the plan nor received.
+  - Every station's bookings could be read, and a pallet has more dispatches than returns though it's listed, or at least two more. That leaves out the dispatches of a station that has recorded but whose sheet isn't in.
+  - Every station's bookings could be read, and a pallet has more returns on the records than it has dispatches.
   - Every sheet is in, and a pallet on the books is missing.
 
 Finding and reading the sheets and the bookings, printing the report with its Books line and what was booked since the previous count, and exiting with that code are only tested.
@@ -142,6 +152,7 @@ Finding and reading the sheets and the bookings, printing the report with its Bo
 - A booking adds just its own pallets to the open page of bookings, whatever counts are under way. Bookings leave that page only as the next full one.
 - It takes only the next number on a route. No count makes it refuse to send or take a transfer, and each count that's waiting on the route notes the transfer.
 - It records when it starts a count or takes the first marker of a station's next count, and never twice for one count. The record shows its stock, its open page, how many full ones it has and its routes' numbers at that instant, and the next thing on each of its routes out is a marker.
+- A return makes it record first for the counts that it's given and their starters' earlier ones, and for no others. The returned pallets are on none of those records. Finding which counts those have to be is only tested.
 - A marker hands in the sheet for its own route and count, with all that was noted on it, and leaves the other sheets open and unchanged. One that's next on its route is refused only if it neither begins a record nor has an open sheet.
 
 **Proved of the order of a station's writes,** within one run of its process:
@@ -149,14 +160,16 @@ Finding and reading the sheets and the bookings, printing the report with its Bo
 - It posts only the letters, sheets and pages that are in the state that it last saved. It posts them all after each save, and doesn't save again if a post has failed.
 - It reads an order before it takes it, and begins one only if its latest test of a command's lock was for that order, and found it held.
 - It books pallets in only if its latest check of labels was of those, and passed. A check puts its own hold on the labels in place, then looks for the others' holds, and reads the bookings last. The station has a hold when it saves a receipt.
+- The same goes for a return. Its check passes only if each pallet has just one more dispatch than returns, in the bookings that it has gathered. Gathering them is only tested.
 - It replies to orders and removes letters only while it has no unsaved change, and removes only letters whose numbers it has taken.
 - Its saves and posts, and the rename by which an order is taken or withdrawn, are made with the calls that sync to disk.
 
 The files' names and contents, that every letter, sheet and page stays in the outbox until it's saved, and that this order is enough for the next run to recover, are only tested.
 
 **Only tested:**
-- That those steps, across all the stations, bring every count to COMPLETE, and that the records' numbers match the real order of events. Overlapping counts on random floors, with goods coming and going, are compared with an observer who sees everything, and each printed report is read back.
+- That those steps, across all the stations, bring every count to COMPLETE, and that the records' numbers match the real order of events. Overlapping counts on random floors, with goods coming, going and coming back, are compared with an observer who sees everything, and each printed report is read back.
 - That no label is accepted twice, and that a receipt that isn't booked uses up none. Simulated stations race for a label as the disk fails and the power goes, and real ones race as one is frozen and killed.
+- That a pallet comes back only once for each dispatch, that a refused return leaves its pallets out, and that a power cut doesn't keep a return and lose its dispatch. Simulated stations race and fail in the same ways, and real ones race as one is frozen and killed.
 - That no pallet, confirmed booking or count is lost to a kill, a power cut or a failing disk. All three are simulated, on a pair of stations, on a ring and on a floor where a station has two routes in. The longer simulations try a sample of the possible faults. Real stations are killed and frozen.
 - That the check against its neighbors stops a station just if it has sent something since its backup, on random histories, and never after a kill or a power cut.
 - That a state from before a booking doesn't start, and its labels stay used.
@@ -169,6 +182,6 @@ The files' names and contents, that every letter, sheet and page stays in the ou
 
 A count of a million pallets at 4 stations took 1.4 s, and one of 200 stations, or of 2,450 routes, 0.6 s. Expect longer on a disk whose syncs are slow. A station saves its whole stock with each batch of changes.
 
-After 300,000 pallets had come and gone at 2 stations, a receipt took about 0.08 s, a move 0.03 s and a count 0.5 s. In the new store they took 0.03 s, 0.03 s and 0.06 s. A receipt and a report read all past bookings, so they slow down in step with them, and a move or a dispatch doesn't. A receipt also reads every station's state, and took 0.7 s with a million pallets in stock.
+After 300,000 pallets had come and gone at 2 stations, a receipt took about 0.08 s, a move 0.03 s and a count 0.5 s. In the new store they took 0.03 s, 0.03 s and 0.06 s. A receipt and a report read all past bookings, so they slow down in step with them, and a move or a dispatch doesn't. A receipt also reads every station's state, and took 0.7 s with a million pallets in stock. A return takes about as long as a receipt.
 
-In src/, station.stet has the algorithm, report.stet the verdict, books.stet what it's checked against, labels.stet how a label is used only once, worker.stet the order of writes that survives a crash, store.stet the folder's layout, and setup.stet how it's first made.
+In src/, station.stet has the algorithm, report.stet the verdict, books.stet what it's checked against, labels.stet how a label is used only once and a pallet comes back only when it's out, worker.stet the order of writes that survives a crash, store.stet the folder's layout, and setup.stet how it's first made.
