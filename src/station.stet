@@ -228,13 +228,7 @@ pub fn Station.book_back(edit self, pallets: Set<Pallet>, counts: [CountId]) {
   }
 
   for count in counts {
-    invariant has_recorded_no_more(old self, self, counts)
-
-    while not @has_recorded(count) {
-      invariant has_recorded_no_more(old self, self, counts)
-
-      @record(@next_count(count.starter))
-    }
+    while not @has_recorded(count) { @record(@next_count(count.starter)) }
   }
 
   @stock.add_all(pallets)
