@@ -128,21 +128,25 @@ A station refuses to start if a station that it sends to has taken from it, or h
 - There are no checksums, and no copies are kept of transfers or markers. Damage that leaves a file well formed isn't noticed when it's read: a changed label makes later counts INCONSISTENT, one that's changed on a page can also be received again, and a changed marker can hold up its route for good. A lost file can only be put back from your own backup.
 
 ## How sure it is
-**Checked on every report,** by code that's proved to let nothing else through:
-- A complete count lists each pallet on its books exactly once, and no other, and by those books no label has come into the store twice as new, or come back more often than it was dispatched.
-- A transfer is listed as in transit only if, by the numbers in the two stations' records, it was sent before its sender's record and received after its receiver's.
-- A count is complete only if every station and every route has answered that very count, and incomplete only while one hasn't. The stations named as never answering are exactly those with no record.
+A station's *record* is what it held and had booked at one instant of a count. It hands that in as a *sheet*, a file in the count's folder, and later adds a sheet for each route in, with the transfers that were on their way. Its *outbox* has the sheets, pages of bookings and *letters* (transfers and markers) that it has yet to post.
 
-**Proved of a report,** for whatever sheets (the files in a count's folder) and bookings it's given:
+**Checked on every report,** by code that's proved to let nothing else through:
+- A complete count lists each pallet on its books exactly once, and no other. By those books, no label was received twice as new, or came back more often than it was dispatched.
+- A transfer is listed as in transit only if, by the numbers in the two stations' records, it was sent before its sender's record and received after its receiver's.
+- A count is complete only if every station and every route has answered that very count, and incomplete only while one hasn't. The stations named as never answering are exactly those whose sheet isn't in.
+
+**Proved of a report,** for whatever sheets and bookings it's given:
 - It lists all that the stations recorded, and each transfer on a route's sheet that falls between the two records, and nothing else.
 - The pallets not found are exactly those on its books that it doesn't list. The routes not yet counted are exactly those with no sheet for that count.
-- It's INCONSISTENT just if one of these is so. Otherwise it's COMPLETE if every sheet is in, and INCOMPLETE if not. The exit code that's chosen for it is that verdict's.
-  - A transfer doesn't fall between its stations' records.
+- It's INCONSISTENT just if one of these is so:
+  - A transfer doesn't fall between its two stations' records.
   - A pallet is listed twice, or received as new when it's in the plan or was received already.
-  - Every station's bookings could be read, and a pallet that's listed, or is dispatched on a record, was neither in the plan nor received.
-  - Every station's bookings could be read, and a pallet has more dispatches than returns though it's listed, or at least two more. That leaves out the dispatches of a station that has recorded but whose sheet isn't in.
-  - Every station's bookings could be read, and a pallet has more returns on the records than it has dispatches.
   - Every sheet is in, and a pallet on the books is missing.
+  - Every station's bookings could be read, and they don't add up for some pallet:
+    - It's listed, or dispatched on a record, but was neither in the plan nor received.
+    - It's listed though it's out, or was dispatched again while it was out. This leaves out the dispatches of a station that has recorded but whose sheet isn't in.
+    - The records have more returns of it than it has dispatches.
+- Otherwise it's COMPLETE if every sheet is in, and INCOMPLETE if not. The exit code that's chosen matches the verdict.
 
 Finding and reading the sheets and the bookings, printing the report with its Books line and what was booked since the previous count, and exiting with that code are only tested.
 
@@ -152,19 +156,19 @@ Finding and reading the sheets and the bookings, printing the report with its Bo
 - A booking adds just its own pallets to the open page of bookings, whatever counts are under way. Bookings leave that page only as the next full one.
 - It takes only the next number on a route. No count makes it refuse to send or take a transfer, and each count that's waiting on the route notes the transfer.
 - It records when it starts a count or takes the first marker of a station's next count, and never twice for one count. The record shows its stock, its open page, how many full ones it has and its routes' numbers at that instant, and the next thing on each of its routes out is a marker.
-- A return makes it record first for the counts that it's given and their starters' earlier ones, and for no others. The returned pallets are on none of those records. Finding which counts those have to be is only tested.
+- Before it takes pallets back, it records for any count that has them from before they left. What's proved is that it notes the counts that it's given as recorded, and no later ones, and that no record it makes then has the returned pallets. Finding those counts, and making each one's sheets and markers, are only tested.
 - A marker hands in the sheet for its own route and count, with all that was noted on it, and leaves the other sheets open and unchanged. One that's next on its route is refused only if it neither begins a record nor has an open sheet.
 
 **Proved of the order of a station's writes,** within one run of its process:
 - It saves no state but that of the station that it was started as, and none until its check against its neighbors and its bookings has passed.
 - It posts only the letters, sheets and pages that are in the state that it last saved. It posts them all after each save, and doesn't save again if a post has failed.
 - It reads an order before it takes it, and begins one only if its latest test of a command's lock was for that order, and found it held.
-- It books pallets in only if its latest check of labels was of those, and passed. A check puts its own hold on the labels in place, then looks for the others' holds, and reads the bookings last. The station has a hold when it saves a receipt.
-- The same goes for a return. Its check passes only if each pallet has just one more dispatch than returns, in the bookings that it has gathered. Gathering them is only tested.
+- It receives or takes back pallets only if its latest check was of those labels, and passed. A check first places a *hold*, a locked file that tells the other stations which labels it wants. Then it looks for their holds, and it reads the bookings last. The station still has a hold when it saves the booking.
+- A return's check passes only if each pallet has just one more dispatch than returns, in the bookings that it has gathered.
 - It replies to orders and removes letters only while it has no unsaved change, and removes only letters whose numbers it has taken.
 - Its saves and posts, and the rename by which an order is taken or withdrawn, are made with the calls that sync to disk.
 
-The files' names and contents, that every letter, sheet and page stays in the outbox until it's saved, and that this order is enough for the next run to recover, are only tested.
+What the checks find is otherwise only tested: that a hold names the right labels and keeps other stations off them, that all the bookings are gathered, and that a used label or an out-of-date state is noticed. So are the files' names and contents, that nothing leaves the outbox before it's saved, and that this order is enough for the next run to recover.
 
 **Only tested:**
 - That those steps, across all the stations, bring every count to COMPLETE, and that the records' numbers match the real order of events. Overlapping counts on random floors, with goods coming, going and coming back, are compared with an observer who sees everything, and each printed report is read back.
