@@ -2327,3 +2327,40 @@ test "a label that's received twice on a record from before returns is still a d
     }
   })
 }
+
+// Does what `mv PATH old && cp -a old PATH` would.
+fn swap_for_copy(place: Str) {
+  main_host().run_function(() => {
+    here = io.Folder.open_to_edit(".")
+    here.remove_tree("old")
+    here.rename(place, "old")
+    here.make_folders(place)
+    for entry in here.walk("old", _ => true) {
+      if entry.stat.kind == :folder {
+        here.make_folders("{place}/{entry.name}")
+      } else {
+        here.copy_file("old/{entry.name}", "{place}/{entry.name}")
+      }
+    }
+  })
+}
+
+test "a station whose folder is swapped for a copy doesn't run twice, or lose a receipt"
+    with scenarios {
+  set_time_limit(120s)
+  with_pair(() => {
+    first = start_station("dock")
+    _ = start_station("chill")
+    swap_for_copy("s/stations/dock")
+    expect run_command("status s").stdout.starts_with("dock, running")
+    expect run_command("station s dock") == failure("station dock is already running")
+
+    for number in 1..=400 {
+      expect run_command("receive s dock N{number} --wait 300ms").exit_code == 0
+    }
+
+    counted = run_command("count s dock")
+    expect counted.exit_code == 0 and first.exit_code() is none
+    expect counted.stdout.contains("\nBooks: 3 at set-up + 400 received - 0 dispatched = 403\n")
+  })
+}
