@@ -2364,3 +2364,58 @@ test "a station whose folder is swapped for a copy doesn't run twice, or lose a 
     expect counted.stdout.contains("\nBooks: 3 at set-up + 400 received - 0 dispatched = 403\n")
   })
 }
+
+// What a script does to the store while the dock is running.
+type Swap = inbox | folder | folder_for_backup | all_stations | all_but_stations | everything
+type Upset { swap: Swap, is_frozen: Bool }
+type Upsets = List<Upset> where it.size <= 3
+
+fn Swap.carry_out(self) {
+  entries = main_host().run_function(() => io.list_names("s"))
+  places: List<Text> = match self {
+    :inbox => ["stations/dock/inbox"]
+    :folder | :folder_for_backup => ["stations/dock"]
+    :all_stations => ["stations"]
+    :all_but_stations => entries.filter(name => name != "stations" and name != "plan.txt")
+    :everything => entries.filter(name => name != "plan.txt")
+  }
+
+  for place in places { swap_for_copy("s/{place}") }
+}
+
+test "whatever is swapped under a station, one process goes on as it, with every receipt" (
+  upsets: Upsets,
+) with scenarios {
+  set_time_limit(120s)
+  with_pair(() => {
+    backup = saved_state("dock")
+    var docks: List<HostProcess> = [start_station("dock")]
+    for at, upset in upsets {
+      if upset.is_frozen { docks[0].signal(:stop) }
+      upset.swap.carry_out()
+      if upset.swap == :folder_for_backup { write_file(state_file("dock"), backup) }
+      docks.push(start_command("station s dock"))
+      wait(3s)
+      if upset.is_frozen { docks[0].signal(:cont) }
+      wait(3s)
+
+      docks.retain(process => process.exit_code() is none)
+
+      // Here the second may be refused, and the first then find that it has to stop.
+      if docks.is_empty() and upset == (Upset { swap: :all_but_stations, is_frozen: true }) {
+        docks.push(start_station("dock"))
+      }
+
+      expect docks.size == 1 and run_command("status s").stdout.starts_with("dock, running")
+      expect stock_at("dock") == "{lorry(0, at)} P1 P2".trim()
+      run_all(["receive s dock {lorry(at, at + 1)}"])
+    }
+
+    _ = start_station("chill")
+    counted = run_command("count s dock")
+    expect counted.exit_code == 0
+    expect counted.stdout.contains(
+      "\nPallets: {3 + upsets.size} at rest, 0 in transit, 0 not found\n"
+    )
+  })
+}
