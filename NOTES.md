@@ -22,6 +22,7 @@ None.
 16. A pallet comes back only once for each time that it was dispatched, whatever runs at once or is killed. Any station can take it back, even if the one that dispatched it is stopped.
 17. A return that's refused changes no stock, and its pallets that are out can still come back.
 18. A return belongs to a count only if the dispatch before it does, and a power cut never keeps a return and loses that dispatch.
+19. Only one process at a time acts as a station, whatever is done to its folder.
 
 ## Other rules
 - Transfers and markers on a route share one run of numbers, so the transfers' numbers have gaps.
@@ -43,6 +44,7 @@ None.
 - If a station has recorded but its sheet isn't in the count's folder, its dispatches make no discrepancy, since they may have come after its record.
 - A transfer or marker that's missing or can't be read holds up its own route until it's put back, and the station logs that once. Anything else in an inbox is left alone, including an order that can't be read and a letter that isn't what its name says.
 - A station or a command keeps to the store that it opened, even if that's moved and another is set up in its place. The store may be reached through a link, but no link inside it is followed.
+- A station whose folder is replaced carries on in the new one within about a second, and saves its own state over the one there. It exits with 1 if it finds the folder or its inbox missing, or its file in locks/ removed or replaced.
 - When inotify has no instances or watches left, or a watch fails, a station or a command looks at its folder every 100 ms instead, until it ends.
 - A station that can't write a file, or whose state is damaged, exits with 1. It never starts over from the plan. A state that belongs to another station counts as damaged: `station` and `status` name the file and change nothing.
 - A count with a file that can't be read, or a full page of bookings that its records include, gets an error that names the file, and no report.

@@ -9,6 +9,7 @@ import ./orders { Load, NoReply, Order, Reply }
 import ./report { Report }
 import ./report_text
 import ./setup
+import ./station_lock
 import ./store { Store, count_folder }
 import ./worker
 
@@ -169,7 +170,7 @@ fn print_report(store: Store, count: CountId) -> Exit {
 
 fn status(store: Store) -> Exit {
   for name in store.plan.stations {
-    state = if store.is_running(name) { "running" } else { "stopped" }
+    state = if station_lock.is_running(store, name) { "running" } else { "stopped" }
     Console.print(report_text.pallet_line("{name}, {state}", store.load_station(name).stock.keys()))
   }
 

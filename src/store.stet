@@ -6,6 +6,7 @@
 //     stations/dock/inbox/chill.000007.transfer   the seventh letter from chill to dock
 //     stations/dock/inbox/chill.000008.marker
 //     stations/dock/replies/                      see orders.stet
+//     locks/dock.lock                             see station_lock.stet
 //     books/dock.000001.page                      the first full page of the dock's bookings
 //     books/dock.open.page                        a copy of the page that's in its state
 //     counts/chill-1/dock.stock                   the dock's record for chill's first count
@@ -34,6 +35,7 @@ Damaged is Shown {
 
 pub const plan_file = "plan.txt"
 pub const stations_folder = "stations"
+pub const locks_folder = "locks"
 
 pub fn Store.open(path: Path) -> Store {
   top = io.Folder.open_to_edit(path)
@@ -55,7 +57,8 @@ pub fn Store.check_station(self, name: StationName) {
   if not @plan.stations.has(name) { fail error.other("the plan has no station {name}") }
 }
 
-fn station_folder(name: StationName) -> Text { "{stations_folder}/{name}" }
+pub fn lock_file(name: StationName) -> Text { "{locks_folder}/{name}.lock" }
+pub fn station_folder(name: StationName) -> Text { "{stations_folder}/{name}" }
 pub fn state_file(name: StationName) -> Text { "{station_folder(name)}/state.json" }
 pub fn hold_file(name: StationName) -> Text { "{station_folder(name)}/hold.json" }
 pub fn hold_draft(name: StationName) -> Text { "{station_folder(name)}/hold.draft" }
@@ -86,20 +89,6 @@ pub fn Store.sync_station(self, name: StationName) {
   claim if succeeds { io.Folder.sync returned _ }
 
   @top.sync(station_folder(name))
-}
-
-// The kernel releases the lock however the process ends, so it's never left stale.
-pub fn Store.lock_station(self, name: StationName) -> io.Lock {
-  // The wait is for `is_running`, which holds the lock for a moment.
-  @top.subfolder(station_folder(name)).lock(2s) catch io.Error { reason: :busy, .. } {
-    fail error.other("station {name} is already running")
-  }
-}
-
-pub fn Store.is_running(self, name: StationName) -> Bool {
-  folder = @top.subfolder(station_folder(name))
-  _lock = folder.lock(0s, shared: true) catch io.Error { reason: :busy, .. } { return true }
-  false
 }
 
 // What a letter's file name says.

@@ -11,6 +11,7 @@ import ./labels { Hold }
 import ./names { CountId, Route, StationName }
 import ./orders { Load, Order, Reply, Ticket }
 import ./station { Refusal, Station, is_emptied }
+import ./station_lock { StationLock }
 import ./store { Envelope, Store, count_folder, inbox }
 
 type Worker {
@@ -48,6 +49,9 @@ pub fn run(store: Store, name: StationName, forklift_interval: Duration?) {
   // It saves nothing, and so posts nothing, until it has checked its state against its neighbors
   // and its bookings.
   claim before Store.save_station(_, _) { check_up_to_date returned _ }
+
+  // It saves nothing until it has both of its locks.
+  claim before Store.save_station(_, _) { StationLock.add_file returned _ }
 
   // It only posts what's in the outbox that it last saved, and stops if a post fails, since the
   // next save would drop that paper.
@@ -89,7 +93,9 @@ pub fn run(store: Store, name: StationName, forklift_interval: Duration?) {
   // It only saves by a commit, which posts all that it has saved.
   claim never uses files except [
     files.read,
-    Store.lock_station,
+    StationLock.acquire,
+    StationLock.add_file,
+    StationLock.renew,
     Worker.commit,
     Ticket.take_order,
     Ticket.is_awaited,
@@ -99,12 +105,15 @@ pub fn run(store: Store, name: StationName, forklift_interval: Duration?) {
     Worker.acknowledge,
   ]
 
-  _lock = store.lock_station(name)
+  var lock = StationLock.acquire(store, name)
   var watch = store.watch(inbox(name))
   forklift =
     forklift_interval.map(interval => Forklift { interval, due: Clock.monotonic() + interval })
   var worker = Worker { store, station: store.load_station(name), forklift }
-  tasks.uncanceled(forever, () => check_up_to_date(store, worker.station))
+  tasks.uncanceled(forever, () => {
+    check_up_to_date(store, worker.station)
+    lock.add_file(store)
+  })
 
   // The last run may have been killed before its save was durable, or its outbox was posted.
   worker.commit()
@@ -113,7 +122,16 @@ pub fn run(store: Store, name: StationName, forklift_interval: Duration?) {
   while not tasks.is_canceled() {
     invariant is_saved(worker.station) and worker.station.name == name
 
-    tasks.uncanceled(forever, () => worker.run_round())
+    tasks.uncanceled(forever, () => {
+      // A folder that has taken its own folder's place may have an older state.
+      if lock.renew(store) {
+        watch = store.watch(inbox(name))
+        worker.commit()
+      }
+
+      worker.run_round()
+    })
+
     watch.wait(worker.forklift.map(lift => lift.due - Clock.monotonic()) else forever)
   }
 }
