@@ -2419,3 +2419,27 @@ test "whatever is swapped under a station, one process goes on as it, with every
     )
   })
 }
+
+test "a label that a frozen station is receiving stays held when its folder is swapped"
+    with scenarios {
+  with_pair(() => {
+    _ = start_station("dock")
+    chill = start_station("chill")
+    run_all(["dispatch s dock P1"])
+    (load, label) = each(("N1", "N1"), ("P1 --returned", "P1"))
+    scenarios.set_disk_fault(:slow(500ms))
+    stuck = start_command("receive s chill {load} --wait 1h")
+    expect becomes_true(1m, () => files_in("s").has("s/stations/chill/hold.json"))
+    chill.signal(:stop)
+    scenarios.set_disk_fault(:ok)
+    swap_for_copy(each("s/stations/chill", "s/stations"))
+
+    expect run_command("receive s dock {load}").stderr
+      .ends_with("station chill is in the middle of receiving it\n")
+    chill.signal(:cont)
+    expect stuck.wait_for_exit(1m) == 0
+    wait(2s)
+    expect stock_at("dock") == "P2" and stock_at("chill") == "{label} P3"
+    run_all(["count s dock"])
+  })
+}
