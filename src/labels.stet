@@ -16,14 +16,14 @@ import ./books { first_not_out }
 import ./names { CountId, Pallet, StationName }
 import ./orders { Load }
 import ./station { Refusal, Station }
-import ./store { Store, encode, hold_draft, hold_file }
+import ./store { Store, encode, hold_files }
 
 // How long to wait for another station that holds one of the labels. A command that gives up waits
 // longer than this for the reply to an order that has been taken.
 const clash_patience = 1s
 
 // No other station can receive the labels until this is dropped.
-pub type Hold { file: io.File }
+pub type Hold { files: List<io.File> }
 
 data Held { pallets: Set<Pallet> }
 
@@ -95,7 +95,7 @@ fn hold_alone(store: Store, name: StationName, pallets: Set<Pallet>) -> Hold {
   loop {
     hold = Hold.place(store, name, pallets)
     (other, pallet) = find_clash(store, name, pallets) else return hold
-    hold.file.unlock()
+    for file in hold.files { file.unlock() }
     if Clock.monotonic() >= deadline {
       fail Refusal.unsure(pallet, "station {other} is in the middle of receiving it")
     }
@@ -104,17 +104,23 @@ fn hold_alone(store: Store, name: StationName, pallets: Set<Pallet>) -> Hold {
   }
 }
 
-// Each hold is a new file, which is locked before anyone can see it. So a station that's frozen as
-// it tests an earlier one can't get in the way.
 fn Hold.place(store: Store, name: StationName, pallets: Set<Pallet>) -> Hold {
+  contents = encode(Held { pallets })
+  Hold { files: hold_files(name).map(place => place_locked(store, place, contents)) }
+}
+
+// It's a new file each time, which is locked before anyone can see it. So a station that's frozen
+// as it tests an earlier one can't get in the way.
+fn place_locked(store: Store, place: Str, contents: Str) -> io.File {
   claim before io.Folder.rename(_, _, _) { io.File.lock(shared: false) returned _ }
 
-  store.top.remove(hold_draft(name), durable: false)
-  file = store.top.create_new(hold_draft(name), replacing: none)
+  draft = "{place.trim_suffix(".json")}.draft"
+  store.top.remove(draft, durable: false)
+  file = store.top.create_new(draft, replacing: none)
   file.lock(0s)
-  file.add(encode(Held { pallets }))
-  store.top.rename(hold_draft(name), hold_file(name), durable: false)
-  Hold { file }
+  file.add(contents)
+  store.top.rename(draft, place, durable: false)
+  file
 }
 
 fn find_clash(store: Store, name: StationName, pallets: Set<Pallet>) -> (StationName, Pallet)? {
@@ -129,9 +135,11 @@ fn find_clash(store: Store, name: StationName, pallets: Set<Pallet>) -> (Station
 }
 
 fn held_by(store: Store, name: StationName) -> Set<Pallet> {
-  file = store.top.open(hold_file(name)) catch io.Error { reason: :missing, .. } { return Set() }
-  file.lock(0s, shared: true) catch io.Error { reason: :busy, .. } {
-    return store.decode<Held>(hold_file(name), file.read_all()).pallets
+  for place in hold_files(name) {
+    file = store.top.open(place) catch io.Error { reason: :missing, .. } { continue }
+    file.lock(0s, shared: true) catch io.Error { reason: :busy, .. } {
+      return store.decode<Held>(place, file.read_all()).pallets
+    }
   }
 
   Set()

@@ -7,6 +7,7 @@
 //     stations/dock/inbox/chill.000008.marker
 //     stations/dock/replies/                      see orders.stet
 //     locks/dock.lock                             see station_lock.stet
+//     locks/dock.hold.json                        see labels.stet
 //     books/dock.000001.page                      the first full page of the dock's bookings
 //     books/dock.open.page                        a copy of the page that's in its state
 //     counts/chill-1/dock.stock                   the dock's record for chill's first count
@@ -60,10 +61,14 @@ pub fn Store.check_station(self, name: StationName) {
 pub fn lock_file(name: StationName) -> Text { "{locks_folder}/{name}.lock" }
 pub fn station_folder(name: StationName) -> Text { "{stations_folder}/{name}" }
 pub fn state_file(name: StationName) -> Text { "{station_folder(name)}/state.json" }
-pub fn hold_file(name: StationName) -> Text { "{station_folder(name)}/hold.json" }
-pub fn hold_draft(name: StationName) -> Text { "{station_folder(name)}/hold.draft" }
 pub fn inbox(name: StationName) -> Text { "{station_folder(name)}/inbox" }
 pub fn replies(name: StationName) -> Text { "{station_folder(name)}/replies" }
+
+// A hold is in two files. The first stays locked if the station's folder is replaced, and the
+// second is where earlier versions look.
+pub fn hold_files(name: StationName) -> [Text; 2] {
+  ["{locks_folder}/{name}.hold.json", "{station_folder(name)}/hold.json"]
+}
 
 pub fn Store.load_station(self, name: StationName) -> Station {
   claim if succeeds { result.name == name }
