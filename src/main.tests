@@ -2443,3 +2443,76 @@ test "a label that a frozen station is receiving stays held when its folder is s
     run_all(["count s dock"])
   })
 }
+
+fn expect_plan_refused(refused: CommandResult) {
+  expect refused.exit_code == 1 and refused.stdout == "" and refused.stderr.contains("s/plan.txt")
+}
+
+test "a plan that's cut short doesn't make a partial count complete" with scenarios {
+  with_pair(() => {
+    _ = start_station("dock")
+    write_file("s/plan.txt", "station dock P1 P2\n")
+    expect_plan_refused(run_command("count s dock --wait 1s"))
+    for name in ["dock", "chill"] { expect_plan_refused(try_station(name)) }
+
+    write_file("s/plan.txt", pair)
+    _ = start_station("chill")
+    counted = run_command("count s chill")
+    expect counted.exit_code == 0
+    expect counted.stdout.contains("\nPallets: 3 at rest, 0 in transit, 0 not found\n")
+  })
+}
+
+const bay_lines = "station bay # closed for repairs\nroute dock bay\nroute bay dock\n"
+
+// The pair and a bay, which has received N1 and N2 and been counted. They're all stopped.
+fn with_bay(scene: fn()) {
+  with_plan(() => {
+    write_file("plan", pair + bay_lines)
+    expect run_command("init s plan").exit_code == 0
+    for name in ["dock", "chill", "bay"] { _ = start_station(name) }
+    run_all(["receive s bay N1 N2", "count s dock"])
+    kill()
+    scene()
+  })
+}
+
+fn move_path(from: Str, to: Str) {
+  main_host().run_function(() => io.Folder.open_to_edit(".").rename(from, to))
+}
+
+test "a station that's taken out of the plan doesn't drop out of a report, or free its labels"
+    with scenarios {
+  with_bay(() => {
+    write_file("s/plan.txt", pair)
+    is_folder_removed = each(false, true)
+    if is_folder_removed { move_path("s/stations/bay", "bay") }
+    files = files_in("s")
+    for words in ["report s dock-1", "status s"] { expect_plan_refused(run_command(words)) }
+    for name in ["dock", "chill"] { expect_plan_refused(try_station(name)) }
+    expect run_command("receive s chill N1 --wait 1s").exit_code == 1 and files_in("s") == files
+
+    write_file("s/plan.txt", "# Night shift\n{pair}{bay_lines}# route chill bay\n")
+    if is_folder_removed { move_path("bay", "s/stations/bay") }
+    expect run_command("report s dock-1") == CommandResult {
+      stdout: """
+        Count dock-1: COMPLETE
+        Pallets: 5 at rest, 0 in transit, 0 not found
+        Books: 3 at set-up + 2 received - 0 dispatched = 5
+
+        At rest:
+          dock (2): P1 P2
+          chill (1): P3
+          bay (2): N1 N2
+
+        In transit: none
+
+        Received since set-up:
+          bay (2): N1 N2
+
+        Never answered: none
+
+        """,
+    }
+  })
+}
