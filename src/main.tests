@@ -2516,3 +2516,57 @@ test "a station that's taken out of the plan doesn't drop out of a report, or fr
     }
   })
 }
+
+type Place = Int where 0 <= it < 4
+
+// Stations s0 and on. They make a ring, but for the routes that are flipped on or off.
+type Layout { last: Place, flipped: List<(Place, Place)> }
+
+fn Layout.lines(self) -> List<Text> {
+  var lines = List.filled_by(@last + 1, at => "station s{at}")
+  for from in 0..=@last {
+    for to in 0..=@last {
+      is_on_ring = to == (from + 1) % (@last + 1)
+      if from != to and is_on_ring != @flipped.has((from, to)) { lines.push("route s{from} s{to}") }
+    }
+  }
+
+  lines
+}
+
+test "a store opens just if its plan has the stations and routes that it was set up with" (
+  set_up: Layout,
+  edited: Layout?,
+  removes_folders: Bool,
+) with scenarios {
+  set_time_limit(120s)
+  with_plan(() => {
+    write_file("plan", set_up.lines().join("\n"))
+    if run_command("init s plan").exit_code != 0 { return }  // Its routes don't lead everywhere.
+    for at in 0..=set_up.last { _ = start_station("s{at}") }
+    counted = run_command("count s s0")
+    kill()
+
+    // Its comments and the order of its routes don't matter.
+    layout = edited else set_up
+    lines = layout.lines()
+    stations = lines[..layout.last + 1]
+    routes = lines[layout.last + 1..].reversed()
+    write_file("s/plan.txt", "{stations.join(" # x\n")}\n{routes.join("\n")}")
+    for at in layout.last + 1..set_up.last + 1 {
+      if removes_folders { move_path("s/stations/s{at}", "s{at}") }
+    }
+
+    if lines == set_up.lines() {
+      expect run_command("report s s0-1") == CommandResult { stdout: counted.stdout }
+      _ = start_station("s0")
+      run_all(["status s", "receive s s0 N1"])
+    } else {
+      for words in ["report s s0-1", "status s", "count s s0"] {
+        expect_plan_refused(run_command(words))
+      }
+
+      for at in 0..4 { expect_plan_refused(try_station("s{at}")) }
+    }
+  })
+}
