@@ -23,6 +23,8 @@ None.
 17. A return that's refused changes no stock, and its pallets that are out can still come back.
 18. A return belongs to a count only if the dispatch before it does, and a power cut never keeps a return and loses that dispatch.
 19. Only one process at a time acts as a station, whatever is done to its folder.
+20. A count is never COMPLETE without every station that the store was set up with.
+21. A store whose files nobody has touched is never refused.
 
 ## Other rules
 - Transfers and markers on a route share one run of numbers, so the transfers' numbers have gaps.
@@ -49,7 +51,8 @@ None.
 - A station that can't write a file, or whose state is damaged, exits with 1. It never starts over from the plan. A state that belongs to another station counts as damaged: `station` and `status` name the file and change nothing.
 - A count with a file that can't be read, or a full page of bookings that its records include, gets an error that names the file, and no report.
 - When a station can't read a neighbor's state, list that neighbor's inbox or read its own open.page as it starts, it logs that and goes by the rest. A file that isn't the letter that its name says, or can't be read, doesn't show that a state is out of date.
-- Editing the store's plan.txt isn't supported. A station refuses to start a count under a name that has been used.
+- `move`, `receive` and `dispatch` don't check plan.txt against the store, so a station that was started before an edit still serves them. A plan that can't be parsed stops every command. Editing its pallets isn't supported.
+- A station refuses to start a count under a name that has been used.
 - An existing store keeps a label such as `#1042`, which can be dispatched but can't come back, and opens with a lone CR in its plan, though `init` refuses both.
 - `init` refuses an empty folder that belongs to another user, or a link to an empty folder, as existing already.
 - If `init` is killed while it fills an existing folder, it may leave plan.unfinished and stations/ there. That isn't a store, and the next `init` clears it.

@@ -16,7 +16,7 @@ import ./books { first_not_out }
 import ./names { CountId, Pallet, StationName }
 import ./orders { Load }
 import ./station { Refusal, Station }
-import ./store { Store, encode, hold_files }
+import ./store { Store, encode, hold_files, state_file }
 
 // How long to wait for another station that holds one of the labels. A command that gives up waits
 // longer than this for the reply to an order that has been taken.
@@ -152,6 +152,10 @@ fn read_each<E>(store: Store, own: Station, visit: fn(Station, Bookings) fails E
       visit(own, store.read_bookings(own.open_page(), own.outbox))
     } else {
       (other, bookings) = store.load_with_bookings(name)
+
+      // It may have been unreadable when this station started, and show that the plan lacks
+      // another.
+      store.check_routes(state_file(name), name, other.sent, other.received)
       visit(other, bookings)
     }
   }

@@ -6,6 +6,7 @@ import sockets
 import tasks
 import ./names { CountId, Pallet, Route, StationName }
 import ./orders { Load, NoReply, Order, Reply }
+import ./plan_check
 import ./report { Report }
 import ./report_text
 import ./setup
@@ -184,10 +185,22 @@ fn interruptible<E>(command: fn() -> Exit fails E) -> Exit {
   exit
 }
 
+// A move or a booking needn't read every state for this, as its station has done so.
+fn open_checked(top: cli.File) -> Store {
+  store = Store.open(top.path())
+  plan_check.check(store)
+  store
+}
+
 fn run(command: Command) -> Exit {
+  // No station runs, and no stock is shown, until the plan has passed its check.
+  claim before worker.run(_, _, _) { plan_check.check returned _ }
+  claim before report_text.render(_) { plan_check.check returned _ }
+  claim before status(_) { plan_check.check returned _ }
+
   match command {
     :init(top, plan_file) => init(top.path(), plan_file.path())
-    :station(top, name, options) => run_station(Store.open(top.path()), name, options)
+    :station(top, name, options) => run_station(open_checked(top), name, options)
     :move(top, from, to, pallets, patience) => interruptible(() => {
       move(Store.open(top.path()), Route { from, to }, pallets, patience.wait)
     })
@@ -197,9 +210,9 @@ fn run(command: Command) -> Exit {
       dispatch(Store.open(top.path()), name, pallets, patience.wait)
     })
     :count(top, starter, patience) =>
-      interruptible(() => { take_count(Store.open(top.path()), starter, patience.wait) })
-    :report(top, count) => print_report(Store.open(top.path()), count)
-    :status(top) => status(Store.open(top.path()))
+      interruptible(() => { take_count(open_checked(top), starter, patience.wait) })
+    :report(top, count) => print_report(open_checked(top), count)
+    :status(top) => status(open_checked(top))
   }
 }
 

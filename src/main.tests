@@ -2148,7 +2148,9 @@ test "a pallet that comes back and leaves while a report reads the silent statio
     expect run_command("count s dock --wait 1s").exit_code == 3
 
     // The report is held up after it has read chill's bookings, and before the freezer's.
-    scenarios.set_disk_fault(:stalled(state_file("hall")))
+    page = "s/books/hall.open.page"
+    write_file(page, `{"station":"hall","number":1,"bookings":{}}`)
+    scenarios.set_disk_fault(:stalled(page))
     reporting = start_command("report s dock-1")
     wait(1s)
     reporting.signal(:stop)
@@ -2568,5 +2570,55 @@ test "a store opens just if its plan has the stations and routes that it was set
 
       for at in 0..4 { expect_plan_refused(try_station("s{at}")) }
     }
+  })
+}
+
+test "a plan that's cut at any place is refused by name, unless it has lost only a comment"
+    with scenarios {
+  set_time_limit(120s)
+  with_pair(() => {
+    shown = run_command("status s")
+    size = each(0..pair.size + 4)
+    write_file("s/plan.txt", "{pair}# end"[..size])
+    status = run_command("status s")
+    if size >= pair.size - 1 { expect status == shown } else { expect_plan_refused(status) }
+  })
+}
+
+test "a plan whose pallets are edited still opens, and makes a count inconsistent" with scenarios {
+  with_pair(() => {
+    write_file("s/plan.txt", pair.replace(" P2", ""))
+    for name in ["dock", "chill"] { _ = start_station(name) }
+    counted = run_command("count s dock")
+    expect counted.exit_code == 4 and counted.stdout.ends_with("  not in the plan: P2\n")
+  })
+}
+
+// Takes the bay out of the plan, and removes all else that's named after it but its sheets.
+fn retire_bay() {
+  write_file("s/plan.txt", pair)
+  move_path("s/stations/bay", "bay")
+  move_path("s/books", "books")
+}
+
+test "a count's own records show a missing station, even if the states have been edited too"
+    with scenarios {
+  with_bay(() => {
+    retire_bay()
+    write_file(state_file("dock"), saved_state("dock").replace(`,"bay":1`, ""))
+    expect run_command("status s").exit_code == 0
+    expect_plan_refused(run_command("report s dock-1"))
+  })
+}
+
+test "a used label is refused at a station that started while nothing showed the plan's change"
+    with scenarios {
+  with_bay(() => {
+    retire_bay()
+    move_path("s/counts", "counts")
+    move_path(state_file("dock"), "state")
+    _ = start_station("chill")
+    move_path("state", state_file("dock"))
+    expect_plan_refused(run_command("receive s chill N1"))
   })
 }

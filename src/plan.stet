@@ -146,3 +146,24 @@ pub fn Plan.sources(self, name: StationName) -> List<StationName> {
 pub fn Plan.first_stock(self, name: StationName) -> List<Pallet> {
   @starts_at.filter_map((pallet, station) => if station == name { pallet } else { none })
 }
+
+// Whether the plan has this station, with just the routes that its state or its record has.
+pub fn Plan.fits(
+  self,
+  name: StationName,
+  sent: Map<StationName, Size>,
+  received: Map<StationName, Size>,
+) -> Bool {
+  claim result
+    == (@stations.has(name) and every other: StationName {
+      sent.has(other) == @routes.has(Route { from: name, to: other })
+        and received.has(other) == @routes.has(Route { from: other, to: name })
+    })
+
+  @stations.has(name) and are_keys(@destinations(name), sent) and are_keys(@sources(name), received)
+}
+
+fn are_keys(names: [StationName], numbers: Map<StationName, Size>) -> Bool {
+  listed = Set.of(names)
+  names.all(name => numbers.has(name)) and numbers.all((name, _) => listed.has(name))
+}

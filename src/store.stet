@@ -34,13 +34,25 @@ Damaged is Shown {
   fn text(self) -> LogLine { "{@file} is damaged: {@why}" }
 }
 
+pub data PlanChanged { plan: Text, shown_by: Text }
+
+PlanChanged is Shown {
+  fn text(self) -> LogLine {
+    "{@plan} doesn't have the stations and routes that the store was set up with: see {@shown_by}"
+  }
+}
+
 pub const plan_file = "plan.txt"
 pub const stations_folder = "stations"
 pub const locks_folder = "locks"
 
 pub fn Store.open(path: Path) -> Store {
   top = io.Folder.open_to_edit(path)
-  floor_plan = Plan.parse(top.read_text(plan_file), is_existing: true)
+  text = top.read_text(plan_file)
+  floor_plan = Plan.parse(text, is_existing: true) catch why {
+    fail Damaged { file: top.name_of(plan_file), why: "{why}" }
+  }
+
   Store { top, path, plan: floor_plan }
 }
 
@@ -56,6 +68,21 @@ pub fn Store.decode<T: Json + Owned>(self, file: Str, bytes: [u8]) -> T {
 
 pub fn Store.check_station(self, name: StationName) {
   if not @plan.stations.has(name) { fail error.other("the plan has no station {name}") }
+}
+
+// `file` is the station's state, or one of its records.
+pub fn Store.check_routes(
+  self,
+  file: Str,
+  name: StationName,
+  sent: Map<StationName, Size>,
+  received: Map<StationName, Size>,
+) {
+  if not @plan.fits(name, sent, received) { fail @plan_changed(file) }
+}
+
+pub fn Store.plan_changed(self, shown_by: Str) -> PlanChanged {
+  PlanChanged { plan: @top.name_of(plan_file), shown_by: @top.name_of(shown_by) }
 }
 
 pub fn lock_file(name: StationName) -> Text { "{locks_folder}/{name}.lock" }
@@ -233,6 +260,14 @@ pub fn Store.has_all_sheets(self, count: CountId) -> Bool {
 
 // A sheet never changes once it's handed in, so this needs no lock.
 pub fn Store.read_sheets(self, count: CountId) -> Sheets {
+  // No record has a route that the plan lacks. So if a station of the plan's has a neighbor, the
+  // count needs that neighbor's answer too.
+  claim if succeeds {
+    every name, sheet in result.stock {
+      if sheet.station == name { @plan.fits(name, sheet.sent, sheet.received) }
+    }
+  }
+
   folder = count_folder(count)
   files = Set.of(@top.list_names(folder)) catch io.Error { reason: :missing, .. } {
     fail error.other("there's no count {count}")
@@ -241,7 +276,13 @@ pub fn Store.read_sheets(self, count: CountId) -> Sheets {
   var sheets = Sheets {}
   for name in @plan.stations {
     file = stock_file(name)
-    if files.has(file) { sheets.stock[name] = @read_record("{folder}/{file}") }
+    if not files.has(file) { continue }
+    sheet = @read_record("{folder}/{file}")
+    if sheet.station == name {
+      @check_routes("{folder}/{file}", name, sheet.sent, sheet.received)
+    }
+
+    sheets.stock[name] = sheet
   }
 
   for route in @plan.routes {
