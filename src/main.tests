@@ -2622,3 +2622,51 @@ test "a used label is refused at a station that started while nothing showed the
     expect_plan_refused(run_command("receive s chill N1"))
   })
 }
+
+test "any one file that can be read shows that the plan lacks a station, and with none it opens"
+    with scenarios {
+  with_bay(() => {
+    signs: List<Text> = [
+      state_file("dock"),
+      state_file("bay"),
+      "s/books/bay.open.page",
+      "s/counts/dock-1/dock.stock",
+      "s/counts/dock-1/bay.stock",
+      "s/counts/dock-1/dock.bay.route",
+      "s/counts/dock-1/bay.dock.route",
+    ]
+    kept = signs.get(each(0..=signs.size))
+    for file in signs {
+      if kept != file { write_file(file, "") }
+    }
+
+    write_file("s/plan.txt", pair)
+    tried = try_station("chill")
+    if kept is some(file) {
+      expect tried == failure(
+        `"s/plan.txt" doesn't have the stations and routes that the store was set up with: `
+          + "see {file}"
+      )
+    } else {
+      expect tried.exit_code == -1
+    }
+  })
+}
+
+test "strays and unreadable states aren't taken for a change to the plan" with scenarios {
+  with_bay(() => {
+    write_file("s/stations/old/state.json", saved_state("bay"))
+    write_file("s/stations/notes.txt", "")
+    write_file("s/stations/roof/inbox/keep", "")
+    write_file("s/books/old.open.page", read_file("s/books/bay.open.page") else panic("it booked"))
+    write_file("s/counts/notes.txt", "")
+    write_file("s/stations/dock/inbox/freezer.000001.transfer", transfer_from_freezer("dock", 1))
+    for name in ["dock", "bay"] {
+      if each(false, true) { write_file(state_file(name), "") }
+    }
+
+    run_all(["report s dock-1"])
+    if each(false, true) { remove_file("s/counts/dock-1/dock.stock") }
+    expect try_station("chill").exit_code == -1
+  })
+}

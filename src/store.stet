@@ -44,6 +44,7 @@ PlanChanged is Shown {
 
 pub const plan_file = "plan.txt"
 pub const stations_folder = "stations"
+pub const counts_folder = "counts"
 pub const locks_folder = "locks"
 
 pub fn Store.open(path: Path) -> Store {
@@ -161,13 +162,13 @@ fn letter_file(letter: Letter) -> Text {
   "{letter.route.from}.{letter.number.zero_pad(6)}.{kind}"
 }
 
-pub fn count_folder(count: CountId) -> Text { "counts/{count.text()}" }
+pub fn count_folder(count: CountId) -> Text { "{counts_folder}/{count.text()}" }
 fn stock_file(name: StationName) -> Text { "{name}.stock" }
 fn route_file(route: Route) -> Text { "{route.from}.{route.to}.route" }
 
 // It has no folders inside it. If a station is killed as it makes two levels of them, a second try
 // only syncs the lower one's name.
-const books_folder = "books"
+pub const books_folder = "books"
 
 // The open page's file has no number.
 fn page_file(name: StationName, number: Int?) -> Text {
