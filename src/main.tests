@@ -2670,3 +2670,54 @@ test "strays and unreadable states aren't taken for a change to the plan" with s
     expect try_station("chill").exit_code == -1
   })
 }
+
+test "a new label with an invisible character is refused at once, with its whole load"
+    with scenarios {
+  with_pair(() => {
+    (load, code) = each(
+      ("P1\u{200b}", "U+200B"),
+      ("N1 \u{feff}P2", "U+FEFF"),
+      ("N1 N\u{ad}2\u{200b} N3\u{2060}", "U+00AD"),
+      ("\u{e0041}", "U+E0041"),
+    )
+    refused = start_command("receive s dock {load}")
+    expect refused.wait_for_exit(50ms) == 1 and refused.stdout() == ""
+    expect refused.stderr().contains(code) and refused.stderr().count("U+") == 1
+  })
+}
+
+test "init refuses a label with an invisible character, but not a comment or a byte-order mark"
+    with scenarios {
+  with_plan(() => {
+    write_file("plan", pair.replace("P3", "P3 P1\u{200b}"))
+    refused = run_command("init s plan")
+    expect refused.exit_code == 1 and refused.stdout == "" and refused.stderr.contains("U+200B")
+    expect refused.stderr.starts_with("stocktake: line 2 of the plan: ")
+    expect run_command("status s") == failure("\"s\": no such file or folder")
+
+    write_file("plan", "\u{feff}" + pair.replace("P3", "\u{e9} e\u{301} # cold\u{200b}room"))
+    expect run_command("init s plan")
+      == CommandResult { stdout: "Set up 2 stations, 2 routes and 4 pallets.\n" }
+    run_all(["status s"])
+  })
+}
+
+test "an older store's label with an invisible character can be moved, dispatched and returned"
+    with scenarios {
+  label = "P1\u{200b}"
+  with_older_store(label, () => {
+    expect stock_at("dock") == "P1 {label} P2"
+    run_all(["move s dock chill {label}", "dispatch s chill {label}"])
+    run_all(["receive s freezer {label} --returned", "count s dock"])
+    expect stock_at("freezer") == "{label} P4"
+  })
+}
+
+test "a load that was refused for another reason still is, with an invisible character in it"
+    with scenarios {
+  with_pair(() => {
+    words = each("s dock N1 N1", "s dock #1", "s roof N1", "t dock N1", "s dock N\u{202e}1")
+    refused = run_command("receive {words}")
+    expect refused.exit_code != 0 and run_command("receive {words} N\u{200b}") == refused
+  })
+}
