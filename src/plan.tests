@@ -181,3 +181,35 @@ test "an existing store's plan is read as it was when the store was set up" {
   plan = Plan.parse("station a P1\rP2\u{c}P3\r\r\n", is_existing: true)
   expect plan.first_stock("a") == ["P1", "P2", "P3"]
 }
+
+const invisible_codes =
+  "00AD 034F 061C 115F-1160 17B4-17B5 180B-180F 200B-200F 202A-202E 2060-206F "
+    + "3164 FE00-FE0F FEFF FFA0 FFF0-FFF8 1BCA0-1BCA3 1D173-1D17A E0000-E0FFF"
+
+test "of all the characters that a label may hold, a new plan refuses just the invisible ones" {
+  set_time_limit(120s)
+  var invisible = Set<Int>()
+  for range in invisible_codes.words() {
+    (first, last) = range.cut('-')
+    [low, high] = [first, last else first].map(code => code.parse_digits(16) else panic("it's hex"))
+      else panic("there are two")
+    for code in low..=high { invisible.add(code) }
+  }
+
+  for code in 0x21..=0x10ffff {
+    c = Char.of(u32(code)) else continue
+    if c.is_space() or c.is_unsafe_to_print() { continue }  // No label has ever held these.
+    outcome = refusal("# {c}\nstation a P{c}1 # {c}")
+    if invisible.has(code) {
+      expect outcome.starts_with("line 2 ") and outcome.contains("U+{code.hex(4).upper_ascii()}")
+      expect Plan.parse("station a P{c}1", is_existing: true).first_stock("a") == [Pallet("P{c}1")]
+    } else {
+      expect outcome == "accepted"
+    }
+  }
+}
+
+test "a plan that has another mistake is refused for that, and not for an invisible character" {
+  rest = each("\nwhat", " P2 P2", " P\u{202e}", " #1", "\nstation b")
+  expect refusal("station a P\u{200b}1{rest}") == refusal("station a P1{rest}")
+}
