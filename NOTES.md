@@ -37,6 +37,7 @@ None.
 - Ctrl-C during a count prints the report so far, and the count goes on.
 - A move goes along one route, and moves all of its pallets or none. Its receiver needn't be running.
 - A label given twice is refused by `receive` and `dispatch`, but `move` takes it as given once.
+- An invisible character is looked for last, so a plan or a load with another mistake in its text is refused for that. Those that change the direction of text have never been printable, so `receive` still exits with 2 for them, and neither command gives their codes.
 - A return is a receipt in every rule that doesn't say otherwise.
 - A return may also make its station record early for a count that has the dispatch, if the dispatching station has recorded for a later count of the same starter's, or its state is an old backup.
 - A pallet that any station's state holds can't come back, unless that state is from before one of its own dispatches. A station whose own state is from before one of its records refuses a return that would make it record.

@@ -4,7 +4,7 @@ import error
 import io
 import sockets
 import tasks
-import ./names { CountId, Pallet, Route, StationName }
+import ./names { CountId, Pallet, Route, StationName, first_invisible }
 import ./orders { Load, NoReply, Order, Reply }
 import ./plan_check
 import ./report { Report }
@@ -103,12 +103,22 @@ fn load_of(pallets: [Pallet]) -> Load {
   load
 }
 
+fn check_visible(pallets: [Pallet]) {
+  for pallet in pallets {
+    if first_invisible("{pallet}") is some(found) {
+      fail error.other("label {pallet} can't be received, since it holds {found}")
+    }
+  }
+}
+
 fn receive(store: Store, name: StationName, pallets: [Pallet], options: ReceiptOptions) -> Exit {
   if pallets.first_where(pallet => "{pallet}".starts_with("#")) is some(pallet) {
     fail error.other("label {pallet} can't be received, since it begins with #")
   }
 
   load = load_of(pallets)
+  store.check_station(name)
+  if not options.returned { check_visible(pallets) }
   order: Order = if options.returned { :take_back(load) } else { :receive(load) }
   :booked =
     ask(store, name, order, options.wait) else panic("a receipt is answered with its booking")

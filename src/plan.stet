@@ -5,7 +5,7 @@
 //     route dock freezer
 //     route freezer dock
 import graph
-import ./names { Pallet, Route, StationName }
+import ./names { Invisible, Pallet, Route, StationName, first_invisible }
 
 const new_gaps = ascii_set(" \t")
 const older_gaps = ascii_set(" \t\r\u{c}")
@@ -27,6 +27,7 @@ pub type Mistake =
   | comment_or_label(Text)
   | bad_station_name(Text)
   | bad_label(Text)
+  | invisible_in_label(Text, Invisible)
   | repeated_pallet(Pallet)
   | unknown_station(StationName)
   | route_to_itself
@@ -50,6 +51,7 @@ Mistake is Shown {
         "{word} might be a comment or a label: put a space after a comment's #, or drop a label's"
       :bad_station_name(word) => "{word} can't be a station's name"
       :bad_label(word) => "{word} can't be a pallet's label"
+      :invisible_in_label(word, found) => "label {word} holds {found}"
       :repeated_pallet(pallet) => "pallet {pallet} is listed twice"
       :unknown_station(name) => "no station {name} is listed above"
       :route_to_itself => "a route has to join two different stations"
@@ -57,8 +59,8 @@ Mistake is Shown {
   }
 }
 
-// An existing store's plan may have what earlier versions accepted: a label such as #1042, a CR in
-// a comment, or a CR or a form feed between words.
+// An existing store's plan may have what earlier versions accepted: a label such as #1042 or with
+// an invisible character, a CR in a comment, or a CR or a form feed between words.
 pub fn Plan.parse(text: Str, is_existing: Bool = false) -> Plan {
   var plan = Plan {}
   for index, line in text.lines() {
@@ -66,7 +68,20 @@ pub fn Plan.parse(text: Str, is_existing: Bool = false) -> Plan {
   }
 
   plan.check_connected()
+  if not is_existing { check_visible(text) }
   plan
+}
+
+// The plan has no other mistake, so a word that has such a character is a label.
+fn check_visible(text: Str) {
+  for index, line in text.lines() {
+    if line.is_ascii() { continue }
+    for word in words_before_comment(line, new_gaps) {
+      if first_invisible(word) is some(found) {
+        fail BadPlan.bad_line(index + 1, :invisible_in_label(word, found))
+      }
+    }
+  }
 }
 
 fn Plan.add_line(edit self, line: Str, is_existing: Bool) {
