@@ -2721,3 +2721,29 @@ test "a load that was refused for another reason still is, with an invisible cha
     expect refused.exit_code != 0 and run_command("receive {words} N\u{200b}") == refused
   })
 }
+
+// Returns chill's process, which is frozen as it holds the load's labels.
+fn freeze_chill_in_receipt(load: Str) -> HostProcess {
+  chill = start_station("chill")
+  scenarios.set_disk_fault(:slow(500ms))
+  _ = start_command("receive s chill {load} --wait 1h")
+  expect becomes_true(1m, () => files_in("s").has("s/stations/chill/hold.json"))
+  chill.signal(:stop)
+  scenarios.set_disk_fault(:ok)
+  chill
+}
+
+test "receipts of a frozen station's labels don't hold up the orders behind them" with scenarios {
+  with_pair(() => {
+    _ = start_station("dock")
+    _ = freeze_chill_in_receipt(lorry(0, 15))
+    clashing = List.filled_by(15, at => start_command("receive s dock {lorry(at, at + 1)}"))
+    wait(50ms)
+    receiving = start_command("receive s dock OTHER")
+    moving = start_command("move s dock chill P1")
+    wait(2s)
+    expect receiving.stdout() == "Received 1 pallet at dock.\n"
+    expect moving.stdout() == "Sent from dock to chill as transfer 1.\n"
+    expect clashing.all(command => command.exit_code() == 1)
+  })
+}
