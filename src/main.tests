@@ -2747,3 +2747,60 @@ test "receipts of a frozen station's labels don't hold up the orders behind them
     expect clashing.all(command => command.exit_code() == 1)
   })
 }
+
+// A run of commands that want the frozen station's labels, and the pause after it.
+type Rush { station: Desk, is_return: Bool, size: RushSize, pause: Pause }
+type Pause = Int where 0 <= it <= 400  // in ms
+type Desk = dock | freezer
+type RushSize = Int where 1 <= it <= 12
+type Rushes = List<Rush> where it.size <= 4
+
+test "however many receipts want a frozen station's labels, no other order waits 2 s" (
+  rushes: Rushes,
+  can_watch: Bool,
+) with scenarios {
+  set_time_limit(120s)
+  with_store(() => {
+    if not can_watch { limit_watches(0) }
+    for name in Desk.all { _ = start_station(name.name) }
+    _ = freeze_chill_in_receipt(lorry(0, 12))
+
+    var clashing = List<HostProcess>()
+    for rush in rushes {
+      option = if rush.is_return { "--returned" } else { "" }
+      for at in 0..rush.size {
+        clashing.push(start_command("receive s {rush.station.name} {lorry(at, at + 1)} {option}"))
+      }
+
+      wait(Duration.from_ms(rush.pause))
+    }
+
+    wait(50ms)
+    others = [
+      "receive s dock N1",
+      "receive s freezer N2",
+      "move s dock chill P1",
+      "dispatch s freezer P4",
+    ].map(words => start_command(words))
+    wait(2s)
+    expect others.all(command => command.exit_code() == 0)
+    expect clashing.all(command => command.stderr().ends_with("in the middle of receiving it\n"))
+    expect clashing.all(command => command.exit_code() == 1)
+  })
+}
+
+test "a station that was once frozen is waited for again at its next receipt" with scenarios {
+  with_pair(() => {
+    _ = start_station("dock")
+    first = freeze_chill_in_receipt("N1")
+    expect run_command("receive s dock N1").exit_code == 1
+    first.signal(:kill)
+    remove_file("s/stations/chill/hold.json")
+
+    second = freeze_chill_in_receipt("N1")
+    receiving = start_command("receive s dock N1")
+    wait(500ms)
+    second.signal(:kill)
+    expect receiving.wait_for_exit(1s) == 0
+  })
+}
