@@ -18,8 +18,9 @@ import ./orders { Load }
 import ./station { Refusal, Station }
 import ./store { Store, encode, hold_files, state_file }
 
-// How long to wait for another station that holds one of the labels. A command that gives up waits
-// longer than this for the reply to an order that has been taken.
+// How long a receipt waits for other stations that hold one of its labels, and how long all of a
+// station's receipts together wait for any one hold. A command that gives up waits longer than this
+// for the reply to an order that has been taken.
 const clash_patience = 1s
 
 // No other station can receive the labels until this is dropped.
@@ -29,7 +30,26 @@ data Held { pallets: Set<Pallet> }
 
 Held is Json { is_saved = true }
 
-pub fn hold_if_new(store: Store, station: Station, pallets: Load) -> Hold fails Refusal {
+// The latest hold of each other station's that has been in this one's way.
+pub type Clashes { latest: Map<StationName, Sighting> }
+
+// Each hold has a new file, so `file` tells it from its station's next.
+data Sighting { file: io.Stat, since: MonotonicTime }
+
+data Clash { station: StationName, pallet: Pallet, since: MonotonicTime }
+
+pub fn Clashes.new() -> Clashes { Clashes { latest: Map() } }
+
+// Returns when this hold was first in the way.
+fn Clashes.note(edit self, station: StationName, file: io.Stat) -> MonotonicTime {
+  if @latest.get(station) is some(seen) and seen.file == file { return seen.since }
+  now = Clock.monotonic()
+  @latest[station] = Sighting { file, since: now }
+  now
+}
+
+pub fn hold_if_new(store: Store, station: Station, pallets: Load, edit clashes: Clashes) -> Hold
+    fails Refusal {
   // The bookings are read last.
   claim before check_unused(_, _, _) { hold_alone returned _ }
   claim if succeeds { check_unused(pallets: pallets) returned _ }
@@ -42,7 +62,7 @@ pub fn hold_if_new(store: Store, station: Station, pallets: Load) -> Hold fails 
   }
 
   {
-    hold = hold_alone(store, station.name, pallets)
+    hold = hold_alone(store, station.name, pallets, edit clashes)
     check_unused(store, station, pallets)
     hold
   } catch e {
@@ -54,8 +74,12 @@ pub fn hold_if_new(store: Store, station: Station, pallets: Load) -> Hold fails 
 }
 
 // Also returns the counts that the station has to record for before it takes the pallets back.
-pub fn hold_if_out(store: Store, station: Station, pallets: Load) -> (Hold, List<CountId>)
-    fails Refusal {
+pub fn hold_if_out(
+  store: Store,
+  station: Station,
+  pallets: Load,
+  edit clashes: Clashes,
+) -> (Hold, List<CountId>) fails Refusal {
   // The bookings are read last.
   claim before check_out(_, _, _) { hold_alone returned _ }
   claim if succeeds {
@@ -74,7 +98,7 @@ pub fn hold_if_out(store: Store, station: Station, pallets: Load) -> (Hold, List
   ]
 
   {
-    hold = hold_alone(store, station.name, pallets)
+    hold = hold_alone(store, station.name, pallets, edit clashes)
     (hold, check_out(store, station, pallets))
   } catch e {
     fail match e {
@@ -86,18 +110,23 @@ pub fn hold_if_out(store: Store, station: Station, pallets: Load) -> (Hold, List
 }
 
 // Two stations may each find the other's hold. Both let go, and try again at different times.
-fn hold_alone(store: Store, name: StationName, pallets: Set<Pallet>) -> Hold {
+fn hold_alone(
+  store: Store,
+  name: StationName,
+  pallets: Set<Pallet>,
+  edit clashes: Clashes,
+) -> Hold {
   // Its own hold is in place before it looks at the others'.
   claim before find_clash(_, _, _) { Hold.place returned _ }
   claim if succeeds { last find_clash returned none }
 
-  deadline = Clock.monotonic() + clash_patience
+  start = Clock.monotonic()
   loop {
     hold = Hold.place(store, name, pallets)
-    (other, pallet) = find_clash(store, name, pallets) else return hold
+    clash = find_clash(store, name, pallets, edit clashes) else return hold
     for file in hold.files { file.unlock() }
-    if Clock.monotonic() >= deadline {
-      fail Refusal.unsure(pallet, "station {other} is in the middle of receiving it")
+    if Clock.monotonic() >= min(start, clash.since) + clash_patience {
+      fail Refusal.unsure(clash.pallet, "station {clash.station} is in the middle of receiving it")
     }
 
     _ = tasks.sleep(Duration.from_ms(1 + Random.below(50)))
@@ -123,26 +152,33 @@ fn place_locked(store: Store, place: Str, contents: Str) -> io.File {
   file
 }
 
-fn find_clash(store: Store, name: StationName, pallets: Set<Pallet>) -> (StationName, Pallet)? {
+// Returns the one that has lasted longest, since another station may be waiting for it too.
+fn find_clash(
+  store: Store,
+  name: StationName,
+  pallets: Set<Pallet>,
+  edit clashes: Clashes,
+) -> Clash? {
+  var found = List<Clash>()
   for other in store.plan.stations {
     if other == name { continue }
-    for pallet in held_by(store, other) {
-      if pallets.has(pallet) { return (other, pallet) }
+    (file, held) = held_by(store, other) else continue
+    pallet = held.keys().first_where(pallet => pallets.has(pallet)) else continue
+    found.push(Clash { station: other, pallet, since: clashes.note(other, file) })
+  }
+
+  found.min_by(clash => clash.since)
+}
+
+fn held_by(store: Store, name: StationName) -> (io.Stat, Set<Pallet>)? {
+  for place in hold_files(name) {
+    file = store.top.open(place) catch io.Error { reason: :missing, .. } { continue }
+    file.lock(0s, shared: true) catch io.Error { reason: :busy, .. } {
+      return (file.stat(), store.decode<Held>(place, file.read_all()).pallets)
     }
   }
 
   none
-}
-
-fn held_by(store: Store, name: StationName) -> Set<Pallet> {
-  for place in hold_files(name) {
-    file = store.top.open(place) catch io.Error { reason: :missing, .. } { continue }
-    file.lock(0s, shared: true) catch io.Error { reason: :busy, .. } {
-      return store.decode<Held>(place, file.read_all()).pallets
-    }
-  }
-
-  Set()
 }
 
 // Passes on each station's state, and all that it has booked. Its own may not be saved yet.

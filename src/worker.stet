@@ -7,7 +7,7 @@
 import error
 import system
 import tasks
-import ./labels { Hold }
+import ./labels { Clashes, Hold }
 import ./names { CountId, Route, StationName }
 import ./orders { Load, Order, Reply, Ticket }
 import ./station { Refusal, Station, is_emptied }
@@ -23,6 +23,7 @@ type Worker {
   has_met_receipt: Bool = false,
   // The labels of the receipt that's waiting to be saved.
   hold: Hold? = none,
+  clashes: Clashes = Clashes(),
   // What has been logged already, since a stuck file is met again in every round.
   warnings: Set<Text> = Set(),
 }
@@ -132,7 +133,7 @@ pub fn run(store: Store, name: StationName, forklift_interval: Duration?) {
       worker.run_round()
     })
 
-    watch.wait(worker.forklift.map(lift => lift.due - Clock.monotonic()) else forever)
+    watch.wait(worker.time_to_rest())
   }
 }
 
@@ -206,11 +207,11 @@ fn Worker.run_round(edit self) {
     if Station.book_in called or Station.book_back called { worker.hold is not none }
   }
 
+  @has_met_receipt = false
   files = @store.top.list_names(inbox(@station.name))
   (replies, envelopes) = @take_steps(files)
   if @has_changed { @commit() }
   @hold = none
-  @has_met_receipt = false
   @acknowledge(replies, envelopes)
 }
 
@@ -344,7 +345,7 @@ fn Worker.carry_out(edit self, order: Order) -> Reply {
 
 fn Worker.book_in(edit self, pallets: Load) {
   @has_met_receipt = true
-  @hold = labels.hold_if_new(@store, @station, pallets)
+  @hold = labels.hold_if_new(@store, @station, pallets, edit @clashes)
   @station.book_in(pallets)
 }
 
@@ -355,7 +356,7 @@ fn Worker.book_back(edit self, pallets: Load) {
   }
 
   @has_met_receipt = true
-  (hold, counts) = labels.hold_if_out(@store, @station, pallets)
+  (hold, counts) = labels.hold_if_out(@store, @station, pallets, edit @clashes)
   @hold = hold
   @station.book_back(pallets, counts)
 }
@@ -366,6 +367,12 @@ fn Worker.start_count(edit self) -> CountId {
   next = @station.next_count(@station.name)
   if @store.top.exists(count_folder(next)) { fail Refusal.count_exists(next) }
   @station.start_count()
+}
+
+// More orders may be waiting behind a receipt, and a watch that polls would pause before each.
+fn Worker.time_to_rest(self) -> Duration {
+  if @has_met_receipt { return 0s }
+  @forklift.map(lift => lift.due - Clock.monotonic()) else forever
 }
 
 fn Worker.warn(edit self, warning: LogLine) {
