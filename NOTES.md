@@ -41,7 +41,7 @@ None.
 - A return is a receipt in every rule that doesn't say otherwise.
 - A return may also make its station record early for a count that has the dispatch, if the dispatching station has recorded for a later count of the same starter's, or its state is an old backup.
 - A pallet that any station's state holds can't come back, unless that state is from before one of its own dispatches. A station whose own state is from before one of its records refuses a return that would make it record.
-- A receipt waits only for another station that's receiving one of the same labels, and is refused after 1 s of that. Once a station has waited 1 s for one receipt of another's, it refuses all that clash with that receipt at once. So a frozen station delays other orders by about 1 s, and never by more than 2 s.
+- A receipt waits only for another station that's receiving one of the same labels, and is refused after 1 s of that. Once a station has waited 1 s for one receipt of another's, it refuses all that clash with it without waiting, and serves its other orders first. So a frozen station delays other orders by about 1 s, and by 2 s at most.
 - A station that can't read another's state or anyone's full pages of bookings, or can't tell the others what it's receiving, refuses the receipt and keeps running. Dispatches go on.
 - While the bookings of a station that hasn't answered can't be read, it may have received or taken back anything. So a pallet of unknown origin is no discrepancy, nor is one that's dispatched twice, or dispatched and listed, or back with no dispatch. What that station dispatched may show as not found.
 - If a station has recorded but its sheet isn't in the count's folder, its dispatches make no discrepancy, since they may have come after its record.

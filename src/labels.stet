@@ -48,6 +48,22 @@ fn Clashes.note(edit self, station: StationName, file: io.Stat) -> MonotonicTime
   now
 }
 
+// The labels of the holds that it has waited for long enough, and that are still there.
+pub fn Clashes.stuck_labels(edit self, store: Store) -> Set<Pallet> {
+  claim never uses files except [files.read, io.File.lock]
+
+  var stuck = Set<Pallet>()
+  @latest.retain((station, seen) => {
+    // If it can't be read, a receipt's own check will say so.
+    (file, held) = (held_by(store, station) catch _ { none }) else return false
+    if file != seen.file { return false }
+    if Clock.monotonic() >= seen.since + clash_patience { stuck.add_all(held) }
+    true
+  })
+
+  stuck
+}
+
 pub fn hold_if_new(store: Store, station: Station, pallets: Load, edit clashes: Clashes) -> Hold
     fails Refusal {
   // The bookings are read last.

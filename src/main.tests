@@ -2804,3 +2804,26 @@ test "a station that was once frozen is waited for again at its next receipt" wi
     expect receiving.wait_for_exit(1s) == 0
   })
 }
+
+test "other orders don't wait for a long queue of a frozen station's labels to be refused"
+    with scenarios {
+  set_time_limit(120s)
+  with_pair(() => {
+    _ = freeze_chill_in_receipt(lorry(0, 60))
+    clashing = List.filled_by(60, at => start_command("receive s dock {lorry(at, at + 1)}"))
+    wait(1s)
+    var others = List<HostProcess>()
+    for words in ["receive s dock N1", "move s dock chill N1"] {
+      others.push(start_command(words))
+      wait(100ms)
+    }
+
+    // Each order has to be synced as it's taken, even if it's then refused.
+    scenarios.set_disk_fault(:slow(30ms))
+    _ = start_station("dock")
+    wait(2s)
+    expect others.all(command => command.exit_code() == 0)
+    wait(5s)
+    expect clashing.all(command => command.stderr().ends_with("in the middle of receiving it\n"))
+  })
+}

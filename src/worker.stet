@@ -8,7 +8,7 @@ import error
 import system
 import tasks
 import ./labels { Clashes, Hold }
-import ./names { CountId, Route, StationName }
+import ./names { CountId, Pallet, Route, StationName }
 import ./orders { Load, Order, Reply, Ticket }
 import ./station { Refusal, Station, is_emptied }
 import ./station_lock { StationLock }
@@ -24,6 +24,8 @@ type Worker {
   // The labels of the receipt that's waiting to be saved.
   hold: Hold? = none,
   clashes: Clashes = Clashes(),
+  // The files of the orders that went last in the latest round, so that each is read only once.
+  put_off: Set<Text> = Set(),
   // What has been logged already, since a stuck file is met again in every round.
   warnings: Set<Text> = Set(),
 }
@@ -101,6 +103,7 @@ pub fn run(store: Store, name: StationName, forklift_interval: Duration?) {
     Ticket.take_order,
     Ticket.is_awaited,
     Ticket.remove_taken,
+    Clashes.stuck_labels,
     labels.hold_if_new,
     labels.hold_if_out,
     Worker.acknowledge,
@@ -230,9 +233,30 @@ fn Worker.take_steps(edit self, files: [Text]) -> (List<(Ticket, Reply)>, List<E
 
   envelopes = files.filter_map(file => Envelope.of(file)).sorted_by(envelope => envelope.number)
   taken = envelopes.filter(envelope => @take_letter(envelope))
-  replies = files.filter_map(file => @take_order(try Ticket.of(@station.name, file)))
+  tickets = @in_turn(files.filter_map(file => Ticket.of(@station.name, file)))
+  replies = tickets.filter_map(ticket => @take_order(ticket))
   @drive_forklift()
   (replies, taken)
+}
+
+// Oldest first, except that the receipts that want a frozen station's labels go last. They'll only
+// be refused, but each takes a round.
+fn Worker.in_turn(edit self, take tickets: List<Ticket>) -> List<Ticket> {
+  stuck = @clashes.stuck_labels(@store)
+  put_off = replace(edit @put_off, Set())
+  if stuck.is_empty() { return tickets }
+  for ticket in tickets {
+    if put_off.has(ticket.order_file) or @wants_any(ticket, stuck) {
+      @put_off.add(ticket.order_file)
+    }
+  }
+
+  tickets.sorted_by(ticket => @put_off.has(ticket.order_file))
+}
+
+fn Worker.wants_any(self, ticket: Ticket, pallets: Set<Pallet>) -> Bool {
+  order = ticket.read_order(@store) catch _ { return false }
+  order is some(:receive(load) | :take_back(load)) and pallets.has_any(load)
 }
 
 fn Worker.acknowledge(self, replies: [(Ticket, Reply)], envelopes: [Envelope]) {
