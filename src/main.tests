@@ -2827,3 +2827,40 @@ test "other orders don't wait for a long queue of a frozen station's labels to b
     expect clashing.all(command => command.stderr().ends_with("in the middle of receiving it\n"))
   })
 }
+
+fn remove_folder(folder: Str) {
+  main_host().run_function(() => io.Folder.open_to_edit(".").remove_tree(folder))
+}
+
+test "a finished count that's removed doesn't come back when the stations start" with scenarios {
+  with_pair(() => {
+    stations = ["dock", "chill"].map(name => start_station(name))
+    run_all(["receive s dock N1", "count s dock"])
+    for station in stations { stop(station) }
+    remove_folder("s/counts/dock-1")
+    for name in ["dock", "chill"] { _ = start_station(name) }
+    expect run_command("report s dock-1") == failure("there's no count dock-1")
+
+    run_all(["receive s chill N2"])
+    expect run_command("count s dock") == CommandResult {
+      stderr: "Started count dock-2.\n",
+      stdout: """
+        Count dock-2: COMPLETE
+        Pallets: 5 at rest, 0 in transit, 0 not found
+        Books: 3 at set-up + 2 received - 0 dispatched = 5
+
+        At rest:
+          dock (3): N1 P1 P2
+          chill (2): N2 P3
+
+        In transit: none
+
+        Received since dock-1:
+          chill (1): N2
+
+        Never answered: none
+
+        """,
+    }
+  })
+}
