@@ -2864,3 +2864,102 @@ test "a finished count that's removed doesn't come back when the stations start"
     }
   })
 }
+
+type Clearing { starter: Place, is_removed: Bool, restarts: Bool }
+type Clearings = List<Clearing> where it.size <= 3
+
+test "on any floor, the counts that are removed stay so, and the rest stay as they were" (
+  layout: Layout,
+  clearings: Clearings,
+) with scenarios {
+  set_time_limit(120s)
+  with_plan(() => {
+    write_file("plan", layout.lines().join("\n"))
+    if run_command("init s plan").exit_code != 0 { return }  // Its routes don't lead everywhere.
+    names = List.filled_by(layout.last + 1, at => "s{at}")
+    for name in names { _ = start_station(name) }
+
+    var started = Map<Text, Int>(), reports = Map<Text, CommandResult>()
+    for clearing in clearings {
+      starter = names[clearing.starter % names.size]
+      started.increment(starter)
+      count = "{starter}-{started[starter]}"
+      counted = run_command("count s {starter}")
+      expect counted.exit_code == 0 and counted.stderr == "Started count {count}.\n"
+      reports[count] = CommandResult { stdout: counted.stdout }
+      if clearing.is_removed {
+        remove_folder("s/counts/{count}")
+        reports[count] = failure("there's no count {count}")
+      }
+
+      if clearing.restarts {
+        kill()
+        for name in names { _ = start_station(name) }
+      }
+
+      for earlier, report in reports { expect run_command("report s {earlier}") == report }
+    }
+  })
+}
+
+test "whatever fails during a count, it finishes, and once it's removed it stays so"
+    with scenarios {
+  set_time_limit(300s)
+  with_store(() => {
+    _ = start_all()
+    counted = simulate(() => run_command("count s dock"))
+    if counted.exit_code != 0 {
+      restart_all()
+      if run_command("report s dock-1") == failure("there's no count dock-1") {
+        expect run_command("count s dock").stderr == "Started count dock-1.\n"
+      }
+    }
+
+    expect_complete(run_command("report s dock-1"))
+    remove_folder(each("s/counts/dock-1", "s/counts"))
+    power_loss()
+    restart_all()
+    expect run_command("report s dock-1") == failure("there's no count dock-1")
+    expect_complete(run_command("count s dock"))
+  })
+}
+
+test "whatever fails as a store of one station is counted, the count isn't lost" with scenarios {
+  set_time_limit(300s)
+  with_plan(() => {
+    write_file("plan", "station dock P1 P2 P3 P4")
+    expect run_command("init s plan").exit_code == 0
+    _ = start_station("dock")
+    _ = simulate(() => run_command("count s dock"))
+    if each(true, false) {
+      kill()
+      _ = start_station("dock")
+    }
+
+    power_loss()
+    _ = start_station("dock")
+    expect_complete(run_command("count s dock"))
+    expect_complete(run_command("report s dock-1"))
+  })
+}
+
+test "a removed count doesn't hide a later one from a return whose dispatcher is an old backup"
+    with scenarios {
+  with_store(() => {
+    backup = saved_state("dock")
+    [dock, chill, _] = start_all() else panic("there are three")
+    run_all(["count s dock"])
+    stop(chill)
+    remove_folder("s/counts/dock-1")
+    expect run_command("count s dock --wait 1s").exit_code == 3
+    run_all(["dispatch s dock P1"])
+    stop(dock)
+    newest = saved_state("dock")
+    write_file(state_file("dock"), backup)
+    run_all(["receive s freezer P1 --returned"])
+
+    write_file(state_file("dock"), newest)
+    restart_all()
+    expect_complete(run_command("report s dock-2"))
+  })
+}
