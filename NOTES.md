@@ -25,11 +25,13 @@ None.
 19. Only one process at a time acts as a station, whatever is done to its folder.
 20. A count is never COMPLETE without every station that the store was set up with.
 21. A store whose files nobody has touched is never refused.
+22. A finished count whose folder is removed never comes back in part, and later counts are unaffected.
 
 ## Other rules
 - Transfers and markers on a route share one run of numbers, so the transfers' numbers have gaps.
 - A station has answered once it has recorded its stock. If it stops after that, the report lists the routes into it as not yet counted, and what's on such a route isn't listed until its marker is taken.
-- A count never expires, and its folder is never removed.
+- A count never expires, and the program never removes its folder. If an unfinished count's folder is removed, later answers may bring it back in part, as INCOMPLETE for good.
+- In a store of one station, a removed count comes back once, whole, if it was the last thing that an earlier version did, or the station was killed just as it posted it.
 - `--wait` is 10 s unless it's given. For `count`, it applies once to starting the count and again to the answers.
 - An order that a station hasn't taken is withdrawn when the wait ends, at a disk error, or at SIGINT, SIGTERM or SIGHUP. No order is carried out twice.
 - A command that's suspended, as by Ctrl-Z, hasn't ended, so its order is still served, even after its `--wait`. It reports the result when it's resumed.

@@ -2907,15 +2907,17 @@ test "whatever fails during a count, it finishes, and once it's removed it stays
   set_time_limit(300s)
   with_store(() => {
     _ = start_all()
-    counted = simulate(() => run_command("count s dock"))
+    var counted = simulate(() => run_command("count s dock"))
     if counted.exit_code != 0 {
       restart_all()
       if run_command("report s dock-1") == failure("there's no count dock-1") {
         expect run_command("count s dock").stderr == "Started count dock-1.\n"
       }
+
+      counted = run_command("report s dock-1")
     }
 
-    expect_complete(run_command("report s dock-1"))
+    expect_complete(counted)
     remove_folder(each("s/counts/dock-1", "s/counts"))
     power_loss()
     restart_all()

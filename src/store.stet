@@ -175,25 +175,28 @@ fn page_file(name: StationName, number: Int?) -> Text {
   if number is some(full) { "{name}.{full.zero_pad(6)}.page" } else { "{name}.open.page" }
 }
 
-// The file appears whole, by a rename, and is durable when this returns.
-pub fn Store.post(self, paper: Paper) {
-  claim if succeeds { io.Folder.save(durable: true) returned _ }
-  claim before io.Folder.make_folders(durable: is_durable) { is_durable }
-
-  match paper {
-    :letter(letter) => @top.save("{inbox(letter.route.to)}/{letter_file(letter)}", encode(letter))
-    :stock_sheet(sheet) =>
-      @hand_in(count_folder(sheet.count), stock_file(sheet.station), encode(sheet))
-    :route_sheet(sheet) =>
-      @hand_in(count_folder(sheet.count), route_file(sheet.route), encode(sheet))
-    :full_page(page) => @hand_in(books_folder, page_file(page.station, page.number), encode(page))
-    :open_page(page) => @hand_in(books_folder, page_file(page.station, none), encode(page))
+// The file appears whole, by a rename, and is durable when this returns. But if its folder may have
+// been cleared away, and isn't there, the paper is dropped.
+pub fn Store.post(self, paper: Paper, may_be_cleared: Bool) {
+  claim if succeeds {
+    io.Folder.save(durable: true) returned _
+      or (may_be_cleared and any io.Folder.save(_) failed e { e.reason is :missing })
   }
-}
 
-fn Store.hand_in(self, folder: Str, file: Str, contents: Str) {
-  @top.make_folders(folder)
-  @top.save("{folder}/{file}", contents)
+  claim before io.Folder.make_folders(durable: is_durable) { is_durable and not may_be_cleared }
+
+  (folder, file, contents) = match paper {
+    :letter(letter) => (inbox(letter.route.to), letter_file(letter), encode(letter))
+    :stock_sheet(sheet) => (count_folder(sheet.count), stock_file(sheet.station), encode(sheet))
+    :route_sheet(sheet) => (count_folder(sheet.count), route_file(sheet.route), encode(sheet))
+    :full_page(page) => (books_folder, page_file(page.station, page.number), encode(page))
+    :open_page(page) => (books_folder, page_file(page.station, none), encode(page))
+  }
+
+  if paper is not :letter(_) and not may_be_cleared { @top.make_folders(folder) }
+  @top.save("{folder}/{file}", contents) catch e {
+    if not (may_be_cleared and e.reason is :missing) { fail e }
+  }
 }
 
 fn Store.read_page(self, name: StationName, number: Int?) -> Page {
@@ -241,16 +244,13 @@ pub fn Store.read_bookings(self, last: Page, outbox: [Paper] = []) -> Bookings {
 
 // The counts that a station has recorded for and its state doesn't have, as that's an old backup.
 pub fn Store.forgotten_counts(self, state: Station) -> List<CountId> {
-  var counts = List<CountId>()
-  for starter in @plan.stations {
-    var count = state.next_count(starter)
-    while @top.exists("{count_folder(count)}/{stock_file(state.name)}") {
-      counts.push(count)
-      count.number += 1
-    }
-  }
-
-  counts
+  // Their numbers may have gaps, where finished counts have been cleared away.
+  names = @top.list_names(counts_folder) catch io.Error { reason: :missing, .. } { return [] }
+  names
+    .filter_map(name => CountId.read(name))
+    .filter(count => @plan.stations.has(count.starter) and not state.has_recorded(count))
+    .filter(count => @top.exists("{count_folder(count)}/{stock_file(state.name)}"))
+    .sorted_by(count => count.number)
 }
 
 pub fn Store.has_all_sheets(self, count: CountId) -> Bool {

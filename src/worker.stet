@@ -120,7 +120,7 @@ pub fn run(store: Store, name: StationName, forklift_interval: Duration?) {
   })
 
   // The last run may have been killed before its save was durable, or its outbox was posted.
-  worker.commit()
+  worker.commit(is_repeat: true)
   Log.line("station {name}: running")
 
   while not tasks.is_canceled() {
@@ -275,9 +275,17 @@ fn Worker.acknowledge(self, replies: [(Ticket, Reply)], envelopes: [Envelope]) {
   }
 }
 
-fn Worker.commit(edit self) {
+// A repeat posts what an earlier run may have posted, and mustn't bring back a count that has been
+// cleared away since.
+fn Worker.commit(edit self, is_repeat: Bool = false) {
   claim before Store.post(_, _) { Store.save_station returned _ }
   claim if succeeds { is_saved(@station) }
+
+  // Nothing but a sheet that's posted again can be dropped.
+  claim before Store.post(_, paper, may_be_cleared) {
+    if may_be_cleared { is_repeat and paper is :stock_sheet(_) | :route_sheet(_) }
+  }
+
   claim if succeeds {
     every paper in (old @station).outbox {
       any Store.post(_, posted) returned _ { identical(posted, paper) }
@@ -288,7 +296,15 @@ fn Worker.commit(edit self) {
 
   @store.save_station(@station)
   @has_changed = false
-  for paper in @station.empty_outbox() { @store.post(paper) }
+  papers = @station.empty_outbox()
+  for paper in papers {
+    @store.post(paper, may_be_cleared: is_repeat and @station.is_through_with(paper))
+  }
+
+  // A store's only station gets no marker, so only this can show that its sheet has been posted.
+  if @station.received.is_empty() and papers.any(paper => paper is :stock_sheet(_)) {
+    @store.save_station(@station)
+  }
 }
 
 fn Worker.has_taken(self, envelope: Envelope) -> Bool {
