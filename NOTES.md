@@ -1,7 +1,7 @@
 # Notes
 
 ## Open questions
-None.
+- Should the marks that change the direction of text, such as U+202E, be named by their codes too? They're among the invisible characters, but were already refused as unprintable, and what was refused is to be refused as before. So `receive` still exits with 2 for them, and neither it nor `init` gives the code.
 
 ## Rules that must always hold
 1. A complete count lists each pallet on its books exactly once, and no other, even when several counts overlap. Its books are the plan's pallets, plus those received or returned, less those dispatched, before each station's record.
@@ -39,7 +39,7 @@ None.
 - Ctrl-C during a count prints the report so far, and the count goes on.
 - A move goes along one route, and moves all of its pallets or none. Its receiver needn't be running.
 - A label given twice is refused by `receive` and `dispatch`, but `move` takes it as given once.
-- An invisible character is looked for last, so a plan or a load with another mistake in its text is refused for that. Those that change the direction of text have never been printable, so `receive` still exits with 2 for them, and neither command gives their codes.
+- An invisible character is looked for last, so a plan or a load with another mistake in its text is refused for that. It comes before what only the station or the disk can tell, such as a used label or a store that exists already.
 - A return is a receipt in every rule that doesn't say otherwise.
 - A return may also make its station record early for a count that has the dispatch, if the dispatching station has recorded for a later count of the same starter's, or its state is an old backup.
 - A pallet that any station's state holds can't come back, unless that state is from before one of its own dispatches. A station whose own state is from before one of its records refuses a return that would make it record.
@@ -49,12 +49,12 @@ None.
 - If a station has recorded but its sheet isn't in the count's folder, its dispatches make no discrepancy, since they may have come after its record.
 - A transfer or marker that's missing or can't be read holds up its own route until it's put back, and the station logs that once. Anything else in an inbox is left alone, including an order that can't be read and a letter that isn't what its name says.
 - A station or a command keeps to the store that it opened, even if that's moved and another is set up in its place. The store may be reached through a link, but no link inside it is followed.
-- A station whose folder is replaced carries on in the new one within about a second, and saves its own state over the one there. It exits with 1 if it finds the folder or its inbox missing, or its file in locks/ removed or replaced.
+- A station notices within about a second that its folder or its lock file has been replaced. It exits with 1 if it finds the folder or its inbox missing.
 - When inotify has no instances or watches left, or a watch fails, a station or a command looks at its folder every 100 ms instead, until it ends.
 - A station that can't write a file, or whose state is damaged, exits with 1. It never starts over from the plan. A state that belongs to another station counts as damaged: `station` and `status` name the file and change nothing.
 - A count with a file that can't be read, or a full page of bookings that its records include, gets an error that names the file, and no report.
 - When a station can't read a neighbor's state, list that neighbor's inbox or read its own open.page as it starts, it logs that and goes by the rest. A file that isn't the letter that its name says, or can't be read, doesn't show that a state is out of date.
-- `move`, `receive` and `dispatch` don't check plan.txt against the store, so a station that was started before an edit still serves them. A plan that can't be parsed stops every command. Editing its pallets isn't supported.
+- `move`, `receive` and `dispatch` don't check plan.txt against the store, so a station that was started before an edit still serves them. A plan that can't be parsed stops every command.
 - A station refuses to start a count under a name that has been used.
 - An existing store keeps a label such as `#1042`, which can be dispatched but can't come back, and opens with a lone CR in its plan, though `init` refuses both.
 - `init` refuses an empty folder that belongs to another user, or a link to an empty folder, as existing already.

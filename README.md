@@ -1,6 +1,6 @@
 # stocktake
 
-Counts the pallets in a cold store while the forklifts keep moving and lorries come and go. Each station is a Linux process that puts numbered transfer files in other stations' inboxes. Any station can start a count, and marker files then catch whatever is between stations, as in Chandy and Lamport's snapshot algorithm. Stations wake by inotify, hold an flock while they run, and can be killed at any time.
+Counts the pallets in a cold store while the forklifts keep moving and lorries come and go. Each station is a Linux process that puts numbered transfer files in other stations' inboxes. Any station can start a count, and marker files then catch whatever is between stations, as in Chandy and Lamport's snapshot algorithm. Stations wake by inotify, hold flocks while they run, and can be killed at any time.
 
 ## Try it
 Build it with `stet build`, which writes tmp/main. [example.plan](example.plan) describes three stations in a ring.
@@ -54,12 +54,18 @@ Never answered: none
 
 To share a store with your staff, prepare an empty folder with their group and mode 2775, and run `init` under umask 002. The folder keeps its group and mode, and what's made in it takes the group as any new file there would. If `init` can't fill it, it exits with 1, says why and leaves it as it was.
 
+To clear a finished count away, remove its folder in STORE/counts. `report` then says that there's no such count, and later counts are unaffected.
+
 An order to move, receive, dispatch or count is carried out only if its command is still waiting when the station turns to it, even if the station starts late. If the command has ended, however it ended, the station removes the order, does nothing that it asks and logs that once. An order that the station has begun is finished.
 
 ## Goods in and out
 A receipt or a dispatch takes its whole load or none of it, and a refusal names a label at fault. A label that's given twice is refused at once, and so is receiving one that begins with `#`.
 
-A label is used for one pallet. Without `--returned`, `receive` refuses one that's in the plan or has ever been received, even if that pallet has been dispatched. It doesn't matter whether the other stations are busy or stopped. A station that can't be sure that a label is new refuses and says why. That happens if another station's state or a page of bookings can't be read, or if another station is frozen as it receives the same label. A receipt that isn't booked uses up no label.
+A label is used for one pallet. Without `--returned`, `receive` refuses one that's in the plan or has ever been received, even if that pallet has been dispatched. It doesn't matter whether the other stations are busy or stopped. A station that can't be sure that a label is new refuses and says why. That happens if another station's state or a page of bookings can't be read, or if another station is frozen as it receives the same label. A receipt that isn't booked uses up no label. However many receipts want a frozen station's labels, they delay other orders by about a second in all.
+
+A new label may not hold an invisible character, as a pasted one can. Those are U+00AD, 034F, 061C, 115F–1160, 17B4–17B5, 180B–180F, 200B–200F, 202A–202E, 2060–206F, 3164, FE00–FE0F, FEFF, FFA0, FFF0–FFF8, 1BCA0–1BCA3, 1D173–1D17A and E0000–E0FFF. `receive` refuses the whole load at once, exits with 1 and names the first, as in `U+200B`. The marks that change the direction of text (U+061C, 200E–200F, 202A–202E and 2066–2069) are refused as unprintable instead, with exit 2. An existing store keeps its labels that hold the others, and they can be moved, dispatched and returned.
+
+Other labels that look alike stay different, such as `é` as one character and as `e` with an accent after it, or a Latin `P` and a Cyrillic `Р`.
 
 A booking belongs to a count if it came before its station's record. The count's books are the plan's pallets, plus those received, less those dispatched, and the report is checked against them:
 
@@ -113,11 +119,18 @@ route chill dock
 - A line whose first word begins with `#` is a comment.
 - Any other word outside a comment that begins with `#`, such as `#loading` or `#1042`, might be a comment or a label. So `init` exits with 1, names the line's number and the word, and makes no store.
 - A `#` further into a label, as in `A#1`, is part of the label.
+- A label with an invisible character is refused, as by `receive`. `init` names the line's number too, and makes no store. A comment may hold them, and the plan may begin with a byte-order mark.
 - A CR that isn't followed by LF is refused, even in a comment. `init` exits with 1, names the line's number, counting by LFs, and makes no store.
 
 If a count is INCONSISTENT and lists `#` as "not in the plan", the store holds a comment's words as pallets, and has to be set up again.
 
+The store keeps its plan as STORE/plan.txt. If that no longer has the stations and routes that the store was set up with, `station`, `status`, `report` and `count` exit with 1, name plan.txt and print nothing else, and no used label is accepted. Put it back to mend that. Its comments may be edited. Edited pallets aren't refused, but can make counts INCONSISTENT.
+
+The change has to show in a file that can be read: a station's state, a page of bookings or a count's sheet. If none shows it, as when a station's files are all gone and its neighbors' states can't be read, the commands go by the edited plan. A station that's started then keeps that plan until it's restarted, and refuses receipts once another's state shows the change. No count is COMPLETE without the missing station, unless its neighbors' files were edited to match.
+
 ## Backups and damage
+Only one process at a time acts as a station, whatever is done to its folder. If that's swapped for a copy, the running station moves into the copy and saves its own state there, and a second process is refused as already running. So stop a station before you restore it. It locks both its folder and a file in STORE/locks, and stops if that file is removed or replaced. If both are replaced at once, it may finish what it's doing before it stops. A station that still runs an earlier version locks only its folder.
+
 A station refuses to start if a station that it sends to has taken from it, or has waiting in its inbox, a transfer or marker later than the last that its own state has sent there. That's what an old backup of its state.json looks like. It exits with 1, says that its state is out of date, names that neighbor and changes no file, whether the neighbor is running or not.
 
 - A backup that's behind only in what it received does start. It waits for letters that it has already taken and removed, so that route is held up, and their pallets are missing until those letters or a newer state are put back.
@@ -148,6 +161,8 @@ A station's *record* is what it held and had booked at one instant of a count. I
     - The records have more returns of it than it has dispatches.
 - Otherwise it's COMPLETE if every sheet is in, and INCOMPLETE if not. The exit code that's chosen matches the verdict.
 
+A report is printed only after the plan's check has passed, and only if each station's record in it has just the routes that the plan gives that station. What that check finds in the store's other files is only tested.
+
 Finding and reading the sheets and the bookings, printing the report with its Books line and what was booked since the previous count, and exiting with that code are only tested.
 
 **Proved of each station's steps,** one station at a time:
@@ -160,8 +175,8 @@ Finding and reading the sheets and the bookings, printing the report with its Bo
 - A marker hands in the sheet for its own route and count, with all that was noted on it, and leaves the other sheets open and unchanged. One that's next on its route is refused only if it neither begins a record nor has an open sheet.
 
 **Proved of the order of a station's writes,** within one run of its process:
-- It saves no state but that of the station that it was started as, and none until its check against its neighbors and its bookings has passed.
-- It posts only the letters, sheets and pages that are in the state that it last saved. It posts them all after each save, and doesn't save again if a post has failed.
+- It saves no state but that of the station that it was started as, and none until the plan's check, its check against its neighbors and its bookings, and the step that takes its second lock have passed.
+- It posts only the letters, sheets and pages that are in the state that it last saved. It posts them all after each save, and doesn't save again if a post has failed. The one exception is a sheet that's posted again at start-up, which may be dropped if its count's folder is missing.
 - It reads an order before it takes it, and begins one only if its latest test of a command's lock was for that order, and found it held.
 - It receives or takes back pallets only if its latest check was of those labels, and passed. A check first places a *hold*, a locked file that tells the other stations which labels it wants. Then it looks for their holds, and it reads the bookings last. The station still has a hold when it saves the booking.
 - A return's check passes only if each pallet has just one more dispatch than returns, in the bookings that it has gathered.
@@ -179,6 +194,11 @@ What the checks find is otherwise only tested: that a hold names the right label
 - That a state from before a booking doesn't start, and its labels stay used.
 - That stations and commands poll when inotify has no instances or watches left, on a simulated machine.
 - That a new store has exactly the pallets that its plan lists, and that comments change nothing. Random plans with random comments are compared with the stock that they were written from.
+- That one process is left as a station, with every receipt, when any part of the store is swapped for a copy, and that its labels stay held meanwhile.
+- That a store opens just if its plan has its stations and routes, on random pairs of plans, and that strays aren't taken for a change.
+- That just the invisible characters are refused. Every Unicode character is tried in a plan's label, and a few in `receive`.
+- That a frozen station delays other orders by under 2 s, behind random rushes of receipts for its labels.
+- That a removed count stays removed, on random floors, and that no other count's sheet is dropped.
 - That `init` makes a whole store or none, and keeps an empty folder's group and mode.
 - That a process keeps to its own store when another takes its path, and that a station leaves stray files in its inbox alone.
 - That a command holds its order's lock just while it waits, so that a station serves the waiting commands and no others.
@@ -186,6 +206,6 @@ What the checks find is otherwise only tested: that a hold names the right label
 
 A count of a million pallets at 4 stations took 1.4 s, and one of 200 stations, or of 2,450 routes, 0.6 s. Expect longer on a disk whose syncs are slow. A station saves its whole stock with each batch of changes.
 
-After 300,000 pallets had come and gone at 2 stations, a receipt took about 0.08 s, a move 0.03 s and a count 0.5 s. In the new store they took 0.03 s, 0.03 s and 0.06 s. A receipt and a report read all past bookings, so they slow down in step with them, and a move or a dispatch doesn't. A receipt also reads every station's state, and took 0.7 s with a million pallets in stock. A return takes about as long as a receipt.
+After 300,000 pallets had come and gone at 2 stations, a receipt took about 0.08 s, a move 0.03 s and a count 0.5 s. In the new store they took 0.03 s, 0.03 s and 0.06 s. A receipt and a report read all past bookings, so they slow down in step with them, and a move or a dispatch doesn't. A receipt also reads every station's state, and took 0.7 s with a million pallets in stock. A return takes about as long as a receipt. Behind 1,000 receipts of a frozen station's labels, a receipt and a move were done in 1.3 s.
 
-In src/, station.stet has the algorithm, report.stet the verdict, books.stet what it's checked against, labels.stet how a label is used only once and a pallet comes back only when it's out, worker.stet the order of writes that survives a crash, store.stet the folder's layout, and setup.stet how it's first made.
+In src/, station.stet has the algorithm, report.stet the verdict, books.stet what it's checked against, labels.stet how a label is used only once and a pallet comes back only when it's out, worker.stet the order of writes that survives a crash, station_lock.stet how a station runs only once, plan_check.stet how an edited plan is noticed, store.stet the folder's layout, and setup.stet how it's first made.

@@ -205,8 +205,7 @@ fn read_each<E>(store: Store, own: Station, visit: fn(Station, Bookings) fails E
     } else {
       (other, bookings) = store.load_with_bookings(name)
 
-      // It may have been unreadable when this station started, and show that the plan lacks
-      // another.
+      // The plan was checked at start-up, but this state may have been unreadable then.
       store.check_routes(state_file(name), name, other.sent, other.received)
       visit(other, bookings)
     }

@@ -127,7 +127,7 @@ pub fn run(store: Store, name: StationName, forklift_interval: Duration?) {
     invariant is_saved(worker.station) and worker.station.name == name
 
     tasks.uncanceled(forever, () => {
-      // A folder that has taken its own folder's place may have an older state.
+      // A copy that has taken the folder's place may have an older state, and isn't watched.
       if lock.renew(store) {
         watch = store.watch(inbox(name))
         worker.commit()
