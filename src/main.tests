@@ -2784,6 +2784,9 @@ test "however many receipts want a frozen station's labels, no other order waits
     ].map(words => start_command(words))
     wait(2s)
     expect others.all(command => command.exit_code() == 0)
+
+    // The refusals come last, and each takes some 30 ms on the simulated disk.
+    wait(1s)
     expect clashing.all(command => command.stderr().ends_with("in the middle of receiving it\n"))
     expect clashing.all(command => command.exit_code() == 1)
   })
