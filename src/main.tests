@@ -16,14 +16,21 @@ const ring = """
   route freezer dock
   """
 
-fn with_plan(scene: fn()) {
-  scenarios.run(main, autostart: false, files: [("plan", ring)], scene)
+const pair = "station dock P1 P2\nstation chill P3\nroute dock chill\nroute chill dock\n"
+
+// The ring with a shortcut, so that chill has two routes in and the freezer has two out.
+const shortcut = ring + "\nroute freezer chill"
+
+// Plays the scene on a machine that has just this plan, in the file `plan`.
+fn with_plan(plan: Str, scene: fn()) {
+  scenarios.run(main, autostart: false, files: [("plan", plan)], scene)
 }
 
-fn with_store(scene: fn()) {
-  with_plan(() => {
-    expect run_command("init s plan")
-      == CommandResult { stdout: "Set up 3 stations, 3 routes and 4 pallets.\n" }
+// The same, once the store `s` has been set up from the plan. No station is running.
+fn with_store(plan: Str, scene: fn()) {
+  with_plan(plan, () => {
+    made = run_command("init s plan")
+    expect made.exit_code == 0 and made.stderr == ""
     scene()
   })
 }
@@ -33,14 +40,16 @@ fn failure(message: Str) -> CommandResult {
 }
 
 test "a new store has the plan's pallets" with scenarios {
-  with_store(() => {
+  with_plan(ring, () => {
+    expect run_command("init s plan")
+      == CommandResult { stdout: "Set up 3 stations, 3 routes and 4 pallets.\n" }
     expect run_command("status s").stdout
       == "dock, stopped (2): P1 P2\nchill, stopped (1): P3\nfreezer, stopped (1): P4\n"
   })
 }
 
 test "init doesn't replace a store, or make one from a bad plan" with scenarios {
-  with_store(() => {
+  with_store(ring, () => {
     expect run_command("init s plan") == failure("\"s\": it already exists")
     write_file("plan", "station a\nstation b\nroute a b")
     expect run_command("init t plan")
@@ -50,11 +59,8 @@ test "init doesn't replace a store, or make one from a bad plan" with scenarios 
 }
 
 test "a comment at the end of a line isn't counted as pallets" with scenarios {
-  with_plan(() => {
-    write_file(
-      "plan",
-      "station dock P1 P2 # loading bay\nstation chill P3\nroute dock chill\nroute chill dock\n",
-    )
+  plan = "station dock P1 P2 # loading bay\nstation chill P3\nroute dock chill\nroute chill dock\n"
+  with_plan(plan, () => {
     expect run_command("init s plan")
       == CommandResult { stdout: "Set up 2 stations, 2 routes and 3 pallets.\n" }
     expect run_command("status s")
@@ -67,19 +73,16 @@ test "a comment at the end of a line isn't counted as pallets" with scenarios {
 }
 
 test "any line may end with a comment, and a # further into a label is part of it" with scenarios {
-  with_plan(() => {
-    write_file(
-      "plan",
-      """
-        #station roof P9
-        station dock A#1 P2#\t# P3 went to #2
-        station chill # P3 went to #2
-        station chill P3 #
-        route dock chill # by the ramp
-        route chill dock #
+  plan = """
+    #station roof P9
+    station dock A#1 P2#\t# P3 went to #2
+    station chill # P3 went to #2
+    station chill P3 #
+    route dock chill # by the ramp
+    route chill dock #
 
-        """,
-    )
+    """
+  with_plan(plan, () => {
     expect run_command("init s plan")
       == CommandResult { stdout: "Set up 2 stations, 2 routes and 3 pallets.\n" }
     expect run_command("status s")
@@ -98,15 +101,14 @@ test "init refuses a word that might be a comment or a label, or a line that a c
       "line 3 of the plan: expected `station NAME PALLET...` or `route FROM TO`",
     ),
   )
-  with_plan(() => {
-    write_file("plan", "station dock P1\n{middle}\nroute chill dock\n")
+  with_plan("station dock P1\n{middle}\nroute chill dock\n", () => {
     expect run_command("init s plan") == failure(message)
     expect run_command("status s") == failure("\"s\": no such file or folder")
   })
 }
 
 test "init makes a whole store or none" with scenarios {
-  with_plan(() => check_all_or_nothing("init s plan", reads: ["status s"]))
+  with_plan(ring, () => check_all_or_nothing("init s plan", reads: ["status s"]))
 }
 
 const staff = 50
@@ -130,7 +132,7 @@ fn access(path: Str) -> (Int, Int) {
 }
 
 test "init keeps the group and mode of a folder that was prepared for the staff" with scenarios {
-  with_plan(() => {
+  with_plan(ring, () => {
     prepare_folder(0o2775)
     expect run_command("init s plan").exit_code == 0
     expect access("") == (staff, 0o2775) and access("plan.txt") == (staff, 0o664)
@@ -146,7 +148,7 @@ test "an empty folder keeps its group and mode, and all in it is made as any new
   set_time_limit(120s)
   mode = each(0, 0o1000, 0o2000, 0o3000) + each(0o700, 0o750, 0o775, 0o777)
   umask = each(0o002, 0o022, 0o077)
-  with_plan(() => {
+  with_plan(ring, () => {
     prepare_folder(mode)
     main_host().edit_disk(disk => { disk.default_umask = umask })
     expect run_command("init s plan").exit_code == 0
@@ -170,7 +172,7 @@ test "an empty folder keeps its group and mode, and all in it is made as any new
 
 test "init makes a whole store or none in an empty folder too" with scenarios {
   set_time_limit(300s)
-  with_plan(() => {
+  with_plan(ring, () => {
     prepare_folder(0o2775)
     check_all_or_nothing("init s plan", reads: ["status s"])
   })
@@ -179,7 +181,7 @@ test "init makes a whole store or none in an empty folder too" with scenarios {
 test "after any one disk error, init has made the store or left the folder as it was"
     with scenarios {
   set_time_limit(120s)
-  with_plan(() => {
+  with_plan(ring, () => {
     prepare_folder(0o2775)
     changes_before = each(0..80)
     main_host().edit_disk(disk => { disk.failing_changes = [changes_before] })
@@ -198,7 +200,7 @@ test "after any one disk error, init has made the store or left the folder as it
 
 test "init leaves alone a folder that it can't write, that isn't empty or that's someone else's"
     with scenarios {
-  with_plan(() => {
+  with_plan(ring, () => {
     (mode, file, owner) = each(
       (0o2555, "", 0),
       (0o2775, "notes.txt", 0),
@@ -218,7 +220,7 @@ test "init leaves alone a folder that it can't write, that isn't empty or that's
 }
 
 test "of two inits in one empty folder at once, one makes its whole store" with scenarios {
-  with_plan(() => {
+  with_plan(ring, () => {
     prepare_folder(0o2775)
     write_file("other", "station roof Q1")
     plans = ["plan", "other"]
@@ -252,7 +254,7 @@ fn stock_at(name: Str) -> Text {
 fn transfer_file(number: Int) -> Text { "s/stations/chill/inbox/dock.00000{number}.transfer" }
 
 test "transfers wait in the inbox of a station that's stopped" with scenarios {
-  with_store(() => {
+  with_store(ring, () => {
     dock = start_station("dock --forklift 1s")
     wait(3s)
     expect run_command("status s").stdout
@@ -269,7 +271,7 @@ test "transfers wait in the inbox of a station that's stopped" with scenarios {
 }
 
 test "a station can't be run twice at once, or be one that isn't in the plan" with scenarios {
-  with_store(() => {
+  with_store(ring, () => {
     _ = start_station("dock")
     expect run_command("station s dock") == failure("station dock is already running")
     expect run_command("station s roof") == failure("the plan has no station roof")
@@ -277,7 +279,7 @@ test "a station can't be run twice at once, or be one that isn't in the plan" wi
 }
 
 test "a missing or damaged transfer holds up its route until it's put back" with scenarios {
-  with_store(() => {
+  with_store(ring, () => {
     _ = start_station("dock --forklift 1s")
     wait(3s)
     first = read_file(transfer_file(1)) else panic("it wasn't sent")
@@ -299,7 +301,7 @@ test "a missing or damaged transfer holds up its route until it's put back" with
 }
 
 test "a station whose state is damaged doesn't start over from the plan" with scenarios {
-  with_store(() => {
+  with_store(ring, () => {
     write_file("s/stations/dock/state.json", "")
     refused = run_command("station s dock")
     expect refused.exit_code == 1 and refused.stderr.contains("is damaged")
@@ -311,7 +313,7 @@ fn saved_state(name: Str) -> Text { read_file(state_file(name)) else panic("init
 
 test "a state that belongs to another station counts as damaged, and changes nothing"
     with scenarios {
-  with_store(() => {
+  with_store(ring, () => {
     backup = saved_state("chill")
     _ = start_all()
     expect run_command("move s dock chill P1").exit_code == 0
@@ -334,7 +336,7 @@ fn start_all() -> List<HostProcess> {
 }
 
 test "a move takes effect without waiting for the next look at the inbox" with scenarios {
-  with_store(() => {
+  with_store(ring, () => {
     _ = start_all()
     expect run_command("move s dock chill P1 P2 --wait 300ms")
       == CommandResult { stdout: "Sent from dock to chill as transfer 1.\n" }
@@ -349,7 +351,7 @@ fn limit_watches(most: Int) {
 }
 
 test "moves, counts and forklifts all work when inotify has no watches left" with scenarios {
-  with_store(() => {
+  with_store(ring, () => {
     limit_watches(0)
     stations = ["dock", "chill", "freezer --forklift 2s"].map(words => start_station(words))
     expect run_command("move s dock chill P1 --wait 300ms").exit_code == 0
@@ -366,7 +368,7 @@ test "moves, counts and forklifts all work when inotify has no watches left" wit
 
 test "a folder in an inbox doesn't stop a station when there's no watch left for it"
     with scenarios {
-  with_store(() => {
+  with_store(ring, () => {
     limit_watches(1)
     dock = start_station("dock")
     main_host().run_function(() => io.make_folders("s/stations/dock/inbox/old"))
@@ -377,7 +379,7 @@ test "a folder in an inbox doesn't stop a station when there's no watch left for
 }
 
 test "a move that can't be made moves nothing" with scenarios {
-  with_store(() => {
+  with_store(ring, () => {
     _ = start_all()
     expect run_command("move s dock chill P1 P3")
       == failure("station dock refused: pallet P3 isn't at this station")
@@ -390,7 +392,7 @@ test "a move that can't be made moves nothing" with scenarios {
 }
 
 test "an order that's given up on isn't carried out later" with scenarios {
-  with_store(() => {
+  with_store(ring, () => {
     expect run_command("move s dock chill P1")
       == failure("station dock didn't take the order, so nothing was done")
 
@@ -407,7 +409,7 @@ test "an order that's given up on isn't carried out later" with scenarios {
 }
 
 test "of three drivers who move the same pallet at once, one succeeds" with scenarios {
-  with_store(() => {
+  with_store(ring, () => {
     _ = start_station("dock")
     codes = simulate(
       only: [],
@@ -419,7 +421,7 @@ test "of three drivers who move the same pallet at once, one succeeds" with scen
 
 test "a command that gives up just as the station takes its order says which of them won"
     with scenarios {
-  with_store(() => {
+  with_store(ring, () => {
     _ = start_station("dock")
     sim.set_max_delay(50ms)  // So that a reply always comes within the command's last wait.
     moved = simulate(only: [], () => run_command("move s dock chill P1 --wait 0s"))
@@ -429,7 +431,7 @@ test "a command that gives up just as the station takes its order says which of 
 }
 
 test "a stray file or a damaged order doesn't stop a station" with scenarios {
-  with_store(() => {
+  with_store(ring, () => {
     for file in ["notes.txt", "1.order", "roof.1.marker"] {
       write_file("s/stations/dock/inbox/{file}", "?")
     }
@@ -444,7 +446,7 @@ test "a stray file or a damaged order doesn't stop a station" with scenarios {
 
 test "a count waits for a stopped station, and catches what it sends before it answers"
     with scenarios {
-  with_store(() => {
+  with_store(ring, () => {
     _ = start_station("dock")
     _ = start_station("freezer")
     expect run_command("count s dock") == CommandResult {
@@ -500,9 +502,7 @@ test "a count waits for a stopped station, and catches what it sends before it a
 }
 
 test "a store of one empty station can be counted" with scenarios {
-  with_plan(() => {
-    write_file("plan", "station dock")
-    expect run_command("init s plan").exit_code == 0
+  with_store("station dock", () => {
     _ = start_station("dock")
     expect run_command("count s dock").stdout.starts_with("Count dock-1: COMPLETE")
     expect run_command("report s dock-2") == failure("there's no count dock-2")
@@ -510,7 +510,7 @@ test "a store of one empty station can be counted" with scenarios {
 }
 
 test "Ctrl-C prints how far a count has got" with scenarios {
-  with_store(() => {
+  with_store(ring, () => {
     _ = start_station("dock")
     counting = start_command("count s dock --wait 1h")
     wait(1s)
@@ -521,7 +521,7 @@ test "Ctrl-C prints how far a count has got" with scenarios {
 }
 
 test "a count with a sheet that's edited, cut short or removed isn't complete" with scenarios {
-  with_store(() => {
+  with_store(ring, () => {
     _ = start_all()
     expect run_command("count s dock").exit_code == 0
     file = "s/counts/dock-1/chill.stock"
@@ -562,7 +562,7 @@ fn expect_complete(counted: CommandResult) {
 test "whatever fails during a move, the pallet ends up in one place, as the command said"
     with scenarios {
   set_time_limit(300s)
-  with_store(() => {
+  with_store(ring, () => {
     _ = start_all()
     moved = simulate(() => {
       outcome = run_command("move s dock chill P1")
@@ -581,7 +581,7 @@ test "whatever fails during a move, the pallet ends up in one place, as the comm
 test "whatever fails during overlapping counts and moves, each count finishes afterward"
     with scenarios {
   set_time_limit(300s)
-  with_store(() => {
+  with_store(ring, () => {
     _ = start_all()
     commands = [
       "count s dock",
@@ -607,7 +607,7 @@ test "whatever fails during overlapping counts and moves, each count finishes af
 test "whatever fails while a station recovers, a transfer that's posted again arrives once"
     with scenarios {
   set_time_limit(300s)
-  with_store(() => {
+  with_store(ring, () => {
     _ = start_all()
     expect run_command("move s dock chill P1").exit_code == 0
     expect run_command("move s chill freezer P1").exit_code == 0
@@ -623,19 +623,10 @@ test "whatever fails while a station recovers, a transfer that's posted again ar
   })
 }
 
-// The ring with a shortcut, so that chill has two routes in and the freezer has two out.
-fn with_shortcut(scene: fn()) {
-  with_plan(() => {
-    write_file("plan", ring + "\nroute freezer chill")
-    expect run_command("init s plan").exit_code == 0
-    scene()
-  })
-}
-
 test "whatever fails while two routes into a station are being counted, what's in transit is caught"
     with scenarios {
   set_time_limit(300s)
-  with_shortcut(() => {
+  with_store(shortcut, () => {
     // Chill records, and the dock can't until the freezer has passed the marker on.
     for name in ["dock", "chill"] { _ = start_station(name) }
     expect run_command("count s chill --wait 1s").exit_code == 3
@@ -667,7 +658,7 @@ test "whatever fails while two routes into a station are being counted, what's i
 test "whatever fails while a station takes two counts' markers from two routes, both counts finish"
     with scenarios {
   set_time_limit(300s)
-  with_shortcut(() => {
+  with_store(shortcut, () => {
     // Both routes into chill fill up with markers and transfers while it's stopped.
     for name in ["dock", "freezer"] { _ = start_station(name) }
     expect run_command("count s dock --wait 1s").exit_code == 3
@@ -699,7 +690,7 @@ test "whatever fails while a station takes two counts' markers from two routes, 
 }
 
 test "a station that's restored from a backup doesn't pass an old count off as new" with scenarios {
-  with_store(() => {
+  with_store(ring, () => {
     backup = read_file("s/stations/dock/state.json") else panic("init saves it")
     _ = start_all()
     expect_complete(run_command("count s dock"))
@@ -719,9 +710,7 @@ test "a station that's restored from a backup doesn't pass an old count off as n
 // Makes the store that an earlier version did, which took every word after a station's name for a
 // pallet. The dock's line is `station dock P1 P2 WORD`.
 fn with_older_store(word: Str, scene: fn()) {
-  with_plan(() => {
-    write_file("plan", ring.replace("P2", "P2 WORD"))
-    expect run_command("init s plan").exit_code == 0
+  with_store(ring.replace("P2", "P2 WORD"), () => {
     for file in ["s/plan.txt", "s/stations/dock/state.json"] {
       saved = read_file(file) else panic("init saves it")
       write_file(file, saved.replace("WORD", word))
@@ -758,7 +747,7 @@ fn set_up_again() {
 
 test "a station that's left running doesn't overwrite a store that's set up in its store's place"
     with scenarios {
-  with_store(() => {
+  with_store(ring, () => {
     _ = start_station("dock --forklift 1s")
     wait(500ms)
     set_up_again()
@@ -779,7 +768,7 @@ test "whenever another store takes its store's path, a running process keeps to 
   runs_chill: Bool,
 ) with scenarios {
   set_time_limit(120s)
-  with_store(() => {
+  with_store(ring, () => {
     // The other store has a finished count of the same name, and an order that's waiting.
     write_file("plan", "station dock Q1")
     expect run_command("init other plan").exit_code == 0
@@ -810,7 +799,7 @@ test "whenever another store takes its store's path, a running process keeps to 
 
 test "a move that meets a disk error doesn't leave its order for the station to find later"
     with scenarios {
-  with_store(() => {
+  with_store(ring, () => {
     // The order's file is synced and renamed into the inbox, and then the inbox can't be synced.
     main_host().edit_disk(disk => { disk.syncs_before_failure = 1 })
     expect run_command("move s dock chill P1").exit_code == 5
@@ -824,7 +813,7 @@ test "a move that meets a disk error doesn't leave its order for the station to 
 
 test "whatever fails, an order isn't carried out after its command has ended" with scenarios {
   set_time_limit(300s)
-  with_store(() => {
+  with_store(ring, () => {
     command = each("move s dock chill P1", "count s dock")
     _ = simulate(() => run_command("{command} --wait 1s"))
 
@@ -836,7 +825,7 @@ test "whatever fails, an order isn't carried out after its command has ended" wi
 }
 
 test "after any one disk error, a command still takes its order back" with scenarios {
-  with_store(() => {
+  with_store(ring, () => {
     changes_before = each(0..10)
     main_host().edit_disk(disk => { disk.failing_changes = [changes_before] })
     asked = run_command("move s dock chill P1 --wait 1s")
@@ -851,7 +840,7 @@ test "after any one disk error, a command still takes its order back" with scena
 }
 
 test "an order that can't be read doesn't stop the station, or the order before it" with scenarios {
-  with_store(() => {
+  with_store(ring, () => {
     moving = start_command("move s dock chill P1")
     wait(1s)
 
@@ -867,7 +856,7 @@ test "an order that can't be read doesn't stop the station, or the order before 
 }
 
 test "a transfer that's put in the wrong inbox isn't destroyed as a repeat" with scenarios {
-  with_shortcut(() => {
+  with_store(shortcut, () => {
     for name in ["dock", "freezer"] { _ = start_station(name) }
     expect run_command("move s freezer chill P4").exit_code == 0
     letter = read_file("s/stations/chill/inbox/freezer.000001.transfer") else panic("it was sent")
@@ -921,7 +910,7 @@ test "whatever else is in its inbox, a station leaves it alone and does its work
   strays: Map<StrayName, Stray>,
 ) with scenarios {
   set_time_limit(120s)
-  with_store(() => {
+  with_store(ring, () => {
     stations = start_all()
     expect run_command("move s freezer dock P4").exit_code == 0
     wait(1s)
@@ -954,7 +943,7 @@ fn try_station(name: Str) -> CommandResult {
 }
 
 test "a station whose backup is from before a transfer doesn't start" with scenarios {
-  with_store(() => {
+  with_store(ring, () => {
     backup = saved_state("dock")
     dock = start_station("dock")
     if each(true, false) { _ = start_station("chill") }
@@ -1003,12 +992,9 @@ test "a restored station starts just if it has sent nothing since the backup" (
   later: History,
 ) with scenarios {
   set_time_limit(120s)
-  with_plan(() => {
-    var text = "station dock P1 P2 P3 P4 P5 P6 P7 P8\nstation chill\nstation freezer\n"
-    for to in Neighbor.all { text.add("route dock {to.name}\nroute {to.name} dock\n") }
-    write_file("plan", text)
-    expect run_command("init s plan").exit_code == 0
-
+  var star = "station dock P1 P2 P3 P4 P5 P6 P7 P8\nstation chill\nstation freezer\n"
+  for to in Neighbor.all { star.add("route dock {to.name}\nroute {to.name} dock\n") }
+  with_store(star, () => {
     dock = start_station("dock")
     var running = Map<Neighbor, HostProcess>()
     _ = play(earlier, edit running)
@@ -1032,7 +1018,7 @@ test "a restored station starts just if it has sent nothing since the backup" (
 
 test "a restored station doesn't start just as its neighbor takes the letter that it forgot"
     with scenarios {
-  with_store(() => {
+  with_store(ring, () => {
     backup = saved_state("dock")
     _ = start_station("dock")
     expect run_command("move s dock chill P1").exit_code == 0
@@ -1049,7 +1035,7 @@ test "a restored station doesn't start just as its neighbor takes the letter tha
 
 test "no stray file in its neighbor's inbox stops a station" (strays: Map<StrayName, Stray>)
     with scenarios {
-  with_store(() => {
+  with_store(ring, () => {
     for at, stray in strays { plant(stray_names[at], stray) }
     expect try_station("freezer").exit_code == -1
   })
@@ -1057,7 +1043,7 @@ test "no stray file in its neighbor's inbox stops a station" (strays: Map<StrayN
 
 test "a neighbor's unreadable state neither stops a station nor hides a letter that's waiting"
     with scenarios {
-  with_store(() => {
+  with_store(ring, () => {
     backup = saved_state("dock")
     _ = start_station("dock")
     expect run_command("move s dock chill P1").exit_code == 0
@@ -1078,7 +1064,7 @@ test "a neighbor's unreadable state neither stops a station nor hides a letter t
 }
 
 test "a backup that's behind only in what it received holds up that route" with scenarios {
-  with_store(() => {
+  with_store(ring, () => {
     backup = saved_state("chill")
     _ = start_all()
     expect run_command("move s dock chill P1").exit_code == 0
@@ -1101,7 +1087,7 @@ fn inbox_names(name: Str) -> List<Text> {
 const dropped = "since its command has ended"
 
 test "a move that was killed while its station was stopped isn't carried out later" with scenarios {
-  with_store(() => {
+  with_store(ring, () => {
     moving = start_command("move s dock chill P1 --wait 2s")
     wait(1s)
     moving.signal(:kill)
@@ -1123,12 +1109,8 @@ type Drivers = List<Driver> where it.size <= 5
 test "a station that starts late serves just the commands that are still waiting" (drivers: Drivers)
     with scenarios {
   set_time_limit(120s)
-  with_plan(() => {
-    write_file(
-      "plan",
-      "station dock Q0 Q1 Q2 Q3 Q4\nstation chill\nroute dock chill\nroute chill dock",
-    )
-    expect run_command("init s plan").exit_code == 0
+  plan = "station dock Q0 Q1 Q2 Q3 Q4\nstation chill\nroute dock chill\nroute chill dock"
+  with_store(plan, () => {
     _ = start_station("chill")
     var commands = List<HostProcess>()
     for at, driver in drivers {
@@ -1160,7 +1142,7 @@ test "a station that starts late serves just the commands that are still waiting
 }
 
 test "an order that an earlier version left in an inbox is dropped" with scenarios {
-  with_store(() => {
+  with_store(ring, () => {
     order = each(`"start_count"`, `{"move":["chill",["P1"]]}`)
     write_file("s/stations/dock/inbox/1803891600000-0123456789abcdef.order", order)
     files = files_in("s/stations/chill")
@@ -1173,7 +1155,7 @@ test "an order that an earlier version left in an inbox is dropped" with scenari
 
 test "on a slow disk, a killed command's order is finished just if the station had begun it"
     with scenarios {
-  with_store(() => {
+  with_store(ring, () => {
     _ = start_station("dock")
     scenarios.set_disk_fault(:slow(500ms))
     moving = start_command("move s dock chill P1 --wait 1h")
@@ -1197,15 +1179,14 @@ fn is_being_taken() -> Bool {
 }
 
 test "init refuses a plan whose comment would hide a line behind a lone CR" with scenarios {
-  with_plan(() => {
-    (text, line) = each(
-      ("station dock P1 # x\rstation chill P2\rroute dock chill\rroute chill dock\r", 1),
-      (
-        "station chill P7\nstation dock P8 # x\rstation dock P9\nroute dock chill\nroute chill dock\n",
-        2,
-      ),
-    )
-    write_file("plan", text)
+  (plan, line) = each(
+    ("station dock P1 # x\rstation chill P2\rroute dock chill\rroute chill dock\r", 1),
+    (
+      "station chill P7\nstation dock P8 # x\rstation dock P9\nroute dock chill\nroute chill dock\n",
+      2,
+    ),
+  )
+  with_plan(plan, () => {
     expect run_command("init s plan")
       == failure("line {line} of the plan: it has a CR that isn't followed by LF")
     expect run_command("status s") == failure("\"s\": no such file or folder")
@@ -1213,31 +1194,18 @@ test "init refuses a plan whose comment would hide a line behind a lone CR" with
 }
 
 test "init accepts comments in a plan with CR LF line ends" with scenarios {
-  with_plan(() => {
-    write_file(
-      "plan",
-      "# floor\r\nstation dock P1 P2 # bay\r\nstation chill P3 #\r\nroute dock chill\r\nroute chill dock # ramp\r\n",
-    )
+  plan = "# floor\r\nstation dock P1 P2 # bay\r\nstation chill P3 #\r\nroute dock chill\r\nroute chill dock # ramp\r\n"
+  with_plan(plan, () => {
     expect run_command("init s plan")
       == CommandResult { stdout: "Set up 2 stations, 2 routes and 3 pallets.\n" }
   })
 }
 
 test "an older store with a lone CR in a comment opens as it was set up" with scenarios {
-  with_store(() => {
+  with_store(ring, () => {
     before = run_command("status s")
     write_file("s/plan.txt", ring.replace("P2", "P2 # x\rstation roof P9"))
     expect run_command("status s") == before
-  })
-}
-
-const pair = "station dock P1 P2\nstation chill P3\nroute dock chill\nroute chill dock\n"
-
-fn with_pair(scene: fn()) {
-  with_plan(() => {
-    write_file("plan", pair)
-    expect run_command("init s plan").exit_code == 0
-    scene()
   })
 }
 
@@ -1255,7 +1223,7 @@ fn stop(station: HostProcess) {
 }
 
 test "a dispatch takes its whole load out of the store, or none of it" with scenarios {
-  with_store(() => {
+  with_store(ring, () => {
     _ = start_all()
     expect run_command("dispatch s dock P1 P3")
       == failure("station dock refused: pallet P3 isn't at this station")
@@ -1273,7 +1241,7 @@ test "an older store's pallet whose label begins with # can be dispatched" with 
 }
 
 test "of a move and two dispatches of one pallet at once, one succeeds" with scenarios {
-  with_store(() => {
+  with_store(ring, () => {
     _ = start_all()
     codes = race(["move s dock chill P1", "dispatch s dock P1", "dispatch s dock P1"])
     expect codes.sorted() == [0, 1, 1]
@@ -1284,7 +1252,7 @@ test "of a move and two dispatches of one pallet at once, one succeeds" with sce
 
 test "what a silent station has dispatched is missed only if its bookings can't be read"
     with scenarios {
-  with_pair(() => {
+  with_store(pair, () => {
     _ = start_station("dock")
     chill = start_station("chill")
     run_all(["move s dock chill P1", "dispatch s chill P1"])
@@ -1303,7 +1271,7 @@ test "what a silent station has dispatched is missed only if its bookings can't 
 }
 
 test "a dispatch after a record whose sheet isn't in yet is no discrepancy" with scenarios {
-  with_store(() => {
+  with_store(ring, () => {
     _ = start_all()
     run_all(["count s dock", "move s dock chill P1", "dispatch s chill P1"])
     remove_file("s/counts/dock-1/chill.stock")
@@ -1338,7 +1306,7 @@ const first_report = """
   """
 
 test "goods come and go, and each count has the bookings from before its records" with scenarios {
-  with_pair(() => {
+  with_store(pair, () => {
     _ = start_station("dock")
     chill = start_station("chill")
     expect run_command("receive s dock N2 N1")
@@ -1416,7 +1384,7 @@ test "goods come and go, and each count has the bookings from before its records
 }
 
 test "a label that's given twice, or is received with a #, is refused at once" with scenarios {
-  with_pair(() => {
+  with_store(pair, () => {
     (words, message) = each(
       ("receive s dock N1 N2 N1", "pallet N1 is given twice"),
       ("dispatch s dock P2 P1 P2", "pallet P2 is given twice"),
@@ -1428,7 +1396,7 @@ test "a label that's given twice, or is received with a #, is refused at once" w
 }
 
 test "a label stays used while it's in transit, and after it has been dispatched" with scenarios {
-  with_store(() => {
+  with_store(ring, () => {
     for name in ["dock", "freezer"] { _ = start_station(name) }
     run_all(["receive s dock N1 N2", "move s dock chill N1", "dispatch s dock N2"])
     (name, label) = (each("dock", "freezer"), each("N1", "N2"))
@@ -1446,7 +1414,7 @@ test "a comment's word that an older store holds as a pallet can't be received" 
 }
 
 test "a station that can't read another's state refuses a receipt, and carries on" with scenarios {
-  with_store(() => {
+  with_store(ring, () => {
     _ = start_station("dock")
     saved = saved_state("freezer")
     write_file(state_file("freezer"), each("", saved_state("chill")))
@@ -1461,7 +1429,7 @@ test "a station that can't read another's state refuses a receipt, and carries o
 }
 
 test "a record whose bookings are edited is inconsistent, and the pallet is named" with scenarios {
-  with_pair(() => {
+  with_store(pair, () => {
     for name in ["dock", "chill"] { _ = start_station(name) }
     run_all(["receive s dock N1", "receive s chill N2", "dispatch s chill P3", "count s dock"])
     (entry, added, discrepancy) = each(
@@ -1494,7 +1462,7 @@ fn new_labels_in(output: Str) -> Text {
 
 test "of stations that are given the same label together, at most one accepts it" with scenarios {
   set_time_limit(300s)
-  with_store(() => {
+  with_store(ring, () => {
     _ = start_all()
     codes = race(["receive s dock N0 N9", "receive s chill N9 N1", "receive s freezer N2 N9"])
     expect codes.sorted() is [0 | 1, 1, 1]
@@ -1512,7 +1480,7 @@ test "of stations that are given the same label together, at most one accepts it
 test "receipts of different labels don't get in each other's way, or wait for a count"
     with scenarios {
   set_time_limit(300s)
-  with_store(() => {
+  with_store(ring, () => {
     for name in ["dock", "chill"] { _ = start_station(name) }
     expect run_command("count s dock --wait 1s").exit_code == 3
     expect race(["receive s dock N1", "receive s chill N2", "receive s dock N3"]) == [0, 0, 0]
@@ -1521,7 +1489,7 @@ test "receipts of different labels don't get in each other's way, or wait for a 
 
 test "a queue of orders is served oldest first, and without a pause after each receipt"
     with scenarios {
-  with_pair(() => {
+  with_store(pair, () => {
     var commands = List<HostProcess>()
     for words in [
       "receive s dock N1",
@@ -1542,7 +1510,7 @@ test "a queue of orders is served oldest first, and without a pause after each r
 
 test "a station that's frozen in mid-receipt holds up its own labels only, until it's killed"
     with scenarios {
-  with_store(() => {
+  with_store(ring, () => {
     _ = start_station("dock")
     chill = start_station("chill")
     scenarios.set_disk_fault(:slow(500ms))
@@ -1568,7 +1536,7 @@ test "a station that's frozen in mid-receipt holds up its own labels only, until
 test "whatever fails during a receipt, it's booked whole or uses up no label, as the command said"
     with scenarios {
   set_time_limit(300s)
-  with_pair(() => {
+  with_store(pair, () => {
     _ = start_station("dock")
     code = simulate(() => run_command("receive s dock N1 N2").exit_code)
 
@@ -1588,7 +1556,7 @@ test "whatever fails during a receipt, it's booked whole or uses up no label, as
 test "whatever fails while bookings race a count, no label is doubled and the books balance"
     with scenarios {
   set_time_limit(300s)
-  with_pair(() => {
+  with_store(pair, () => {
     for name in ["dock", "chill"] { _ = start_station(name) }
     commands = ["receive s dock N1", "receive s chill N1", "dispatch s chill P3", "count s dock"]
     codes =
@@ -1622,7 +1590,7 @@ fn lorry(from: Int, to: Int) -> Text {
 const first_page = "s/books/dock.000001.page"
 
 test "full pages of bookings leave the state, but not the books" with scenarios {
-  with_pair(() => {
+  with_store(pair, () => {
     dock = start_station("dock")
     _ = start_station("chill")
     run_all(["receive s dock {lorry(0, 600)}", "dispatch s dock {lorry(1, 300)}"])
@@ -1654,7 +1622,7 @@ test "full pages of bookings leave the state, but not the books" with scenarios 
 
 test "a full page that's lost or misplaced stops receipts, and the reports that need it"
     with scenarios {
-  with_pair(() => {
+  with_store(pair, () => {
     for name in ["dock", "chill"] { _ = start_station(name) }
     run_all(["count s dock", "receive s dock {lorry(0, 1000)}", "count s dock"])
     page = read_file(first_page) else panic("it's full")
@@ -1678,7 +1646,7 @@ test "a full page that's lost or misplaced stops receipts, and the reports that 
 
 test "whatever fails as a page is filled, the labels on it stay used" with scenarios {
   set_time_limit(300s)
-  with_pair(() => {
+  with_store(pair, () => {
     _ = start_station("dock")
     run_all(["receive s dock {lorry(0, 500)}", "dispatch s dock {lorry(1, 500)}"])
     code = simulate(() => run_command("dispatch s dock N1000").exit_code)
@@ -1695,7 +1663,7 @@ test "whatever fails as a page is filled, the labels on it stay used" with scena
 test "whatever fails as the first page is posted, a later power cut doesn't lose it"
     with scenarios {
   set_time_limit(300s)
-  with_pair(() => {
+  with_store(pair, () => {
     _ = start_station("dock")
     _ = simulate(() => run_command("receive s dock {lorry(0, 1000)}"))
 
@@ -1711,7 +1679,7 @@ test "whatever fails as the first page is posted, a later power cut doesn't lose
 
 test "a station whose backup is from before a booking doesn't start, and the labels stay used"
     with scenarios {
-  with_pair(() => {
+  with_store(pair, () => {
     dock = start_station("dock")
     _ = start_station("chill")
     if each(true, false) { run_all(["receive s dock {lorry(0, 999)}"]) }
@@ -1739,7 +1707,7 @@ test "a station whose backup is from before a booking doesn't start, and the lab
 
 test "a damaged copy of an open page stops receipts elsewhere, until the next booking mends it"
     with scenarios {
-  with_pair(() => {
+  with_store(pair, () => {
     dock = start_station("dock")
     _ = start_station("chill")
     run_all(["receive s dock N1"])
@@ -1803,7 +1771,7 @@ const older_report = """
   """
 
 fn with_older_count(scene: fn()) {
-  with_plan(() => {
+  with_plan(pair, () => {
     for (path, contents) in older_files { write_file(path, contents) }
     scene()
   })
@@ -1849,7 +1817,7 @@ fn not_out(name: Str, label: Str) -> CommandResult {
 }
 
 test "dispatched pallets come back at any station, as often as they leave" with scenarios {
-  with_pair(() => {
+  with_store(pair, () => {
     _ = start_station("dock")
     chill = start_station("chill")
     run_all(["dispatch s dock P1 P2", "count s dock"])
@@ -1916,7 +1884,7 @@ test "dispatched pallets come back at any station, as often as they leave" with 
 }
 
 test "a return has a receipt's refusals, and no other command takes the option" with scenarios {
-  with_pair(() => {
+  with_store(pair, () => {
     for (words, message) in [
       ("dock P1 P1", "pallet P1 is given twice"),
       ("dock P1 #1042", "label \"#1042\" can't be received, since it begins with #"),
@@ -1934,7 +1902,7 @@ test "a return has a receipt's refusals, and no other command takes the option" 
 }
 
 test "a pallet that's in transit isn't out, even if it has been" with scenarios {
-  with_store(() => {
+  with_store(ring, () => {
     for name in ["dock", "freezer"] { _ = start_station(name) }
     run_all(["receive s dock N1 N2", "dispatch s dock P2 N2", "receive s dock P2 N2 --returned"])
     run_all(["move s dock chill P1 P2 N1 N2"])
@@ -1947,7 +1915,7 @@ test "a pallet that's in transit isn't out, even if it has been" with scenarios 
 
 test "a count doesn't list a pallet twice when its lorry is faster than the markers"
     with scenarios {
-  with_store(() => {
+  with_store(ring, () => {
     dock = start_station("dock")
     _ = start_station("freezer")
     for _ in 0..2 { expect run_command("count s dock --wait 1s").exit_code == 3 }
@@ -1968,7 +1936,7 @@ test "a count doesn't list a pallet twice when its lorry is faster than the mark
 }
 
 test "a return belongs to a count that has its dispatch, until the marker comes" with scenarios {
-  with_store(() => {
+  with_store(ring, () => {
     for name in ["dock", "freezer"] { _ = start_station(name) }
     run_all(["dispatch s dock P1 P2"])
     expect run_command("count s dock --wait 1s").exit_code == 3
@@ -1983,7 +1951,7 @@ test "a return belongs to a count that has its dispatch, until the marker comes"
 }
 
 test "returns and their dispatches may be on full pages" with scenarios {
-  with_pair(() => {
+  with_store(pair, () => {
     for name in ["dock", "chill"] { _ = start_station(name) }
     load = lorry(0, 1000)
     run_all([
@@ -2003,7 +1971,7 @@ test "returns and their dispatches may be on full pages" with scenarios {
 test "of stations that are given the same returned pallet together, at most one takes it back"
     with scenarios {
   set_time_limit(300s)
-  with_store(() => {
+  with_store(ring, () => {
     _ = start_all()
     run_all(["receive s dock N0 N1 N2 N9", "dispatch s dock N0 N1 N2 N9"])
     codes = race([
@@ -2026,7 +1994,7 @@ test "of stations that are given the same returned pallet together, at most one 
 
 test "a station that's frozen in mid-return holds up its own pallets only, until it's killed"
     with scenarios {
-  with_pair(() => {
+  with_store(pair, () => {
     _ = start_station("dock")
     chill = start_station("chill")
     run_all(["dispatch s dock P1 P2"])
@@ -2051,7 +2019,7 @@ test "a station that's frozen in mid-return holds up its own pallets only, until
 }
 
 test "a station that can't read another's state refuses a return, and carries on" with scenarios {
-  with_store(() => {
+  with_store(ring, () => {
     _ = start_station("dock")
     run_all(["dispatch s dock P1"])
     saved = saved_state("freezer")
@@ -2068,7 +2036,7 @@ test "a station that can't read another's state refuses a return, and carries on
 test "whatever fails during a return, it's booked whole or its pallets are still out"
     with scenarios {
   set_time_limit(300s)
-  with_pair(() => {
+  with_store(pair, () => {
     _ = start_station("dock")
     run_all(["dispatch s dock P1 P2"])
     code = simulate(() => run_command("receive s dock P1 P2 --returned").exit_code)
@@ -2089,7 +2057,7 @@ test "whatever fails during a return, it's booked whole or its pallets are still
 test "whatever fails as a return follows a dispatch that's cut short, a power cut doubles nothing"
     with scenarios {
   set_time_limit(300s)
-  with_pair(() => {
+  with_store(pair, () => {
     _ = start_station("dock")
     _ = simulate(() => run_command("dispatch s dock P1"))
 
@@ -2109,7 +2077,7 @@ test "whatever fails as a return follows a dispatch that's cut short, a power cu
 test "whatever fails while a dispatch and two returns race a count, the books balance"
     with scenarios {
   set_time_limit(300s)
-  with_store(() => {
+  with_store(ring, () => {
     // Until chill starts, the freezer can only learn of the count from the return.
     for name in ["dock", "freezer"] { _ = start_station(name) }
     expect run_command("count s dock --wait 100ms").exit_code == 3
@@ -2136,13 +2104,9 @@ test "whatever fails while a dispatch and two returns race a count, the books ba
 
 test "a pallet that comes back and leaves while a report reads the silent stations is no discrepancy"
     with scenarios {
-  with_plan(() => {
-    write_file(
-      "plan",
-      "station dock P1\nstation chill\nstation hall\nstation freezer\n"
-        + "route dock hall\nroute hall chill\nroute chill freezer\nroute freezer dock",
-    )
-    expect run_command("init s plan").exit_code == 0
+  plan = "station dock P1\nstation chill\nstation hall\nstation freezer\n"
+    + "route dock hall\nroute hall chill\nroute chill freezer\nroute freezer dock"
+  with_store(plan, () => {
     _ = start_all()
     run_all(["dispatch s dock P1"])
     expect run_command("count s dock --wait 1s").exit_code == 3
@@ -2165,7 +2129,7 @@ test "a pallet that comes back and leaves while a report reads the silent statio
 
 test "a backup from before a return doesn't start, and the pallet can't come back again"
     with scenarios {
-  with_pair(() => {
+  with_store(pair, () => {
     _ = start_station("dock")
     chill = start_station("chill")
     run_all(["dispatch s dock P1"])
@@ -2182,7 +2146,7 @@ test "a backup from before a return doesn't start, and the pallet can't come bac
 
 test "a pallet that a station holds can't come back, even if its return has been forgotten"
     with scenarios {
-  with_store(() => {
+  with_store(ring, () => {
     [_, chill, _] = start_all() else panic("there are three")
     run_all(["dispatch s dock P1"])
     backup = saved_state("chill")
@@ -2196,7 +2160,7 @@ test "a pallet that a station holds can't come back, even if its return has been
 
 test "a pallet can come back while its dispatcher's state is from before the dispatch and a count"
     with scenarios {
-  with_store(() => {
+  with_store(ring, () => {
     backup = saved_state("dock")
     dock = start_station("dock")
     _ = start_station("freezer")
@@ -2216,7 +2180,7 @@ test "a pallet can come back while its dispatcher's state is from before the dis
 
 test "a return at a station that's restored from a backup doesn't change a finished report"
     with scenarios {
-  with_store(() => {
+  with_store(ring, () => {
     backup = saved_state("dock")
     _ = start_all()
     counted = run_command("count s chill")
@@ -2242,7 +2206,7 @@ const no_bookings = `{"received":[],"dispatched":[]}`
 
 // As the version before returns left it. The dock has received N1, dispatched P1 and been counted.
 fn with_older_bookings(scene: fn()) {
-  with_plan(() => {
+  with_plan(pair, () => {
     write_file("s/plan.txt", pair)
     write_file(
       "s/books/dock.open.page",
@@ -2350,7 +2314,7 @@ fn swap_for_copy(place: Str) {
 test "a station whose folder is swapped for a copy doesn't run twice, or lose a receipt"
     with scenarios {
   set_time_limit(120s)
-  with_pair(() => {
+  with_store(pair, () => {
     first = start_station("dock")
     _ = start_station("chill")
     swap_for_copy("s/stations/dock")
@@ -2389,7 +2353,7 @@ test "whatever is swapped under a station, one process goes on as it, with every
   upsets: Upsets,
 ) with scenarios {
   set_time_limit(120s)
-  with_pair(() => {
+  with_store(pair, () => {
     backup = saved_state("dock")
     var docks: List<HostProcess> = [start_station("dock")]
     for at, upset in upsets {
@@ -2424,7 +2388,7 @@ test "whatever is swapped under a station, one process goes on as it, with every
 
 test "a label that a frozen station is receiving stays held when its folder is swapped"
     with scenarios {
-  with_pair(() => {
+  with_store(pair, () => {
     _ = start_station("dock")
     chill = start_station("chill")
     run_all(["dispatch s dock P1"])
@@ -2451,7 +2415,7 @@ fn expect_plan_refused(refused: CommandResult) {
 }
 
 test "a plan that's cut short doesn't make a partial count complete" with scenarios {
-  with_pair(() => {
+  with_store(pair, () => {
     _ = start_station("dock")
     write_file("s/plan.txt", "station dock P1 P2\n")
     expect_plan_refused(run_command("count s dock --wait 1s"))
@@ -2469,9 +2433,7 @@ const bay_lines = "station bay # closed for repairs\nroute dock bay\nroute bay d
 
 // The pair and a bay, which has received N1 and N2 and been counted. They're all stopped.
 fn with_bay(scene: fn()) {
-  with_plan(() => {
-    write_file("plan", pair + bay_lines)
-    expect run_command("init s plan").exit_code == 0
+  with_store(pair + bay_lines, () => {
     for name in ["dock", "chill", "bay"] { _ = start_station(name) }
     run_all(["receive s bay N1 N2", "count s dock"])
     kill()
@@ -2542,8 +2504,7 @@ test "a store opens just if its plan has the stations and routes that it was set
   removes_folders: Bool,
 ) with scenarios {
   set_time_limit(120s)
-  with_plan(() => {
-    write_file("plan", set_up.lines().join("\n"))
+  with_plan(set_up.lines().join("\n"), () => {
     if run_command("init s plan").exit_code != 0 { return }  // Its routes don't lead everywhere.
     for at in 0..=set_up.last { _ = start_station("s{at}") }
     counted = run_command("count s s0")
@@ -2576,7 +2537,7 @@ test "a store opens just if its plan has the stations and routes that it was set
 test "a plan that's cut at any place is refused by name, unless it has lost only a comment"
     with scenarios {
   set_time_limit(120s)
-  with_pair(() => {
+  with_store(pair, () => {
     shown = run_command("status s")
     size = each(0..pair.size + 4)
     write_file("s/plan.txt", "{pair}# end"[..size])
@@ -2586,7 +2547,7 @@ test "a plan that's cut at any place is refused by name, unless it has lost only
 }
 
 test "a plan whose pallets are edited still opens, and makes a count inconsistent" with scenarios {
-  with_pair(() => {
+  with_store(pair, () => {
     write_file("s/plan.txt", pair.replace(" P2", ""))
     for name in ["dock", "chill"] { _ = start_station(name) }
     counted = run_command("count s dock")
@@ -2673,7 +2634,7 @@ test "strays and unreadable states aren't taken for a change to the plan" with s
 
 test "a new label with an invisible character is refused at once, with its whole load"
     with scenarios {
-  with_pair(() => {
+  with_store(pair, () => {
     (load, code) = each(
       ("P1\u{200b}", "U+200B"),
       ("N1 \u{feff}P2", "U+FEFF"),
@@ -2688,8 +2649,7 @@ test "a new label with an invisible character is refused at once, with its whole
 
 test "init refuses a label with an invisible character, but not a comment or a byte-order mark"
     with scenarios {
-  with_plan(() => {
-    write_file("plan", pair.replace("P3", "P3 P1\u{200b}"))
+  with_plan(pair.replace("P3", "P3 P1\u{200b}"), () => {
     refused = run_command("init s plan")
     expect refused.exit_code == 1 and refused.stdout == "" and refused.stderr.contains("U+200B")
     expect refused.stderr.starts_with("stocktake: line 2 of the plan: ")
@@ -2715,7 +2675,7 @@ test "an older store's label with an invisible character can be moved, dispatche
 
 test "a load that was refused for another reason still is, with an invisible character in it"
     with scenarios {
-  with_pair(() => {
+  with_store(pair, () => {
     words = each("s dock N1 N1", "s dock #1", "s roof N1", "t dock N1", "s dock N\u{202e}1")
     refused = run_command("receive {words}")
     expect refused.exit_code != 0 and run_command("receive {words} N\u{200b}") == refused
@@ -2734,7 +2694,7 @@ fn freeze_chill_in_receipt(load: Str) -> HostProcess {
 }
 
 test "receipts of a frozen station's labels don't hold up the orders behind them" with scenarios {
-  with_pair(() => {
+  with_store(pair, () => {
     _ = start_station("dock")
     _ = freeze_chill_in_receipt(lorry(0, 15))
     clashing = List.filled_by(15, at => start_command("receive s dock {lorry(at, at + 1)}"))
@@ -2760,7 +2720,7 @@ test "however many receipts want a frozen station's labels, no other order waits
   can_watch: Bool,
 ) with scenarios {
   set_time_limit(120s)
-  with_store(() => {
+  with_store(ring, () => {
     if not can_watch { limit_watches(0) }
     for name in Desk.all { _ = start_station(name.name) }
     _ = freeze_chill_in_receipt(lorry(0, 12))
@@ -2793,7 +2753,7 @@ test "however many receipts want a frozen station's labels, no other order waits
 }
 
 test "a station that was once frozen is waited for again at its next receipt" with scenarios {
-  with_pair(() => {
+  with_store(pair, () => {
     _ = start_station("dock")
     first = freeze_chill_in_receipt("N1")
     expect run_command("receive s dock N1").exit_code == 1
@@ -2811,7 +2771,7 @@ test "a station that was once frozen is waited for again at its next receipt" wi
 test "other orders don't wait for a long queue of a frozen station's labels to be refused"
     with scenarios {
   set_time_limit(120s)
-  with_pair(() => {
+  with_store(pair, () => {
     _ = freeze_chill_in_receipt(lorry(0, 60))
     clashing = List.filled_by(60, at => start_command("receive s dock {lorry(at, at + 1)}"))
     wait(1s)
@@ -2836,7 +2796,7 @@ fn remove_folder(folder: Str) {
 }
 
 test "a finished count that's removed doesn't come back when the stations start" with scenarios {
-  with_pair(() => {
+  with_store(pair, () => {
     stations = ["dock", "chill"].map(name => start_station(name))
     run_all(["receive s dock N1", "count s dock"])
     for station in stations { stop(station) }
@@ -2876,8 +2836,7 @@ test "on any floor, the counts that are removed stay so, and the rest stay as th
   clearings: Clearings,
 ) with scenarios {
   set_time_limit(120s)
-  with_plan(() => {
-    write_file("plan", layout.lines().join("\n"))
+  with_plan(layout.lines().join("\n"), () => {
     if run_command("init s plan").exit_code != 0 { return }  // Its routes don't lead everywhere.
     names = List.filled_by(layout.last + 1, at => "s{at}")
     for name in names { _ = start_station(name) }
@@ -2908,7 +2867,7 @@ test "on any floor, the counts that are removed stay so, and the rest stay as th
 test "whatever fails during a count, it finishes, and once it's removed it stays so"
     with scenarios {
   set_time_limit(300s)
-  with_store(() => {
+  with_store(ring, () => {
     _ = start_all()
     var counted = simulate(() => run_command("count s dock"))
     if counted.exit_code != 0 {
@@ -2931,9 +2890,7 @@ test "whatever fails during a count, it finishes, and once it's removed it stays
 
 test "whatever fails as a store of one station is counted, the count isn't lost" with scenarios {
   set_time_limit(300s)
-  with_plan(() => {
-    write_file("plan", "station dock P1 P2 P3 P4")
-    expect run_command("init s plan").exit_code == 0
+  with_store("station dock P1 P2 P3 P4", () => {
     _ = start_station("dock")
     _ = simulate(() => run_command("count s dock"))
     if each(true, false) {
@@ -2950,7 +2907,7 @@ test "whatever fails as a store of one station is counted, the count isn't lost"
 
 test "a removed count doesn't hide a later one from a return whose dispatcher is an old backup"
     with scenarios {
-  with_store(() => {
+  with_store(ring, () => {
     backup = saved_state("dock")
     [dock, chill, _] = start_all() else panic("there are three")
     run_all(["count s dock"])
