@@ -66,7 +66,7 @@ test "a comment at the end of a line isn't counted as pallets" with scenarios {
     expect run_command("status s")
       == CommandResult { stdout: "dock, stopped (2): P1 P2\nchill, stopped (1): P3\n" }
 
-    for name in ["dock", "chill"] { _ = start_station(name) }
+    _ = start_stations(["dock", "chill"])
     counted = run_command("count s dock")
     expect counted.exit_code == 0 and counted.stdout.contains("\n  dock (2): P1 P2\n")
   })
@@ -331,9 +331,13 @@ test "a state that belongs to another station counts as damaged, and changes not
   })
 }
 
-fn start_all() -> List<HostProcess> {
-  ["dock", "chill", "freezer"].map(name => start_station(name))
+// Starts each once the one before it is running.
+fn start_stations(stations: [Text]) -> List<HostProcess> {
+  stations.map(arguments => start_station(arguments))
 }
+
+// All of the ring's.
+fn start_all() -> List<HostProcess> { start_stations(["dock", "chill", "freezer"]) }
 
 test "a move takes effect without waiting for the next look at the inbox" with scenarios {
   with_store(ring, () => {
@@ -353,7 +357,7 @@ fn limit_watches(most: Int) {
 test "moves, counts and forklifts all work when inotify has no watches left" with scenarios {
   with_store(ring, () => {
     limit_watches(0)
-    stations = ["dock", "chill", "freezer --forklift 2s"].map(words => start_station(words))
+    stations = start_stations(["dock", "chill", "freezer --forklift 2s"])
     expect run_command("move s dock chill P1 --wait 300ms").exit_code == 0
     expect_complete(run_command("count s dock --wait 600ms"))
     wait(2s)
@@ -447,8 +451,7 @@ test "a stray file or a damaged order doesn't stop a station" with scenarios {
 test "a count waits for a stopped station, and catches what it sends before it answers"
     with scenarios {
   with_store(ring, () => {
-    _ = start_station("dock")
-    _ = start_station("freezer")
+    _ = start_stations(["dock", "freezer"])
     expect run_command("count s dock") == CommandResult {
       exit_code: 3,
       stderr: "Started count dock-1.\n",
@@ -628,7 +631,7 @@ test "whatever fails while two routes into a station are being counted, what's i
   set_time_limit(300s)
   with_store(shortcut, () => {
     // Chill records, and the dock can't until the freezer has passed the marker on.
-    for name in ["dock", "chill"] { _ = start_station(name) }
+    _ = start_stations(["dock", "chill"])
     expect run_command("count s chill --wait 1s").exit_code == 3
     moved = simulate(() => {
       outcome = run_command("move s dock chill P1")
@@ -660,7 +663,7 @@ test "whatever fails while a station takes two counts' markers from two routes, 
   set_time_limit(300s)
   with_store(shortcut, () => {
     // Both routes into chill fill up with markers and transfers while it's stopped.
-    for name in ["dock", "freezer"] { _ = start_station(name) }
+    _ = start_stations(["dock", "freezer"])
     expect run_command("count s dock --wait 1s").exit_code == 3
     for move in ["freezer chill P4", "dock chill P1", "dock chill P2"] {
       expect run_command("move s {move}").exit_code == 0
@@ -857,7 +860,7 @@ test "an order that can't be read doesn't stop the station, or the order before 
 
 test "a transfer that's put in the wrong inbox isn't destroyed as a repeat" with scenarios {
   with_store(shortcut, () => {
-    for name in ["dock", "freezer"] { _ = start_station(name) }
+    _ = start_stations(["dock", "freezer"])
     expect run_command("move s freezer chill P4").exit_code == 0
     letter = read_file("s/stations/chill/inbox/freezer.000001.transfer") else panic("it was sent")
 
@@ -1397,7 +1400,7 @@ test "a label that's given twice, or is received with a #, is refused at once" w
 
 test "a label stays used while it's in transit, and after it has been dispatched" with scenarios {
   with_store(ring, () => {
-    for name in ["dock", "freezer"] { _ = start_station(name) }
+    _ = start_stations(["dock", "freezer"])
     run_all(["receive s dock N1 N2", "move s dock chill N1", "dispatch s dock N2"])
     (name, label) = (each("dock", "freezer"), each("N1", "N2"))
     expect run_command("receive s {name} N3 {label}") == used(name, label)
@@ -1430,7 +1433,7 @@ test "a station that can't read another's state refuses a receipt, and carries o
 
 test "a record whose bookings are edited is inconsistent, and the pallet is named" with scenarios {
   with_store(pair, () => {
-    for name in ["dock", "chill"] { _ = start_station(name) }
+    _ = start_stations(["dock", "chill"])
     run_all(["receive s dock N1", "receive s chill N2", "dispatch s chill P3", "count s dock"])
     (entry, added, discrepancy) = each(
       (`"received":[`, "N1", "received under a label that was already used"),
@@ -1481,7 +1484,7 @@ test "receipts of different labels don't get in each other's way, or wait for a 
     with scenarios {
   set_time_limit(300s)
   with_store(ring, () => {
-    for name in ["dock", "chill"] { _ = start_station(name) }
+    _ = start_stations(["dock", "chill"])
     expect run_command("count s dock --wait 1s").exit_code == 3
     expect race(["receive s dock N1", "receive s chill N2", "receive s dock N3"]) == [0, 0, 0]
   })
@@ -1513,11 +1516,7 @@ test "a station that's frozen in mid-receipt holds up its own labels only, until
   with_store(ring, () => {
     _ = start_station("dock")
     chill = start_station("chill")
-    scenarios.set_disk_fault(:slow(500ms))
-    stuck = start_command("receive s chill N1 N2")
-    expect becomes_true(1m, () => files_in("s").has("s/stations/chill/hold.json"))
-    chill.signal(:stop)
-    scenarios.set_disk_fault(:ok)
+    stuck = freeze_chill_in_receipt(chill, "N1 N2", patience: 10s)
 
     expect run_command("receive s dock N3 N2") == failure(
       "station dock refused: can't be sure that label N2 is new: "
@@ -1557,7 +1556,7 @@ test "whatever fails while bookings race a count, no label is doubled and the bo
     with scenarios {
   set_time_limit(300s)
   with_store(pair, () => {
-    for name in ["dock", "chill"] { _ = start_station(name) }
+    _ = start_stations(["dock", "chill"])
     commands = ["receive s dock N1", "receive s chill N1", "dispatch s chill P3", "count s dock"]
     codes =
       simulate(() => tasks.map_index(commands.size, at => run_command(commands[at]).exit_code))
@@ -1565,7 +1564,7 @@ test "whatever fails while bookings race a count, no label is doubled and the bo
 
     power_loss()
     expect run_command("report s dock-1").exit_code != 4
-    for name in ["dock", "chill"] { _ = start_station(name) }
+    _ = start_stations(["dock", "chill"])
     status = run_command("status s").stdout
     expect new_labels_in(status) is "" | "N1"
     for at, (name, label, is_held) in [
@@ -1623,7 +1622,7 @@ test "full pages of bookings leave the state, but not the books" with scenarios 
 test "a full page that's lost or misplaced stops receipts, and the reports that need it"
     with scenarios {
   with_store(pair, () => {
-    for name in ["dock", "chill"] { _ = start_station(name) }
+    _ = start_stations(["dock", "chill"])
     run_all(["count s dock", "receive s dock {lorry(0, 1000)}", "count s dock"])
     page = read_file(first_page) else panic("it's full")
     match each(0..4) {
@@ -1672,7 +1671,7 @@ test "whatever fails as the first page is posted, a later power cut doesn't lose
     _ = start_station("dock")
     run_all(["move s dock chill P1"])
     power_loss()
-    for name in ["dock", "chill"] { _ = start_station(name) }
+    _ = start_stations(["dock", "chill"])
     run_all(["receive s chill N1"])
   })
 }
@@ -1903,7 +1902,7 @@ test "a return has a receipt's refusals, and no other command takes the option" 
 
 test "a pallet that's in transit isn't out, even if it has been" with scenarios {
   with_store(ring, () => {
-    for name in ["dock", "freezer"] { _ = start_station(name) }
+    _ = start_stations(["dock", "freezer"])
     run_all(["receive s dock N1 N2", "dispatch s dock P2 N2", "receive s dock P2 N2 --returned"])
     run_all(["move s dock chill P1 P2 N1 N2"])
     for label in ["P1", "P2", "N1", "N2"] {
@@ -1937,7 +1936,7 @@ test "a count doesn't list a pallet twice when its lorry is faster than the mark
 
 test "a return belongs to a count that has its dispatch, until the marker comes" with scenarios {
   with_store(ring, () => {
-    for name in ["dock", "freezer"] { _ = start_station(name) }
+    _ = start_stations(["dock", "freezer"])
     run_all(["dispatch s dock P1 P2"])
     expect run_command("count s dock --wait 1s").exit_code == 3
     run_all(["receive s freezer P1 --returned"])
@@ -1952,7 +1951,7 @@ test "a return belongs to a count that has its dispatch, until the marker comes"
 
 test "returns and their dispatches may be on full pages" with scenarios {
   with_store(pair, () => {
-    for name in ["dock", "chill"] { _ = start_station(name) }
+    _ = start_stations(["dock", "chill"])
     load = lorry(0, 1000)
     run_all([
       "receive s dock {load}",
@@ -1998,11 +1997,7 @@ test "a station that's frozen in mid-return holds up its own pallets only, until
     _ = start_station("dock")
     chill = start_station("chill")
     run_all(["dispatch s dock P1 P2"])
-    scenarios.set_disk_fault(:slow(500ms))
-    stuck = start_command("receive s chill P1 --returned")
-    expect becomes_true(1m, () => files_in("s").has("s/stations/chill/hold.json"))
-    chill.signal(:stop)
-    scenarios.set_disk_fault(:ok)
+    stuck = freeze_chill_in_receipt(chill, "P1 --returned", patience: 10s)
 
     expect run_command("receive s dock P2 P1 --returned") == failure(
       "station dock refused: can't be sure that pallet P1 is out: "
@@ -2068,7 +2063,7 @@ test "whatever fails as a return follows a dispatch that's cut short, a power cu
     expect run_command("receive s chill P1 --returned").exit_code == if is_out { 0 } else { 1 }
 
     power_loss()
-    for name in ["dock", "chill"] { _ = start_station(name) }
+    _ = start_stations(["dock", "chill"])
     expect labels_in(run_command("status s").stdout) == "P1 P2 P3"
     run_all(["count s dock"])
   })
@@ -2079,7 +2074,7 @@ test "whatever fails while a dispatch and two returns race a count, the books ba
   set_time_limit(300s)
   with_store(ring, () => {
     // Until chill starts, the freezer can only learn of the count from the return.
-    for name in ["dock", "freezer"] { _ = start_station(name) }
+    _ = start_stations(["dock", "freezer"])
     expect run_command("count s dock --wait 100ms").exit_code == 3
     run_all(["dispatch s dock P1"])
     commands = [
@@ -2393,11 +2388,7 @@ test "a label that a frozen station is receiving stays held when its folder is s
     chill = start_station("chill")
     run_all(["dispatch s dock P1"])
     (load, label) = each(("N1", "N1"), ("P1 --returned", "P1"))
-    scenarios.set_disk_fault(:slow(500ms))
-    stuck = start_command("receive s chill {load} --wait 1h")
-    expect becomes_true(1m, () => files_in("s").has("s/stations/chill/hold.json"))
-    chill.signal(:stop)
-    scenarios.set_disk_fault(:ok)
+    stuck = freeze_chill_in_receipt(chill, load)
     swap_for_copy(each("s/stations/chill", "s/stations"))
 
     expect run_command("receive s dock {load}").stderr
@@ -2434,7 +2425,7 @@ const bay_lines = "station bay # closed for repairs\nroute dock bay\nroute bay d
 // The pair and a bay, which has received N1 and N2 and been counted. They're all stopped.
 fn with_bay(scene: fn()) {
   with_store(pair + bay_lines, () => {
-    for name in ["dock", "chill", "bay"] { _ = start_station(name) }
+    _ = start_stations(["dock", "chill", "bay"])
     run_all(["receive s bay N1 N2", "count s dock"])
     kill()
     scene()
@@ -2486,8 +2477,10 @@ type Place = Int where 0 <= it < 4
 // Stations s0 and on. They make a ring, but for the routes that are flipped on or off.
 type Layout { last: Place, flipped: List<(Place, Place)> }
 
+fn Layout.names(self) -> List<Text> { List.filled_by(@last + 1, at => "s{at}") }
+
 fn Layout.lines(self) -> List<Text> {
-  var lines = List.filled_by(@last + 1, at => "station s{at}")
+  var lines = @names().map(name => "station {name}")
   for from in 0..=@last {
     for to in 0..=@last {
       is_on_ring = to == (from + 1) % (@last + 1)
@@ -2506,7 +2499,7 @@ test "a store opens just if its plan has the stations and routes that it was set
   set_time_limit(120s)
   with_plan(set_up.lines().join("\n"), () => {
     if run_command("init s plan").exit_code != 0 { return }  // Its routes don't lead everywhere.
-    for at in 0..=set_up.last { _ = start_station("s{at}") }
+    _ = start_stations(set_up.names())
     counted = run_command("count s s0")
     kill()
 
@@ -2549,7 +2542,7 @@ test "a plan that's cut at any place is refused by name, unless it has lost only
 test "a plan whose pallets are edited still opens, and makes a count inconsistent" with scenarios {
   with_store(pair, () => {
     write_file("s/plan.txt", pair.replace(" P2", ""))
-    for name in ["dock", "chill"] { _ = start_station(name) }
+    _ = start_stations(["dock", "chill"])
     counted = run_command("count s dock")
     expect counted.exit_code == 4 and counted.stdout.ends_with("  not in the plan: P2\n")
   })
@@ -2682,21 +2675,20 @@ test "a load that was refused for another reason still is, with an invisible cha
   })
 }
 
-// Returns chill's process, which is frozen as it holds the load's labels.
-fn freeze_chill_in_receipt(load: Str) -> HostProcess {
-  chill = start_station("chill")
+// Freezes chill's process as it holds the load's labels. Returns the command that's waiting for it.
+fn freeze_chill_in_receipt(chill: HostProcess, load: Str, patience: Duration = 1h) -> HostProcess {
   scenarios.set_disk_fault(:slow(500ms))
-  _ = start_command("receive s chill {load} --wait 1h")
+  receipt = start_command("receive s chill {load} --wait {patience}")
   expect becomes_true(1m, () => files_in("s").has("s/stations/chill/hold.json"))
   chill.signal(:stop)
   scenarios.set_disk_fault(:ok)
-  chill
+  receipt
 }
 
 test "receipts of a frozen station's labels don't hold up the orders behind them" with scenarios {
   with_store(pair, () => {
     _ = start_station("dock")
-    _ = freeze_chill_in_receipt(lorry(0, 15))
+    _ = freeze_chill_in_receipt(start_station("chill"), lorry(0, 15))
     clashing = List.filled_by(15, at => start_command("receive s dock {lorry(at, at + 1)}"))
     wait(50ms)
     receiving = start_command("receive s dock OTHER")
@@ -2722,8 +2714,8 @@ test "however many receipts want a frozen station's labels, no other order waits
   set_time_limit(120s)
   with_store(ring, () => {
     if not can_watch { limit_watches(0) }
-    for name in Desk.all { _ = start_station(name.name) }
-    _ = freeze_chill_in_receipt(lorry(0, 12))
+    _ = start_stations(["dock", "freezer"])
+    _ = freeze_chill_in_receipt(start_station("chill"), lorry(0, 12))
 
     var clashing = List<HostProcess>()
     for rush in rushes {
@@ -2755,12 +2747,14 @@ test "however many receipts want a frozen station's labels, no other order waits
 test "a station that was once frozen is waited for again at its next receipt" with scenarios {
   with_store(pair, () => {
     _ = start_station("dock")
-    first = freeze_chill_in_receipt("N1")
+    first = start_station("chill")
+    _ = freeze_chill_in_receipt(first, "N1")
     expect run_command("receive s dock N1").exit_code == 1
     first.signal(:kill)
     remove_file("s/stations/chill/hold.json")
 
-    second = freeze_chill_in_receipt("N1")
+    second = start_station("chill")
+    _ = freeze_chill_in_receipt(second, "N1")
     receiving = start_command("receive s dock N1")
     wait(500ms)
     second.signal(:kill)
@@ -2772,7 +2766,7 @@ test "other orders don't wait for a long queue of a frozen station's labels to b
     with scenarios {
   set_time_limit(120s)
   with_store(pair, () => {
-    _ = freeze_chill_in_receipt(lorry(0, 60))
+    _ = freeze_chill_in_receipt(start_station("chill"), lorry(0, 60))
     clashing = List.filled_by(60, at => start_command("receive s dock {lorry(at, at + 1)}"))
     wait(1s)
     var others = List<HostProcess>()
@@ -2797,11 +2791,11 @@ fn remove_folder(folder: Str) {
 
 test "a finished count that's removed doesn't come back when the stations start" with scenarios {
   with_store(pair, () => {
-    stations = ["dock", "chill"].map(name => start_station(name))
+    stations = start_stations(["dock", "chill"])
     run_all(["receive s dock N1", "count s dock"])
     for station in stations { stop(station) }
     remove_folder("s/counts/dock-1")
-    for name in ["dock", "chill"] { _ = start_station(name) }
+    _ = start_stations(["dock", "chill"])
     expect run_command("report s dock-1") == failure("there's no count dock-1")
 
     run_all(["receive s chill N2"])
@@ -2838,8 +2832,8 @@ test "on any floor, the counts that are removed stay so, and the rest stay as th
   set_time_limit(120s)
   with_plan(layout.lines().join("\n"), () => {
     if run_command("init s plan").exit_code != 0 { return }  // Its routes don't lead everywhere.
-    names = List.filled_by(layout.last + 1, at => "s{at}")
-    for name in names { _ = start_station(name) }
+    names = layout.names()
+    _ = start_stations(names)
 
     var started = Map<Text, Int>(), reports = Map<Text, CommandResult>()
     for clearing in clearings {
@@ -2856,7 +2850,7 @@ test "on any floor, the counts that are removed stay so, and the rest stay as th
 
       if clearing.restarts {
         kill()
-        for name in names { _ = start_station(name) }
+        _ = start_stations(names)
       }
 
       for earlier, report in reports { expect run_command("report s {earlier}") == report }
