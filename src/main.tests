@@ -39,6 +39,12 @@ fn failure(message: Str) -> CommandResult {
   CommandResult { exit_code: 1, stderr: "stocktake: {message}\n" }
 }
 
+fn no_count(count: Str) -> CommandResult { failure("there's no count {count}") }
+
+fn expect_no_store() {
+  expect run_command("status s") == failure("\"s\": no such file or folder")
+}
+
 test "a new store has the plan's pallets" with scenarios {
   with_plan(ring, () => {
     expect run_command("init s plan")
@@ -103,7 +109,7 @@ test "init refuses a word that might be a comment or a label, or a line that a c
   )
   with_plan("station dock P1\n{middle}\nroute chill dock\n", () => {
     expect run_command("init s plan") == failure(message)
-    expect run_command("status s") == failure("\"s\": no such file or folder")
+    expect_no_store()
   })
 }
 
@@ -282,7 +288,7 @@ test "a missing or damaged transfer holds up its route until it's put back" with
   with_store(ring, () => {
     _ = start_station("dock --forklift 1s")
     wait(3s)
-    first = read_file(transfer_file(1)) else panic("it wasn't sent")
+    first = text_of(transfer_file(1))
     if each(true, false) {
       remove_file(transfer_file(1))
     } else {
@@ -302,14 +308,23 @@ test "a missing or damaged transfer holds up its route until it's put back" with
 
 test "a station whose state is damaged doesn't start over from the plan" with scenarios {
   with_store(ring, () => {
-    write_file("s/stations/dock/state.json", "")
+    write_file(state_file("dock"), "")
     refused = run_command("station s dock")
     expect refused.exit_code == 1 and refused.stderr.contains("is damaged")
   })
 }
 
 fn state_file(name: Str) -> Text { "s/stations/{name}/state.json" }
-fn saved_state(name: Str) -> Text { read_file(state_file(name)) else panic("init saves it") }
+fn saved_state(name: Str) -> Text { text_of(state_file(name)) }
+fn text_of(file: Str) -> Text { read_file(file) else panic("it's missing") }
+
+fn replace_in(file: Str, found: Str, replacement: Str) {
+  write_file(file, text_of(file).replace(found, replacement))
+}
+
+fn names_in(folder: Str) -> List<Text> {
+  main_host().run_function(() => io.Folder.open_to_read(".").list_names(folder))
+}
 
 test "a state that belongs to another station counts as damaged, and changes nothing"
     with scenarios {
@@ -508,7 +523,7 @@ test "a store of one empty station can be counted" with scenarios {
   with_store("station dock", () => {
     _ = start_station("dock")
     expect run_command("count s dock").stdout.starts_with("Count dock-1: COMPLETE")
-    expect run_command("report s dock-2") == failure("there's no count dock-2")
+    expect run_command("report s dock-2") == no_count("dock-2")
   })
 }
 
@@ -528,7 +543,7 @@ test "a count with a sheet that's edited, cut short or removed isn't complete" w
     _ = start_all()
     expect run_command("count s dock").exit_code == 0
     file = "s/counts/dock-1/chill.stock"
-    sheet = read_file(file) else panic("it wasn't handed in")
+    sheet = text_of(file)
 
     write_file(file, sheet.replace("P3", "P4"))
     edited = run_command("report s dock-1")
@@ -598,7 +613,7 @@ test "whatever fails during overlapping counts and moves, each count finishes af
     for at, count in ["dock-1", "freezer-1"] {
       if outcomes[at].exit_code == 0 { expect_complete(outcomes[at]) }
       later = run_command("report s {count}")
-      if outcomes[at].stderr.contains("Started") or later != failure("there's no count {count}") {
+      if outcomes[at].stderr.contains("Started") or later != no_count(count) {
         expect_complete(later)
       }
     }
@@ -694,11 +709,11 @@ test "whatever fails while a station takes two counts' markers from two routes, 
 
 test "a station that's restored from a backup doesn't pass an old count off as new" with scenarios {
   with_store(ring, () => {
-    backup = read_file("s/stations/dock/state.json") else panic("init saves it")
+    backup = saved_state("dock")
     _ = start_all()
     expect_complete(run_command("count s dock"))
     kill()
-    write_file("s/stations/dock/state.json", backup)
+    write_file(state_file("dock"), backup)
     expect try_station("dock") == out_of_date("dock", "chill", 1, 0)
 
     // Now nothing but the count's folder shows that the dock is behind.
@@ -714,10 +729,7 @@ test "a station that's restored from a backup doesn't pass an old count off as n
 // pallet. The dock's line is `station dock P1 P2 WORD`.
 fn with_older_store(word: Str, scene: fn()) {
   with_store(ring.replace("P2", "P2 WORD"), () => {
-    for file in ["s/plan.txt", "s/stations/dock/state.json"] {
-      saved = read_file(file) else panic("init saves it")
-      write_file(file, saved.replace("WORD", word))
-    }
+    for file in ["s/plan.txt", "s/stations/dock/state.json"] { replace_in(file, "WORD", word) }
 
     _ = start_all()
     scene()
@@ -743,7 +755,7 @@ test "an older store that took a comment for pallets doesn't pass a count" with 
 
 // Moves the store to old/, and sets it up again with one more pallet.
 fn set_up_again() {
-  main_host().run_function(() => io.rename("s", "old"))
+  move_path("s", "old")
   write_file("plan", ring.replace("P2", "P2 P5"))
   expect run_command("init s plan").exit_code == 0
 }
@@ -823,7 +835,7 @@ test "whatever fails, an order isn't carried out after its command has ended" wi
     if each(true, false) { power_loss() }
     restart_all()
     expect stock_at("dock") == "P1 P2"
-    expect run_command("report s dock-1") == failure("there's no count dock-1")
+    expect run_command("report s dock-1") == no_count("dock-1")
   })
 }
 
@@ -862,7 +874,7 @@ test "a transfer that's put in the wrong inbox isn't destroyed as a repeat" with
   with_store(shortcut, () => {
     _ = start_stations(["dock", "freezer"])
     expect run_command("move s freezer chill P4").exit_code == 0
-    letter = read_file("s/stations/chill/inbox/freezer.000001.transfer") else panic("it was sent")
+    letter = text_of("s/stations/chill/inbox/freezer.000001.transfer")
 
     // The dock takes its own first letter from the freezer, which has the same name.
     expect run_command("count s freezer --wait 1s").exit_code == 3
@@ -923,8 +935,7 @@ test "whatever else is in its inbox, a station leaves it alone and does its work
     expect_complete(run_command("count s chill"))
     wait(2s)
     expect stations.all(process => process.exit_code() is none)
-    expect main_host().run_function(() => io.list_names("s/stations/dock/inbox"))
-      == strays.map((at, _) => stray_names[at]).sorted()
+    expect inbox_names("dock") == strays.map((at, _) => stray_names[at]).sorted()
   })
 }
 
@@ -1083,9 +1094,7 @@ test "a backup that's behind only in what it received holds up that route" with 
   })
 }
 
-fn inbox_names(name: Str) -> List<Text> {
-  main_host().run_function(() => io.list_names("s/stations/{name}/inbox"))
-}
+fn inbox_names(name: Str) -> List<Text> { names_in("s/stations/{name}/inbox") }
 
 const dropped = "since its command has ended"
 
@@ -1192,7 +1201,7 @@ test "init refuses a plan whose comment would hide a line behind a lone CR" with
   with_plan(plan, () => {
     expect run_command("init s plan")
       == failure("line {line} of the plan: it has a CR that isn't followed by LF")
-    expect run_command("status s") == failure("\"s\": no such file or folder")
+    expect_no_store()
   })
 }
 
@@ -1441,9 +1450,7 @@ test "a record whose bookings are edited is inconsistent, and the pallet is name
       (`"dispatched":[`, "N1", "both dispatched and listed"),
       (`"dispatched":[`, "X9", "dispatched, but never in the store"),
     )
-    file = "s/counts/dock-1/chill.stock"
-    sheet = read_file(file) else panic("it was handed in")
-    write_file(file, sheet.replace(entry, "{entry}\"{added}\","))
+    replace_in("s/counts/dock-1/chill.stock", entry, "{entry}\"{added}\",")
 
     edited = run_command("report s dock-1")
     expect edited.exit_code == 4
@@ -1624,7 +1631,7 @@ test "a full page that's lost or misplaced stops receipts, and the reports that 
   with_store(pair, () => {
     _ = start_stations(["dock", "chill"])
     run_all(["count s dock", "receive s dock {lorry(0, 1000)}", "count s dock"])
-    page = read_file(first_page) else panic("it's full")
+    page = text_of(first_page)
     match each(0..4) {
       0 => remove_file(first_page)
       1 => write_file(first_page, page[..100])
@@ -1800,8 +1807,7 @@ test "a store from before bookings reports as it did, and can book goods" with s
 
 test "an unknown pallet on a record from before bookings is still a discrepancy" with scenarios {
   with_older_count(() => {
-    file = "s/counts/dock-1/dock.stock"
-    write_file(file, (read_file(file) else panic("it was written")).replace(`"P2"`, `"P2","X9"`))
+    replace_in("s/counts/dock-1/dock.stock", `"P2"`, `"P2","X9"`)
     edited = older_report
       .replace("INCOMPLETE", "INCONSISTENT")
       .replace("2 at rest", "3 at rest")
@@ -2275,9 +2281,7 @@ test "a store from before returns reports as it did, and its dispatched pallets 
 test "a label that's received twice on a record from before returns is still a discrepancy"
     with scenarios {
   with_older_bookings(() => {
-    file = "s/counts/dock-1/dock.stock"
-    sheet = read_file(file) else panic("it was written")
-    write_file(file, sheet.replace(`["N1"]`, `["N1","N1"]`))
+    replace_in("s/counts/dock-1/dock.stock", `["N1"]`, `["N1","N1"]`)
     edited = older_booked_report
       .replace("COMPLETE", "INCONSISTENT")
       .replace("1 received - 1 dispatched = 3", "2 received - 1 dispatched = 4")
@@ -2332,7 +2336,7 @@ type Upset { swap: Swap, is_frozen: Bool }
 type Upsets = List<Upset> where it.size <= 3
 
 fn Swap.carry_out(self) {
-  entries = main_host().run_function(() => io.list_names("s"))
+  entries = names_in("s")
   places: List<Text> = match self {
     :inbox => ["stations/dock/inbox"]
     :folder | :folder_for_backup => ["stations/dock"]
@@ -2559,7 +2563,7 @@ test "a count's own records show a missing station, even if the states have been
     with scenarios {
   with_bay(() => {
     retire_bay()
-    write_file(state_file("dock"), saved_state("dock").replace(`,"bay":1`, ""))
+    replace_in(state_file("dock"), `,"bay":1`, "")
     expect run_command("status s").exit_code == 0
     expect_plan_refused(run_command("report s dock-1"))
   })
@@ -2612,7 +2616,7 @@ test "strays and unreadable states aren't taken for a change to the plan" with s
     write_file("s/stations/old/state.json", saved_state("bay"))
     write_file("s/stations/notes.txt", "")
     write_file("s/stations/roof/inbox/keep", "")
-    write_file("s/books/old.open.page", read_file("s/books/bay.open.page") else panic("it booked"))
+    write_file("s/books/old.open.page", text_of("s/books/bay.open.page"))
     write_file("s/counts/notes.txt", "")
     write_file("s/stations/dock/inbox/freezer.000001.transfer", transfer_from_freezer("dock", 1))
     for name in ["dock", "bay"] {
@@ -2646,7 +2650,7 @@ test "init refuses a label with an invisible character, but not a comment or a b
     refused = run_command("init s plan")
     expect refused.exit_code == 1 and refused.stdout == "" and refused.stderr.contains("U+200B")
     expect refused.stderr.starts_with("stocktake: line 2 of the plan: ")
-    expect run_command("status s") == failure("\"s\": no such file or folder")
+    expect_no_store()
 
     write_file("plan", "\u{feff}" + pair.replace("P3", "\u{e9} e\u{301} # cold\u{200b}room"))
     expect run_command("init s plan")
@@ -2796,7 +2800,7 @@ test "a finished count that's removed doesn't come back when the stations start"
     for station in stations { stop(station) }
     remove_folder("s/counts/dock-1")
     _ = start_stations(["dock", "chill"])
-    expect run_command("report s dock-1") == failure("there's no count dock-1")
+    expect run_command("report s dock-1") == no_count("dock-1")
 
     run_all(["receive s chill N2"])
     expect run_command("count s dock") == CommandResult {
@@ -2845,7 +2849,7 @@ test "on any floor, the counts that are removed stay so, and the rest stay as th
       reports[count] = CommandResult { stdout: counted.stdout }
       if clearing.is_removed {
         remove_folder("s/counts/{count}")
-        reports[count] = failure("there's no count {count}")
+        reports[count] = no_count(count)
       }
 
       if clearing.restarts {
@@ -2866,7 +2870,7 @@ test "whatever fails during a count, it finishes, and once it's removed it stays
     var counted = simulate(() => run_command("count s dock"))
     if counted.exit_code != 0 {
       restart_all()
-      if run_command("report s dock-1") == failure("there's no count dock-1") {
+      if run_command("report s dock-1") == no_count("dock-1") {
         expect run_command("count s dock").stderr == "Started count dock-1.\n"
       }
 
@@ -2877,7 +2881,7 @@ test "whatever fails during a count, it finishes, and once it's removed it stays
     remove_folder(each("s/counts/dock-1", "s/counts"))
     power_loss()
     restart_all()
-    expect run_command("report s dock-1") == failure("there's no count dock-1")
+    expect run_command("report s dock-1") == no_count("dock-1")
     expect_complete(run_command("count s dock"))
   })
 }
