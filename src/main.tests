@@ -3,43 +3,16 @@ import file_details
 import sim
 import unix
 import server/scenarios {
-  CommandResult, HostProcess, becomes_true, check_all_or_nothing, check_concurrent, kill, main_host,
-  power_loss, read_file, remove_file, run_command, start_command, wait, write_file,
+  CommandResult, HostProcess, becomes_true, check_all_or_nothing, kill, main_host, power_loss,
+  read_file, remove_file, run_command, start_command, wait, write_file,
 }
-
-const ring = """
-  station dock P1 P2
-  station chill P3
-  station freezer P4
-  route dock chill
-  route chill freezer
-  route freezer dock
-  """
-
-const pair = "station dock P1 P2\nstation chill P3\nroute dock chill\nroute chill dock\n"
-
-// The ring with a shortcut, so that chill has two routes in and the freezer has two out.
-const shortcut = ring + "\nroute freezer chill"
-
-// Plays the scene on a machine that has just this plan, in the file `plan`.
-fn with_plan(plan: Str, scene: fn()) {
-  scenarios.run(main, autostart: false, files: [("plan", plan)], scene)
+import ./scenes/helpers {
+  Layout, Place, dropped, expect_complete, failure, files_in, inbox_names, labels_in, limit_watches,
+  lorry, move_path, names_in, new_labels_in, no_count, not_out, pair, race, remove_folder,
+  replace_in, restart_all, ring, run_all, saved_state, shortcut, start_all, start_station,
+  start_stations, state_file, stock_at, stop, swap_for_copy, text_of, transfer_from_freezer,
+  try_station, used, with_plan, with_store,
 }
-
-// The same, once the store `s` has been set up from the plan. No station is running.
-fn with_store(plan: Str, scene: fn()) {
-  with_plan(plan, () => {
-    made = run_command("init s plan")
-    expect made.exit_code == 0 and made.stderr == ""
-    scene()
-  })
-}
-
-fn failure(message: Str) -> CommandResult {
-  CommandResult { exit_code: 1, stderr: "stocktake: {message}\n" }
-}
-
-fn no_count(count: Str) -> CommandResult { failure("there's no count {count}") }
 
 fn expect_no_store() {
   expect run_command("status s") == failure("\"s\": no such file or folder")
@@ -244,19 +217,6 @@ test "of two inits in one empty folder at once, one makes its whole store" with 
   })
 }
 
-fn start_station(arguments: Str) -> HostProcess {
-  process = start_command("station s {arguments}")
-  expect becomes_true(5s, () => process.stderr().contains(": running"))
-  process
-}
-
-fn stock_at(name: Str) -> Text {
-  lines = run_command("status s").stdout
-  line =
-    lines.lines().first_where(line => line.starts_with("{name},")) else panic("no such station")
-  (line.cut(':').1 else "").trim()
-}
-
 fn transfer_file(number: Int) -> Text { "s/stations/chill/inbox/dock.00000{number}.transfer" }
 
 test "transfers wait in the inbox of a station that's stopped" with scenarios {
@@ -314,18 +274,6 @@ test "a station whose state is damaged doesn't start over from the plan" with sc
   })
 }
 
-fn state_file(name: Str) -> Text { "s/stations/{name}/state.json" }
-fn saved_state(name: Str) -> Text { text_of(state_file(name)) }
-fn text_of(file: Str) -> Text { read_file(file) else panic("it's missing") }
-
-fn replace_in(file: Str, found: Str, replacement: Str) {
-  write_file(file, text_of(file).replace(found, replacement))
-}
-
-fn names_in(folder: Str) -> List<Text> {
-  main_host().run_function(() => io.Folder.open_to_read(".").list_names(folder))
-}
-
 test "a state that belongs to another station counts as damaged, and changes nothing"
     with scenarios {
   with_store(ring, () => {
@@ -346,14 +294,6 @@ test "a state that belongs to another station counts as damaged, and changes not
   })
 }
 
-// Starts each once the one before it is running.
-fn start_stations(stations: [Text]) -> List<HostProcess> {
-  stations.map(arguments => start_station(arguments))
-}
-
-// All of the ring's.
-fn start_all() -> List<HostProcess> { start_stations(["dock", "chill", "freezer"]) }
-
 test "a move takes effect without waiting for the next look at the inbox" with scenarios {
   with_store(ring, () => {
     _ = start_all()
@@ -363,10 +303,6 @@ test "a move takes effect without waiting for the next look at the inbox" with s
     wait(300ms)
     expect stock_at("chill") == "P2 P3" and stock_at("freezer") == "P1 P4"
   })
-}
-
-fn limit_watches(most: Int) {
-  main_host().edit_disk(disk => { disk.max_watches = most })
 }
 
 test "moves, counts and forklifts all work when inotify has no watches left" with scenarios {
@@ -559,22 +495,6 @@ test "a count with a sheet that's edited, cut short or removed isn't complete" w
     remove_file(file)
     expect run_command("report s dock-1").exit_code == 3
   })
-}
-
-// Stops whatever is left running, and starts every station afresh.
-fn restart_all() {
-  kill()
-  _ = start_all()
-  wait(3s)
-}
-
-// The labels in a printed report or status, sorted.
-fn labels_in(output: Str) -> Text {
-  output.words().filter(word => word is "P1" | "P2" | "P3" | "P4").sorted().join(" ")
-}
-
-fn expect_complete(counted: CommandResult) {
-  expect counted.exit_code == 0 and labels_in(counted.stdout) == "P1 P2 P3 P4"
 }
 
 test "whatever fails during a move, the pallet ends up in one place, as the command said"
@@ -771,10 +691,6 @@ test "a station that's left running doesn't overwrite a store that's set up in i
   })
 }
 
-fn files_in(folder: Str) -> Map<Text, List<u8>> {
-  main_host().edit_disk(disk => disk.files.filter((path, _) => path.starts_with("{folder}/")))
-}
-
 type Millis = Int where 0 <= it <= 1200
 
 test "whenever another store takes its store's path, a running process keeps to its own" (
@@ -916,11 +832,6 @@ fn plant(name: Str, stray: Stray) {
   })
 }
 
-fn transfer_from_freezer(to: Str, number: Int) -> Text {
-  route = `{"from":"freezer","to":"TO"}`.replace("TO", to)
-  "\{\"route\":{route},\"number\":{number},\"body\":\{\"transfer\":[\"P9\"]}}"
-}
-
 test "whatever else is in its inbox, a station leaves it alone and does its work" (
   strays: Map<StrayName, Stray>,
 ) with scenarios {
@@ -944,16 +855,6 @@ fn out_of_date(name: Str, neighbor: Str, found: Int, last_sent: Int) -> CommandR
     "station {name}'s state is out of date: it has sent {neighbor} letter {found}, "
       + "but its state only goes up to {last_sent}"
   )
-}
-
-// A station that starts has no exit code, and is reported as -1.
-fn try_station(name: Str) -> CommandResult {
-  process = start_command("station s {name}")
-  CommandResult {
-    exit_code: process.wait_for_exit(1s) else -1,
-    stdout: process.stdout(),
-    stderr: process.stderr(),
-  }
 }
 
 test "a station whose backup is from before a transfer doesn't start" with scenarios {
@@ -1094,10 +995,6 @@ test "a backup that's behind only in what it received holds up that route" with 
   })
 }
 
-fn inbox_names(name: Str) -> List<Text> { names_in("s/stations/{name}/inbox") }
-
-const dropped = "since its command has ended"
-
 test "a move that was killed while its station was stopped isn't carried out later" with scenarios {
   with_store(ring, () => {
     moving = start_command("move s dock chill P1 --wait 2s")
@@ -1221,19 +1118,6 @@ test "an older store with a lone CR in a comment opens as it was set up" with sc
   })
 }
 
-// Runs each command in turn, and lets its transfer arrive.
-fn run_all(commands: [Str]) {
-  for command in commands {
-    expect run_command(command).exit_code == 0
-    wait(200ms)
-  }
-}
-
-fn stop(station: HostProcess) {
-  station.signal(:term)
-  expect station.wait_for_exit(1s) == 0
-}
-
 test "a dispatch takes its whole load out of the store, or none of it" with scenarios {
   with_store(ring, () => {
     _ = start_all()
@@ -1290,10 +1174,6 @@ test "a dispatch after a record whose sheet isn't in yet is no discrepancy" with
     counted = run_command("report s dock-1")
     expect counted.exit_code == 3 and counted.stdout.ends_with("Not found:\n  P3\n")
   })
-}
-
-fn used(name: Str, label: Str) -> CommandResult {
-  failure("station {name} refused: label {label} has been used already")
 }
 
 const first_report = """
@@ -1458,18 +1338,6 @@ test "a record whose bookings are edited is inconsistent, and the pallet is name
   })
 }
 
-// Runs the commands at once, in any order of their steps and the stations'.
-fn race(commands: [Str]) -> List<Int> {
-  simulate(
-    only: [],
-    () => tasks.map_index(commands.size, at => run_command("{commands[at]} --wait 1h").exit_code),
-  )
-}
-
-fn new_labels_in(output: Str) -> Text {
-  output.words().filter(word => word.starts_with("N") and word[1].is_digit()).sorted().join(" ")
-}
-
 test "of stations that are given the same label together, at most one accepts it" with scenarios {
   set_time_limit(300s)
   with_store(ring, () => {
@@ -1586,11 +1454,6 @@ test "whatever fails while bookings race a count, no label is doubled and the bo
 
     run_all(["count s dock", "report s dock-1"])
   })
-}
-
-// The labels N1000, N1001 and so on, from one place in that run up to another.
-fn lorry(from: Int, to: Int) -> Text {
-  List.filled_by(to - from, at => "N{1000 + from + at}").join(" ")
 }
 
 const first_page = "s/books/dock.000001.page"
@@ -1815,10 +1678,6 @@ test "an unknown pallet on a record from before bookings is still a discrepancy"
     expect run_command("report s dock-1")
       == CommandResult { exit_code: 4, stdout: "{edited}\nDiscrepancies:\n  not in the plan: X9\n" }
   })
-}
-
-fn not_out(name: Str, label: Str) -> CommandResult {
-  failure("station {name} refused: pallet {label} hasn't been dispatched, or has come back already")
 }
 
 test "dispatched pallets come back at any station, as often as they leave" with scenarios {
@@ -2293,23 +2152,6 @@ test "a label that's received twice on a record from before returns is still a d
   })
 }
 
-// Does what `mv PATH old && cp -a old PATH` would.
-fn swap_for_copy(place: Str) {
-  main_host().run_function(() => {
-    here = io.Folder.open_to_edit(".")
-    here.remove_tree("old")
-    here.rename(place, "old")
-    here.make_folders(place)
-    for entry in here.walk("old", _ => true) {
-      if entry.stat.kind == :folder {
-        here.make_folders("{place}/{entry.name}")
-      } else {
-        here.copy_file("old/{entry.name}", "{place}/{entry.name}")
-      }
-    }
-  })
-}
-
 test "a station whose folder is swapped for a copy doesn't run twice, or lose a receipt"
     with scenarios {
   set_time_limit(120s)
@@ -2436,10 +2278,6 @@ fn with_bay(scene: fn()) {
   })
 }
 
-fn move_path(from: Str, to: Str) {
-  main_host().run_function(() => io.Folder.open_to_edit(".").rename(from, to))
-}
-
 test "a station that's taken out of the plan doesn't drop out of a report, or free its labels"
     with scenarios {
   with_bay(() => {
@@ -2474,25 +2312,6 @@ test "a station that's taken out of the plan doesn't drop out of a report, or fr
         """,
     }
   })
-}
-
-type Place = Int where 0 <= it < 4
-
-// Stations s0 and on. They make a ring, but for the routes that are flipped on or off.
-type Layout { last: Place, flipped: List<(Place, Place)> }
-
-fn Layout.names(self) -> List<Text> { List.filled_by(@last + 1, at => "s{at}") }
-
-fn Layout.lines(self) -> List<Text> {
-  var lines = @names().map(name => "station {name}")
-  for from in 0..=@last {
-    for to in 0..=@last {
-      is_on_ring = to == (from + 1) % (@last + 1)
-      if from != to and is_on_ring != @flipped.has((from, to)) { lines.push("route s{from} s{to}") }
-    }
-  }
-
-  lines
 }
 
 test "a store opens just if its plan has the stations and routes that it was set up with" (
@@ -2787,10 +2606,6 @@ test "other orders don't wait for a long queue of a frozen station's labels to b
     wait(5s)
     expect clashing.all(command => command.stderr().ends_with("in the middle of receiving it\n"))
   })
-}
-
-fn remove_folder(folder: Str) {
-  main_host().run_function(() => io.Folder.open_to_edit(".").remove_tree(folder))
 }
 
 test "a finished count that's removed doesn't come back when the stations start" with scenarios {
