@@ -1,6 +1,6 @@
-// These tests run the real main on a simulated machine.
+// Stores that earlier versions set up or worked in.
 import server/scenarios { CommandResult, kill, run_command, wait, write_file }
-import ./scenes/helpers {
+import ./helpers {
   dropped, failure, files_in, inbox_names, pair, replace_in, ring, run_all, start_all,
   start_station, state_file, stock_at, used, with_plan, with_store,
 }
@@ -13,56 +13,6 @@ fn with_older_store(word: Str, scene: fn()) {
 
     _ = start_all()
     scene()
-  })
-}
-
-test "an older store keeps a pallet whose label begins with #" with scenarios {
-  with_older_store("#1042", () => {
-    expect run_command("move s dock chill #1042").exit_code == 0
-    wait(1s)
-    counted = run_command("count s dock")
-    expect counted.exit_code == 0 and counted.stdout.contains("\n  chill (2): #1042 P3\n")
-  })
-}
-
-test "an older store that took a comment for pallets doesn't pass a count" with scenarios {
-  with_older_store("#", () => {
-    counted = run_command("count s dock")
-    expect counted.exit_code == 4
-    expect counted.stdout.ends_with("Discrepancies:\n  not in the plan: #\n")
-  })
-}
-
-test "an order that an earlier version left in an inbox is dropped" with scenarios {
-  with_store(ring, () => {
-    order = each(`"start_count"`, `{"move":["chill",["P1"]]}`)
-    write_file("s/stations/dock/inbox/1803891600000-0123456789abcdef.order", order)
-    files = files_in("s/stations/chill")
-    dock = start_station("dock")
-    wait(3s)
-    expect files_in("s/stations/chill") == files and inbox_names("dock").is_empty()
-    expect dock.stderr().count(dropped) == 1
-  })
-}
-
-test "an older store with a lone CR in a comment opens as it was set up" with scenarios {
-  with_store(ring, () => {
-    before = run_command("status s")
-    write_file("s/plan.txt", ring.replace("P2", "P2 # x\rstation roof P9"))
-    expect run_command("status s") == before
-  })
-}
-
-test "an older store's pallet whose label begins with # can be dispatched" with scenarios {
-  with_older_store("#1042", () => run_all(["dispatch s dock #1042", "count s dock"]))
-}
-
-test "a comment's word that an older store holds as a pallet can't be received" with scenarios {
-  with_older_store("bay", () => {
-    kill()
-    write_file("s/plan.txt", ring.replace("P2", "P2 # bay"))
-    _ = start_station("chill")
-    expect run_command("receive s chill bay") == used("chill", "bay")
   })
 }
 
@@ -119,40 +69,6 @@ fn with_older_count(scene: fn()) {
   with_plan(pair, () => {
     for (path, contents) in older_files { write_file(path, contents) }
     scene()
-  })
-}
-
-test "a store from before bookings reports as it did, and can book goods" with scenarios {
-  with_older_count(() => {
-    for words in ["receive s dock N1", "dispatch s dock P1"] {
-      expect run_command("{words} --wait 100ms")
-        == failure("station dock didn't take the order, so nothing was done")
-    }
-
-    expect run_command("status s").stdout == "dock, stopped (2): P1 P2\nchill, stopped (1): P3\n"
-    expect run_command("report s dock-1") == CommandResult { exit_code: 3, stdout: older_report }
-
-    _ = start_station("dock")
-    run_all(["receive s dock N1", "dispatch s dock P1"])
-    expect run_command("report s dock-1").stdout == older_report
-    _ = start_station("chill")
-    finished = run_command("report s dock-1")
-    expect finished.exit_code == 0 and not finished.stdout.contains("Books")
-    expect run_command("count s dock").stdout.contains(
-      "\nReceived since dock-1:\n  dock (1): N1\n\nDispatched since dock-1:\n  dock (1): P1\n"
-    )
-  })
-}
-
-test "an unknown pallet on a record from before bookings is still a discrepancy" with scenarios {
-  with_older_count(() => {
-    replace_in("s/counts/dock-1/dock.stock", `"P2"`, `"P2","X9"`)
-    edited = older_report
-      .replace("INCOMPLETE", "INCONSISTENT")
-      .replace("2 at rest", "3 at rest")
-      .replace("(2): P1 P2", "(3): P1 P2 X9")
-    expect run_command("report s dock-1")
-      == CommandResult { exit_code: 4, stdout: "{edited}\nDiscrepancies:\n  not in the plan: X9\n" }
   })
 }
 
@@ -217,6 +133,101 @@ const older_booked_report = """
 
   """
 
+test "an older store keeps a pallet whose label begins with #" with scenarios {
+  with_older_store("#1042", () => {
+    expect run_command("move s dock chill #1042").exit_code == 0
+    wait(1s)
+    counted = run_command("count s dock")
+    expect counted.exit_code == 0 and counted.stdout.contains("\n  chill (2): #1042 P3\n")
+  })
+}
+
+test "an older store's pallet whose label begins with # can be dispatched" with scenarios {
+  with_older_store("#1042", () => run_all(["dispatch s dock #1042", "count s dock"]))
+}
+
+test "an older store that took a comment for pallets doesn't pass a count" with scenarios {
+  with_older_store("#", () => {
+    counted = run_command("count s dock")
+    expect counted.exit_code == 4
+    expect counted.stdout.ends_with("Discrepancies:\n  not in the plan: #\n")
+  })
+}
+
+test "a comment's word that an older store holds as a pallet can't be received" with scenarios {
+  with_older_store("bay", () => {
+    kill()
+    write_file("s/plan.txt", ring.replace("P2", "P2 # bay"))
+    _ = start_station("chill")
+    expect run_command("receive s chill bay") == used("chill", "bay")
+  })
+}
+
+test "an older store's label with an invisible character can be moved, dispatched and returned"
+    with scenarios {
+  label = "P1\u{200b}"
+  with_older_store(label, () => {
+    expect stock_at("dock") == "P1 {label} P2"
+    run_all(["move s dock chill {label}", "dispatch s chill {label}"])
+    run_all(["receive s freezer {label} --returned", "count s dock"])
+    expect stock_at("freezer") == "{label} P4"
+  })
+}
+
+test "an older store with a lone CR in a comment opens as it was set up" with scenarios {
+  with_store(ring, () => {
+    before = run_command("status s")
+    write_file("s/plan.txt", ring.replace("P2", "P2 # x\rstation roof P9"))
+    expect run_command("status s") == before
+  })
+}
+
+test "an order that an earlier version left in an inbox is dropped" with scenarios {
+  with_store(ring, () => {
+    order = each(`"start_count"`, `{"move":["chill",["P1"]]}`)
+    write_file("s/stations/dock/inbox/1803891600000-0123456789abcdef.order", order)
+    files = files_in("s/stations/chill")
+    dock = start_station("dock")
+    wait(3s)
+    expect files_in("s/stations/chill") == files and inbox_names("dock").is_empty()
+    expect dock.stderr().count(dropped) == 1
+  })
+}
+
+test "a store from before bookings reports as it did, and can book goods" with scenarios {
+  with_older_count(() => {
+    for words in ["receive s dock N1", "dispatch s dock P1"] {
+      expect run_command("{words} --wait 100ms")
+        == failure("station dock didn't take the order, so nothing was done")
+    }
+
+    expect run_command("status s").stdout == "dock, stopped (2): P1 P2\nchill, stopped (1): P3\n"
+    expect run_command("report s dock-1") == CommandResult { exit_code: 3, stdout: older_report }
+
+    _ = start_station("dock")
+    run_all(["receive s dock N1", "dispatch s dock P1"])
+    expect run_command("report s dock-1").stdout == older_report
+    _ = start_station("chill")
+    finished = run_command("report s dock-1")
+    expect finished.exit_code == 0 and not finished.stdout.contains("Books")
+    expect run_command("count s dock").stdout.contains(
+      "\nReceived since dock-1:\n  dock (1): N1\n\nDispatched since dock-1:\n  dock (1): P1\n"
+    )
+  })
+}
+
+test "an unknown pallet on a record from before bookings is still a discrepancy" with scenarios {
+  with_older_count(() => {
+    replace_in("s/counts/dock-1/dock.stock", `"P2"`, `"P2","X9"`)
+    edited = older_report
+      .replace("INCOMPLETE", "INCONSISTENT")
+      .replace("2 at rest", "3 at rest")
+      .replace("(2): P1 P2", "(3): P1 P2 X9")
+    expect run_command("report s dock-1")
+      == CommandResult { exit_code: 4, stdout: "{edited}\nDiscrepancies:\n  not in the plan: X9\n" }
+  })
+}
+
 test "a store from before returns reports as it did, and its dispatched pallets can come back"
     with scenarios {
   with_older_bookings(() => {
@@ -244,16 +255,5 @@ test "a label that's received twice on a record from before returns is still a d
       exit_code: 4,
       stdout: "{edited}\nDiscrepancies:\n  received under a label that was already used: N1\n",
     }
-  })
-}
-
-test "an older store's label with an invisible character can be moved, dispatched and returned"
-    with scenarios {
-  label = "P1\u{200b}"
-  with_older_store(label, () => {
-    expect stock_at("dock") == "P1 {label} P2"
-    run_all(["move s dock chill {label}", "dispatch s chill {label}"])
-    run_all(["receive s freezer {label} --returned", "count s dock"])
-    expect stock_at("freezer") == "{label} P4"
   })
 }
