@@ -158,6 +158,15 @@ test "a new label with an invisible character is refused at once, with its whole
   })
 }
 
+test "a mark that changes the direction of text is refused as unprintable" with scenarios {
+  with_store(pair, () => {
+    expect run_command("receive s dock N\u{202e}1 --wait 100ms") == CommandResult {
+      exit_code: 2,
+      stderr: "stocktake: PALLETS: must be one word of printable characters (see --help)\n",
+    }
+  })
+}
+
 test "a load that was refused for another reason still is, with an invisible character in it"
     with scenarios {
   with_store(pair, () => {
@@ -280,7 +289,27 @@ test "what a silent station has dispatched is missed only if its bookings can't 
 
     write_file(state_file("chill"), "")
     later = run_command("report s dock-1")
-    expect later.exit_code == 3 and later.stdout.ends_with("Not found:\n  P1 P3\n")
+    expect later.exit_code == 3
+    expect later.stdout == """
+      Count dock-1: INCOMPLETE
+      Pallets: 1 at rest, 0 in transit, 2 not found
+
+      At rest:
+        dock (1): P2
+
+      In transit: none
+
+      Never answered:
+        chill
+
+      Routes not yet counted:
+        dock -> chill
+        chill -> dock
+
+      Not found:
+        P1 P3
+
+      """
     expect later.stderr.starts_with(
       "The report leaves out station chill's bookings, which can't be read: \"s/stations/chill/"
     )

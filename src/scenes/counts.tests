@@ -4,8 +4,8 @@ import server/scenarios {
   CommandResult, kill, power_loss, remove_file, run_command, start_command, wait, write_file,
 }
 import ./helpers {
-  Layout, Place, expect_complete, no_count, pair, remove_folder, restart_all, ring, run_all,
-  shortcut, start_all, start_station, start_stations, stock_at, stop, text_of, with_plan,
+  Layout, Place, expect_complete, no_count, pair, remove_folder, replace_in, restart_all, ring,
+  run_all, shortcut, start_all, start_station, start_stations, stock_at, stop, text_of, with_plan,
   with_store,
 }
 
@@ -107,6 +107,40 @@ test "a count with a sheet that's edited, cut short or removed isn't complete" w
 
     remove_file(file)
     expect run_command("report s dock-1").exit_code == 3
+  })
+}
+
+test "a transfer whose number is edited on its route's sheet isn't listed as in transit"
+    with scenarios {
+  with_store(ring, () => {
+    _ = start_stations(["dock", "freezer"])
+    expect run_command("count s dock --wait 1s").exit_code == 3
+    run_all(["move s freezer dock P4"])
+    restart_all()
+    replace_in("s/counts/dock-1/freezer.dock.route", `"number":1`, `"number":2`)
+    expect run_command("report s dock-1") == CommandResult {
+      exit_code: 4,
+      stdout: """
+        Count dock-1: INCONSISTENT
+        Pallets: 3 at rest, 0 in transit, 1 not found
+
+        At rest:
+          dock (2): P1 P2
+          chill (1): P3
+          freezer (0)
+
+        In transit: none
+
+        Never answered: none
+
+        Not found:
+          P4
+
+        Discrepancies:
+          not between its stations' records: freezer -> dock, transfer 2 (1): P4
+
+        """,
+    }
   })
 }
 

@@ -71,7 +71,7 @@ test "a full page that's lost or misplaced stops receipts, and the reports that 
 
     for command in ["receive s dock N1", "receive s chill N1", "report s dock-2"] {
       refused = run_command(command)
-      expect refused.exit_code == 1 and refused.stderr.contains(first_page)
+      expect refused.exit_code == 1 and refused.stdout == "" and refused.stderr.contains(first_page)
     }
 
     run_all(["report s dock-1", "dispatch s dock N1000", "move s dock chill P1"])

@@ -76,6 +76,40 @@ test "dispatched pallets come back at any station, as often as they leave" with 
   })
 }
 
+test "a pallet that a station takes back twice is named twice, and counted twice" with scenarios {
+  with_store(pair, () => {
+    _ = start_stations(["dock", "chill"])
+    for name in ["dock", "chill"] {
+      run_all(["dispatch s {name} P1", "receive s chill P1 --returned"])
+    }
+
+    run_all(["count s dock"])
+    expect run_command("report s dock-1") == CommandResult {
+      stdout: """
+        Count dock-1: COMPLETE
+        Pallets: 3 at rest, 0 in transit, 0 not found
+        Books: 3 at set-up + 2 received - 2 dispatched = 3
+
+        At rest:
+          dock (1): P2
+          chill (2): P1 P3
+
+        In transit: none
+
+        Received since set-up:
+          chill (2): P1 P1
+
+        Dispatched since set-up:
+          dock (1): P1
+          chill (1): P1
+
+        Never answered: none
+
+        """,
+    }
+  })
+}
+
 test "a return has a receipt's refusals, and no other command takes the option" with scenarios {
   with_store(pair, () => {
     for (words, message) in [
