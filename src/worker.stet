@@ -4,15 +4,15 @@
 // 1. It saves the station, with its outbox. Until then, nobody else has seen anything of the round.
 // 2. It posts the outbox. After a crash it posts it again, and receivers know repeats by number.
 // 3. It removes the letters that it took. After a crash those are repeats too.
-import error
 import system
 import tasks
+import ./backups
 import ./labels { Clashes, Hold }
-import ./names { CountId, Pallet, Route, StationName }
+import ./names { CountId, Pallet, StationName }
 import ./orders { Load, Order, Reply, Ticket }
 import ./station { Refusal, Station, is_emptied }
 import ./station_lock { StationLock }
-import ./store { Envelope, Store, count_folder, inbox }
+import ./store { Envelope, Store, inbox }
 
 type Worker {
   store: read Store,
@@ -33,16 +33,6 @@ type Worker {
 // Sends a pallet somewhere at random, once in each interval.
 data Forklift { interval: Duration, due: MonotonicTime }
 
-data OutOfDate { route: Route, number: Int, last_sent: Size }
-
-OutOfDate is Shown {
-  fn text(self) -> LogLine {
-    found: LogLine =
-      "it has sent {@route.to} letter {@number}, but its state only goes up to {@last_sent}"
-    "station {@route.from}'s state is out of date: {found}"
-  }
-}
-
 // Runs the station until its task is canceled. If it can't write a file it fails, and the next run
 // carries on from what was saved.
 pub fn run(store: Store, name: StationName, forklift_interval: Duration?) {
@@ -51,7 +41,7 @@ pub fn run(store: Store, name: StationName, forklift_interval: Duration?) {
 
   // It saves nothing, and so posts nothing, until it has checked its state against its neighbors
   // and its bookings.
-  claim before Store.save_station(_, _) { check_up_to_date returned _ }
+  claim before Store.save_station(_, _) { backups.check_up_to_date returned _ }
 
   // It saves nothing until it has both of its locks.
   claim before Store.save_station(_, _) { StationLock.add_file returned _ }
@@ -115,7 +105,7 @@ pub fn run(store: Store, name: StationName, forklift_interval: Duration?) {
     forklift_interval.map(interval => Forklift { interval, due: Clock.monotonic() + interval })
   var worker = Worker { store, station: store.load_station(name), forklift }
   tasks.uncanceled(forever, () => {
-    check_up_to_date(store, worker.station)
+    backups.check_up_to_date(store, worker.station)
     lock.add_file(store)
   })
 
@@ -138,60 +128,6 @@ pub fn run(store: Store, name: StationName, forklift_interval: Duration?) {
 
     watch.wait(worker.time_to_rest())
   }
-}
-
-// A station that was restored from a backup would use its letters' numbers again, and lose their
-// pallets. A crash can't put it behind, since a letter is only posted once it has been saved.
-fn check_up_to_date(store: Store, station: Station) {
-  for to, last_sent in station.sent {
-    route = Route { from: station.name, to }
-
-    // The inbox comes first. A neighbor saves before it removes a letter, so one that it's taking
-    // just now is found in one place or the other.
-    later = later_waiting(store, route, last_sent) else later_taken(store, route, last_sent)
-    if later is some(number) { fail OutOfDate { route, number, last_sent } }
-  }
-
-  // It would also drop the pallets that it has received since, and bring back those dispatched.
-  if has_later_bookings(store, station) {
-    fail error.other("station {station.name}'s state is out of date: it has made later bookings")
-  }
-}
-
-fn has_later_bookings(store: Store, station: Station) -> Bool {
-  posted = store.read_open_page(station.name) catch e {
-    Log.line("station {station.name}: can't check its state against its bookings: {e}")
-    return false
-  }
-
-  posted is some(page) and page.is_later_than(station.open_page())
-}
-
-// A file that isn't the letter that its name says is a stray, and shows nothing.
-fn later_waiting(store: Store, route: Route, last_sent: Size) -> Int? {
-  files = store.top.list_names(inbox(route.to)) catch e {
-    Log.line("station {route.from}: can't check its state against {route.to}'s inbox: {e}")
-    return none
-  }
-
-  for envelope in files.filter_map(file => Envelope.of(file)) {
-    if envelope.from == route.from and envelope.number > last_sent {
-      _ = store.read_letter(route.to, envelope) catch _ { continue }
-      return envelope.number
-    }
-  }
-
-  none
-}
-
-fn later_taken(store: Store, route: Route, last_sent: Size) -> Int? {
-  neighbor = store.load_station(route.to) catch e {
-    Log.line("station {route.from}: can't check its state against {route.to}'s: {e}")
-    return none
-  }
-
-  last_taken = try neighbor.received.get(route.from)
-  if last_taken > last_sent { last_taken } else { none }
 }
 
 spec fn is_saved(station: Station) -> Bool {
@@ -401,11 +337,8 @@ fn Worker.book_back(edit self, pallets: Load) {
   @station.book_back(pallets, counts)
 }
 
-// A station that was restored from a backup, and had no neighbor to show it, would use a name
-// again. The earlier count's sheets would then pass for answers to the new one.
 fn Worker.start_count(edit self) -> CountId {
-  next = @station.next_count(@station.name)
-  if @store.top.exists(count_folder(next)) { fail Refusal.count_exists(next) }
+  backups.check_can_start_count(@store, @station)
   @station.start_count()
 }
 
