@@ -7,8 +7,10 @@
 import system
 import tasks
 import ./backups
+import ./forklift { Forklift }
 import ./labels { Clashes, Hold }
-import ./names { CountId, Pallet, StationName }
+import ./names { CountId, StationName }
+import ./order_queue { OrderQueue }
 import ./orders { Load, Order, Reply, Ticket }
 import ./station { Refusal, Station, is_emptied }
 import ./station_lock { StationLock }
@@ -24,14 +26,10 @@ type Worker {
   // The labels of the receipt that's waiting to be saved.
   hold: Hold? = none,
   clashes: Clashes = Clashes(),
-  // The files of the orders that went last in the latest round, so that each is read only once.
-  put_off: Set<Text> = Set(),
+  queue: OrderQueue = OrderQueue(),
   // What has been logged already, since a stuck file is met again in every round.
   warnings: Set<Text> = Set(),
 }
-
-// Sends a pallet somewhere at random, once in each interval.
-data Forklift { interval: Duration, due: MonotonicTime }
 
 // Runs the station until its task is canceled. If it can't write a file it fails, and the next run
 // carries on from what was saved.
@@ -101,8 +99,7 @@ pub fn run(store: Store, name: StationName, forklift_interval: Duration?) {
 
   var lock = StationLock.acquire(store, name)
   var watch = store.watch(inbox(name))
-  forklift =
-    forklift_interval.map(interval => Forklift { interval, due: Clock.monotonic() + interval })
+  forklift = forklift_interval.map(interval => Forklift(interval))
   var worker = Worker { store, station: store.load_station(name), forklift }
   tasks.uncanceled(forever, () => {
     backups.check_up_to_date(store, worker.station)
@@ -169,30 +166,10 @@ fn Worker.take_steps(edit self, files: [Text]) -> (List<(Ticket, Reply)>, List<E
 
   envelopes = files.filter_map(file => Envelope.of(file)).sorted_by(envelope => envelope.number)
   taken = envelopes.filter(envelope => @take_letter(envelope))
-  tickets = @in_turn(files.filter_map(file => Ticket.of(@station.name, file)))
+  tickets = @queue.in_turn(@store, @station.name, files, @clashes.stuck_labels(@store))
   replies = tickets.filter_map(ticket => @take_order(ticket))
-  @drive_forklift()
+  if edit @forklift is some(forklift) and forklift.drive(edit @station) { @has_changed = true }
   (replies, taken)
-}
-
-// Oldest first, except that the receipts that want a frozen station's labels go last. They'll only
-// be refused, but each takes a round.
-fn Worker.in_turn(edit self, take tickets: List<Ticket>) -> List<Ticket> {
-  stuck = @clashes.stuck_labels(@store)
-  put_off = replace(edit @put_off, Set())
-  if stuck.is_empty() { return tickets }
-  for ticket in tickets {
-    if put_off.has(ticket.order_file) or @wants_any(ticket, stuck) {
-      @put_off.add(ticket.order_file)
-    }
-  }
-
-  tickets.sorted_by(ticket => @put_off.has(ticket.order_file))
-}
-
-fn Worker.wants_any(self, ticket: Ticket, pallets: Set<Pallet>) -> Bool {
-  order = ticket.read_order(@store) catch _ { return false }
-  order is some(:receive(load) | :take_back(load)) and pallets.has_any(load)
 }
 
 fn Worker.acknowledge(self, replies: [(Ticket, Reply)], envelopes: [Envelope]) {
@@ -345,22 +322,9 @@ fn Worker.start_count(edit self) -> CountId {
 // More orders may be waiting behind a receipt, and a watch that polls would pause before each.
 fn Worker.time_to_rest(self) -> Duration {
   if @has_met_receipt { return 0s }
-  @forklift.map(lift => lift.due - Clock.monotonic()) else forever
+  @forklift.map(forklift => forklift.time_until_due()) else forever
 }
 
 fn Worker.warn(edit self, warning: LogLine) {
   if @warnings.add("{warning}") { Log.line("station {@station.name}: {warning}") }
-}
-
-fn Worker.drive_forklift(edit self) {
-  edit forklift = @forklift else return
-  now = Clock.monotonic()
-  if now < forklift.due { return }
-  forklift.due = now + forklift.interval
-  if @station.stock.is_empty() or @station.sent.is_empty() { return }
-
-  pallet = copy @station.stock.key_at(Random.below(@station.stock.size))
-  to = copy @station.sent.key_at(Random.below(@station.sent.size))
-  _ = @station.send(to, Set.of([pallet])) catch _ { panic("the pallet and the route are its own") }
-  @has_changed = true
 }
