@@ -21,14 +21,20 @@ type Worker {
   station: Station,
   forklift: Forklift?,
   has_changed: Bool = false,
-  // A receipt is a round's last order, so that no reply waits for a queue of them to be checked.
-  has_met_receipt: Bool = false,
   // The labels of the receipt that's waiting to be saved.
   hold: Hold? = none,
   clashes: Clashes = Clashes(),
   queue: OrderQueue = OrderQueue(),
   // What has been logged already, since a stuck file is met again in every round.
   warnings: Set<Text> = Set(),
+}
+
+// What a round has done, to be acknowledged once that's saved.
+data Round {
+  taken: List<Envelope>,
+  replies: List<(Ticket, Reply)> = [],
+  // Whether it ended at a receipt, which more orders may be waiting behind.
+  is_cut_short: Bool = false,
 }
 
 // Runs the station until its task is canceled. If it can't write a file it fails, and the next run
@@ -79,7 +85,7 @@ pub fn run(store: Store, name: StationName, forklift_interval: Duration?) {
   }
 
   // It only replies to orders and removes letters while it has no change that isn't saved.
-  claim before Worker.acknowledge(worker, _, _) { is_saved(worker.station) }
+  claim before Worker.acknowledge(worker, _) { is_saved(worker.station) }
 
   // It only saves by a commit, which posts all that it has saved.
   claim never uses files except [
@@ -113,7 +119,7 @@ pub fn run(store: Store, name: StationName, forklift_interval: Duration?) {
   while not tasks.is_canceled() {
     invariant is_saved(worker.station) and worker.station.name == name
 
-    tasks.uncanceled(forever, () => {
+    round = tasks.uncanceled(forever, () => {
       // A copy that has taken the folder's place may have an older state, and isn't watched.
       if lock.renew(store) {
         watch = store.watch(inbox(name))
@@ -123,7 +129,8 @@ pub fn run(store: Store, name: StationName, forklift_interval: Duration?) {
       worker.run_round()
     })
 
-    watch.wait(worker.time_to_rest())
+    // A watch that polls would pause before each receipt of a queue.
+    watch.wait(if round.is_cut_short { 0s } else { worker.time_to_rest() })
   }
 }
 
@@ -131,10 +138,8 @@ spec fn is_saved(station: Station) -> Bool {
   last Store.save_station(_, saved) returned _ and is_emptied(saved, station)
 }
 
-fn Worker.run_round(edit self) {
-  claim before Worker.acknowledge(worker, _, _) {
-    is_saved_or_as_it_was(worker.station, old @station)
-  }
+fn Worker.run_round(edit self) -> Round {
+  claim before Worker.acknowledge(worker, _) { is_saved_or_as_it_was(worker.station, old @station) }
 
   claim if succeeds { is_saved_or_as_it_was(@station, old @station) }
 
@@ -143,12 +148,11 @@ fn Worker.run_round(edit self) {
     if Station.book_in called or Station.book_back called { worker.hold is not none }
   }
 
-  @has_met_receipt = false
-  files = @store.top.list_names(inbox(@station.name))
-  (replies, envelopes) = @take_steps(files)
+  round = @take_steps(@store.top.list_names(inbox(@station.name)))
   if @has_changed { @commit() }
   @hold = none
-  @acknowledge(replies, envelopes)
+  @acknowledge(round)
+  round
 }
 
 spec fn is_saved_or_as_it_was(station: Station, earlier: Station) -> Bool {
@@ -159,20 +163,30 @@ spec fn is_change_noted(earlier: Worker, later: Worker) -> Bool {
   later.has_changed or (not earlier.has_changed and identical(later.station, earlier.station))
 }
 
-// Returns the replies to send and the letters to remove. A file is read before anything is done to
-// it, and one that makes no sense is left where it is.
-fn Worker.take_steps(edit self, files: [Text]) -> (List<(Ticket, Reply)>, List<Envelope>) {
+// A file is read before anything is done to it, and one that makes no sense is left where it is.
+fn Worker.take_steps(edit self, files: [Text]) -> Round {
   claim if succeeds { @has_changed or identical(@station, old @station) }
 
   envelopes = files.filter_map(file => Envelope.of(file)).sorted_by(envelope => envelope.number)
-  taken = envelopes.filter(envelope => @take_letter(envelope))
+  var round = Round { taken: envelopes.filter(envelope => @take_letter(envelope)) }
   tickets = @queue.in_turn(@store, @station.name, files, @clashes.stuck_labels(@store))
-  replies = tickets.filter_map(ticket => @take_order(ticket))
+  for ticket in take tickets {
+    order = @take_order(ticket) else continue
+    reply = @carry_out(order) catch Refusal(refusal) { :refused(refusal) }
+    round.replies.push((ticket, reply))
+
+    // A receipt is a round's last order, so that no reply waits for a queue of them to be checked.
+    if order is :receive(_) | :take_back(_) {
+      round.is_cut_short = true
+      break
+    }
+  }
+
   if edit @forklift is some(forklift) and forklift.drive(edit @station) { @has_changed = true }
-  (replies, taken)
+  round
 }
 
-fn Worker.acknowledge(self, replies: [(Ticket, Reply)], envelopes: [Envelope]) {
+fn Worker.acknowledge(self, round: Round) {
   // A letter is only removed from the station's own inbox, once the station has taken it.
   claim before Store.remove_letter(_, name, envelope) {
     name == @station.name
@@ -182,8 +196,8 @@ fn Worker.acknowledge(self, replies: [(Ticket, Reply)], envelopes: [Envelope]) {
 
   claim never uses files except [Ticket.answer, Store.remove_letter]
 
-  for (ticket, reply) in replies { ticket.answer(@store, reply) }
-  for envelope in envelopes {
+  for (ticket, reply) in round.replies { ticket.answer(@store, reply) }
+  for envelope in round.taken {
     if @has_taken(envelope) { @store.remove_letter(@station.name, envelope) }
   }
 }
@@ -247,10 +261,10 @@ fn Worker.take_letter(edit self, envelope: Envelope) -> Bool {
   true
 }
 
-fn Worker.take_order(edit self, take ticket: Ticket) -> (Ticket, Reply)? {
+// Returns none unless the order is the station's to carry out.
+fn Worker.take_order(edit self, ticket: Ticket) -> Order? {
   claim if succeeds { is_change_noted(old self, self) }
 
-  if @has_met_receipt { return none }
   found = ticket.read_order(@store) catch e {
     @warn("can't take an order: {e}")
     return none
@@ -267,8 +281,7 @@ fn Worker.take_order(edit self, take ticket: Ticket) -> (Ticket, Reply)? {
     return none
   }
 
-  reply = @carry_out(order) catch Refusal(refusal) { :refused(refusal) }
-  (ticket, reply)
+  order
 }
 
 fn Worker.carry_out(edit self, order: Order) -> Reply {
@@ -277,27 +290,24 @@ fn Worker.carry_out(edit self, order: Order) -> Reply {
     :start_count => :started(@start_count())
     :receive(pallets) => {
       @book_in(pallets)
-      @station.file_bookings()
       :booked
     }
     :take_back(pallets) => {
       @book_back(pallets)
-      @station.file_bookings()
       :booked
     }
     :dispatch(pallets) => {
       @station.book_out(pallets)
-      @station.file_bookings()
       :booked
     }
   }
 
+  if reply is :booked { @station.file_bookings() }
   @has_changed = true
   reply
 }
 
 fn Worker.book_in(edit self, pallets: Load) {
-  @has_met_receipt = true
   @hold = labels.hold_if_new(@store, @station, pallets, edit @clashes)
   @station.book_in(pallets)
 }
@@ -308,7 +318,6 @@ fn Worker.book_back(edit self, pallets: Load) {
     any labels.hold_if_out(_, _, _) returned found { counts == found.1 }
   }
 
-  @has_met_receipt = true
   (hold, counts) = labels.hold_if_out(@store, @station, pallets, edit @clashes)
   @hold = hold
   @station.book_back(pallets, counts)
@@ -319,9 +328,7 @@ fn Worker.start_count(edit self) -> CountId {
   @station.start_count()
 }
 
-// More orders may be waiting behind a receipt, and a watch that polls would pause before each.
 fn Worker.time_to_rest(self) -> Duration {
-  if @has_met_receipt { return 0s }
   @forklift.map(forklift => forklift.time_until_due()) else forever
 }
 
