@@ -396,18 +396,6 @@ pub fn Station.has_recorded(self, count: CountId) -> Bool {
   count.number <= (@recorded.get(count.starter) else 0)
 }
 
-// Whether the paper is a sheet of a count whose markers have all come. They were posted after their
-// senders' sheets, so the count's folder has been made, and the count may have finished since.
-pub fn Station.is_through_with(self, paper: Paper) -> Bool {
-  count = match paper {
-    :stock_sheet(sheet) => sheet.count
-    :route_sheet(sheet) => sheet.count
-    :letter(_) | :full_page(_) | :open_page(_) => return false
-  }
-
-  not @received.is_empty() and not @open_sheets.any(sheet => sheet.count == count)
-}
-
 // A count's first marker makes the station record, and each marker closes its own route's sheet.
 fn Station.take_marker(edit self, route: Route, count: CountId) {
   if count == @next_count(count.starter) { @record(count) }

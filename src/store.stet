@@ -175,27 +175,14 @@ fn page_file(name: StationName, number: Int?) -> Text {
   if number is some(full) { "{name}.{full.zero_pad(6)}.page" } else { "{name}.open.page" }
 }
 
-// The file appears whole, by a rename, and is durable when this returns. But if its folder may have
-// been cleared away, and isn't there, the paper is dropped.
-pub fn Store.post(self, paper: Paper, may_be_cleared: Bool) {
-  claim if succeeds {
-    io.Folder.save(durable: true) returned _
-      or (may_be_cleared and any io.Folder.save(_) failed e { e.reason is :missing })
-  }
-
-  claim before io.Folder.make_folders(durable: is_durable) { is_durable and not may_be_cleared }
-
-  (folder, file, contents) = match paper {
-    :letter(letter) => (inbox(letter.route.to), letter_file(letter), encode(letter))
-    :stock_sheet(sheet) => (count_folder(sheet.count), stock_file(sheet.station), encode(sheet))
-    :route_sheet(sheet) => (count_folder(sheet.count), route_file(sheet.route), encode(sheet))
-    :full_page(page) => (books_folder, page_file(page.station, page.number), encode(page))
-    :open_page(page) => (books_folder, page_file(page.station, none), encode(page))
-  }
-
-  if paper is not :letter(_) and not may_be_cleared { @top.make_folders(folder) }
-  @top.save("{folder}/{file}", contents) catch e {
-    if not (may_be_cleared and e.reason is :missing) { fail e }
+// The folder that a paper is posted to, and its name there.
+pub fn place_of(paper: Paper) -> (Text, Text) {
+  match paper {
+    :letter(letter) => (inbox(letter.route.to), letter_file(letter))
+    :stock_sheet(sheet) => (count_folder(sheet.count), stock_file(sheet.station))
+    :route_sheet(sheet) => (count_folder(sheet.count), route_file(sheet.route))
+    :full_page(page) => (books_folder, page_file(page.station, page.number))
+    :open_page(page) => (books_folder, page_file(page.station, none))
   }
 }
 

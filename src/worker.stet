@@ -12,7 +12,8 @@ import ./labels { Clashes, Hold }
 import ./names { CountId, StationName }
 import ./order_queue { OrderQueue }
 import ./orders { Load, Order, Reply, Ticket }
-import ./station { Refusal, Station, is_emptied }
+import ./outbox { is_saved }
+import ./station { Refusal, Station }
 import ./station_lock { StationLock }
 import ./store { Envelope, Store, inbox }
 
@@ -52,12 +53,12 @@ pub fn run(store: Store, name: StationName, forklift_interval: Duration?) {
 
   // It only posts what's in the outbox that it last saved, and stops if a post fails, since the
   // next save would drop that paper.
-  claim before Store.post(_, paper) {
+  claim before outbox.post(_, paper) {
     last Store.save_station(_, saved) returned _
       and any each_paper in saved.outbox { identical(each_paper, paper) }
   }
 
-  claim before Store.save_station(_, _) { Store.post never failed }
+  claim before Store.save_station(_, _) { outbox.post never failed }
 
   // It only takes an order that it has just read.
   claim before Ticket.take_order(ticket, _) {
@@ -87,13 +88,13 @@ pub fn run(store: Store, name: StationName, forklift_interval: Duration?) {
   // It only replies to orders and removes letters while it has no change that isn't saved.
   claim before Worker.acknowledge(worker, _) { is_saved(worker.station) }
 
-  // It only saves by a commit, which posts all that it has saved.
+  // It never saves without posting all that it has saved.
   claim never uses files except [
     files.read,
     StationLock.acquire,
     StationLock.add_file,
     StationLock.renew,
-    Worker.commit,
+    outbox.save_and_post,
     Ticket.take_order,
     Ticket.is_awaited,
     Ticket.remove_taken,
@@ -113,7 +114,7 @@ pub fn run(store: Store, name: StationName, forklift_interval: Duration?) {
   })
 
   // The last run may have been killed before its save was durable, or its outbox was posted.
-  worker.commit(is_repeat: true)
+  outbox.save_and_post(store, edit worker.station, :repeat)
   Log.line("station {name}: running")
 
   while not tasks.is_canceled() {
@@ -132,10 +133,6 @@ pub fn run(store: Store, name: StationName, forklift_interval: Duration?) {
     // A watch that polls would pause before each receipt of a queue.
     watch.wait(if round.is_cut_short { 0s } else { worker.time_to_rest() })
   }
-}
-
-spec fn is_saved(station: Station) -> Bool {
-  last Store.save_station(_, saved) returned _ and is_emptied(saved, station)
 }
 
 fn Worker.run_round(edit self) -> Round {
@@ -202,36 +199,11 @@ fn Worker.acknowledge(self, round: Round) {
   }
 }
 
-// A repeat posts what an earlier run may have posted, and mustn't bring back a count that has been
-// cleared away since.
-fn Worker.commit(edit self, is_repeat: Bool = false) {
-  claim before Store.post(_, _) { Store.save_station returned _ }
+fn Worker.commit(edit self) {
   claim if succeeds { is_saved(@station) }
 
-  // Nothing but a sheet that's posted again can be dropped.
-  claim before Store.post(_, paper, may_be_cleared) {
-    if may_be_cleared { is_repeat and paper is :stock_sheet(_) | :route_sheet(_) }
-  }
-
-  claim if succeeds {
-    every paper in (old @station).outbox {
-      any Store.post(_, posted) returned _ { identical(posted, paper) }
-    }
-  }
-
-  claim never uses files except [Store.save_station, Store.post]
-
-  @store.save_station(@station)
+  outbox.save_and_post(@store, edit @station, :first)
   @has_changed = false
-  papers = @station.empty_outbox()
-  for paper in papers {
-    @store.post(paper, may_be_cleared: is_repeat and @station.is_through_with(paper))
-  }
-
-  // A store's only station gets no marker, so only this can show that its sheet has been posted.
-  if @station.received.is_empty() and papers.any(paper => paper is :stock_sheet(_)) {
-    @store.save_station(@station)
-  }
 }
 
 fn Worker.has_taken(self, envelope: Envelope) -> Bool {
