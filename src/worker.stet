@@ -257,6 +257,8 @@ fn Worker.take_order(edit self, ticket: Ticket) -> Order? {
 }
 
 fn Worker.carry_out(edit self, order: Order) -> Reply {
+  claim is_change_noted(old self, self)
+
   reply: Reply = match order {
     :move(to, pallets) => :sent(@station.send(to, pallets))
     :start_count => :started(@start_count())
