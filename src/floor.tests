@@ -65,10 +65,10 @@ fn Floor.book(edit self, name: StationName, is_receipt: Bool, edit rng: random.R
       pallets.add(Pallet.of("N{@now}.{at}") else panic("it's a label"))
     }
 
-    @stations[name].book_in(pallets)
+    @stations[name].receive(pallets)
   } else {
     pallets = @stations[name].stock.filter(_ => rng.below(3) == 0)
-    @stations[name].book_out(pallets)
+    @stations[name].dispatch(pallets)
   }
 
   for pallet in pallets {
@@ -90,7 +90,7 @@ fn Floor.take_back(edit self, name: StationName, edit rng: random.Rng) {
     counts.append(other.counts_before_dispatch(at))
   }
 
-  @stations[name].book_back(pallets, counts)
+  @stations[name].take_back(pallets, counts)
 
   // Any record that this made came before the return.
   @end_step(name)
@@ -104,7 +104,7 @@ fn Floor.take_back(edit self, name: StationName, edit rng: random.Rng) {
 fn Floor.deliver(edit self, route: Route) {
   if @queues[route].is_empty() { return }
   letter = @queues[route].remove(0)
-  @stations[route.to].receive(letter)
+  @stations[route.to].take_letter(letter)
   for edit trip in @trips {
     if trip.route == route and trip.number == letter.number { trip.received_at = @now }
   }

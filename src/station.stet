@@ -134,7 +134,7 @@ pub fn Station.send(edit self, to: StationName, pallets: Set<Pallet>) -> Size {
 }
 
 // Whether the labels are new to the rest of the store is for the caller to find out.
-pub fn Station.book_in(edit self, pallets: Set<Pallet>) {
+pub fn Station.receive(edit self, pallets: Set<Pallet>) {
   // No count holds it up, and it takes the whole load or none.
   claim succeeds == every pallet in pallets { not (old @stock).has(pallet) }
   claim if fails { identical(self, old self) }
@@ -162,7 +162,7 @@ pub fn Station.book_in(edit self, pallets: Set<Pallet>) {
   @bookings.received.append(pallets.keys())
 }
 
-pub fn Station.book_out(edit self, pallets: Set<Pallet>) {
+pub fn Station.dispatch(edit self, pallets: Set<Pallet>) {
   // No count holds it up, and it takes the whole load or none.
   claim succeeds == every pallet in pallets { (old @stock).has(pallet) }
   claim if fails { identical(self, old self) }
@@ -194,7 +194,7 @@ pub fn Station.book_out(edit self, pallets: Set<Pallet>) {
 // from before its dispatch would have it twice if it also had its return. So the station first
 // records for `counts`, which the caller gets from the dispatchers' `counts_before_dispatch`, and
 // for their starters' earlier ones. Whether the pallets are out is also for the caller to find out.
-pub fn Station.book_back(edit self, pallets: Set<Pallet>, counts: [CountId]) {
+pub fn Station.take_back(edit self, pallets: Set<Pallet>, counts: [CountId]) {
   // No count holds it up, and it takes the whole load or none.
   claim succeeds == every pallet in pallets { not (old @stock).has(pallet) }
   claim if fails { identical(self, old self) }
@@ -273,7 +273,7 @@ pub fn Station.file_bookings(edit self) {
   @outbox.push(:open_page(@open_page()))
 }
 
-pub fn Station.receive(edit self, letter: Letter) {
+pub fn Station.take_letter(edit self, letter: Letter) {
   // Letters are taken in order, so none is skipped or taken twice.
   claim if succeeds {
     letter.route.to == @name

@@ -9,7 +9,7 @@ fn Station.post(edit self) -> List<Letter> {
 test "a transfer moves pallets from one stock to the other" {
   var a = new_station("a"), b = new_station("b")
   expect a.send("b", Set.of(["P1"])) == 1
-  b.receive(a.post()[0])
+  b.take_letter(a.post()[0])
   expect a.stock == Set.of(["P2"]) and b.stock == Set.of(["P1", "P3"])
 }
 
@@ -25,11 +25,11 @@ test "transfers are taken once each, and in order" {
   _ = a.send("b", Set.of(["P1"]))
   _ = a.send("b", Set.of(["P2"]))
   letters = a.post()
-  expect b.receive(letters[1]) fails :out_of_turn
-  b.receive(letters[0])
-  expect b.receive(letters[0]) fails :out_of_turn
-  expect a.receive(letters[1]) fails :out_of_turn
-  b.receive(letters[1])
+  expect b.take_letter(letters[1]) fails :out_of_turn
+  b.take_letter(letters[0])
+  expect b.take_letter(letters[0]) fails :out_of_turn
+  expect a.take_letter(letters[1]) fails :out_of_turn
+  b.take_letter(letters[1])
   expect b.stock.size == 3
 }
 
@@ -41,7 +41,7 @@ test "a second pallet with the same label isn't merged with the first" {
     body: :transfer(Set.of(["P3"])),
   }
 
-  expect b.receive(letter) fails :already_held("P3")
+  expect b.take_letter(letter) fails :already_held("P3")
 }
 
 fn Station.closed_sheets(self) -> List<RouteSheet> {
@@ -54,12 +54,12 @@ test "a transfer that crosses a marker goes on the route's sheet, and a later on
   _ = a.send("b", Set.of(["P1"]))
   _ = b.send("a", Set.of(["P3"]))
 
-  for letter in a.post() { b.receive(letter) }
+  for letter in a.post() { b.take_letter(letter) }
   expect b.outbox[1] is :stock_sheet(record) and record.pallets.is_empty()
   expect b.closed_sheets() == [RouteSheet { count, route: Route { from: "a", to: "b" } }]
   _ = b.send("a", Set.of(["P1"]))
 
-  for letter in b.post() { a.receive(letter) }
+  for letter in b.post() { a.take_letter(letter) }
   expect a.closed_sheets() is [sheet]
     and sheet.transfers == [Transfer { number: 1, pallets: Set.of(["P3"]) }]
   expect a.open_sheets.is_empty() and b.open_sheets.is_empty() and a.stock.size == 3
@@ -73,9 +73,9 @@ test "with two routes in and two counts, each marker closes only its own sheet" 
   _ = a.empty_outbox()
 
   from_c = Route { from: "c", to: "a" }
-  a.receive(Letter { route: from_c, number: 1, body: :marker(first) })
-  a.receive(Letter { route: from_c, number: 2, body: :transfer(Set.of(["P4"])) })
-  a.receive(Letter { route: from_c, number: 3, body: :marker(second) })
+  a.take_letter(Letter { route: from_c, number: 1, body: :marker(first) })
+  a.take_letter(Letter { route: from_c, number: 2, body: :transfer(Set.of(["P4"])) })
+  a.take_letter(Letter { route: from_c, number: 3, body: :marker(second) })
 
   transfer = Transfer { number: 2, pallets: Set.of(["P4"]) }
   expect a.outbox == [
@@ -92,9 +92,9 @@ test "a marker for a count that's over, or that skips one, is refused" {
   var a = new_station("a"), b = new_station("b")
   _ = a.start_count()
   marker = a.post()[0]
-  b.receive(marker)
+  b.take_letter(marker)
   stray = CountId { starter: "a", number: each(0, 1, 3) }
-  expect b.receive(Letter { ..marker, number: 2, body: :marker(stray) }) fails :stray_marker(_)
+  expect b.take_letter(Letter { ..marker, number: 2, body: :marker(stray) }) fails :stray_marker(_)
 }
 
 test "a count's name reads back, even if its station's has a dash" {
@@ -105,12 +105,12 @@ test "a count's name reads back, even if its station's has a dash" {
 
 test "a booking takes its whole load or none of it" {
   var a = new_station("a")
-  expect a.book_in(Set.of(["N1", "P2"])) fails :already_held("P2")
-  expect a.book_out(Set.of(["P1", "P3"])) fails :not_held("P3")
+  expect a.receive(Set.of(["N1", "P2"])) fails :already_held("P2")
+  expect a.dispatch(Set.of(["P1", "P3"])) fails :not_held("P3")
   expect a == new_station("a")
 
-  a.book_in(Set.of(["N2", "N1"]))
-  a.book_out(Set.of(["P1", "N1"]))
+  a.receive(Set.of(["N2", "N1"]))
+  a.dispatch(Set.of(["P1", "N1"]))
   expect a.stock == Set.of(["P2", "N2"])
   expect a.bookings == Bookings { received: ["N2", "N1"], dispatched: ["P1", "N1"] }
 }
@@ -122,13 +122,13 @@ fn Station.last_record(self) -> StockSheet {
 
 test "a record has all the bookings, and says which came before the same starter's last count" {
   var a = new_station("a"), b = new_station("b")
-  a.book_in(Set.of(["N1"]))
+  a.receive(Set.of(["N1"]))
   _ = a.start_count()
   expect a.last_record().booked_before == Totals {}
 
-  a.book_out(Set.of(["P1"]))
+  a.dispatch(Set.of(["P1"]))
   _ = b.start_count()
-  a.receive(b.post()[0])
+  a.take_letter(b.post()[0])
   expect a.last_record().booked_before == Totals {}
 
   _ = a.start_count()
@@ -140,18 +140,18 @@ test "a return comes after the records of counts that had the pallet before its 
   var a = new_station("a"), b = new_station("b")
   load = Set<Pallet>.of(["P1"])
   for _ in 0..2 { _ = a.start_count() }
-  a.book_out(load)
+  a.dispatch(load)
   _ = a.start_count()
 
   counts = a.counts_before_dispatch(0)
-  expect b.book_back(Set.of(["P1", "P3"]), counts) fails :already_held("P3")
+  expect b.take_back(Set.of(["P1", "P3"]), counts) fails :already_held("P3")
   expect b == new_station("b")
 
-  b.book_back(load, counts)
+  b.take_back(load, counts)
   expect b.last_record().count.number == 2 and b.last_record().pallets == Set.of(["P3"])
   expect b.closed_sheets().is_empty()
 
-  for letter in a.post() { b.receive(letter) }
+  for letter in a.post() { b.take_letter(letter) }
   expect b.last_record().count.number == 3 and b.last_record().bookings.returned == ["P1"]
   expect b.closed_sheets().size == 3 and b.open_sheets.is_empty()
 }

@@ -76,12 +76,12 @@ pub fn run(store: Store, name: StationName, forklift_interval: Duration?) {
   }
 
   // It only books pallets in when it has just found their labels to be new.
-  claim before Station.book_in(_, pallets) {
+  claim before Station.receive(_, pallets) {
     last labels.hold_if_new(_, _, checked) returned _ and identical(checked, pallets)
   }
 
   // It only books pallets back when it has just found them to be out.
-  claim before Station.book_back(_, pallets, _) {
+  claim before Station.take_back(_, pallets, _) {
     last labels.hold_if_out(_, _, checked) returned _ and identical(checked, pallets)
   }
 
@@ -142,7 +142,7 @@ fn Worker.run_round(edit self) -> Round {
 
   // A receipt's labels are still held when it's saved.
   claim before Worker.commit(worker) {
-    if Station.book_in called or Station.book_back called { worker.hold is not none }
+    if Station.receive called or Station.take_back called { worker.hold is not none }
   }
 
   round = @take_steps(@store.top.list_names(inbox(@station.name)))
@@ -223,7 +223,7 @@ fn Worker.take_letter(edit self, envelope: Envelope) -> Bool {
   {
     letter = @store.read_letter(@station.name, envelope)
     if @has_taken(envelope) { return true }
-    @station.receive(letter)
+    @station.take_letter(letter)
   } catch e {
     @warn("can't take {envelope.file}: {e}")
     return false
@@ -263,15 +263,15 @@ fn Worker.carry_out(edit self, order: Order) -> Reply {
     :move(to, pallets) => :sent(@station.send(to, pallets))
     :start_count => :started(@start_count())
     :receive(pallets) => {
-      @book_in(pallets)
+      @receive(pallets)
       :booked
     }
     :take_back(pallets) => {
-      @book_back(pallets)
+      @take_back(pallets)
       :booked
     }
     :dispatch(pallets) => {
-      @station.book_out(pallets)
+      @station.dispatch(pallets)
       :booked
     }
   }
@@ -281,20 +281,20 @@ fn Worker.carry_out(edit self, order: Order) -> Reply {
   reply
 }
 
-fn Worker.book_in(edit self, pallets: Load) {
+fn Worker.receive(edit self, pallets: Load) {
   @hold = labels.hold_if_new(@store, @station, pallets, edit @clashes)
-  @station.book_in(pallets)
+  @station.receive(pallets)
 }
 
-fn Worker.book_back(edit self, pallets: Load) {
+fn Worker.take_back(edit self, pallets: Load) {
   // The station records for the counts that the check found.
-  claim before Station.book_back(_, _, counts) {
+  claim before Station.take_back(_, _, counts) {
     any labels.hold_if_out(_, _, _) returned found { counts == found.1 }
   }
 
   (hold, counts) = labels.hold_if_out(@store, @station, pallets, edit @clashes)
   @hold = hold
-  @station.book_back(pallets, counts)
+  @station.take_back(pallets, counts)
 }
 
 fn Worker.start_count(edit self) -> CountId {
