@@ -64,7 +64,7 @@ fn later_taken(store: Store, route: Route, last_sent: Size) -> Int? {
     return none
   }
 
-  last_taken = try neighbor.received.get(route.from)
+  last_taken = try neighbor.taken.get(route.from)
   if last_taken > last_sent { last_taken } else { none }
 }
 

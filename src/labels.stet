@@ -206,7 +206,7 @@ fn read_each<E>(store: Store, own: Station, visit: fn(Station, Bookings) fails E
       (other, bookings) = store.load_with_bookings(name)
 
       // The plan was checked at start-up, but this state may have been unreadable then.
-      store.check_routes(state_file(name), name, other.sent, other.received)
+      store.check_routes(state_file(name), name, other.sent, other.taken)
       visit(other, bookings)
     }
   }

@@ -61,7 +61,7 @@ fn may_have_finished(station: Station, paper: Paper) -> Bool {
   not is_only_station(station) and not station.open_sheets.any(sheet => sheet.count == count)
 }
 
-fn is_only_station(station: Station) -> Bool { station.received.is_empty() }
+fn is_only_station(station: Station) -> Bool { station.taken.is_empty() }
 
 // The file appears whole, by a rename, and is durable when this returns, unless it's dropped.
 fn post(store: Store, paper: Paper, may_be_cleared: Bool) {

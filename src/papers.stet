@@ -9,14 +9,14 @@ pub data Letter { route: Route, number: Size, body: Body }
 
 pub type Body = transfer(Set<Pallet>) | marker(CountId)
 
-// A station's record for one count. `sent` and `received` have the last letter's number on each
+// A station's record for one count. `sent` and `taken` have the last letter's number on each
 // route at that instant, which is what "before the record" and "after it" mean.
 pub data StockSheet {
   count: CountId,
   station: StationName,
   pallets: Set<Pallet>,
   sent: Map<StationName, Size>,
-  received: Map<StationName, Size>,
+  taken: Map<StationName, Size>,
   // All that it has booked since set-up is on its first `full_pages` pages, and then in `bookings`.
   full_pages: Size = 0,
   bookings: Bookings = Bookings {},
@@ -44,6 +44,11 @@ pub type Paper =
   | open_page(Page)  // a copy, which outlasts a state that's restored from a backup
 
 pub Letter is Json { is_saved = true }
-pub StockSheet is Json { is_saved = true }
+
+pub StockSheet is Json {
+  is_saved = true
+  taken as "received"
+}
+
 pub RouteSheet is Json { is_saved = true }
 pub Page is Json { is_saved = true }

@@ -167,15 +167,15 @@ pub fn Plan.fits(
   self,
   name: StationName,
   sent: Map<StationName, Size>,
-  received: Map<StationName, Size>,
+  taken: Map<StationName, Size>,
 ) -> Bool {
   claim result
     == (@stations.has(name) and every other: StationName {
       sent.has(other) == @routes.has(Route { from: name, to: other })
-        and received.has(other) == @routes.has(Route { from: other, to: name })
+        and taken.has(other) == @routes.has(Route { from: other, to: name })
     })
 
-  @stations.has(name) and are_keys(@destinations(name), sent) and are_keys(@sources(name), received)
+  @stations.has(name) and are_keys(@destinations(name), sent) and are_keys(@sources(name), taken)
 }
 
 fn are_keys(names: [StationName], numbers: Map<StationName, Size>) -> Bool {

@@ -10,9 +10,9 @@ import ./papers { Page, RouteSheet, StockSheet }
 import ./store { Store, books_folder, counts_folder, state_file, stations_folder }
 
 // The part of a state that's needed here, which is much quicker to read than its stock.
-data Routes { name: StationName, sent: Map<StationName, Size>, received: Map<StationName, Size> }
+data Routes { name: StationName, sent: Map<StationName, Size>, taken: Map<StationName, Size> }
 
-Routes is Json
+Routes is Json { taken as "received" }
 
 pub fn check(store: Store) {
   // The stations whose routes are known to be the plan's.
@@ -33,7 +33,7 @@ fn check_states(store: Store) -> Set<StationName> {
     file = state_file(name)
     state = json.decode<Routes>(store.top.read(file)) catch _ { continue }
     if state.name != name { continue }
-    store.check_routes(file, name, state.sent, state.received)
+    store.check_routes(file, name, state.sent, state.taken)
     confirmed.add(name)
   }
 
@@ -59,7 +59,7 @@ fn check_sheet(store: Store, folder: Str, name: Str, edit confirmed: Set<Station
       if confirmed.has(station) { return }
       sheet = store.read<StockSheet>(file) catch _ { return }
       if sheet.station != station { return }
-      store.check_routes(file, station, sheet.sent, sheet.received)
+      store.check_routes(file, station, sheet.sent, sheet.taken)
       confirmed.add(station)
     }
     [from, to, "route"] => {

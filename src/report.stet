@@ -74,9 +74,9 @@ pub fn Report.of(plan: Plan, count: CountId, sheets: Sheets) -> Report {
       and sender.count == count
       and receiver.count == count
       and sender.sent.get(listed.route.to) is some(last_sent)
-      and receiver.received.get(listed.route.from) is some(last_received)
+      and receiver.taken.get(listed.route.from) is some(last_taken)
       and listed.transfer.number <= last_sent
-      and listed.transfer.number > last_received
+      and listed.transfer.number > last_taken
   }
 
   // A count isn't complete without its own sheet from every station and for every route.
@@ -301,8 +301,8 @@ spec fn falls_between(
   records.get(route.from) is some(sender)
     and records.get(route.to) is some(receiver)
     and sender.sent.get(route.to) is some(last_sent)
-    and receiver.received.get(route.from) is some(last_received)
-    and last_received < transfer.number <= last_sent
+    and receiver.taken.get(route.from) is some(last_taken)
+    and last_taken < transfer.number <= last_sent
 }
 
 spec fn times_on_sheets(sheets: Sheets, pallet: Pallet) -> Int {
@@ -408,8 +408,8 @@ fn sort_transfers(
 
 fn is_between(sender: StockSheet, receiver: StockSheet, transfer: Transfer) -> Bool {
   last_sent = sender.sent.get(receiver.station) else return false
-  last_received = receiver.received.get(sender.station) else return false
-  last_received < transfer.number <= last_sent
+  last_taken = receiver.taken.get(sender.station) else return false
+  last_taken < transfer.number <= last_sent
 }
 
 // How many times each pallet is listed.

@@ -13,7 +13,7 @@ fn good_sheets() -> Sheets {
     station: "a",
     pallets: Set.of(["P1"]),
     sent: Map.of_pairs([("b", 0)]),
-    received: Map.of_pairs([("b", 4)]),
+    taken: Map.of_pairs([("b", 4)]),
   }
 
   sheets.stock["b"] = StockSheet {
@@ -21,7 +21,7 @@ fn good_sheets() -> Sheets {
     station: "b",
     pallets: Set.of(["P2"]),
     sent: Map.of_pairs([("a", 5)]),
-    received: Map.of_pairs([("a", 0)]),
+    taken: Map.of_pairs([("a", 0)]),
   }
 
   sheets.routes[outward] = RouteSheet { count, route: outward }
@@ -83,11 +83,7 @@ test "a pallet that's on none of the sheets makes a finished count inconsistent"
 
 test "a transfer isn't in transit if a record has no number for its route" {
   var sheets = good_sheets()
-  if each(true, false) {
-    sheets.stock["b"].sent.clear()
-  } else {
-    sheets.stock["a"].received.clear()
-  }
+  if each(true, false) { sheets.stock["b"].sent.clear() } else { sheets.stock["a"].taken.clear() }
 
   report = report_on(sheets)
   expect report.verdict == :inconsistent and report.in_transit.is_empty()

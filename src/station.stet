@@ -16,7 +16,7 @@ pub type Station {
   pub readonly stock: Set<Pallet>,
   // The number of the last letter that was sent to each destination, and taken from each source.
   pub readonly sent: Map<StationName, Size>,
-  pub readonly received: Map<StationName, Size>,
+  pub readonly taken: Map<StationName, Size>,
   // A sheet for each marker that's still to come, of the counts that have been recorded here.
   pub readonly open_sheets: List<RouteSheet> = [],
   pub readonly outbox: List<Paper> = [],
@@ -37,7 +37,10 @@ pub type Station {
     }
   }
 
-pub Station is Json { is_saved = true }
+pub Station is Json {
+  is_saved = true
+  taken as "received"
+}
 
 // Why a station won't carry out an order, or won't take a letter.
 pub type Refusal =
@@ -84,7 +87,7 @@ pub fn Station.new(plan: Plan, name: StationName) -> Station {
   claim every other: StationName {
     result.sent.get(other)
         == (if plan.routes.has(Route { from: name, to: other }) { 0 } else { none })
-      and result.received.get(other)
+      and result.taken.get(other)
         == (if plan.routes.has(Route { from: other, to: name }) { 0 } else { none })
       and counts_recorded(result, other) == 0
   }
@@ -93,7 +96,7 @@ pub fn Station.new(plan: Plan, name: StationName) -> Station {
     name,
     stock: Set.of(plan.first_stock(name)),
     sent: Map.of(plan.destinations(name), to => (to, 0)),
-    received: Map.of(plan.sources(name), from => (from, 0)),
+    taken: Map.of(plan.sources(name), from => (from, 0)),
   }
 }
 
@@ -221,7 +224,7 @@ pub fn Station.take_back(edit self, pallets: Set<Pallet>, counts: [CountId]) {
   claim has_recorded_no_more(old self, self, counts)
   claim are_new_records_as_it_was(old self, self)
   claim @name == old @name and @full_pages == old @full_pages
-  claim identical(@received, old @received)
+  claim identical(@taken, old @taken)
 
   for pallet in pallets {
     if @stock.has(pallet) { fail Refusal.already_held(pallet) }
@@ -277,12 +280,12 @@ pub fn Station.take_letter(edit self, letter: Letter) {
   // Letters are taken in order, so none is skipped or taken twice.
   claim if succeeds {
     letter.route.to == @name
-      and (old @received).get(letter.route.from) == letter.number - 1
-      and @received.get(letter.route.from) == letter.number
+      and (old @taken).get(letter.route.from) == letter.number - 1
+      and @taken.get(letter.route.from) == letter.number
   }
 
   claim every other: StationName {
-    other == letter.route.from or @received.get(other) == (old @received).get(other)
+    other == letter.route.from or @taken.get(other) == (old @taken).get(other)
   }
 
   claim if fails { identical(self, old self) }
@@ -356,11 +359,11 @@ pub fn Station.take_letter(edit self, letter: Letter) {
     :marker(count) => @take_marker(letter.route, count)
   }
 
-  @received[letter.route.from] = letter.number
+  @taken[letter.route.from] = letter.number
 }
 
 fn Station.is_next(self, letter: Letter) -> Bool {
-  letter.route.to == @name and @received.get(letter.route.from) == letter.number - 1
+  letter.route.to == @name and @taken.get(letter.route.from) == letter.number - 1
 }
 
 fn Station.unload(edit self, route: Route, transfer: Transfer) {
@@ -380,7 +383,7 @@ pub fn Station.start_count(edit self) -> CountId {
   claim has_made_record(old self, self, result)
   claim @outbox.size == (old @outbox).size + 1 + (old @sent).size
   claim identical(@open_sheets, old @open_sheets + blank_sheets(old self, result))
-  claim identical(@stock, old @stock) and identical(@received, old @received)
+  claim identical(@stock, old @stock) and identical(@taken, old @taken)
   claim has_same_bookings(old self, self)
 
   count = @next_count(@name)
@@ -411,7 +414,7 @@ fn Station.record(edit self, count: CountId) {
   claim has_made_record(old self, self, count)
   claim @outbox.size == (old @outbox).size + 1 + (old @sent).size
   claim identical(@open_sheets, old @open_sheets + blank_sheets(old self, count))
-  claim identical(@stock, old @stock) and identical(@received, old @received)
+  claim identical(@stock, old @stock) and identical(@taken, old @taken)
   claim has_same_bookings(old self, self)
 
   @recorded[count.starter] = count.number
@@ -423,7 +426,7 @@ fn Station.record(edit self, count: CountId) {
     @outbox.push(:letter(marker))
   }
 
-  for from, _ in @received {
+  for from, _ in @taken {
     @open_sheets.push(RouteSheet { count, route: Route { from, to: @name } })
   }
 }
@@ -434,7 +437,7 @@ fn Station.stock_sheet(self, count: CountId) -> StockSheet {
     station: @name,
     pallets: @stock,
     sent: @sent,
-    received: @received,
+    taken: @taken,
     full_pages: @full_pages,
     bookings: @bookings,
     booked_before: @booked_at_record.get(count.starter) else Totals {},
@@ -478,7 +481,7 @@ spec fn are_new_records_as_it_was(earlier: Station, later: Station) -> Bool {
 }
 
 spec fn is_due(station: Station, letter: Letter) -> Bool {
-  letter.route.to == station.name and station.received.get(letter.route.from) == letter.number - 1
+  letter.route.to == station.name and station.taken.get(letter.route.from) == letter.number - 1
 }
 
 spec fn is_sheet_for(sheet: RouteSheet, count: CountId, route: Route) -> Bool {
@@ -505,7 +508,7 @@ spec fn has_made_record(earlier: Station, later: Station, count: CountId) -> Boo
     and sheet.station == earlier.name
     and identical(sheet.pallets, earlier.stock)
     and identical(sheet.sent, earlier.sent)
-    and identical(sheet.received, earlier.received)
+    and identical(sheet.taken, earlier.taken)
     and sheet.full_pages == earlier.full_pages
     and identical(sheet.bookings, earlier.bookings)
     and later.sent.size == earlier.sent.size
@@ -525,5 +528,5 @@ spec fn has_made_record(earlier: Station, later: Station, count: CountId) -> Boo
 
 // One for each route in.
 spec fn blank_sheets(station: Station, count: CountId) -> [RouteSheet] {
-  station.received.keys().map(from => RouteSheet { count, route: Route { from, to: station.name } })
+  station.taken.keys().map(from => RouteSheet { count, route: Route { from, to: station.name } })
 }

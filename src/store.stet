@@ -77,9 +77,9 @@ pub fn Store.check_routes(
   file: Str,
   name: StationName,
   sent: Map<StationName, Size>,
-  received: Map<StationName, Size>,
+  taken: Map<StationName, Size>,
 ) {
-  if not @plan.fits(name, sent, received) { fail @plan_changed(file) }
+  if not @plan.fits(name, sent, taken) { fail @plan_changed(file) }
 }
 
 pub fn Store.plan_changed(self, shown_by: Str) -> PlanChanged {
@@ -252,7 +252,7 @@ pub fn Store.read_sheets(self, count: CountId) -> Sheets {
   // count needs that neighbor's answer too.
   claim if succeeds {
     every name, sheet in result.stock {
-      if sheet.station == name { @plan.fits(name, sheet.sent, sheet.received) }
+      if sheet.station == name { @plan.fits(name, sheet.sent, sheet.taken) }
     }
   }
 
@@ -267,7 +267,7 @@ pub fn Store.read_sheets(self, count: CountId) -> Sheets {
     if not files.has(file) { continue }
     sheet = @read_record("{folder}/{file}")
     if sheet.station == name {
-      @check_routes("{folder}/{file}", name, sheet.sent, sheet.received)
+      @check_routes("{folder}/{file}", name, sheet.sent, sheet.taken)
     }
 
     sheets.stock[name] = sheet

@@ -187,7 +187,7 @@ fn Worker.acknowledge(self, round: Round) {
   // A letter is only removed from the station's own inbox, once the station has taken it.
   claim before Store.remove_letter(_, name, envelope) {
     name == @station.name
-      and @station.received.get(envelope.from) is some(last_taken)
+      and @station.taken.get(envelope.from) is some(last_taken)
       and envelope.number <= last_taken
   }
 
@@ -207,7 +207,7 @@ fn Worker.commit(edit self) {
 }
 
 fn Worker.has_taken(self, envelope: Envelope) -> Bool {
-  @station.received.get(envelope.from) is some(last) and envelope.number <= last
+  @station.taken.get(envelope.from) is some(last) and envelope.number <= last
 }
 
 // Returns whether the file is a letter that the station has taken, now or before. One that's
@@ -215,7 +215,7 @@ fn Worker.has_taken(self, envelope: Envelope) -> Bool {
 fn Worker.take_letter(edit self, envelope: Envelope) -> Bool {
   claim if succeeds { is_change_noted(old self, self) }
 
-  if @station.received.get(envelope.from) is some(last) and envelope.number > last + 1 {
+  if @station.taken.get(envelope.from) is some(last) and envelope.number > last + 1 {
     @warn("waiting for letter {last + 1} from {envelope.from}, with later ones behind it")
     return false
   }
