@@ -1,68 +1,22 @@
 // How a station makes sure that labels are new, or that returned pallets are out, without waiting
 // for the other stations to work.
 //
-// It holds the labels, by listing them in a file that it keeps an flock on. Then it looks at the
-// others' holds, and then at their bookings, and it keeps its own hold until its receipt is saved.
-// Of two stations with the same label, the one that held it later is bound to find either the
-// other's hold or its booking. A hold ends with its process, so only a booking uses a label up.
+// It holds the labels, then looks at the others' holds, and then at their bookings, and it keeps
+// its own hold until its receipt is saved. Of two stations with the same label, the one that held
+// it later is bound to find either the other's hold or its booking. A hold ends with its process,
+// so only a booking uses a label up.
 //
 // A dispatch takes no hold, so a check of a return may miss one that's made meanwhile. That can
 // only lead to a refusal, of a pallet that was still in the store when the check began.
 import io
-import json { Json }
-import tasks
 import ./bookings { Bookings }
 import ./books { first_not_out }
-import ./names { CountId, Pallet, StationName }
+import ./clashes { Clashes, hold_alone }
+import ./holds { Hold }
+import ./names { CountId, Pallet }
 import ./orders { Load }
 import ./station { Refusal, Station }
-import ./store { Store, encode, hold_files, state_file }
-
-// How long a receipt waits for other stations that hold one of its labels, and how long all of a
-// station's receipts together wait for any one hold. A command that gives up waits longer than this
-// for the reply to an order that has been taken.
-const clash_patience = 1s
-
-// No other station can receive the labels until this is dropped.
-pub type Hold { files: List<io.File> }
-
-data Held { pallets: Set<Pallet> }
-
-Held is Json { is_saved = true }
-
-// The latest hold of each other station's that has been in this one's way.
-pub type Clashes { latest: Map<StationName, Sighting> }
-
-// Each hold has a new file, so `file` tells it from its station's next.
-data Sighting { file: io.Stat, since: MonotonicTime }
-
-data Clash { station: StationName, pallet: Pallet, since: MonotonicTime }
-
-pub fn Clashes.new() -> Clashes { Clashes { latest: Map() } }
-
-// Returns when this hold was first in the way.
-fn Clashes.note(edit self, station: StationName, file: io.Stat) -> MonotonicTime {
-  if @latest.get(station) is some(seen) and seen.file == file { return seen.since }
-  now = Clock.monotonic()
-  @latest[station] = Sighting { file, since: now }
-  now
-}
-
-// The labels of the holds that it has waited for long enough, and that are still there.
-pub fn Clashes.stuck_labels(edit self, store: Store) -> Set<Pallet> {
-  claim never uses files except [files.read, io.File.lock]
-
-  var stuck = Set<Pallet>()
-  @latest.retain((station, seen) => {
-    // If it can't be read, a receipt's own check will say so.
-    (file, held) = (held_by(store, station) catch _ { none }) else return false
-    if file != seen.file { return false }
-    if Clock.monotonic() >= seen.since + clash_patience { stuck.add_all(held) }
-    true
-  })
-
-  stuck
-}
+import ./store { Store, state_file }
 
 pub fn hold_if_new(store: Store, station: Station, pallets: Load, edit clashes: Clashes) -> Hold
     fails Refusal {
@@ -123,78 +77,6 @@ pub fn hold_if_out(
       else => :unsure_if_out(pallets.key_at(0), "{e}")
     }
   }
-}
-
-// Two stations may each find the other's hold. Both let go, and try again at different times.
-fn hold_alone(
-  store: Store,
-  name: StationName,
-  pallets: Set<Pallet>,
-  edit clashes: Clashes,
-) -> Hold {
-  // Its own hold is in place before it looks at the others'.
-  claim before find_clash(_, _, _) { Hold.place returned _ }
-  claim if succeeds { last find_clash returned none }
-
-  start = Clock.monotonic()
-  loop {
-    hold = Hold.place(store, name, pallets)
-    clash = find_clash(store, name, pallets, edit clashes) else return hold
-    for file in hold.files { file.unlock() }
-    if Clock.monotonic() >= min(start, clash.since) + clash_patience {
-      fail Refusal.unsure(clash.pallet, "station {clash.station} is in the middle of receiving it")
-    }
-
-    _ = tasks.sleep(Duration.from_ms(1 + Random.below(50)))
-  }
-}
-
-fn Hold.place(store: Store, name: StationName, pallets: Set<Pallet>) -> Hold {
-  contents = encode(Held { pallets })
-  Hold { files: hold_files(name).map(place => place_locked(store, place, contents)) }
-}
-
-// It's a new file each time, which is locked before anyone can see it. So a station that's frozen
-// as it tests an earlier one can't get in the way.
-fn place_locked(store: Store, place: Str, contents: Str) -> io.File {
-  claim before io.Folder.rename(_, _, _) { io.File.lock(shared: false) returned _ }
-
-  draft = "{place.trim_suffix(".json")}.draft"
-  store.top.remove(draft, durable: false)
-  file = store.top.create_new(draft, replacing: none)
-  file.lock(0s)
-  file.add(contents)
-  store.top.rename(draft, place, durable: false)
-  file
-}
-
-// Returns the one that has lasted longest, since another station may be waiting for it too.
-fn find_clash(
-  store: Store,
-  name: StationName,
-  pallets: Set<Pallet>,
-  edit clashes: Clashes,
-) -> Clash? {
-  var found = List<Clash>()
-  for other in store.plan.stations {
-    if other == name { continue }
-    (file, held) = held_by(store, other) else continue
-    pallet = held.keys().first_where(pallet => pallets.has(pallet)) else continue
-    found.push(Clash { station: other, pallet, since: clashes.note(other, file) })
-  }
-
-  found.min_by(clash => clash.since)
-}
-
-fn held_by(store: Store, name: StationName) -> (io.Stat, Set<Pallet>)? {
-  for place in hold_files(name) {
-    file = store.top.open(place) catch io.Error { reason: :missing, .. } { continue }
-    file.lock(0s, shared: true) catch io.Error { reason: :busy, .. } {
-      return (file.stat(), store.decode<Held>(place, file.read_all()).pallets)
-    }
-  }
-
-  none
 }
 
 // Passes on each station's state, and all that it has booked. Its own may not be saved yet.

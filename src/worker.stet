@@ -7,8 +7,10 @@
 import system
 import tasks
 import ./backups
+import ./clashes { Clashes }
 import ./forklift { Forklift }
-import ./labels { Clashes, Hold }
+import ./holds { Hold }
+import ./labels
 import ./names { CountId, StationName }
 import ./order_queue { OrderQueue }
 import ./orders { Load, Order, Reply, Ticket }
