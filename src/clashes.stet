@@ -4,7 +4,6 @@ import io
 import tasks
 import ./holds { Hold, held_by }
 import ./names { Pallet, StationName }
-import ./station { Refusal }
 import ./store { Store }
 
 // How long a receipt waits for other stations that hold one of its labels, and how long all of a
@@ -18,7 +17,11 @@ pub type Clashes { latest: Map<StationName, Sighting> }
 // Each hold has a new file, so `file` tells it from its station's next.
 data Sighting { file: io.Stat, since: MonotonicTime }
 
-data Clash { station: StationName, pallet: Pallet, since: MonotonicTime }
+pub data Clash { station: StationName, pallet: Pallet, since: MonotonicTime }
+
+pub Clash is Shown {
+  fn text(self) -> Text { "station {@station} is in the middle of receiving it" }
+}
 
 pub fn Clashes.new() -> Clashes { Clashes { latest: Map() } }
 
@@ -46,6 +49,8 @@ pub fn Clashes.stuck_labels(edit self, store: Store) -> Set<Pallet> {
   stuck
 }
 
+// Fails with the Clash if another station's hold outlasts this one's patience.
+//
 // Two stations may each find the other's hold. Both let go, and try again at different times.
 pub fn hold_alone(
   store: Store,
@@ -62,10 +67,7 @@ pub fn hold_alone(
     hold = Hold.place(store, name, pallets)
     clash = find_clash(store, name, pallets, edit clashes) else return hold
     hold.release()
-    if Clock.monotonic() >= min(start, clash.since) + clash_patience {
-      fail Refusal.unsure(clash.pallet, "station {clash.station} is in the middle of receiving it")
-    }
-
+    if Clock.monotonic() >= min(start, clash.since) + clash_patience { fail clash }
     _ = tasks.sleep(Duration.from_ms(1 + Random.below(50)))
   }
 }

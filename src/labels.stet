@@ -11,48 +11,30 @@
 import io
 import ./bookings { Bookings }
 import ./books { first_not_out }
-import ./clashes { Clashes, hold_alone }
+import ./clashes { Clash, Clashes, hold_alone }
 import ./holds { Hold }
 import ./names { CountId, Pallet }
 import ./orders { Load }
 import ./station { Refusal, Station }
 import ./store { Store, state_file }
 
-pub fn hold_if_new(store: Store, station: Station, pallets: Load, edit clashes: Clashes) -> Hold
-    fails Refusal {
-  // The bookings are read last.
-  claim before check_unused(_, _, _) { hold_alone returned _ }
-  claim if succeeds { check_unused(pallets: pallets) returned _ }
+// What a receipt brings.
+pub type Goods = new | returned
 
-  // It writes nothing but its own hold.
-  claim never uses files except [files.read, Hold.place, io.File.lock, io.File.unlock]
-
-  for pallet in pallets {
-    if store.plan.starts_at.has(pallet) { fail Refusal.label_used(pallet) }
-  }
-
-  {
-    hold = hold_alone(store, station.name, pallets, edit clashes)
-    check_unused(store, station, pallets)
-    hold
-  } catch e {
-    fail match e {
-      Refusal(refusal) => refusal
-      else => :unsure(pallets.key_at(0), "{e}")
-    }
-  }
-}
-
-// Also returns the counts that the station has to record for before it takes the pallets back.
-pub fn hold_if_out(
+// Also returns the counts that the station has to record for first. Only a return has any.
+pub fn hold_and_check(
   store: Store,
   station: Station,
+  goods: Goods,
   pallets: Load,
   edit clashes: Clashes,
 ) -> (Hold, List<CountId>) fails Refusal {
   // The bookings are read last.
+  claim before check_unused(_, _, _) { hold_alone returned _ }
   claim before check_out(_, _, _) { hold_alone returned _ }
-  claim if succeeds {
+
+  claim if succeeds and goods == :new { check_unused(pallets: pallets) returned _ }
+  claim if succeeds and goods == :returned {
     last check_out(_, _, checked) returned counts
       and identical(checked, pallets)
       and counts == result.1
@@ -67,15 +49,36 @@ pub fn hold_if_out(
     io.Folder.sync,
   ]
 
+  if goods == :new { check_not_in_plan(store, pallets) }
   {
     hold = hold_alone(store, station.name, pallets, edit clashes)
-    (hold, check_out(store, station, pallets))
+    match goods {
+      :new => {
+        check_unused(store, station, pallets)
+        (hold, [])
+      }
+      :returned => (hold, check_out(store, station, pallets))
+    }
   } catch e {
     fail match e {
-      Refusal(:unsure(pallet, why)) => Refusal.unsure_if_out(pallet, why)
       Refusal(refusal) => refusal
-      else => :unsure_if_out(pallets.key_at(0), "{e}")
+      Clash(clash) => goods.unsure(clash.pallet, clash.text())
+      else => goods.unsure(pallets.key_at(0), "{e}")
     }
+  }
+}
+
+fn Goods.unsure(self, pallet: Pallet, take why: Text) -> Refusal {
+  match self {
+    :new => :unsure(pallet, why)
+    :returned => :unsure_if_out(pallet, why)
+  }
+}
+
+// This needs no hold, so it never waits for one.
+fn check_not_in_plan(store: Store, pallets: Set<Pallet>) {
+  for pallet in pallets {
+    if store.plan.starts_at.has(pallet) { fail Refusal.label_used(pallet) }
   }
 }
 
@@ -95,6 +98,8 @@ fn read_each<E>(store: Store, own: Station, visit: fn(Station, Bookings) fails E
 }
 
 fn check_unused(store: Store, station: Station, pallets: Set<Pallet>) {
+  claim never uses files except [files.read]
+
   read_each(store, station, (state, bookings) => check_unused_at(state, bookings, pallets))
 }
 

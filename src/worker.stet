@@ -77,14 +77,18 @@ pub fn run(store: Store, name: StationName, forklift_interval: Duration?) {
       and identical(awaited, ticket)
   }
 
-  // It only books pallets in when it has just found their labels to be new.
+  // It only receives pallets when it has just found their labels to be new.
   claim before Station.receive(_, pallets) {
-    last labels.hold_if_new(_, _, checked) returned _ and identical(checked, pallets)
+    last labels.hold_and_check(_, _, goods, checked) returned _
+      and goods == :new
+      and identical(checked, pallets)
   }
 
-  // It only books pallets back when it has just found them to be out.
+  // It only takes pallets back when it has just found them to be out.
   claim before Station.take_back(_, pallets, _) {
-    last labels.hold_if_out(_, _, checked) returned _ and identical(checked, pallets)
+    last labels.hold_and_check(_, _, goods, checked) returned _
+      and goods == :returned
+      and identical(checked, pallets)
   }
 
   // It only replies to orders and removes letters while it has no change that isn't saved.
@@ -101,8 +105,7 @@ pub fn run(store: Store, name: StationName, forklift_interval: Duration?) {
     Ticket.is_awaited,
     Ticket.remove_taken,
     Clashes.stuck_labels,
-    labels.hold_if_new,
-    labels.hold_if_out,
+    labels.hold_and_check,
     Worker.acknowledge,
   ]
 
@@ -284,17 +287,18 @@ fn Worker.carry_out(edit self, order: Order) -> Reply {
 }
 
 fn Worker.receive(edit self, pallets: Load) {
-  @hold = labels.hold_if_new(@store, @station, pallets, edit @clashes)
+  (hold, _) = labels.hold_and_check(@store, @station, :new, pallets, edit @clashes)
+  @hold = hold
   @station.receive(pallets)
 }
 
 fn Worker.take_back(edit self, pallets: Load) {
   // The station records for the counts that the check found.
   claim before Station.take_back(_, _, counts) {
-    any labels.hold_if_out(_, _, _) returned found { counts == found.1 }
+    any labels.hold_and_check(_, _, _, _) returned found { counts == found.1 }
   }
 
-  (hold, counts) = labels.hold_if_out(@store, @station, pallets, edit @clashes)
+  (hold, counts) = labels.hold_and_check(@store, @station, :returned, pallets, edit @clashes)
   @hold = hold
   @station.take_back(pallets, counts)
 }
