@@ -13,10 +13,11 @@ import ./bookings { Bookings }
 import ./books { first_not_out }
 import ./clashes { Clash, Clashes, hold_alone }
 import ./holds { Hold }
+import ./ledger
 import ./names { CountId, Pallet }
 import ./orders { Load }
 import ./station { Refusal, Station }
-import ./store { Store, state_file }
+import ./store { Store }
 
 // What a receipt brings.
 pub type Goods = new | returned
@@ -82,25 +83,10 @@ fn check_not_in_plan(store: Store, pallets: Set<Pallet>) {
   }
 }
 
-// Passes on each station's state, and all that it has booked. Its own may not be saved yet.
-fn read_each<E>(store: Store, own: Station, visit: fn(Station, Bookings) fails E) {
-  for name in store.plan.stations {
-    if name == own.name {
-      visit(own, store.read_bookings(own.open_page(), own.outbox))
-    } else {
-      (other, bookings) = store.load_with_bookings(name)
-
-      // The plan was checked at start-up, but this state may have been unreadable then.
-      store.check_routes(state_file(name), name, other.sent, other.taken)
-      visit(other, bookings)
-    }
-  }
-}
-
 fn check_unused(store: Store, station: Station, pallets: Set<Pallet>) {
   claim never uses files except [files.read]
 
-  read_each(store, station, (state, bookings) => check_unused_at(state, bookings, pallets))
+  ledger.read_each(store, station, (state, bookings) => check_unused_at(state, bookings, pallets))
 }
 
 fn check_unused_at(station: Station, bookings: Bookings, pallets: Set<Pallet>) {
@@ -118,7 +104,7 @@ fn check_out(store: Store, station: Station, pallets: Set<Pallet>) -> List<Count
   claim if succeeds { first_not_out(load: pallets) returned none }
 
   var history = Bookings {}, counts = List<CountId>()
-  read_each(store, station, (state, bookings) => {
+  ledger.read_each(store, station, (state, bookings) => {
     history.append(bookings.only(pallets))
 
     // An old backup may hold what has been dispatched since, and lack the records before that.

@@ -15,9 +15,9 @@
 import error
 import io
 import json { Json }
-import ./bookings { Bookings }
 import ./books { SoFar }
 import ./folder_watch { FolderWatch }
+import ./ledger
 import ./names { CountId, Route, StationName }
 import ./papers { Letter, Page, Paper, RouteSheet, StockSheet }
 import ./plan { Plan }
@@ -186,7 +186,8 @@ pub fn place_of(paper: Paper) -> (Text, Text) {
   }
 }
 
-fn Store.read_page(self, name: StationName, number: Int?) -> Page {
+// A full page, or with no number the open one.
+pub fn Store.read_page(self, name: StationName, number: Int?) -> Page {
   file = "{books_folder}/{page_file(name, number)}"
   page = @read<Page>(file)
   if page.station != name or page.number != (number else page.number) {
@@ -199,34 +200,6 @@ fn Store.read_page(self, name: StationName, number: Int?) -> Page {
 // Returns none if the station has yet to post a booking.
 pub fn Store.read_open_page(self, name: StationName) -> Page? {
   @read_page(name, none) catch io.Error { reason: :missing, .. } { return none }
-}
-
-// Another station's state, and all that it has booked, even if that state is an old backup.
-pub fn Store.load_with_bookings(self, name: StationName) -> (Station, Bookings) {
-  // The copy comes first, so that it can't be ahead of a state that's up to date.
-  posted = @read_open_page(name)
-  state = @load_station(name)
-  var last = state.open_page()
-  if posted is some(page) and page.is_later_than(last) { last = page }
-  bookings = @read_bookings(last, state.outbox)
-  (state, bookings)
-}
-
-// A station's bookings from set-up to the end of this page. An earlier page that it hasn't posted
-// yet is in its outbox.
-pub fn Store.read_bookings(self, last: Page, outbox: [Paper] = []) -> Bookings {
-  unposted = outbox.filter_map(paper => if paper is :full_page(page) { page } else { none })
-  var all = Bookings {}
-  for number in 1..last.number {
-    if unposted.first_where(page => page.number == number) is some(page) {
-      all.append(page.bookings)
-    } else {
-      all.append(@read_page(last.station, number).bookings)
-    }
-  }
-
-  all.append(last.bookings)
-  all
 }
 
 // The counts that a station has recorded for and its state doesn't have, as that's an old backup.
@@ -304,13 +277,13 @@ pub fn Store.read_returns_again(self, count: CountId, edit sheets: Sheets) {
 fn Store.read_record(self, file: Str) -> StockSheet {
   var sheet = @read<StockSheet>(file)
   last = Page { station: sheet.station, number: sheet.full_pages + 1, bookings: sheet.bookings }
-  sheet.bookings = @read_bookings(last)
+  sheet.bookings = ledger.read_bookings(self, last)
   sheet.full_pages = 0
   sheet
 }
 
 fn Store.booked_so_far(self, name: StationName, count: CountId) -> SoFar? {
-  (state, bookings) = @load_with_bookings(name) catch e {
+  (state, bookings) = ledger.load_with_bookings(self, name) catch e {
     Log.line("The report leaves out station {name}'s bookings, which can't be read: {e}")
     return none
   }
