@@ -1,8 +1,10 @@
 // Notices that a station's state has been restored from an old backup, before that does harm.
 import error
-import ./names { Route }
+import io
+import ./bookings { Bookings }
+import ./names { CountId, Route }
 import ./station { Refusal, Station }
-import ./store { Envelope, Store, count_folder, inbox }
+import ./store { Envelope, Store, count_folder, counts_folder, inbox, stock_file }
 
 data OutOfDate { route: Route, number: Int, last_sent: Size }
 
@@ -73,4 +75,27 @@ fn later_taken(store: Store, route: Route, last_sent: Size) -> Int? {
 pub fn check_can_start_count(store: Store, station: Station) {
   next = station.next_count(station.name)
   if store.top.exists(count_folder(next)) { fail Refusal.count_exists(next) }
+}
+
+// A second record for a count would replace one that a report has shown.
+pub fn check_can_record(store: Store, station: Station, counts: [CountId]) {
+  if counts.all(count => station.has_recorded(count)) { return }
+  if forgotten_counts(store, station).first() is some(count) { fail Refusal.count_exists(count) }
+}
+
+// Whether a station's state is from before one of the dispatches in its bookings. It may then hold
+// what has left since, and lack the records that came before that.
+pub fn has_forgotten_dispatch(state: Station, bookings: Bookings) -> Bool {
+  not bookings.since(state.booked()).dispatched.is_empty()
+}
+
+// The counts that a station has recorded for and its state doesn't have, as that's an old backup.
+pub fn forgotten_counts(store: Store, state: Station) -> List<CountId> {
+  // Their numbers may have gaps, where finished counts have been cleared away.
+  names = store.top.list_names(counts_folder) catch io.Error { reason: :missing, .. } { return [] }
+  names
+    .filter_map(name => CountId.read(name))
+    .filter(count => store.plan.stations.has(count.starter) and not state.has_recorded(count))
+    .filter(count => store.top.exists("{count_folder(count)}/{stock_file(state.name)}"))
+    .sorted_by(count => count.number)
 }

@@ -2,6 +2,7 @@
 import ./bookings { Bookings }
 import ./names { Pallet, StationName }
 import ./report { Sheets }
+import ./tallies { is_positive, tally, times_in }
 
 // All that a station has booked, which stands in for its record until it has answered. It may have
 // recorded without its sheet being in yet, and then some of these may have come after its record.
@@ -70,43 +71,6 @@ fn Books.add(edit self, bookings: Bookings) {
   tally(edit @received, bookings.received)
   tally(edit @dispatched, bookings.dispatched)
   tally(edit @returned, bookings.returned)
-}
-
-// Returns a pallet of the load that isn't out, going by the bookings of all the stations together.
-pub fn first_not_out(load: Set<Pallet>, bookings: Bookings) -> Pallet? {
-  claim (result is none) == every pallet in load { is_out(bookings, pallet) }
-  claim if result is some(pallet) { load.has(pallet) and not is_out(bookings, pallet) }
-
-  var went = Map<Pallet, Int>(), back = Map<Pallet, Int>()
-  tally(edit went, bookings.dispatched)
-  tally(edit back, bookings.returned)
-  for pallet in load {
-    if (went.get(pallet) else 0) != (back.get(pallet) else 0) + 1 { return pallet }
-  }
-
-  none
-}
-
-spec fn is_out(bookings: Bookings, pallet: Pallet) -> Bool {
-  times_in(bookings.dispatched, pallet) == times_in(bookings.returned, pallet) + 1
-}
-
-fn tally(edit times: Map<Pallet, Int>, pallets: [Pallet]) {
-  claim every pallet: Pallet {
-    (times.get(pallet) else 0) == ((old times).get(pallet) else 0) + times_in(pallets, pallet)
-  }
-
-  claim if is_positive(old times) { is_positive(times) }
-
-  for pallet in pallets { times.get_or_insert(pallet, 0) += 1 }
-}
-
-pub spec fn is_positive(times: Map<Pallet, Int>) -> Bool {
-  every _, number in times { number > 0 }
-}
-
-spec fn times_in(pallets: [Pallet], pallet: Pallet) -> Int {
-  pallets.count(other => other == pallet)
 }
 
 spec fn bookings_of(sheets: Sheets, name: StationName) -> Bookings {

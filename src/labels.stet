@@ -5,12 +5,8 @@
 // its own hold until its receipt is saved. Of two stations with the same label, the one that held
 // it later is bound to find either the other's hold or its booking. A hold ends with its process,
 // so only a booking uses a label up.
-//
-// A dispatch takes no hold, so a check of a return may miss one that's made meanwhile. That can
-// only lead to a refusal, of a pallet that was still in the store when the check began.
 import io
 import ./bookings { Bookings }
-import ./books { first_not_out }
 import ./clashes { Clash, Clashes, hold_alone }
 import ./holds { Hold }
 import ./ledger
@@ -18,6 +14,7 @@ import ./names { CountId, Pallet }
 import ./orders { Load }
 import ./station { Refusal, Station }
 import ./store { Store }
+import ./take_back
 
 // What a receipt brings.
 pub type Goods = new | returned
@@ -32,11 +29,11 @@ pub fn hold_and_check(
 ) -> (Hold, List<CountId>) fails Refusal {
   // The bookings are read last.
   claim before check_unused(_, _, _) { hold_alone returned _ }
-  claim before check_out(_, _, _) { hold_alone returned _ }
+  claim before take_back.prepare(_, _, _) { hold_alone returned _ }
 
   claim if succeeds and goods == :new { check_unused(pallets: pallets) returned _ }
   claim if succeeds and goods == :returned {
-    last check_out(_, _, checked) returned counts
+    last take_back.prepare(_, _, checked) returned counts
       and identical(checked, pallets)
       and counts == result.1
   }
@@ -58,7 +55,7 @@ pub fn hold_and_check(
         check_unused(store, station, pallets)
         (hold, [])
       }
-      :returned => (hold, check_out(store, station, pallets))
+      :returned => (hold, take_back.prepare(store, station, pallets))
     }
   } catch e {
     fail match e {
@@ -98,35 +95,4 @@ fn check_unused_at(station: Station, bookings: Bookings, pallets: Set<Pallet>) {
   for pallet in bookings.received {
     if pallets.has(pallet) { fail Refusal.label_used(pallet) }
   }
-}
-
-fn check_out(store: Store, station: Station, pallets: Set<Pallet>) -> List<CountId> {
-  claim if succeeds { first_not_out(load: pallets) returned none }
-
-  var history = Bookings {}, counts = List<CountId>()
-  ledger.read_each(store, station, (state, bookings) => {
-    history.append(bookings.only(pallets))
-
-    // An old backup may hold what has been dispatched since, and lack the records before that.
-    is_behind = not bookings.since(state.booked()).dispatched.is_empty()
-    for pallet in pallets {
-      if state.stock.has(pallet) and not is_behind { fail Refusal.not_out(pallet) }
-    }
-
-    if bookings.last_dispatch(pallets) is some(at) {
-      // If a power cut undid the dispatch and not the return, the pallet would be in two places.
-      store.sync_station(state.name)
-      counts.append(state.counts_before_dispatch(at))
-      if is_behind { counts.append(store.forgotten_counts(state)) }
-    }
-  })
-
-  if first_not_out(pallets, history) is some(pallet) { fail Refusal.not_out(pallet) }
-
-  // If its own state is an old backup, a second record would replace one that a report has shown.
-  if counts.any(count => not station.has_recorded(count)) {
-    if store.forgotten_counts(station).first() is some(count) { fail Refusal.count_exists(count) }
-  }
-
-  counts
 }

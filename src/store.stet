@@ -163,7 +163,7 @@ fn letter_file(letter: Letter) -> Text {
 }
 
 pub fn count_folder(count: CountId) -> Text { "{counts_folder}/{count.text()}" }
-fn stock_file(name: StationName) -> Text { "{name}.stock" }
+pub fn stock_file(name: StationName) -> Text { "{name}.stock" }
 fn route_file(route: Route) -> Text { "{route.from}.{route.to}.route" }
 
 // It has no folders inside it. If a station is killed as it makes two levels of them, a second try
@@ -200,17 +200,6 @@ pub fn Store.read_page(self, name: StationName, number: Int?) -> Page {
 // Returns none if the station has yet to post a booking.
 pub fn Store.read_open_page(self, name: StationName) -> Page? {
   @read_page(name, none) catch io.Error { reason: :missing, .. } { return none }
-}
-
-// The counts that a station has recorded for and its state doesn't have, as that's an old backup.
-pub fn Store.forgotten_counts(self, state: Station) -> List<CountId> {
-  // Their numbers may have gaps, where finished counts have been cleared away.
-  names = @top.list_names(counts_folder) catch io.Error { reason: :missing, .. } { return [] }
-  names
-    .filter_map(name => CountId.read(name))
-    .filter(count => @plan.stations.has(count.starter) and not state.has_recorded(count))
-    .filter(count => @top.exists("{count_folder(count)}/{stock_file(state.name)}"))
-    .sorted_by(count => count.number)
 }
 
 pub fn Store.has_all_sheets(self, count: CountId) -> Bool {
