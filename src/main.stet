@@ -4,6 +4,7 @@ import error
 import io
 import sockets
 import tasks
+import ./count_files
 import ./names { CountId, Pallet, Route, StationName, first_invisible }
 import ./orders { Load, NoReply, Order, Reply }
 import ./plan_check
@@ -142,7 +143,7 @@ fn take_count(store: Store, starter: StationName, patience: Duration) -> Exit {
     ask(store, starter, :start_count, patience) else panic("a count is answered with its name")
   Log.line("Started count {count}.")
   var watch = store.watch(count_folder(count))
-  _ = watch.wait_until(patience, () => store.has_all_sheets(count))
+  _ = watch.wait_until(patience, () => count_files.has_all_sheets(store, count))
 
   // After Ctrl-C, this shows how far the count has got.
   tasks.uncanceled(forever, () => print_report(store, count))
@@ -164,13 +165,7 @@ fn print_report(store: Store, count: CountId) -> Exit {
     last Report.of returned report and identical(shown, report)
   }
 
-  var sheets = store.read_sheets(count)
-  var report = Report.of(store.plan, count, sheets)
-  if report.discrepancies.any(found => found is :dispatched_again(_)) {
-    store.read_returns_again(count, edit sheets)
-    report = Report.of(store.plan, count, sheets)
-  }
-
+  report = count_files.read_report(store, count)
   Console.print(report_text.render(report))
   match report.verdict {
     :complete => :done

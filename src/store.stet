@@ -15,13 +15,10 @@
 import error
 import io
 import json { Json }
-import ./books { SoFar }
 import ./folder_watch { FolderWatch }
-import ./ledger
 import ./names { CountId, Route, StationName }
-import ./papers { Letter, Page, Paper, RouteSheet, StockSheet }
+import ./papers { Letter, Page, Paper }
 import ./plan { Plan }
-import ./report { Sheets }
 import ./station { Station }
 
 // Every file is reached through the open folder. Its path may come to lead to another store, as
@@ -164,7 +161,7 @@ fn letter_file(letter: Letter) -> Text {
 
 pub fn count_folder(count: CountId) -> Text { "{counts_folder}/{count.text()}" }
 pub fn stock_file(name: StationName) -> Text { "{name}.stock" }
-fn route_file(route: Route) -> Text { "{route.from}.{route.to}.route" }
+pub fn route_file(route: Route) -> Text { "{route.from}.{route.to}.route" }
 
 // It has no folders inside it. If a station is killed as it makes two levels of them, a second try
 // only syncs the lower one's name.
@@ -200,84 +197,6 @@ pub fn Store.read_page(self, name: StationName, number: Int?) -> Page {
 // Returns none if the station has yet to post a booking.
 pub fn Store.read_open_page(self, name: StationName) -> Page? {
   @read_page(name, none) catch io.Error { reason: :missing, .. } { return none }
-}
-
-pub fn Store.has_all_sheets(self, count: CountId) -> Bool {
-  files = Set.of(@top.list_names(count_folder(count)))
-  @plan.stations.all(name => files.has(stock_file(name)))
-    and @plan.routes.all(route => files.has(route_file(route)))
-}
-
-// A sheet never changes once it's handed in, so this needs no lock.
-pub fn Store.read_sheets(self, count: CountId) -> Sheets {
-  // No record has a route that the plan lacks. So if a station of the plan's has a neighbor, the
-  // count needs that neighbor's answer too.
-  claim if succeeds {
-    every name, sheet in result.stock {
-      if sheet.station == name { @plan.fits(name, sheet.sent, sheet.taken) }
-    }
-  }
-
-  folder = count_folder(count)
-  files = Set.of(@top.list_names(folder)) catch io.Error { reason: :missing, .. } {
-    fail error.other("there's no count {count}")
-  }
-
-  var sheets = Sheets {}
-  for name in @plan.stations {
-    file = stock_file(name)
-    if not files.has(file) { continue }
-    sheet = @read_record("{folder}/{file}")
-    if sheet.station == name {
-      @check_routes("{folder}/{file}", name, sheet.sent, sheet.taken)
-    }
-
-    sheets.stock[name] = sheet
-  }
-
-  for route in @plan.routes {
-    file = route_file(route)
-    if files.has(file) { sheets.routes[route] = @read<RouteSheet>("{folder}/{file}") }
-  }
-
-  // These come last, so that they have the receipt of every pallet that's on a sheet.
-  for name in @plan.stations {
-    if sheets.has_answer(count, name) { continue }
-    if @booked_so_far(name, count) is some(found) { sheets.so_far[name] = found }
-  }
-
-  sheets
-}
-
-// The stations that haven't answered are read one after another as they work. So a pallet may have
-// come back at one just after that was read, and have been dispatched by the next just before.
-// After this, the sheets have every return that came before one of their dispatches.
-pub fn Store.read_returns_again(self, count: CountId, edit sheets: Sheets) {
-  for name in sheets.so_far.keys() {
-    if @booked_so_far(name, count) is some(found) {
-      sheets.so_far[name].bookings.returned = found.bookings.returned
-    } else {
-      sheets.so_far.swap_remove(name)
-    }
-  }
-}
-
-// Returns the sheet with its full pages written out in its bookings, as a report needs it.
-fn Store.read_record(self, file: Str) -> StockSheet {
-  var sheet = @read<StockSheet>(file)
-  last = Page { station: sheet.station, number: sheet.full_pages + 1, bookings: sheet.bookings }
-  sheet.bookings = ledger.read_bookings(self, last)
-  sheet.full_pages = 0
-  sheet
-}
-
-fn Store.booked_so_far(self, name: StationName, count: CountId) -> SoFar? {
-  (state, bookings) = ledger.load_with_bookings(self, name) catch e {
-    Log.line("The report leaves out station {name}'s bookings, which can't be read: {e}")
-    return none
-  }
-
-  SoFar { bookings, has_recorded: state.has_recorded(count) }
 }
 
 pub fn encode<T: Json>(value: T) -> Text { "{json.encode(value)}\n" }
