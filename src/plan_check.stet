@@ -5,9 +5,11 @@
 // state can't be read, the counts' sheets may show a change instead. A file that can't be read, or
 // isn't what its name says, shows nothing. Nor does a letter, since an inbox may hold strays.
 import json { Json }
-import ./names { Route, StationName }
+import ./names { StationName }
 import ./papers { Page, RouteSheet, StockSheet }
-import ./store { Store, books_folder, counts_folder, state_file, stations_folder }
+import ./store {
+  SheetName, Store, books_folder, counts_folder, page_owner, state_file, stations_folder,
+}
 
 // The part of a state that's needed here, which is much quicker to read than its stock.
 data Routes { name: StationName, sent: Map<StationName, Size>, taken: Map<StationName, Size> }
@@ -42,8 +44,7 @@ fn check_states(store: Store) -> Set<StationName> {
 
 fn check_pages(store: Store) {
   for name in names_in(store, books_folder) {
-    [owner, _, "page"] = name.split('.').list() else continue
-    station = StationName.of(owner) else continue
+    station = page_owner(name) else continue
     if store.plan.stations.has(station) { continue }
     file = "{books_folder}/{name}"
     page = store.read<Page>(file) catch _ { continue }
@@ -53,22 +54,20 @@ fn check_pages(store: Store) {
 
 fn check_sheet(store: Store, folder: Str, name: Str, edit confirmed: Set<StationName>) {
   file = "{folder}/{name}"
-  match name.split('.').list() {
-    [owner, "stock"] => {
-      station = StationName.of(owner) else return
+  match SheetName.of(name) {
+    some(:stock(station)) => {
       if confirmed.has(station) { return }
       sheet = store.read<StockSheet>(file) catch _ { return }
       if sheet.station != station { return }
       store.check_routes(file, station, sheet.sent, sheet.taken)
       confirmed.add(station)
     }
-    [from, to, "route"] => {
-      route = Route { from: StationName.of(from) else return, to: StationName.of(to) else return }
+    some(:route(route)) => {
       if store.plan.routes.has(route) { return }
       sheet = store.read<RouteSheet>(file) catch _ { return }
       if sheet.route == route { fail store.plan_changed(file) }
     }
-    else => {}
+    none => {}
   }
 }
 

@@ -163,6 +163,18 @@ pub fn count_folder(count: CountId) -> Text { "{counts_folder}/{count.text()}" }
 pub fn stock_file(name: StationName) -> Text { "{name}.stock" }
 pub fn route_file(route: Route) -> Text { "{route.from}.{route.to}.route" }
 
+// What a sheet's file name says.
+pub type SheetName = stock(StationName) | route(Route)
+
+pub fn SheetName.of(file: Str) -> SheetName? {
+  match file.split('.').list() {
+    [owner, "stock"] => :stock(try StationName.of(owner))
+    [from, to, "route"] =>
+      :route(Route { from: try StationName.of(from), to: try StationName.of(to) })
+    else => none
+  }
+}
+
 // It has no folders inside it. If a station is killed as it makes two levels of them, a second try
 // only syncs the lower one's name.
 pub const books_folder = "books"
@@ -170,6 +182,12 @@ pub const books_folder = "books"
 // The open page's file has no number.
 fn page_file(name: StationName, number: Int?) -> Text {
   if number is some(full) { "{name}.{full.zero_pad(6)}.page" } else { "{name}.open.page" }
+}
+
+// Whose page a file's name says that it is.
+pub fn page_owner(file: Str) -> StationName? {
+  [owner, _, "page"] = file.split('.').list() else return none
+  StationName.of(owner)
 }
 
 // The folder that a paper is posted to, and its name there.
