@@ -1,12 +1,8 @@
 // One count's books: what all the stations have booked in and out, as far as it's known.
 import ./bookings { Bookings }
 import ./names { Pallet, StationName }
-import ./report { Sheets }
+import ./sheets { Sheets }
 import ./tallies { is_positive, tally, times_in }
-
-// All that a station has booked, which stands in for its record until it has answered. It may have
-// recorded without its sheet being in yet, and then some of these may have come after its record.
-pub data SoFar { bookings: Bookings, has_recorded: Bool }
 
 pub type Books {
   // How many times each pallet was booked.

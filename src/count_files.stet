@@ -1,11 +1,11 @@
 // Reads a count's sheets, and the bookings that go with them, to make its report.
 import error
 import io
-import ./books { SoFar }
 import ./ledger
 import ./names { CountId, StationName }
-import ./papers { Page, RouteSheet, StockSheet }
-import ./report { Report, Sheets }
+import ./papers { RouteSheet, StockSheet }
+import ./report { Report }
+import ./sheets { Record, Sheets, SoFar }
 import ./store { Store, count_folder, route_file, stock_file }
 
 pub fn has_all_sheets(store: Store, count: CountId) -> Bool {
@@ -83,13 +83,10 @@ fn read_returns_again(store: Store, count: CountId, edit sheets: Sheets) {
   }
 }
 
-// Returns the sheet with its full pages written out in its bookings, as a report needs it.
-fn read_record(store: Store, file: Str) -> StockSheet {
-  var sheet = store.read<StockSheet>(file)
-  last = Page { station: sheet.station, number: sheet.full_pages + 1, bookings: sheet.bookings }
-  sheet.bookings = ledger.read_bookings(store, last)
-  sheet.full_pages = 0
-  sheet
+fn read_record(store: Store, file: Str) -> Record {
+  sheet = store.read<StockSheet>(file)
+  bookings = ledger.read_bookings(store, sheet.open_page())
+  Record.of(sheet, bookings)
 }
 
 fn booked_so_far(store: Store, name: StationName, count: CountId) -> SoFar? {

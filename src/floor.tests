@@ -3,12 +3,12 @@
 // of markers.
 import json
 import random
-import ./books { SoFar }
 import ./names { CountId, Pallet, Route, StationName }
 import ./papers { Letter }
 import ./plan { Plan }
-import ./report { Report, Sheets }
+import ./report { Report }
 import ./report_text
+import ./sheets { Record, Sheets, SoFar }
 import ./station { Station }
 import ./store { encode }
 
@@ -129,7 +129,7 @@ fn Floor.end_step(edit self, name: StationName) {
     match paper {
       :letter(letter) => @queues[letter.route].push(letter)
       :stock_sheet(sheet) => {
-        expect @sheets[sheet.count].stock.put(name, sheet) is none
+        expect @sheets[sheet.count].stock.put(name, Record.of(sheet, sheet.bookings)) is none
         @recorded_at[(sheet.count, name)] = @now
       }
       :route_sheet(sheet) => {

@@ -24,6 +24,10 @@ pub data StockSheet {
   booked_before: Totals = Totals {},
 }
 
+pub fn StockSheet.open_page(self) -> Page {
+  Page { station: @station, number: @full_pages + 1, bookings: @bookings }
+}
+
 // The transfers that came along a route between its receiver's record and its sender's marker.
 pub data RouteSheet { count: CountId, route: Route, transfers: List<Transfer> = [] }
 

@@ -1,27 +1,19 @@
 // Puts one count's sheets together, and decides whether the count is complete. It trusts no
 // station: the sheets are checked against each other and against the count's books.
 import ./books {
-  Books, SoFar, are_all_known, is_gone_on_record, times_back_on_record, times_dispatched,
-  times_in_doubt, times_received, times_returned,
+  Books, are_all_known, is_gone_on_record, times_back_on_record, times_dispatched, times_in_doubt,
+  times_received, times_returned,
 }
 import ./names { CountId, Pallet, Route, StationName }
-import ./papers { RouteSheet, StockSheet, Transfer }
+import ./papers { RouteSheet, Transfer }
 import ./plan { Plan }
-
-// The sheets that have been handed in, under the names that they were filed by. Each stock sheet
-// has all of its bookings written out, and refers to no full pages.
-pub data Sheets {
-  stock: Map<StationName, StockSheet> = Map(),
-  routes: Map<Route, RouteSheet> = Map(),
-  // For each station that hasn't answered, unless its bookings couldn't be read.
-  so_far: Map<StationName, SoFar> = Map(),
-}
+import ./sheets { Record, Sheets, has_answered, is_closed }
 
 pub type Report {
   pub readonly count: CountId,
   pub readonly verdict: Verdict,
   pub readonly at_set_up: Size,
-  pub readonly at_rest: Map<StationName, StockSheet>,
+  pub readonly at_rest: Map<StationName, Record>,
   pub readonly in_transit: List<InTransit>,
   pub readonly never_answered: List<StationName>,
   pub readonly open_routes: List<Route>,
@@ -204,35 +196,6 @@ pub fn Report.of(plan: Plan, count: CountId, sheets: Sheets) -> Report {
   }
 }
 
-// Leaves out any sheet that's for another count, or was filed under another name.
-fn Sheets.for_count(self, count: CountId) -> Sheets {
-  claim every name: StationName { result.stock.has(name) == has_answered(self, count, name) }
-  claim every route: Route { result.routes.has(route) == is_closed(self, count, route) }
-  claim every name, sheet in result.stock { identical(sheet, @stock[name]) }
-  claim every route, sheet in result.routes { identical(sheet, @routes[route]) }
-  claim identical(result.so_far, @so_far)
-
-  Sheets {
-    stock: @stock.filter((name, sheet) => sheet.count == count and sheet.station == name),
-    routes: @routes.filter((route, sheet) => sheet.count == count and sheet.route == route),
-    so_far: @so_far,
-  }
-}
-
-pub fn Sheets.has_answer(self, count: CountId, name: StationName) -> Bool {
-  claim result == has_answered(self, count, name)
-
-  @stock.get(name) is some(sheet) and sheet.count == count and sheet.station == name
-}
-
-spec fn has_answered(sheets: Sheets, count: CountId, name: StationName) -> Bool {
-  sheets.stock.get(name) is some(sheet) and sheet.count == count and sheet.station == name
-}
-
-spec fn is_closed(sheets: Sheets, count: CountId, route: Route) -> Bool {
-  sheets.routes.get(route) is some(sheet) and sheet.count == count and sheet.route == route
-}
-
 spec fn are_all_in(plan: Plan, sheets: Sheets) -> Bool {
   (every name in plan.stations { sheets.stock.has(name) })
     and every route in plan.routes { sheets.routes.has(route) }
@@ -271,7 +234,7 @@ spec fn is_on_books(plan: Plan, sheets: Sheets, pallet: Pallet) -> Bool {
 }
 
 spec fn do_transfers_fit(
-  records: Map<StationName, StockSheet>,
+  records: Map<StationName, Record>,
   routes: Map<Route, RouteSheet>,
 ) -> Bool {
   every route, sheet in routes { do_all_fall_between(records, route, sheet.transfers) }
@@ -279,7 +242,7 @@ spec fn do_transfers_fit(
 
 // A route is given the benefit of the doubt until both of its stations have answered.
 spec fn do_all_fall_between(
-  records: Map<StationName, StockSheet>,
+  records: Map<StationName, Record>,
   route: Route,
   transfers: [Transfer],
 ) -> Bool {
@@ -293,11 +256,7 @@ spec fn is_on_its_sheet(routes: Map<Route, RouteSheet>, listed: InTransit) -> Bo
     and any transfer in sheet.transfers { identical(transfer, listed.transfer) }
 }
 
-spec fn falls_between(
-  records: Map<StationName, StockSheet>,
-  route: Route,
-  transfer: Transfer,
-) -> Bool {
+spec fn falls_between(records: Map<StationName, Record>, route: Route, transfer: Transfer) -> Bool {
   records.get(route.from) is some(sender)
     and records.get(route.to) is some(receiver)
     and sender.sent.get(route.to) is some(last_sent)
@@ -311,7 +270,7 @@ spec fn times_on_sheets(sheets: Sheets, pallet: Pallet) -> Int {
 }
 
 spec fn times_on_routes(
-  records: Map<StationName, StockSheet>,
+  records: Map<StationName, Record>,
   routes: [MapEntry<Route, RouteSheet>],
   pallet: Pallet,
 ) -> Int {
@@ -319,7 +278,7 @@ spec fn times_on_routes(
 }
 
 spec fn times_between(
-  records: Map<StationName, StockSheet>,
+  records: Map<StationName, Record>,
   route: Route,
   transfers: [Transfer],
   pallet: Pallet,
@@ -330,7 +289,7 @@ spec fn times_between(
 }
 
 spec fn times_listed(
-  at_rest: Map<StationName, StockSheet>,
+  at_rest: Map<StationName, Record>,
   in_transit: [InTransit],
   pallet: Pallet,
 ) -> Int {
@@ -355,7 +314,7 @@ table judge(
 // Returns the transfers that fall between their stations' records, and a discrepancy for each that
 // doesn't.
 fn sort_transfers(
-  at_rest: Map<StationName, StockSheet>,
+  at_rest: Map<StationName, Record>,
   closed: Map<Route, RouteSheet>,
 ) -> (List<InTransit>, List<Discrepancy>) {
   proved require every name, sheet in at_rest { sheet.station == name }
@@ -406,17 +365,14 @@ fn sort_transfers(
   (in_transit, discrepancies)
 }
 
-fn is_between(sender: StockSheet, receiver: StockSheet, transfer: Transfer) -> Bool {
+fn is_between(sender: Record, receiver: Record, transfer: Transfer) -> Bool {
   last_sent = sender.sent.get(receiver.station) else return false
   last_taken = receiver.taken.get(sender.station) else return false
   last_taken < transfer.number <= last_sent
 }
 
 // How many times each pallet is listed.
-fn tally_pallets(
-  at_rest: Map<StationName, StockSheet>,
-  in_transit: [InTransit],
-) -> Map<Pallet, Int> {
+fn tally_pallets(at_rest: Map<StationName, Record>, in_transit: [InTransit]) -> Map<Pallet, Int> {
   claim every pallet: Pallet {
     (result.get(pallet) else 0) == times_listed(at_rest, in_transit, pallet)
   }

@@ -1,5 +1,6 @@
 import ./bookings { Bookings }
 import ./report_text
+import ./sheets { SoFar }
 
 const count = CountId { starter: "a", number: 1 }
 const outward = Route { from: "a", to: "b" }
@@ -8,7 +9,7 @@ const back = Route { from: "b", to: "a" }
 // P1 is at a and P2 at b. P3 left b in its fifth letter, when a had taken four.
 fn good_sheets() -> Sheets {
   var sheets = Sheets {}
-  sheets.stock["a"] = StockSheet {
+  sheets.stock["a"] = Record {
     count,
     station: "a",
     pallets: Set.of(["P1"]),
@@ -16,7 +17,7 @@ fn good_sheets() -> Sheets {
     taken: Map.of_pairs([("b", 4)]),
   }
 
-  sheets.stock["b"] = StockSheet {
+  sheets.stock["b"] = Record {
     count,
     station: "b",
     pallets: Set.of(["P2"]),
