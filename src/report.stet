@@ -8,6 +8,7 @@ import ./names { CountId, Pallet, Route, StationName }
 import ./papers { RouteSheet, Transfer }
 import ./plan { Plan }
 import ./sheets { Record, Sheets, has_answered, is_closed }
+import ./tallies { is_positive }
 
 pub type Report {
   pub readonly count: CountId,
@@ -377,25 +378,20 @@ fn tally_pallets(at_rest: Map<StationName, Record>, in_transit: [InTransit]) -> 
     (result.get(pallet) else 0) == times_listed(at_rest, in_transit, pallet)
   }
 
-  claim every _, times in result { times > 0 }
+  claim is_positive(result)
 
-  var tally = Map<Pallet, Int>()
-  for sheet in at_rest.values() { add_to_tally(edit tally, sheet.pallets) }
-  for listed in in_transit { add_to_tally(edit tally, listed.transfer.pallets) }
-  tally
-}
-
-fn add_to_tally(edit tally: Map<Pallet, Int>, pallets: Set<Pallet>) {
-  claim every pallet: Pallet {
-    (tally.get(pallet) else 0)
-      == ((old tally).get(pallet) else 0) + if pallets.has(pallet) { 1 } else { 0 }
+  var times = Map<Pallet, Int>()
+  for _, sheet in at_rest {
+    proof tallies.lists_each_once(sheet.pallets)
+    tallies.tally(edit times, sheet.pallets.keys())
   }
 
-  claim if every _, times in old tally { times > 0 } {
-    every _, times in tally { times > 0 }
+  for listed in in_transit {
+    proof tallies.lists_each_once(listed.transfer.pallets)
+    tallies.tally(edit times, listed.transfer.pallets.keys())
   }
 
-  for pallet in pallets { tally.get_or_insert(pallet, 0) += 1 }
+  times
 }
 
 // The pallets on the books that aren't in the tally.

@@ -18,3 +18,9 @@ pub spec fn is_positive(times: Map<Pallet, Int>) -> Bool {
 pub spec fn times_in(pallets: [Pallet], pallet: Pallet) -> Int {
   pallets.count(other => other == pallet)
 }
+
+pub proof fn lists_each_once(pallets: Set<Pallet>) {
+  claim every pallet: Pallet {
+    times_in(pallets.keys(), pallet) == if pallets.has(pallet) { 1 } else { 0 }
+  }
+}
