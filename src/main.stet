@@ -5,7 +5,8 @@ import io
 import sockets
 import tasks
 import ./count_files
-import ./names { CountId, Pallet, Route, StationName, first_invisible }
+import ./label_text { Flawed }
+import ./names { CountId, Pallet, Route, StationName }
 import ./orders { Load, NoReply, Order, Reply }
 import ./plan_check
 import ./report { Report }
@@ -104,22 +105,19 @@ fn load_of(pallets: [Pallet]) -> Load {
   load
 }
 
-fn check_visible(pallets: [Pallet]) {
-  for pallet in pallets {
-    if first_invisible("{pallet}") is some(found) {
-      fail error.other("label {pallet} can't be received, since it holds {found}")
-    }
+fn refuse_flawed(found: Flawed?) {
+  if found is some(Flawed { label, flaw }) {
+    fail error.other("label {label} can't be received, since it {flaw}")
   }
 }
 
 fn receive(store: Store, name: StationName, pallets: [Pallet], options: ReceiptOptions) -> Exit {
-  if pallets.first_where(pallet => "{pallet}".starts_with("#")) is some(pallet) {
-    fail error.other("label {pallet} can't be received, since it begins with #")
-  }
-
+  labels = pallets.map(pallet => Text(pallet))
+  refuse_flawed(label_text.first_with_hash(labels))
   load = load_of(pallets)
   store.check_station(name)
-  if not options.returned { check_visible(pallets) }
+  if not options.returned { refuse_flawed(label_text.first_with_invisible(labels)) }
+
   order: Order = if options.returned { :take_back(load) } else { :receive(load) }
   :booked =
     ask(store, name, order, options.wait) else panic("a receipt is answered with its booking")

@@ -5,7 +5,8 @@
 //     route dock freezer
 //     route freezer dock
 import graph
-import ./names { Invisible, Pallet, Route, StationName, first_invisible }
+import ./label_text { Flawed }
+import ./names { Pallet, Route, StationName }
 
 const new_gaps = ascii_set(" \t")
 const older_gaps = ascii_set(" \t\r\u{c}")
@@ -24,10 +25,9 @@ pub type BadPlan =
 pub type Mistake =
   | lone_cr
   | unknown_form
-  | comment_or_label(Text)
   | bad_station_name(Text)
   | bad_label(Text)
-  | invisible_in_label(Text, Invisible)
+  | flawed_label(Flawed)
   | repeated_pallet(Pallet)
   | unknown_station(StationName)
   | route_to_itself
@@ -47,11 +47,11 @@ Mistake is Shown {
     match self {
       :lone_cr => "it has a CR that isn't followed by LF"
       :unknown_form => "expected `station NAME PALLET...` or `route FROM TO`"
-      :comment_or_label(word) =>
-        "{word} might be a comment or a label: put a space after a comment's #, or drop a label's"
       :bad_station_name(word) => "{word} can't be a station's name"
       :bad_label(word) => "{word} can't be a pallet's label"
-      :invisible_in_label(word, found) => "label {word} holds {found}"
+      :flawed_label(Flawed { label: word, flaw: :leading_hash }) =>
+        "{word} might be a comment or a label: put a space after a comment's #, or drop a label's"
+      :flawed_label(Flawed { label, flaw }) => "label {label} {flaw}"
       :repeated_pallet(pallet) => "pallet {pallet} is listed twice"
       :unknown_station(name) => "no station {name} is listed above"
       :route_to_itself => "a route has to join two different stations"
@@ -59,40 +59,51 @@ Mistake is Shown {
   }
 }
 
-// An existing store's plan may have what earlier versions accepted: a label such as #1042 or with
-// an invisible character, a CR in a comment, or a CR or a form feed between words.
-pub fn Plan.parse(text: Str, is_existing: Bool = false) -> Plan {
+// A new store's plan.
+pub fn Plan.parse(text: Str) -> Plan {
   var plan = Plan {}
-  for index, line in text.lines() {
-    plan.add_line(line, is_existing) catch mistake { fail BadPlan.bad_line(index + 1, mistake) }
-  }
-
+  each_line(text, line => plan.add_line(new_words(line)))
   plan.check_connected()
-  if not is_existing { check_visible(text) }
+
+  // The plan has no other mistake, so a word that has such a character is a label.
+  each_line(text, line => {
+    if not line.is_ascii() {
+      refuse_flawed(label_text.first_with_invisible(new_words(line)))
+    }
+  })
+
   plan
 }
 
-// The plan has no other mistake, so a word that has such a character is a label.
-fn check_visible(text: Str) {
+// An existing store's plan may also have what earlier versions accepted: a label such as #1042 or
+// with an invisible character, a CR in a comment, or a CR or a form feed between words.
+pub fn Plan.parse_existing(text: Str) -> Plan {
+  var plan = Plan {}
+  each_line(text, line => plan.add_line(words_before_comment(line, older_gaps)))
+  plan.check_connected()
+  plan
+}
+
+fn each_line(text: Str, visit: fn(Str) fails Mistake) {
   for index, line in text.lines() {
-    if line.is_ascii() { continue }
-    for word in words_before_comment(line, new_gaps) {
-      if first_invisible(word) is some(found) {
-        fail BadPlan.bad_line(index + 1, :invisible_in_label(word, found))
-      }
-    }
+    visit(line) catch mistake { fail BadPlan.bad_line(index + 1, mistake) }
   }
 }
 
-fn Plan.add_line(edit self, line: Str, is_existing: Bool) {
+fn new_words(line: Str) -> List<Str> {
   // An editor may show it as a line's end, and in a comment it would hide what follows.
-  if not is_existing and line.has('\r') { fail Mistake.lone_cr }
+  if line.has('\r') { fail Mistake.lone_cr }
 
-  words = words_before_comment(line, if is_existing { older_gaps } else { new_gaps })
-  if not is_existing and words.first_where(word => word.starts_with("#")) is some(unclear) {
-    fail Mistake.comment_or_label(unclear)
-  }
+  words = words_before_comment(line, new_gaps)
+  refuse_flawed(label_text.first_with_hash(words))
+  words
+}
 
+fn refuse_flawed(take found: Flawed?) {
+  if found is some(flawed) { fail Mistake.flawed_label(flawed) }
+}
+
+fn Plan.add_line(edit self, words: [Str]) {
   match words {
     [] => {}
     ["station", name, ..] => @add_station(station_name(name), words[2..])

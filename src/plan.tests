@@ -178,7 +178,7 @@ test "only a space or a tab separates two labels" {
 }
 
 test "an existing store's plan is read as it was when the store was set up" {
-  plan = Plan.parse("station a P1\rP2\u{c}P3\r\r\n", is_existing: true)
+  plan = Plan.parse_existing("station a P1\rP2\u{c}P3\r\r\n")
   expect plan.first_stock("a") == ["P1", "P2", "P3"]
 }
 
@@ -202,7 +202,7 @@ test "of all the characters that a label may hold, a new plan refuses just the i
     outcome = refusal("# {c}\nstation a P{c}1 # {c}")
     if invisible.has(code) {
       expect outcome.starts_with("line 2 ") and outcome.contains("U+{code.hex(4).upper_ascii()}")
-      expect Plan.parse("station a P{c}1", is_existing: true).first_stock("a") == [Pallet("P{c}1")]
+      expect Plan.parse_existing("station a P{c}1").first_stock("a") == [Pallet("P{c}1")]
     } else {
       expect outcome == "accepted"
     }

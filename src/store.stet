@@ -47,7 +47,7 @@ pub const locks_folder = "locks"
 pub fn Store.open(path: Path) -> Store {
   top = io.Folder.open_to_edit(path)
   text = top.read_text(plan_file)
-  floor_plan = Plan.parse(text, is_existing: true) catch why {
+  floor_plan = Plan.parse_existing(text) catch why {
     fail Damaged { file: top.name_of(plan_file), why: "{why}" }
   }
 
