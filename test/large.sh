@@ -1,9 +1,6 @@
 #!/bin/sh
 # Counts 200,000 pallets at 20 busy stations.
-set -eu
-
-stations=''
-trap 'kill $stations 2> /dev/null || true; wait' EXIT
+. "$(dirname "$0")/helpers.sh"
 
 awk 'BEGIN {
   for (pallet = 0; pallet < 200000; pallet++) print "station s" pallet % 20, "P" pallet
@@ -13,10 +10,7 @@ awk 'BEGIN {
   }
 }' > plan
 "$PROGRAM" init store plan
-for number in $(seq 0 19); do
-  "$PROGRAM" station store "s$number" --forklift 100ms &
-  stations="$stations $!"
-done
+for number in $(seq 0 19); do start "s$number" --forklift 100ms; done
 
 "$PROGRAM" count store s0 --wait 2m > report
 grep -o 'P[0-9][0-9]*' plan | sort > expected

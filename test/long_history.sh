@@ -1,16 +1,10 @@
 #!/bin/sh
 # 300,000 pallets come and go. Their labels stay used, but no state or record grows with them.
-set -eu
-
-stations=''
-trap 'kill $stations 2> /dev/null || true; wait' EXIT
+. "$(dirname "$0")/helpers.sh"
 
 printf 'station dock P1\nstation chill\nroute dock chill\nroute chill dock\n' > plan
 "$PROGRAM" init store plan
-for name in dock chill; do
-  "$PROGRAM" station store $name &
-  stations="$stations $!"
-done
+for name in dock chill; do start $name; done
 
 for first in $(seq 0 10000 290000); do
   load=$(seq -f 'L%06g' "$first" $((first + 9999)))

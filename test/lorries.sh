@@ -1,22 +1,6 @@
 #!/bin/sh
 # Real stations are all offered the same labels, while counts run and one is frozen and killed.
-set -eu
-
-dock='' chill='' freezer=''
-trap 'kill -KILL $dock $chill $freezer 2> /dev/null || true; wait' EXIT
-
-# Starts a station, and keeps its process id in the variable of the same name.
-start() {
-  "$PROGRAM" station store "$1" --forklift 20ms 2>> stations.log &
-  eval "$1=$!"
-}
-
-# Notes the label and the exit code of each booking. One whose station is killed waits to the end.
-book() {
-  code=0
-  "$PROGRAM" "$1" store "$2" "$3" --wait 2s >> commands.log 2>&1 || code=$?
-  echo "$3 $code" >> "$1.codes"
-}
+. "$(dirname "$0")/helpers.sh"
 
 lorry() {
   for number in $(seq 100); do
@@ -39,7 +23,7 @@ END
 "$PROGRAM" init store plan
 lorries=''
 for name in dock chill freezer; do
-  start $name
+  start $name --forklift 20ms
   lorry $name &
   lorries="$lorries $!"
 done
@@ -49,9 +33,7 @@ for round in $(seq 10); do
   code=0
   "$PROGRAM" count store chill --wait 200ms > frozen.report || code=$?
   [ $code != 4 ]
-  kill -KILL "$freezer"
-  wait "$freezer" || true
-  start freezer
+  restart freezer --forklift 20ms
   "$PROGRAM" count store chill --wait 1m > $round.report
 done
 for each in $lorries; do wait "$each"; done

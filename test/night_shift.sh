@@ -1,15 +1,6 @@
 #!/bin/sh
 # Real stations with busy forklifts: counts overlap, and one station is frozen and then killed.
-set -eu
-
-dock='' chill='' freezer=''
-trap 'kill -KILL $dock $chill $freezer 2> /dev/null || true' EXIT
-
-# Starts a station, and keeps its process id in the variable of the same name.
-start() {
-  "$PROGRAM" station store "$1" --forklift 5ms 2>> stations.log &
-  eval "$1=$!"
-}
+. "$(dirname "$0")/helpers.sh"
 
 expect_complete() {
   head -n 1 "$1" | grep -q ': COMPLETE$'
@@ -27,7 +18,7 @@ route freezer dock
 route freezer chill
 END
 "$PROGRAM" init store plan
-for name in dock chill freezer; do start $name; done
+for name in dock chill freezer; do start $name --forklift 5ms; done
 
 for round in 1 2 3 4 5; do
   counters=''
@@ -38,9 +29,7 @@ for round in 1 2 3 4 5; do
   for counter in $counters; do wait "$counter"; done
   for name in dock chill freezer; do expect_complete $name.report; done
 
-  kill -KILL "$freezer"
-  wait "$freezer" || true
-  start freezer
+  restart freezer --forklift 5ms
 done
 
 kill -STOP "$chill"
@@ -50,18 +39,11 @@ code=0
 grep -A 1 '^Never answered:' frozen.report | grep -qx '  chill'
 
 # Its answer comes late. The dock's counts finish in order, so the next one's end is also this one's.
-kill -KILL "$chill"
-wait "$chill" || true
-start chill
+restart chill --forklift 5ms
 "$PROGRAM" count store dock --wait 1m > next.report
 "$PROGRAM" report store dock-6 > late.report
 expect_complete next.report
 expect_complete late.report
 
-for station in $dock $chill $freezer; do
-  kill -TERM "$station"
-  wait "$station"
-done
-trap - EXIT
-
+stop_all
 if grep -v ': running$' stations.log; then exit 1; fi

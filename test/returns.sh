@@ -1,24 +1,7 @@
 #!/bin/sh
 # Real stations all try to take back and dispatch the same pallets, while counts run and one station
 # is frozen and killed.
-set -eu
-
-dock='' chill='' freezer=''
-trap 'kill -KILL $dock $chill $freezer 2> /dev/null || true; wait' EXIT
-
-# Starts a station, and keeps its process id in the variable of the same name.
-start() {
-  "$PROGRAM" station store "$1" --forklift 50ms 2>> stations.log &
-  eval "$1=$!"
-}
-
-# Notes the label and the exit code of each booking. One whose station is killed waits to the end.
-book() {
-  kind=$1 name=$2 label=$3 code=0
-  shift 3
-  "$PROGRAM" "$kind" store "$name" "$label" --wait 2s "$@" >> commands.log 2>&1 || code=$?
-  echo "$label $code" >> "$kind.codes"
-}
+. "$(dirname "$0")/helpers.sh"
 
 lorry() {
   for _ in $(seq 40); do
@@ -41,7 +24,7 @@ END
 "$PROGRAM" init store plan
 lorries=''
 for name in dock chill freezer; do
-  start $name
+  start $name --forklift 50ms
   lorry $name &
   lorries="$lorries $!"
 done
@@ -52,9 +35,7 @@ for round in $(seq 10); do
   code=0
   "$PROGRAM" count store dock --wait 200ms > frozen.report || code=$?
   case $code in 3) ;; 1 | 5) echo 'The dock was too busy to start the count.' ;; *) exit 1 ;; esac
-  kill -KILL "$freezer"
-  wait "$freezer" || true
-  start freezer
+  restart freezer --forklift 50ms
   "$PROGRAM" count store dock --wait 1m > $round.report
 done
 for each in $lorries; do wait "$each"; done

@@ -1,10 +1,7 @@
 #!/bin/sh
 # An empty folder keeps its group and mode, and all that's made in it is as any new file would be.
 # This needs the real kernel, since the simulated disk doesn't pass a folder's setgid bit on.
-set -eu
-
-dock='' chill=''
-trap 'kill $dock $chill 2> /dev/null || true; wait' EXIT
+. "$(dirname "$0")/helpers.sh"
 
 access() { find "$@" -printf '%y %m %G\n' | sort -u; }
 
@@ -21,13 +18,9 @@ for mask in 002 022 077; do
     prepared=$(access $store)
 
     "$PROGRAM" init $store plan
-    "$PROGRAM" station $store dock &
-    dock=$!
-    "$PROGRAM" station $store chill &
-    chill=$!
+    for name in dock chill; do start $name; done
     "$PROGRAM" count $store dock --wait 1m > report
-    kill $dock $chill
-    wait
+    stop_all
 
     [ "$(access $store -maxdepth 0)" = "$prepared" ]
     access $store -mindepth 1 > found

@@ -1,43 +1,37 @@
 #!/bin/sh
 # With the real kernel's locks: a station's folder is swapped for a copy, and then a hundred
 # commands want labels whose hold never ends.
-set -eu
-
-stations=''
-trap 'kill -KILL $stations 2> /dev/null || true; wait' EXIT
+. "$(dirname "$0")/helpers.sh"
 
 printf 'station dock P1 P2\nstation chill P3\nroute dock chill\nroute chill dock\n' > plan
-"$PROGRAM" init s plan
-"$PROGRAM" station s dock &
-dock=$!
-"$PROGRAM" station s chill &
-stations="$dock $!"
-"$PROGRAM" count s dock --wait 1m > /dev/null
+"$PROGRAM" init store plan
+for name in dock chill; do start $name; done
+"$PROGRAM" count store dock --wait 1m > /dev/null
 
 # The dock is frozen meanwhile, since it would stop if it looked while there was no folder.
 kill -STOP "$dock"
-mv s/stations/dock old
-cp -a old s/stations/dock
-"$PROGRAM" status s | grep -q '^dock, running'
-timeout 20 "$PROGRAM" station s dock 2>&1 | grep -q 'already running'
+mv store/stations/dock old
+cp -a old store/stations/dock
+"$PROGRAM" status store | grep -q '^dock, running'
+timeout 20 "$PROGRAM" station store dock 2>&1 | grep -q 'already running'
 kill -CONT "$dock"
-for number in $(seq 400); do "$PROGRAM" receive s dock "N$number" --wait 1m; done > /dev/null
-"$PROGRAM" count s dock --wait 1m > report
+for number in $(seq 400); do "$PROGRAM" receive store dock "N$number" --wait 1m; done > /dev/null
+"$PROGRAM" count store dock --wait 1m > report
 grep -qx 'Books: 3 at set-up + 400 received - 0 dispatched = 403' report
 
 # This is the hold of a chill that's frozen in mid-receipt, and runs an earlier version.
-echo "{\"pallets\":[$(seq -s , -f '"L%g"' 100)]}" > s/stations/chill/hold.json
-exec 9< s/stations/chill/hold.json
+echo "{\"pallets\":[$(seq -s , -f '"L%g"' 100)]}" > store/stations/chill/hold.json
+exec 9< store/stations/chill/hold.json
 flock 9
 clashing=''
 for number in $(seq 100); do
-  "$PROGRAM" receive s dock "L$number" --wait 1m 2>> refusals &
+  "$PROGRAM" receive store dock "L$number" --wait 1m 2>> refusals &
   clashing="$clashing $!"
 done
 
 # The simulated tests have the exact limit. This allows for a busy machine.
-"$PROGRAM" receive s dock OTHER --wait 20s
-"$PROGRAM" move s dock chill P1 --wait 20s
+"$PROGRAM" receive store dock OTHER --wait 20s
+"$PROGRAM" move store dock chill P1 --wait 20s
 for command in $clashing; do
   if wait "$command"; then exit 1; fi
 done
