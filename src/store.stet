@@ -1,13 +1,13 @@
-// The folder that the stations share, and the name of each file in it.
+// The folder that the stations share: the name of each file in it, and how a single one is read.
 //
 //     plan.txt                                    see setup.stet
 //     stations/dock/state.json
-//     stations/dock/hold.json                     see labels.stet
+//     stations/dock/hold.json                     see holds.stet
 //     stations/dock/inbox/chill.000007.transfer   the seventh letter from chill to dock
 //     stations/dock/inbox/chill.000008.marker
 //     stations/dock/replies/                      see orders.stet
 //     locks/dock.lock                             see station_lock.stet
-//     locks/dock.hold.json                        see labels.stet
+//     locks/dock.hold.json                        see holds.stet
 //     books/dock.000001.page                      the first full page of the dock's bookings
 //     books/dock.open.page                        a copy of the page that's in its state
 //     counts/chill-1/dock.stock                   the dock's record for chill's first count

@@ -4,7 +4,6 @@
 // 1. It saves the station, with its outbox. Until then, nobody else has seen anything of the round.
 // 2. It posts the outbox. After a crash it posts it again, and receivers know repeats by number.
 // 3. It removes the letters that it took. After a crash those are repeats too.
-import system
 import tasks
 import ./backups
 import ./clashes { Clashes }
@@ -142,7 +141,6 @@ pub fn run(store: Store, name: StationName, forklift_interval: Duration?) {
 
 fn Worker.run_round(edit self) -> Round {
   claim before Worker.acknowledge(worker, _) { is_saved_or_as_it_was(worker.station, old @station) }
-
   claim if succeeds { is_saved_or_as_it_was(@station, old @station) }
 
   // A receipt's labels are still held when it's saved.
