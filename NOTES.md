@@ -20,7 +20,6 @@
 ### Plans and labels
 - A station's name is up to 100 letters, digits, - or _, and doesn't start with -. A pallet's label is one printable word. Both are case-sensitive. To name a pallet whose label starts with -, put `--` before it.
 - An invisible character is looked for last, so a plan or a load with another mistake in its text is refused for that. It comes before what only the station or the disk can tell, such as a used label or a store that exists already.
-- An existing store keeps a label such as `#1042`, which can be dispatched but can't come back, and opens with a lone CR in its plan, though `init` refuses both.
 - `init` refuses an empty folder that belongs to another user, or a link to an empty folder, as existing already.
 - If `init` is killed while it fills an existing folder, it may leave plan.unfinished and stations/ there. That isn't a store, and the next `init` clears it.
 - `move`, `receive` and `dispatch` don't check plan.txt against the store, so a station that was started before an edit still serves them. A plan that can't be parsed stops every command.
@@ -40,6 +39,7 @@
 - In a store of one station, a removed count comes back once, whole, if it was the last thing that an earlier version did, or the station was killed just as it posted it.
 - A station refuses to start a count under a name that has been used.
 - A count with a file that can't be read gets an error that names the file, and no report.
+- A pallet's comings and goings don't balance if it's listed, or dispatched on a record, but was neither in the plan nor received; if it's listed or dispatched again while it's out; or if the records have more returns of it than it has dispatches.
 - While the bookings of a station that hasn't answered can't be read, it may have received or taken back anything. So a pallet of unknown origin is no discrepancy, nor is one that's dispatched twice, or dispatched and listed, or back with no dispatch. What that station dispatched may show as not found.
 - If a station has recorded but its sheet isn't in the count's folder, its dispatches make no discrepancy, since they may have come after its record.
 
